@@ -1,4 +1,4 @@
-fn term(text: Str) -> Term { Term.read(text) else panic("{text} isn't a term") }
+import ./fixtures { term }
 
 test "a term reads back from its name" (any_term: Term) {
   expect Term.read("{any_term}") == any_term

@@ -94,9 +94,9 @@ fn check_reachable(courses: [Frozen<Course>]) {
   }
 }
 
-pub fn Prerequisite.is_met(self, taken: Set<Text>) -> Bool { @options.any(code => taken.has(code)) }
+fn Prerequisite.is_met(self, taken: Set<Text>) -> Bool { @options.any(code => taken.has(code)) }
 
-pub fn Course.missing_prerequisites(self, taken: Set<Text>) -> List<Prerequisite> {
+fn Course.missing_prerequisites(self, taken: Set<Text>) -> List<Prerequisite> {
   @prerequisites.filter(prerequisite => not prerequisite.is_met(taken))
 }
 

@@ -1,0 +1,72 @@
+// Helpers that the tests of several modules share.
+import random
+import ./calendar { Season, Term }
+import ./catalog { Catalog, Course, Prerequisite }
+import ./plan { Entry, Plan, Status }
+
+pub const catalog_file: [u8] = embed "../sample/catalog.json"
+
+pub fn sample_catalog() -> Catalog { catalog.read(catalog_file) }
+
+pub fn term(text: Str) -> Term { Term.read(text) else panic("{text} isn't a term") }
+
+// Makes a plan from the sample catalog, with a row such as "Fall 2027: CS 101 passed, ENG 101" for
+// each term.
+pub fn plan_of(rows: [Str]) -> Plan {
+  courses = sample_catalog()
+  var made = Plan {}
+  for row in rows {
+    (name, some(cells)) = row.cut(':') else panic("{row} has no colon")
+    for cell in cells.split(',') {
+      words = cell.words().list()
+      course = courses.find("{words[0]} {words[1]}") else panic("{cell} isn't in the sample")
+      status = Status.all.first_where(each => words.has(each.name)) else :planned
+      made.add(Entry { course, term: term(name), status, is_waived: words.has("waived") })
+    }
+  }
+
+  made
+}
+
+// Makes a small, crowded plan, whose courses depend on each other in every way, circles included.
+// Most attempts are placed where they can be taken, since a plan of blocked courses tests little.
+pub fn random_plan(edit rng: random.Rng) -> Plan {
+  count = 2 + rng.below(7)
+  var made = Plan {}
+  for season in Season.all { made.limits.of(season) = [0, 3, 4, 6, 8, 12][rng.below(6)] }
+  for number in 0..count {
+    course = Frozen.of(random_course(edit rng, number, count))
+    for _ in 0..[0, 1, 1, 1, 1, 1, 1, 2][rng.below(8)] {
+      seasons: List<Season> = if rng.below(10) == 0 { copy Season.all } else { course.offered }
+      year = 2027 + if rng.below(6) == 0 { rng.below(6) } else { number / 2 }
+      when = Term.of(seasons[rng.below(seasons.size)], year) else panic("it's in range")
+      status: Status = match rng.below(12) {
+        0 | 1 => :passed
+        2 => :failed
+        else => :planned
+      }
+
+      if not made.has(course.code, when) {
+        made.add(Entry { course, term: when, status, is_waived: rng.below(12) == 0 })
+      }
+    }
+  }
+
+  rng.shuffle(edit made.entries)
+  made
+}
+
+fn random_course(edit rng: random.Rng, number: Int, count: Int) -> Course {
+  var offered: List<Season> = [Season.all[rng.below(4)]]
+  for _ in 0..rng.below(4) { offered.push_unique(Season.all[rng.below(4)]) }
+
+  var prerequisites = List<Prerequisite>()
+  for _ in 0..rng.below(min(number + 1, 3)) {
+    var options = List<Text>()
+    options.push("C {rng.below(number)}")
+    if rng.below(3) == 0 { options.push("C {rng.below(count)}") }
+    prerequisites.push(Prerequisite { options })
+  }
+
+  Course { code: "C {number}", title: "A course", credits: rng.below(6), offered, prerequisites }
+}

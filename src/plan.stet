@@ -1,0 +1,81 @@
+// A student's table of courses by term, and the workload that it puts on each term.
+import ./calendar { Season, Term }
+import ./catalog { Course, Credits }
+
+pub type Status = planned | passed | failed
+
+// One attempt at a course.
+pub data Entry {
+  course: Frozen<Course>,
+  term: Term,
+  status: Status = :planned,
+  // The student may take it without its prerequisites, as after a placement test.
+  is_waived: Bool = false,
+}
+
+pub fn Entry.is_offered(self) -> Bool { @course.offered.has(@term.season()) }
+
+const part_time_credits = 8
+
+// The most credits that the student can carry in one term of each season.
+pub data Limits {
+  winter: Credits = part_time_credits,
+  spring: Credits = part_time_credits,
+  summer: Credits = part_time_credits,
+  fall: Credits = part_time_credits,
+}
+
+pub fn Limits.of(self, season: Season) -> edit Credits {
+  match season {
+    :winter => @winter
+    :spring => @spring
+    :summer => @summer
+    :fall => @fall
+  }
+}
+
+// The entries are in the order that they were typed, so a position outlasts a change of term.
+pub data Plan { entries: List<Entry> = [], limits: Limits = Limits {} }
+
+pub data AlreadyInTerm { code: Text, term: Term }
+
+pub AlreadyInTerm is Shown {
+  fn text(self) -> Text { "{@code} is already in {@term}" }
+}
+
+pub fn Plan.has(self, code: Str, term: Term) -> Bool {
+  @entries.any(entry => entry.term == term and entry.course.code == code)
+}
+
+pub fn Plan.add(edit self, take entry: Entry) {
+  if @has(entry.course.code, entry.term) {
+    fail AlreadyInTerm { code: entry.course.code, term: entry.term }
+  }
+
+  @entries.push(entry)
+}
+
+pub fn Plan.move(edit self, position: Size, term: Term) {
+  code = @entries[position].course.code
+  if @has(code, term) { fail AlreadyInTerm { code, term } }
+  @entries[position].term = term
+}
+
+pub fn Plan.positions_in(self, term: Term) -> List<Size> {
+  var positions = List<Size>()
+  for position, entry in @entries {
+    if entry.term == term { positions.push(position) }
+  }
+
+  positions
+}
+
+pub data Workload { credits: Int, limit: Credits }
+
+pub fn Workload.is_too_heavy(self) -> Bool { @credits > @limit }
+
+// A course that was failed took up its share of the term too.
+pub fn Plan.workload(self, term: Term) -> Workload {
+  credits = @entries.sum(entry => if entry.term == term { Int(entry.course.credits) } else { 0 })
+  Workload { credits, limit: @limits.of(term.season()) }
+}

@@ -1,0 +1,64 @@
+// Which of a plan's attempts earn credit, supposing that every planned course is passed.
+import ./calendar { Term }
+import ./catalog { Prerequisite }
+import ./plan { Entry }
+
+// `earned` has the attempt that earns each course's credit, by its code, in the order of the terms.
+pub type Transcript { pub readonly earned: Map<Text, Entry> }
+
+// Why a planned course can't be taken in its term.
+pub type Obstacle = not_offered | lacks(Prerequisite)
+
+pub type Standing = earns_credit | failed | repeats(Term) | blocked(List<Obstacle>)
+
+pub fn Transcript.new(entries: [Entry]) -> Transcript {
+  var transcript = Transcript { earned: Map() }
+  for entry in entries.sorted_by(entry => entry.term.number) {
+    if transcript.can_complete(entry) and not transcript.earned.has(entry.course.code) {
+      transcript.earned[entry.course.code] = entry
+    }
+  }
+
+  transcript
+}
+
+// A course in the same term is too late to be a prerequisite.
+pub fn Transcript.meets(self, prerequisite: Prerequisite, term: Term) -> Bool {
+  prerequisite.options.any(code => @earned.get(code) is some(attempt) and attempt.term < term)
+}
+
+pub fn Transcript.admits(self, entry: Entry) -> Bool {
+  entry.is_waived or entry.course.prerequisites.all(each => @meets(each, entry.term))
+}
+
+// A pass is a fact, so it stands whatever the catalog says today.
+fn Transcript.can_complete(self, entry: Entry) -> Bool {
+  match entry.status {
+    :passed => true
+    :failed => false
+    :planned => entry.is_offered() and @admits(entry)
+  }
+}
+
+fn Transcript.obstacles(self, entry: Entry) -> List<Obstacle> {
+  var obstacles = List<Obstacle>()
+  if not entry.is_offered() { obstacles.push(:not_offered) }
+  for prerequisite in entry.course.prerequisites {
+    if not entry.is_waived and not @meets(prerequisite, entry.term) {
+      obstacles.push(:lacks(prerequisite))
+    }
+  }
+
+  obstacles
+}
+
+// The entry has to be one of those that the transcript was made from.
+pub fn Transcript.standing(self, entry: Entry) -> Standing {
+  if entry.status is :failed { return :failed }
+  if not @can_complete(entry) { return :blocked(@obstacles(entry)) }
+
+  first = @earned.get(entry.course.code) else panic("the entry is in the transcript's plan")
+  if first.term == entry.term { :earns_credit } else { :repeats(first.term) }
+}
+
+pub fn Transcript.credits(self) -> Int { @earned.values().sum(entry => Int(entry.course.credits)) }
