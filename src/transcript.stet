@@ -5,6 +5,23 @@ import ./plan { Entry }
 
 // `earned` has the attempt that earns each course's credit, by its code, in the order of the terms.
 pub type Transcript { pub readonly earned: Map<Text, Entry> }
+  // No course earns credit twice, and none earns it by an attempt that was failed.
+  claim every code, attempt in @earned {
+    attempt.course.code == code and attempt.status is not :failed
+  }
+  // A planned course earns credit only if the student will really be able to take it.
+  claim every _, attempt in @earned {
+    if attempt.status is :planned { can_take(attempt, @earned) }
+  }
+
+spec fn can_take(attempt: Entry, earned: Map<Text, Entry>) -> Bool {
+  attempt.course.offered.has(attempt.term.season())
+    and (attempt.is_waived or every prerequisite in attempt.course.prerequisites {
+      any code in prerequisite.options {
+        earned.get(code) is some(earlier) and earlier.term.number < attempt.term.number
+      }
+    })
+}
 
 // Why a planned course can't be taken in its term.
 pub type Obstacle = not_offered | lacks(Prerequisite)
@@ -12,14 +29,26 @@ pub type Obstacle = not_offered | lacks(Prerequisite)
 pub type Standing = earns_credit | failed | repeats(Term) | blocked(List<Obstacle>)
 
 pub fn Transcript.new(entries: [Entry]) -> Transcript {
-  var transcript = Transcript { earned: Map() }
-  for entry in entries.sorted_by(entry => entry.term.number) {
-    if transcript.can_complete(entry) and not transcript.earned.has(entry.course.code) {
-      transcript.earned[entry.course.code] = entry
-    }
+  // Nothing is made up, and no pass is lost.
+  claim every _, attempt in result.earned { entries.has(attempt) }
+  claim every entry in entries {
+    if entry.status is :passed { result.earned.has(entry.course.code) }
   }
 
+  var transcript = Transcript { earned: Map() }
+  for entry in entries.sorted_by(entry => entry.term.number) { transcript.record(entry) }
   transcript
+}
+
+fn Transcript.record(edit self, entry: Entry) {
+  if @earned.has(entry.course.code) or not @can_complete(entry) { return }
+
+  spec before = @earned
+  prove if entry.status is :planned { can_take(entry, before) }
+  @earned[entry.course.code] = entry
+  prove every attempt: Entry {
+    if can_take(attempt, before) { can_take(attempt, @earned) }
+  }
 }
 
 // A course in the same term is too late to be a prerequisite.
