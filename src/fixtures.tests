@@ -2,11 +2,15 @@
 import random
 import ./calendar { Season, Term }
 import ./catalog { Catalog, Course, Prerequisite }
+import ./degree { Degree }
 import ./plan { Entry, Plan, Status }
 
 pub const catalog_file: [u8] = embed "../sample/catalog.json"
+pub const degree_file: [u8] = embed "../sample/degree.json"
 
 pub fn sample_catalog() -> Catalog { catalog.read(catalog_file) }
+
+pub fn sample_degree() -> Degree { degree.read(degree_file, sample_catalog()) }
 
 pub fn term(text: Str) -> Term { Term.read(text) else panic("{text} isn't a term") }
 
