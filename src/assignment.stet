@@ -1,0 +1,157 @@
+// Assigns each course to one requirement at most, so that as many requirements as possible are
+// filled, and then so that as few courses as possible are still needed.
+//
+// A maximum matching gives the second but not the first, since it may leave two requirements half
+// filled where one could be whole. So a branch-and-bound search chooses which ones to fill.
+import graph
+import ./degree { CourseCount, Requirement }
+
+// A requirement, with the positions of the student's courses that it accepts.
+type Demand { requirement: Size, needed: CourseCount, candidates: List<Size> }
+
+// `owners` has the demand that each course is assigned to, and `counts` how many each demand has.
+type Matching { owners: List<Size?>, counts: List<Size> }
+
+// Returns the position of the requirement that each course is assigned to. Requirements that share
+// get none, since they needn't compete. Where there's a choice, the first codes are used, and a
+// course goes to the requirement that has fewer options.
+pub fn assign(codes: [Text], requirements: [Requirement]) -> Map<Text, Size> {
+  demands = demands_of(codes, requirements)
+  var matching = Matching {
+    owners: List<Size?>.filled(codes.size, none),
+    counts: List<Size>.filled(demands.size, 0),
+  }
+
+  // Filling a requirement of one course costs another requirement at most, so it's never a mistake.
+  for index, demand in demands {
+    if demand.needed == 1 { _ = matching.fill(demands, index) }
+  }
+
+  for group in competing_groups(demands, codes.size) {
+    var best = copy matching
+    search(demands, matching, group.filter(index => demands[index].needed > 1), edit best)
+    matching = best
+  }
+
+  for index in 0..demands.size { _ = matching.fill(demands, index) }
+
+  var assigned = Map<Text, Size>()
+  for course, owner in matching.owners {
+    if owner is some(index) { assigned[codes[course]] = demands[index].requirement }
+  }
+
+  assigned
+}
+
+// The search's bound relies on the smallest demands being first.
+fn demands_of(codes: [Text], requirements: [Requirement]) -> List<Demand> {
+  var demands = List<Demand>()
+  for position, requirement in requirements {
+    if requirement.shares { continue }
+    var candidates = List<Size>()
+    for course, code in codes {
+      if requirement.options.has(code) { candidates.push(course) }
+    }
+
+    demands.push(Demand { requirement: position, needed: requirement.needed, candidates })
+  }
+
+  demands.sorted_by(demand => (demand.needed, requirements[demand.requirement].options.size))
+}
+
+// Splits the demands into groups that have no course in common. Searching those one at a time adds
+// their costs, where searching them together would multiply them.
+fn competing_groups(demands: [Demand], course_count: Size) -> List<List<Size>> {
+  var sets = graph.UnionFind.new()
+  for index, demand in demands {
+    for course in demand.candidates { _ = sets.union(course_count + index, course) }
+  }
+
+  var groups = Map<Size, List<Size>>()
+  for index in 0..demands.size {
+    groups.get_or_insert(sets.find(course_count + index), []).push(index)
+  }
+
+  groups.values()
+}
+
+// Improves `best` with the matchings that fill all that `settled` does, and some of `undecided`.
+fn search(demands: [Demand], settled: Matching, undecided: [Size], edit best: Matching) {
+  open = undecided.filter(index => settled.with_filled(demands, index) is not none)
+  var greedy = copy settled
+  for index in open { _ = greedy.fill(demands, index) }
+  if greedy.filled_count(demands) > best.filled_count(demands) { best = copy greedy }
+
+  partial = open.first_where(index => 0 < greedy.counts[index] < demands[index].needed) else return
+  if greedy.bound(demands) <= best.filled_count(demands) { return }
+
+  rest = open.filter(index => index != partial)
+  chosen = settled.with_filled(demands, partial) else panic("an open demand can be filled")
+  search(demands, chosen, rest, edit best)
+  search(demands, settled, rest, edit best)
+}
+
+fn Matching.filled_count(self, demands: [Demand]) -> Int {
+  var filled = 0
+  for index, demand in demands {
+    if @counts[index] == demand.needed { filled += 1 }
+  }
+
+  filled
+}
+
+// Adds up the fraction of each demand that's filled. Filling the smallest demands first makes that
+// sum as large as it can be, so no other choice among them fills more whole ones than this.
+fn Matching.bound(self, demands: [Demand]) -> Int {
+  whole = 1 << 20
+  var sum = 0
+  for index, demand in demands { sum += (@counts[index] * whole).ceil_div(demand.needed) }
+  sum / whole
+}
+
+fn Matching.with_filled(self, demands: [Demand], index: Size) -> Matching? {
+  var trial = copy self
+  if trial.fill(demands, index) { trial } else { none }
+}
+
+// Gives a demand as many courses as it can have without lowering another's count, and returns
+// whether that fills it.
+fn Matching.fill(edit self, demands: [Demand], index: Size) -> Bool {
+  while @counts[index] < demands[index].needed {
+    if not @add_course(demands, index) { return false }
+  }
+
+  true
+}
+
+// Gives a demand one more course. It may take that from a second demand, which takes another from a
+// third, and so on until one takes a course that's free. The earliest such course is used.
+fn Matching.add_course(edit self, demands: [Demand], start: Size) -> Bool {
+  var takers = List<Size?>.filled(@owners.size, none)
+  var given_up = List<Size?>.filled(demands.size, none)
+  var queue: List<Size> = [start], free: Size? = none
+  while queue.pop() is some(index) {
+    for course in demands[index].candidates {
+      if takers[course] is not none { continue }
+      takers[course] = index
+      if @owners[course] is some(owner) {
+        if owner != start and given_up[owner] is none {
+          given_up[owner] = course
+          queue.push(owner)
+        }
+      } else {
+        free = min(course, free else course)
+      }
+    }
+  }
+
+  if free is none { return false }
+  while free is some(course) {
+    taker = takers[course] else panic("the search reached this course")
+    @owners[course] = taker
+    free = given_up[taker]
+  }
+
+  @counts[start] += 1
+  true
+}
