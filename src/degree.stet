@@ -23,6 +23,10 @@ data Listing { name: Name, courses: List<Name>, choose: CourseCount?, shares: Bo
 
 pub fn read(source: [u8], courses: Catalog) -> Degree {
   file = input.decode<DegreeFile>(source)
+  if file.credits == 0 {
+    fail Invalid { reason: "a degree needs at least one credit" }
+  }
+
   var names = Set<Text>()
   for listing in file.requirements {
     if not names.add(unicode.name_key(listing.name)) {

@@ -47,3 +47,9 @@ test "a requirement that makes no sense is refused" {
   expect refusal(`{"name": "A", "courses": ["CS 101"]}, {"name": "a", "courses": ["CS 102"]}`)
     == "a is listed twice"
 }
+
+test "a degree that asks for nothing is refused, since it would have no last term" {
+  expect read(`{"name": "BA", "credits": 0, "requirements": []}`, sample_catalog()) fails Invalid {
+    reason: "a degree needs at least one credit",
+  }
+}

@@ -32,6 +32,22 @@ pub fn plan_of(rows: [Str]) -> Plan {
   made
 }
 
+// A plan that completes the sample degree, with 65 credits.
+pub fn full_plan() -> Plan {
+  plan_of([
+    "Spring 2027: CS 101, MATH 110",
+    "Summer 2027: ENG 101, STAT 200",
+    "Fall 2027: CS 102, MATH 210",
+    "Spring 2028: CS 201, ENG 210",
+    "Summer 2028: CS 320, PHIL 210",
+    "Fall 2028: CS 230, CS 350",
+    "Spring 2029: CS 301, CS 330",
+    "Summer 2029: ART 105",
+    "Fall 2029: CS 370, CS 340",
+    "Spring 2030: CS 490",
+  ])
+}
+
 // Makes a small, crowded plan, whose courses depend on each other in every way, circles included.
 // Most attempts are placed where they can be taken, since a plan of blocked courses tests little.
 pub fn random_plan(edit rng: random.Rng) -> Plan {

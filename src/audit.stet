@@ -1,0 +1,80 @@
+// How far a plan gets toward a degree: what fills each requirement, and when the student graduates.
+import ./assignment
+import ./calendar { Term }
+import ./degree { Degree, Requirement }
+import ./plan { Entry }
+import ./transcript { Transcript }
+
+pub data Progress { requirement: Requirement, courses: List<Entry> }
+
+pub fn Progress.is_filled(self) -> Bool { @courses.size == @requirement.needed }
+
+// A plan with gaps has no date of graduation, so it's measured by the last term that earns credit.
+pub type Outlook = graduates(Term) | has_gaps(Term?)
+
+// `progress` is in the order of the degree's requirements.
+pub data Audit {
+  transcript: Transcript,
+  progress: List<Progress>,
+  credits_needed: Int,
+  outlook: Outlook,
+}
+
+pub fn Audit.new(entries: [Entry], goal: Degree) -> Audit {
+  earned = Transcript.new(entries)
+  attempts = earned.earned.values()
+  progress = progress_of(attempts, goal.requirements)
+  outlook: Outlook = if graduation(attempts, progress, goal.credits) is some(term) {
+    :graduates(term)
+  } else {
+    :has_gaps(attempts.last()?.term)
+  }
+
+  Audit { transcript: earned, progress, credits_needed: goal.credits, outlook }
+}
+
+fn progress_of(attempts: [Entry], requirements: [Requirement]) -> List<Progress> {
+  assigned = assignment.assign(attempts.map(attempt => attempt.course.code), requirements)
+  var progress = List<Progress>()
+  for position, requirement in requirements {
+    var courses = attempts.filter(attempt => {
+      requirement.options.has(attempt.course.code)
+        and (requirement.shares or assigned.get(attempt.course.code) == position)
+    })
+
+    courses.truncate(requirement.needed)
+    progress.push(Progress { requirement, courses })
+  }
+
+  progress
+}
+
+// The attempts are in the order of their terms. Any that come after graduation are extras.
+fn graduation(attempts: [Entry], progress: [Progress], credits_needed: Int) -> Term? {
+  if not progress.all(each => each.is_filled()) { return none }
+
+  var credits = 0
+  for attempt in attempts {
+    credits += attempt.course.credits
+    if credits >= credits_needed and progress.all(each => each.is_done_by(attempt.term)) {
+      return attempt.term
+    }
+  }
+
+  none
+}
+
+fn Progress.is_done_by(self, term: Term) -> Bool { @courses.all(course => course.term <= term) }
+
+// Returns the names of the requirements that a course counts toward.
+pub fn Audit.uses_of(self, code: Str) -> List<Text> {
+  using = @progress.filter(each => each.courses.any(attempt => attempt.course.code == code))
+  using.map(each => each.requirement.name)
+}
+
+pub fn Audit.credits_short(self) -> Int { max(@credits_needed - @transcript.credits(), 0) }
+
+// Each unfilled requirement is a gap, and so is a shortage of credits.
+pub fn Audit.gap_count(self) -> Int {
+  @progress.count(each => not each.is_filled()) + if @credits_short() > 0 { 1 } else { 0 }
+}
