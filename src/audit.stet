@@ -20,7 +20,40 @@ pub data Audit {
   outlook: Outlook,
 }
 
+// Each requirement has only courses that earn credit and that it accepts, and no course is in two
+// requirements unless one of them shares.
+spec fn fills_fairly(progress: [Progress], requirements: [Requirement], earned: [Entry]) -> Bool {
+  progress.size == requirements.size
+    and every at, each in progress {
+      identical(each.requirement, requirements[at]) and every attempt in each.courses {
+        earned.has(attempt) and each.requirement.options.has(attempt.course.code)
+      }
+    }
+    and every at, first in progress {
+      every other, second in progress {
+        at == other
+          or first.requirement.shares
+          or second.requirement.shares
+          or every a in first.courses {
+            every b in second.courses { a.course.code != b.course.code }
+          }
+      }
+    }
+}
+
+spec fn is_complete_by(progress: [Progress], term: Term) -> Bool {
+  every each in progress {
+    each.courses.size == each.requirement.needed
+      and every attempt in each.courses { attempt.term.number <= term.number }
+  }
+}
+
 pub fn Audit.new(entries: [Entry], goal: Degree) -> Audit {
+  claim fills_fairly(result.progress, goal.requirements, result.transcript.earned.values())
+
+  // Nobody is told that they graduate while a requirement is still open.
+  claim if result.outlook is :graduates(term) { is_complete_by(result.progress, term) }
+
   earned = Transcript.new(entries)
   attempts = earned.earned.values()
   progress = progress_of(attempts, goal.requirements)
@@ -34,9 +67,20 @@ pub fn Audit.new(entries: [Entry], goal: Degree) -> Audit {
 }
 
 fn progress_of(attempts: [Entry], requirements: [Requirement]) -> List<Progress> {
+  claim fills_fairly(result, requirements, attempts)
+
   assigned = assignment.assign(attempts.map(attempt => attempt.course.code), requirements)
   var progress = List<Progress>()
   for position, requirement in requirements {
+    invariant progress.size == position
+    invariant every at, each in progress {
+      identical(each.requirement, requirements[at]) and every attempt in each.courses {
+        attempts.has(attempt)
+          and each.requirement.options.has(attempt.course.code)
+          and (each.requirement.shares or assigned.get(attempt.course.code) == at)
+      }
+    }
+
     var courses = attempts.filter(attempt => {
       requirement.options.has(attempt.course.code)
         and (requirement.shares or assigned.get(attempt.course.code) == position)
@@ -51,6 +95,8 @@ fn progress_of(attempts: [Entry], requirements: [Requirement]) -> List<Progress>
 
 // The attempts are in the order of their terms. Any that come after graduation are extras.
 fn graduation(attempts: [Entry], progress: [Progress], credits_needed: Int) -> Term? {
+  claim if result is some(term) { is_complete_by(progress, term) }
+
   if not progress.all(each => each.is_filled()) { return none }
 
   var credits = 0
