@@ -51,6 +51,8 @@ pub fn Term.season(self) -> Season {
   }
 }
 
+pub fn Term.next(self) -> Term? { Term { number: try TermNumber.of(@number + 1) } }
+
 pub type Direction = earlier | later
 
 // Returns the nearest other term that's in one of these seasons, or none at the calendar's end.

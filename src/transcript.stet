@@ -40,7 +40,8 @@ pub fn Transcript.new(entries: [Entry]) -> Transcript {
   transcript
 }
 
-fn Transcript.record(edit self, entry: Entry) {
+// Entries have to be recorded in the order of their terms.
+pub fn Transcript.record(edit self, entry: Entry) {
   if @earned.has(entry.course.code) or not @can_complete(entry) { return }
 
   spec before = @earned

@@ -1,0 +1,91 @@
+// What a failed course does to a plan: it's retaken, and the courses that depend on it slide.
+import ./calendar { Term }
+import ./plan { Entry, Limits, Plan }
+import ./transcript { Transcript }
+
+pub data OutOfCalendar {}
+
+pub OutOfCalendar is Shown {
+  fn text(self) -> Text { "the plan would run past the year 9999" }
+}
+
+// Returns the plan after the entry at `position` is failed. Every entry keeps its position, and the
+// retake comes last, unless another attempt in the plan already earns that course's credit.
+//
+// It goes through the later terms in order. In each, the courses that have lost a prerequisite
+// leave, and wait. Then waiting courses take the room that's left, in the order they were planned.
+pub fn after_failing(original: Plan, position: Size) -> Plan {
+  require position < original.entries.size
+
+  failed = original.entries[position]
+  before = Transcript.new(original.entries)
+  var entries = copy original.entries, waiting = List<Size>()
+  entries[position].status = :failed
+  var so_far = Transcript.new(entries.filter(entry => entry.term <= failed.term))
+  if not Transcript.new(entries).earned.has(failed.course.code) {
+    waiting.push(entries.size)
+    entries.push(retake_of(failed, before))
+  }
+
+  var term = failed.term
+  while not waiting.is_empty() or entries.any(entry => entry.term > term) {
+    term = term.next() else fail OutOfCalendar {}
+    var here = List<Entry>()
+    for at, entry in entries {
+      if entry.term != term { continue }
+      if must_wait(entry, term, before, so_far) { waiting.push(at) } else { here.push(entry) }
+    }
+
+    if not is_over(term, entries) {
+      for at in replace(edit waiting, []) {
+        if must_wait(entries[at], term, before, so_far)
+            or not fits(entries[at], term, here, original.limits) {
+          waiting.push(at)
+        } else {
+          entries[at].term = term
+          here.push(entries[at])
+        }
+      }
+    }
+
+    for entry in here { so_far.record(entry) }
+  }
+
+  Plan { ..original, entries }
+}
+
+// The retake begins in the failed attempt's term, and slides from there like any other course.
+fn retake_of(failed: Entry, before: Transcript) -> Entry {
+  // Someone who was recorded as passing without the prerequisites must have been let in.
+  was_let_in = failed.status is :passed and not before.admits(failed)
+  Entry { course: failed.course, term: failed.term, is_waived: failed.is_waived or was_let_in }
+}
+
+// A course waits only for the prerequisites that it had before the failure. One that the plan never
+// met would never come.
+fn must_wait(entry: Entry, term: Term, before: Transcript, so_far: Transcript) -> Bool {
+  entry.status is :planned
+    and not entry.is_waived
+    and entry.course.prerequisites.any(prerequisite => {
+      before.meets(prerequisite, entry.term) and not so_far.meets(prerequisite, term)
+    })
+}
+
+// A failure doesn't show that a term is over, since it may only be a "what if".
+fn is_over(term: Term, entries: [Entry]) -> Bool {
+  entries.any(entry => entry.status is :passed and entry.term >= term)
+}
+
+// Whether a course can join those that are `here` in a term.
+fn fits(entry: Entry, term: Term, here: [Entry], limits: Limits) -> Bool {
+  course = entry.course
+  if not course.offered.has(term.season()) { return false }
+  if here.any(other => other.course.code == course.code) { return false }
+
+  limit = limits.of(term.season())
+  credits = here.sum(other => Int(other.course.credits)) + course.credits
+  if limit > 0 and credits <= limit { return true }
+
+  // A course that's too heavy for every season gets a term to itself, in the one with most room.
+  here.is_empty() and course.offered.all(season => limits.of(season) <= limit)
+}

@@ -1,0 +1,136 @@
+import random
+import ./calendar { Season }
+import ./fixtures { full_plan, plan_of, random_plan, term }
+
+// Fails the plan's first entry for that course, and lists what moved, and then any retake.
+fn changes(original: Plan, code: Str) -> List<Text> {
+  position = original.entries.find_where(entry => entry.course.code == code) else panic("no {code}")
+  var lines = List<Text>()
+  for at, entry in after_failing(original, position).entries {
+    if original.entries.get(at)?.term != entry.term {
+      lines.push("{entry.course.code} {entry.term}")
+    }
+  }
+
+  lines
+}
+
+test "missing a course that runs only in spring costs a year" {
+  expect changes(full_plan(), "CS 301")
+    == ["CS 370 Fall 2030", "CS 490 Spring 2031", "CS 301 Spring 2030"]
+}
+
+test "a dependent with time to spare stays, and so does an unrelated course" {
+  original = plan_of(["Spring 2027: CS 101", "Summer 2027: ENG 101", "Fall 2027: CS 102"])
+  expect changes(original, "CS 101") == ["CS 101 Summer 2027"]
+}
+
+test "a course stays if it has another way to meet its prerequisite" {
+  original = plan_of(["Spring 2027: MATH 120, MATH 110", "Summer 2027: STAT 200"])
+  expect changes(original, "MATH 120") == ["MATH 120 Fall 2027"]
+}
+
+test "a retake skips a term that's full, or that the student takes off" {
+  var original = plan_of(["Spring 2027: CS 101", "Fall 2027: ENG 101, MATH 110"])
+  original.limits.summer = 0
+  expect changes(original, "CS 101") == ["CS 101 Spring 2028"]
+}
+
+test "a retake takes the room that its dependent leaves" {
+  original = plan_of(["Fall 2027: CS 101", "Spring 2028: CS 102, MATH 120"])
+  expect changes(original, "CS 101") == ["CS 102 Fall 2028", "CS 101 Spring 2028"]
+}
+
+test "a course that's too heavy for any term gets one to itself" {
+  var original = plan_of(["Spring 2027: CS 101", "Fall 2027: ENG 101"])
+  original.limits = Limits { spring: 3, summer: 0, fall: 3 }
+  expect changes(original, "CS 101") == ["CS 101 Spring 2028"]
+}
+
+test "a retake that's already planned is used, and isn't added again" {
+  original = plan_of(["Spring 2027: CS 101", "Fall 2027: CS 102", "Spring 2028: CS 101"])
+  expect changes(original, "CS 101") == ["CS 102 Fall 2028"]
+}
+
+test "failing a course that was passed before changes nothing else" {
+  original = plan_of(["Fall 2027: CS 101", "Spring 2027: CS 101 passed", "Spring 2028: CS 102"])
+  expect changes(original, "CS 101").is_empty()
+}
+
+test "a pass doesn't move, and nothing slides into a term that's over" {
+  original = plan_of(["Spring 2027: CS 101 passed", "Fall 2027: CS 102 passed"])
+  expect changes(original, "CS 101") == ["CS 101 Spring 2028"]
+}
+
+test "a student who was let in without the prerequisites may retake without them" {
+  original = plan_of(["Fall 2027: CS 102 passed", "Spring 2028: CS 201"])
+  expect changes(original, "CS 102") == ["CS 201 Fall 2028", "CS 102 Spring 2028"]
+}
+
+test "a dependent slides even if it lacks another prerequisite" {
+  original = plan_of(["Fall 2027: CS 201 waived", "Spring 2028: CS 301"])
+  expect changes(original, "CS 201") == ["CS 301 Spring 2029", "CS 201 Spring 2028"]
+}
+
+test "a slide past the end of the calendar is refused" {
+  expect after_failing(plan_of(["Fall 9999: CS 101"]), 0) fails OutOfCalendar {}
+}
+
+// Whether the course with this code leads to an entry, however indirectly.
+fn leads_to(code: Str, entry: Entry, entries: [Entry]) -> Bool {
+  entry.course.prerequisites.any(prerequisite => {
+    prerequisite.options.has(code) or entries.any(other => {
+      other.term < entry.term
+        and prerequisite.options.has(other.course.code)
+        and leads_to(code, other, entries)
+    })
+  })
+}
+
+// Whether nothing would be wrong with the plan if an entry were in an earlier term.
+fn could_be_in(earlier: Term, position: Size, revised: Plan) -> Bool {
+  entry = Entry { ..revised.entries[position], term: earlier }
+  workload = revised.workload(earlier)
+  entry.is_offered()
+    and Transcript.new(revised.entries).admits(entry)
+    and not revised.has(entry.course.code, earlier)
+    and workload.limit > 0
+    and workload.credits + entry.course.credits <= workload.limit
+    and revised.entries.all(other => other.status is not :passed or other.term < earlier)
+}
+
+test "a failure loses no credit, and moves only its dependents, no further than it must" (
+  seed: u64,
+) {
+  var rng = random.new(seed)
+  var revised = random_plan(edit rng)
+  for _ in 0..3 {
+    original = copy revised
+    if original.entries.is_empty() { return }
+    position = rng.below(original.entries.size)
+    failed = original.entries[position]
+    revised = after_failing(original, position)
+
+    earned = Transcript.new(revised.entries).earned
+    expect Transcript.new(original.entries).earned.keys().all(code => earned.has(code))
+
+    for at, entry in revised.entries {
+      was = original.entries.get(at)
+      from = was?.term else failed.term
+      if entry.term == from { continue }
+
+      expect entry.term > from and entry.is_offered()
+      if was is some(moved) { expect leads_to(failed.course.code, moved, original.entries) }
+
+      neighbors = revised.entries.filter(other => other.term == entry.term)
+      expect neighbors.count(other => other.course.code == entry.course.code) == 1
+      if revised.workload(entry.term).is_too_heavy() {
+        expect neighbors.size == 1
+        expect entry.course.offered.all(season => revised.limits.of(season) < entry.course.credits)
+      }
+
+      skipped = calendar.terms_between(from, entry.term, copy Season.all)
+      expect not skipped.any(earlier => earlier > from and could_be_in(earlier, at, revised))
+    }
+  }
+}
