@@ -16,6 +16,31 @@ pub OutOfCalendar is Shown {
 // leave, and wait. Then waiting courses take the room that's left, in the order they were planned.
 pub fn after_failing(original: Plan, position: Size) -> Plan {
   require position < original.entries.size
+  claim if succeeds {
+    original.entries.size <= result.entries.size <= original.entries.size + 1
+      and result.limits == original.limits
+  }
+
+  // No course is dropped, and no other grade changes.
+  claim if succeeds {
+    every at, was in original.entries {
+      result.entries[at].course == was.course
+        and result.entries[at].status == if at == position { :failed } else { was.status }
+    }
+  }
+
+  // Only a planned course moves, and only forward, into a term when it's offered.
+  claim if succeeds {
+    every at, was in original.entries {
+      result.entries[at].term == was.term or has_slid(result.entries[at], was.term)
+    }
+  }
+
+  // The same goes for the retake.
+  claim if succeeds and result.entries.get(original.entries.size) is some(retake) {
+    retake.course == original.entries[position].course
+      and has_slid(retake, original.entries[position].term)
+  }
 
   failed = original.entries[position]
   before = Transcript.new(original.entries)
@@ -27,17 +52,35 @@ pub fn after_failing(original: Plan, position: Size) -> Plan {
     entries.push(retake_of(failed, before))
   }
 
+  spec start = entries
   var term = failed.term
   while not waiting.is_empty() or entries.any(entry => entry.term > term) {
+    invariant only_slid(start, entries) and can_slide(waiting, start, term)
+    invariant term.number >= failed.term.number
+    invariant every at in original.entries.size..entries.size {
+      waiting.has(at) or entries[at].term != failed.term
+    }
+
     term = term.next() else fail OutOfCalendar {}
     var here = List<Entry>()
     for at, entry in entries {
+      invariant can_slide(waiting, start, term)
+      invariant every other in original.entries.size..entries.size {
+        waiting.has(other) or entries[other].term != failed.term
+      }
+
       if entry.term != term { continue }
       if must_wait(entry, term, before, so_far) { waiting.push(at) } else { here.push(entry) }
     }
 
     if not is_over(term, entries) {
-      for at in replace(edit waiting, []) {
+      queue = replace(edit waiting, [])
+      for turn, at in queue {
+        invariant only_slid(start, entries) and can_slide(waiting, start, term)
+        invariant every other in original.entries.size..entries.size {
+          waiting.has(other) or queue[turn..].has(other) or entries[other].term != failed.term
+        }
+
         if must_wait(entries[at], term, before, so_far)
             or not fits(entries[at], term, here, original.limits) {
           waiting.push(at)
@@ -52,6 +95,26 @@ pub fn after_failing(original: Plan, position: Size) -> Plan {
   }
 
   Plan { ..original, entries }
+}
+
+spec fn has_slid(entry: Entry, from: Term) -> Bool {
+  entry.status is :planned
+    and entry.term.number > from.number
+    and entry.course.offered.has(entry.term.season())
+}
+
+spec fn only_slid(start: [Entry], entries: [Entry]) -> Bool {
+  entries.size == start.size and every at, was in start {
+    entries[at].course == was.course
+      and entries[at].status == was.status
+      and (entries[at].term == was.term or has_slid(entries[at], was.term))
+  }
+}
+
+spec fn can_slide(waiting: [Size], start: [Entry], term: Term) -> Bool {
+  every at in waiting {
+    at < start.size and start[at].status is :planned and start[at].term.number <= term.number
+  }
 }
 
 // The retake begins in the failed attempt's term, and slides from there like any other course.
