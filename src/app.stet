@@ -1,10 +1,55 @@
 // The state of the interface, and what the adviser can do to it. There are no ports here.
-import ./calendar { Direction, Season, Term }
+import ./audit { Audit }
+import ./calendar { Direction, Season, Seasons, Term }
+import ./catalog { Catalog }
+import ./degree { Degree }
+import ./plan { Entry, Plan }
 
-pub data App { term: Term }
+// The cursor is on a course of `term`, or on the empty cell after its last one.
+pub data Cursor { term: Term, column: Size = 0 }
 
-pub fn App.new(today: Term) -> App { App { term: today } }
+pub type App {
+  pub readonly courses: Frozen<Catalog>,
+  pub readonly goal: Frozen<Degree>,
+  pub readonly plan: Frozen<Plan>,
+  pub readonly audit: Frozen<Audit>,
+  pub readonly cursor: Cursor,
+}
+
+// The cursor begins at the first course that's still to come.
+pub fn App.new(take courses: Catalog, take goal: Degree, take start: Plan, today: Term) -> App {
+  planned = start.entries.filter(entry => entry.status is :planned)
+  term = planned.map(entry => entry.term).min() else today.or_next_in(courses.seasons)
+  App {
+    audit: Frozen.of(Audit.new(start.entries, goal)),
+    courses: Frozen.of(courses),
+    goal: Frozen.of(goal),
+    plan: Frozen.of(start),
+    cursor: Cursor { term },
+  }
+}
+
+// The table has rows for the seasons that the university teaches in, and any other that's in use.
+pub fn App.seasons(self) -> Seasons {
+  Season.all.filter(season => {
+    @courses.seasons.has(season)
+      or @cursor.term.season() == season
+      or @plan.entries.any(entry => entry.term.season() == season)
+  })
+}
+
+pub fn App.selected_position(self) -> Size? { @plan.positions_in(@cursor.term).get(@cursor.column) }
+pub fn App.selected(self) -> Entry? { @plan.entries[try @selected_position()] }
 
 pub fn App.select_term(edit self, direction: Direction) {
-  if @term.step(direction, copy Season.all) is some(next) { @term = next }
+  term = @cursor.term.step(direction, @seasons()) else return
+  @cursor = Cursor { term, column: min(@cursor.column, @plan.positions_in(term).size) }
+}
+
+pub fn App.select_left(edit self) {
+  if @cursor.column > 0 { @cursor.column -= 1 }
+}
+
+pub fn App.select_right(edit self) {
+  if @selected_position() is not none { @cursor.column += 1 }
 }

@@ -66,6 +66,11 @@ pub fn Term.step(self, direction: Direction, seasons: Seasons) -> Term? {
   panic("every season comes once a year")
 }
 
+// Returns this term if it's in one of these seasons, or else the next that is.
+pub fn Term.or_next_in(self, seasons: Seasons) -> Term {
+  if seasons.has(@season()) { self } else { @step(:later, seasons) else self }
+}
+
 // Lists the terms from `first` to `last`, including both, that are in one of these seasons.
 pub fn terms_between(first: Term, last: Term, seasons: Seasons) -> List<Term> {
   var terms = List<Term>()

@@ -1,37 +1,71 @@
-// These tests run the real main on a fake terminal. Time is simulated, so waiting takes no time.
-import sockets { FakeSignals }
-import system { FakeEnv, FakeLog, FakeStdin, FakeStdout }
-import unix { FakeTerminal }
+// These tests run the real main on a simulated machine.
+import extra/tui
+import server/scenarios {
+  CommandResult, HostProcess, becomes_true, run_command, start_command, write_file,
+}
+import ./fixtures { catalog_file, degree_file }
 
-with Env = FakeEnv.new(),
-  Log = FakeLog.new(),
-  Signals = FakeSignals.new(),
-  Stdin = FakeStdin { input: [], stays_open: true },
-  Stdout, Console = FakeStdout.new(),
-  Terminal = FakeTerminal.new()
+const files = "catalog.json degree.json"
 
-test "q quits, and the terminal is put back" {
-  // If the q were lost, the program would rightly keep running.
-  run_as_written()
-  Stdin.after(2s, "q")
-  expect main() == 0 and Terminal.mode is :normal
-  expect Stdout.out.contains("Terms")
+fn with_machine(scene: fn()) {
+  inputs: List<(Str, [u8])> = [("catalog.json", catalog_file), ("degree.json", degree_file)]
+  scenarios.run(main, autostart: false, files: inputs, scene)
 }
 
-test "Ctrl-C isn't a success" {
-  run_as_written()
-  Stdin.after(1s, "\x03")
-  expect main() == 130
+fn screen(process: HostProcess) -> Text {
+  var pane = tui.Pane.new(80, 24, 0)
+  _ = pane.push(process.terminal_output().bytes)
+  pane.frame(0).text()
 }
 
-test "the terminal is put back after SIGTERM" {
-  run_as_written()  // If the signal were lost, the program would rightly keep running.
-  Signals.after(1s, :term)
-  _ = main()
-  expect Terminal.mode is :normal and Signals.exit_signal == :term
+// Types the keys, and waits for the screen to show the text.
+fn press(process: HostProcess, keys: Str, expected: Str) {
+  process.type_text(keys)
+  expect becomes_true(1s, () => screen(process).contains(expected))
 }
 
-test "it says so if there's no terminal" {
-  Terminal.attached = false
-  expect main() == 1 and Log.lines.any(line => line.contains("can't use the terminal"))
+fn start(arguments: Str = files) -> HostProcess {
+  process = start_command(arguments, has_terminal: true)
+  press(process, "", "Requirements")
+  process
+}
+
+test "q quits, and Ctrl-C isn't a success" with scenarios {
+  with_machine(() => {
+    (key, code) = each(("q", 0), ("\x03", 130))
+    process = start()
+    process.type_text(key)
+    expect process.wait_for_exit(1s) == code
+    expect not screen(process).contains("Requirements")
+  })
+}
+
+test "the terminal is put back after SIGTERM" with scenarios {
+  with_machine(() => {
+    process = start()
+    process.signal(:term)
+    expect process.wait_for_exit(1s) == 143
+    expect not screen(process).contains("Requirements")
+  })
+}
+
+test "it says so if there's no terminal" with scenarios {
+  with_machine(() => {
+    result = run_command(files)
+    expect result.exit_code == 1 and result.stderr.contains("can't use the terminal")
+  })
+}
+
+test "it names the file that's missing or wrong" with scenarios {
+  with_machine(() => {
+    write_file("degree.json", degree_file.replace("CS 490", "CS 499"))
+    expect run_command(files) == CommandResult {
+      exit_code: 1,
+      stderr: "terms: degree.json: Core names CS 499, which isn't in the catalog\n",
+    }
+
+    scenarios.remove_file("catalog.json")
+    expect run_command(files)
+      == CommandResult { exit_code: 1, stderr: "terms: \"catalog.json\": no such file or folder\n" }
+  })
 }

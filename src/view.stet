@@ -1,20 +1,84 @@
 // What the screen shows, and what each key does.
 import extra/term_ui as ui
-import extra/tui { Style }
+import extra/tui { Run, Style }
 import ./app { App }
-import ./calendar { Season }
+import ./audit { Progress }
+import ./findings
+import ./styles { muted, show_finding, style_of }
+import ./table_view
 
 pub fn show(edit app: App) {
-  ui.panel("Terms", height: :fill, () => ui.with_size((_, height) => {
-    var term = app.term
-    for _ in 0..height {
-      ui.label("{term}", style: Style { reverse: term == app.term })
-      term = term.step(:later, copy Season.all) else break
-    }
-  }))
+  title_line(app)
+  ui.row(height: :fill, () => {
+    ui.panel("Terms", width: :fill, height: :fill, () => table_view.show(app))
+    requirements(app)
+  })
 
+  details(app)
+  ui.key_help()
+  handle_keys(edit app)
+}
+
+fn handle_keys(edit app: App) {
   if ui.is_pressed(:up) { app.select_term(:earlier) }
   if ui.is_pressed(:down) { app.select_term(:later) }
+  if ui.is_pressed(:left) { app.select_left() }
+  if ui.is_pressed(:right) { app.select_right() }
   if ui.is_pressed(:char('q'), help: "quit") { ui.quit() }
-  ui.key_help()
+}
+
+fn title_line(app: App) {
+  outlook = findings.outlook(app.audit)
+  ui.row(gap: 2, padding: (1, 0), () => {
+    ui.label(app.goal.name, style: Style { bold: true }, width: :fill)
+    ui.label(outlook.text, style: Style { ..style_of(outlook.tone), bold: true })
+  })
+}
+
+// The gaps come first, so that they're in view however long the list is.
+fn requirements(app: App) {
+  progress = app.audit.progress.sorted_by(each => each.is_filled())
+  filled = progress.count(each => each.is_filled())
+  ui.panel("Requirements {filled}/{progress.size}", width: :percent(35), height: :fill, () => {
+    ui.label(
+      "{app.audit.transcript.credits()} of {app.audit.credits_needed} credits",
+      style: style_of(if app.audit.credits_short() == 0 { :good } else { :warning }),
+    )
+    ui.scroll_list("requirements", progress.size, takes_focus: false, at => {
+      requirement_line(progress[at])
+    })
+  })
+}
+
+fn requirement_line(progress: Progress) {
+  count = Run {
+    text: "{progress.courses.size}/{progress.requirement.needed} ",
+    style: style_of(if progress.is_filled() { :good } else { :warning }),
+  }
+
+  // A requirement for one named course has no need to name it again.
+  codes = progress.courses
+    .map(entry => entry.course.code)
+    .filter(code => { not progress.requirement.name.ends_with(code) })
+
+  name = Run { text: progress.requirement.name }
+  ui.styled_text([count, name, Run { text: "  {codes.join(", ")}", style: muted }], wraps: false)
+}
+
+fn details(app: App) {
+  entry = app.selected()
+  title = if entry?.course is some(course) {
+    "{course.code} {course.title}"
+  } else {
+    "{app.cursor.term}"
+  }
+
+  ui.panel(title, height: :fixed(6), () => {
+    if entry is some(selected) {
+      ui.label(findings.course_summary(selected.course))
+      show_finding(findings.standing(selected, app.audit))
+    }
+
+    show_finding(findings.workload(app.cursor.term, app.plan))
+  })
 }

@@ -1,0 +1,76 @@
+// Says in words what the checks found, for both the screen and the printout.
+import ./audit { Audit }
+import ./calendar { Term }
+import ./catalog { Course }
+import ./plan { Entry, Plan }
+import ./transcript { Obstacle }
+
+pub type Tone = good | neutral | warning | bad
+pub data Finding { tone: Tone, text: Text }
+
+pub fn course_summary(course: Course) -> Text {
+  needs = course.prerequisites.map(prerequisite => "{prerequisite}").join("; ")
+  "{course.credits.with_noun("credit", "credits")}. Offered in {calendar.describe(course.offered)}."
+    + if needs.is_empty() { "" } else { " After {needs}." }
+}
+
+pub fn obstacle_text(course: Course, obstacle: Obstacle) -> Text {
+  match obstacle {
+    :not_offered => "Runs only in {calendar.describe(course.offered)}."
+    :lacks(prerequisite) => "Needs {prerequisite} first."
+  }
+}
+
+// Says what an entry does for the student, or why it does nothing.
+pub fn standing(entry: Entry, result: Audit) -> Finding {
+  match result.transcript.standing(entry) {
+    :earns_credit => {
+      uses = result.uses_of(entry.course.code)
+      if uses.is_empty() {
+        return Finding { tone: :neutral, text: "Counts toward total credits only." }
+      }
+
+      Finding { tone: :good, text: "Counts toward {uses.join(" and ")}." }
+    }
+    :failed => Finding { tone: :bad, text: "Failed, so it earns no credit." }
+    :repeats(first) => Finding { tone: :neutral, text: "Repeats {first}, so it earns no credit." }
+    :blocked(obstacles) => Finding {
+      tone: :warning,
+      text: obstacles.map(obstacle => obstacle_text(entry.course, obstacle)).join(" "),
+    }
+  }
+}
+
+pub fn workload(term: Term, current: Plan) -> Finding {
+  load = current.workload(term)
+  credits = load.credits.with_noun("credit", "credits")
+  if load.is_too_heavy() {
+    Finding { tone: :warning, text: "{term} has {credits}, over the limit of {load.limit}." }
+  } else {
+    Finding { tone: :neutral, text: "{term} has {credits}, within the limit of {load.limit}." }
+  }
+}
+
+// Names the courses that count toward other requirements after a change than they did before it.
+pub fn reassignments(before: Audit, after: Audit) -> List<Finding> {
+  var found = List<Finding>()
+  for code, _ in after.transcript.earned {
+    uses = after.uses_of(code)
+    if before.transcript.earned.has(code) and uses != before.uses_of(code) {
+      target = if uses.is_empty() { "total credits only" } else { uses.join(" and ") }
+      found.push(Finding { tone: :neutral, text: "{code} then counts toward {target}." })
+    }
+  }
+
+  found
+}
+
+pub fn outlook(result: Audit) -> Finding {
+  match result.outlook {
+    :graduates(term) => Finding { tone: :good, text: "Graduates in {term}" }
+    :has_gaps(_) => Finding {
+      tone: :warning,
+      text: "No graduation yet: {result.gap_count().with_noun("gap", "gaps")}",
+    }
+  }
+}

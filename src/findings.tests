@@ -1,0 +1,40 @@
+import ./fixtures { full_plan, plan_of, sample_degree, term }
+
+fn audit_of(current: Plan) -> Audit { Audit.new(current.entries, sample_degree()) }
+
+fn last_standing(rows: [Str]) -> Text {
+  current = plan_of(rows)
+  standing(current.entries[current.entries.size - 1], audit_of(current)).text
+}
+
+test "an entry says what it counts toward, or why it doesn't" {
+  expect last_standing(["Fall 2027: PHIL 210 waived"])
+    == "Counts toward Humanities and Writing intensive."
+  expect last_standing([
+    "Summer 2027: ART 105, HIST 120",
+    "Fall 2027: MATH 120, MATH 110",
+    "Spring 2028: PHIL 150",
+  ]) == "Counts toward total credits only."
+  expect last_standing(["Spring 2027: CS 370"])
+    == "Runs only in fall. Needs CS 301 first. Needs STAT 200 or MATH 220 first."
+  expect last_standing(["Spring 2027: CS 101", "Fall 2027: CS 101"])
+    == "Repeats Spring 2027, so it earns no credit."
+}
+
+test "a workload is a warning only above its limit" {
+  current = plan_of(["Spring 2027: CS 101, MATH 120", "Fall 2027: ART 105, ENG 101, HIST 120"])
+  expect workload(term("Spring 2027"), current).tone == :neutral
+  expect workload(term("Fall 2027"), current)
+    == Finding { tone: :warning, text: "Fall 2027 has 9 credits, over the limit of 8." }
+}
+
+test "a reassignment is named" {
+  rows = ["Spring 2027: PHIL 150, MATH 110", "Fall 2027: MATH 120"]
+  found = reassignments(audit_of(plan_of(rows[..1])), audit_of(plan_of(rows)))
+  expect found.map(each => each.text) == ["PHIL 150 then counts toward Humanities."]
+}
+
+test "only a plan with no gaps has a graduation" {
+  expect outlook(audit_of(full_plan())).text == "Graduates in Spring 2030"
+  expect outlook(audit_of(Plan {})).text == "No graduation yet: 15 gaps"
+}
