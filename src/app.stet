@@ -8,13 +8,26 @@ import ./plan { Entry, Plan }
 // The cursor is on a course of `term`, or on the empty cell after its last one.
 pub data Cursor { term: Term, column: Size = 0 }
 
+// What's been typed in the dialog for a new entry, and which of its matches is chosen.
+pub data Draft { typed: Text = "", choice: Size = 0 }
+
+pub type Dialog = add(Draft)
+
+type Version { plan: Frozen<Plan>, cursor: Cursor }
+
 pub type App {
   pub readonly courses: Frozen<Catalog>,
   pub readonly goal: Frozen<Degree>,
   pub readonly plan: Frozen<Plan>,
   pub readonly audit: Frozen<Audit>,
   pub readonly cursor: Cursor,
+  pub dialog: Dialog? = none,
+  // Says why the last key did nothing.
+  pub notice: Text = "",
+  earlier_versions: List<Version> = [],
 }
+  // The checks on the screen are never out of date.
+  claim identical(@audit.value, Audit.new(@plan.entries, @goal.value))
 
 // The cursor begins at the first course that's still to come.
 pub fn App.new(take courses: Catalog, take goal: Degree, take start: Plan, today: Term) -> App {
@@ -52,4 +65,43 @@ pub fn App.select_left(edit self) {
 
 pub fn App.select_right(edit self) {
   if @selected_position() is not none { @cursor.column += 1 }
+}
+
+fn App.select(edit self, position: Size) {
+  term = @plan.entries[position].term
+  @cursor = Cursor { term, column: @plan.entries[..position].count(entry => entry.term == term) }
+}
+
+fn App.show(edit self, take shown: Frozen<Plan>) {
+  @audit = Frozen.of(Audit.new(shown.entries, @goal.value))
+  @plan = shown
+}
+
+// Every change to the plan goes through here, so that it can be undone.
+fn App.change_to(edit self, take revised: Plan) {
+  @earlier_versions.push(Version { plan: @plan, cursor: @cursor })
+  @show(Frozen.of(revised))
+}
+
+pub fn App.undo(edit self) {
+  version = @earlier_versions.pop() else return @refuse("There's nothing to undo.")
+  @show(version.plan)
+  @cursor = version.cursor
+}
+
+fn App.refuse(edit self, reason: Str) { @notice = reason }
+
+pub fn App.add(edit self, entry: Entry) {
+  var revised = copy @plan.value
+  revised.add(entry) catch e { return @refuse("{e}.") }
+  @change_to(revised)
+  @select(@plan.entries.size - 1)
+  @dialog = none
+}
+
+pub fn App.remove(edit self) {
+  position = @selected_position() else return
+  var revised = copy @plan.value
+  _ = revised.entries.remove(position)
+  @change_to(revised)
 }

@@ -70,7 +70,7 @@ fn Transcript.can_complete(self, entry: Entry) -> Bool {
   }
 }
 
-fn Transcript.obstacles(self, entry: Entry) -> List<Obstacle> {
+pub fn Transcript.obstacles(self, entry: Entry) -> List<Obstacle> {
   var obstacles = List<Obstacle>()
   if not entry.is_offered() { obstacles.push(:not_offered) }
   for prerequisite in entry.course.prerequisites {

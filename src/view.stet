@@ -1,7 +1,8 @@
 // What the screen shows, and what each key does.
 import extra/term_ui as ui
 import extra/tui { Run, Style }
-import ./app { App }
+import ./add_view
+import ./app { App, Draft }
 import ./audit { Progress }
 import ./findings
 import ./styles { muted, show_finding, style_of }
@@ -15,8 +16,26 @@ pub fn show(edit app: App) {
   })
 
   details(app)
-  ui.key_help()
+  status_line(edit app)
   handle_keys(edit app)
+  match app.dialog {
+    none => {}
+    some(:add(draft)) => add_view.show(edit app, draft)
+  }
+}
+
+fn status_line(edit app: App) {
+  if app.notice.is_empty() {
+    ui.key_help()
+  } else {
+    ui.label(app.notice, style: style_of(:warning))
+  }
+
+  // Any key clears the notice, and then does its own job.
+  ui.intercept_keys(_ => {
+    app.notice.clear()
+    false
+  })
 }
 
 fn handle_keys(edit app: App) {
@@ -24,6 +43,9 @@ fn handle_keys(edit app: App) {
   if ui.is_pressed(:down) { app.select_term(:later) }
   if ui.is_pressed(:left) { app.select_left() }
   if ui.is_pressed(:right) { app.select_right() }
+  if ui.is_pressed(:char('a'), help: "add") or ui.is_pressed(:enter) { app.dialog = :add(Draft {}) }
+  if ui.is_pressed(:char('d'), help: "delete") or ui.is_pressed(:delete) { app.remove() }
+  if ui.is_pressed(:char('u'), help: "undo") { app.undo() }
   if ui.is_pressed(:char('q'), help: "quit") { ui.quit() }
 }
 

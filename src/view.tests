@@ -7,6 +7,7 @@ const up = "\x1b[A"
 const down = "\x1b[B"
 const right = "\x1b[C"
 const left = "\x1b[D"
+const escape = "\x1b"
 const page_down = "\x1b[6~"
 
 type Screen { app: App, session: ui.Session }
@@ -76,4 +77,61 @@ test "the table scrolls both ways to keep the cursor in view" {
 test "a screen of any size can be drawn" (columns: u8, rows: u8) {
   var screen = open(full_plan(), size: (Int(columns), Int(rows)))
   _ = screen.press(right + down)
+}
+
+test "a course is checked while it's typed, and added by Enter" {
+  var screen = open(plan_of(["Spring 2027: CS 101, MATH 110"]))
+  text = screen.press("acs102")
+  expect text.contains("Needs CS 101 first.") and text.contains("11 credits, over the limit of 8.")
+
+  _ = screen.press(escape)
+  expect screen.press(down + down + "acs102").contains("Counts toward Core CS 102.")
+  expect screen.selection_after("\r") == "CS 102"
+  expect screen.app.plan.value == plan_of(["Spring 2027: CS 101, MATH 110", "Fall 2027: CS 102"])
+}
+
+test "the dialog says which course would be reassigned" {
+  var screen = open(plan_of(["Spring 2027: PHIL 150, MATH 110"]))
+  expect screen.press(down + down + "acalc").contains("PHIL 150 then counts toward Humanities.")
+}
+
+test "the arrows choose among the matches, and typing goes back to the best" {
+  var screen = open(Plan {})
+  _ = screen.press("amath" + down + "\r" + "ac" + down + down + "s 10\r")
+  expect screen.app.plan.value == plan_of(["Spring 2027: MATH 120, CS 101"])
+}
+
+test "a course that's unknown, or already in the term, isn't added" {
+  start = plan_of(["Spring 2027: CS 101"])
+  (typed, reason) = each(("cs999", "No course in the catalog"), ("cs101", "CS 101 is already in"))
+  var screen = open(start)
+  expect screen.press("a{typed}\r").contains(reason) and screen.app.plan.value == start
+}
+
+test "undo takes back each change in turn" {
+  start = plan_of(["Spring 2027: CS 101", "Fall 2027: CS 102"])
+  var screen = open(start)
+  expect screen.press("d").contains("!CS 102")
+  _ = screen.press(down + "aeng101\r")
+  expect screen.selection_after("uu") == "CS 101" and screen.app.plan.value == start
+  expect screen.press("u").contains("There's nothing to undo.")
+  expect not screen.press(down).contains("There's nothing to undo.")
+}
+
+test "whatever keys are pressed, the cursor is in the table and undo leads back" (
+  choices: List<u8>,
+) {
+  start = plan_of(["Spring 2027: CS 101, MATH 110", "Fall 2027: CS 102, MATH 210"])
+  var screen = open(start)
+  _ = screen.draw()
+  keys = choices.first_items(40)
+  for choice in keys {
+    events = screen.session.active_events()
+    screen.session.send_event(events[choice % events.size])
+    _ = screen.draw()
+    expect screen.app.cursor.column <= screen.app.plan.positions_in(screen.app.cursor.term).size
+  }
+
+  for _ in keys { screen.app.undo() }
+  expect screen.app.plan.value == start
 }
