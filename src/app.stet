@@ -1,7 +1,7 @@
 // The state of the interface, and what the adviser can do to it. There are no ports here.
 import ./audit { Audit }
 import ./calendar { Direction, Season, Seasons, Term }
-import ./catalog { Catalog }
+import ./catalog { Catalog, Credits }
 import ./degree { Degree }
 import ./plan { Entry, Plan }
 
@@ -11,7 +11,7 @@ pub data Cursor { term: Term, column: Size = 0 }
 // What's been typed in the dialog for a new entry, and which of its matches is chosen.
 pub data Draft { typed: Text = "", choice: Size = 0 }
 
-pub type Dialog = add(Draft)
+pub type Dialog = add(Draft) | help
 
 type Version { plan: Frozen<Plan>, cursor: Cursor }
 
@@ -99,9 +99,46 @@ pub fn App.add(edit self, entry: Entry) {
   @dialog = none
 }
 
-pub fn App.remove(edit self) {
-  position = @selected_position() else return
+fn App.edit_selected(edit self, change: fn(edit Plan, Size)) {
+  position = @selected_position() else return @refuse("Move to a course first.")
   var revised = copy @plan.value
-  _ = revised.entries.remove(position)
+  change(edit revised, position)
+  @change_to(revised)
+}
+
+pub fn App.remove(edit self) {
+  @edit_selected((edit revised, position) => { _ = revised.entries.remove(position) })
+}
+
+pub fn App.toggle_passed(edit self) {
+  @edit_selected((edit revised, position) => {
+    edit entry = revised.entries[position]
+    entry.status = if entry.status is :passed { :planned } else { :passed }
+  })
+}
+
+pub fn App.toggle_waiver(edit self) {
+  @edit_selected((edit revised, position) => {
+    edit entry = revised.entries[position]
+    entry.is_waived = not entry.is_waived
+  })
+}
+
+// Moves the selected course, and nothing else, to the nearest term that offers it.
+pub fn App.move(edit self, direction: Direction) {
+  position = @selected_position() else return @refuse("Move to a course first.")
+  var revised = copy @plan.value
+  term = @cursor.term.step(direction, revised.entries[position].course.offered)
+    else return @refuse("The calendar ends here.")
+  revised.move(position, term) catch e { return @refuse("{e}.") }
+  @change_to(revised)
+  @select(position)
+}
+
+// Changes the limit for every term of the cursor's season.
+pub fn App.change_limit(edit self, credits: Int) {
+  var revised = copy @plan.value
+  edit limit = revised.limits.of(@cursor.term.season())
+  limit = Credits.of(limit + credits) else return @refuse("The limit can't go any further.")
   @change_to(revised)
 }

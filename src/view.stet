@@ -8,6 +8,22 @@ import ./findings
 import ./styles { muted, show_finding, style_of }
 import ./table_view
 
+const help_text = """
+  arrows     move around the table
+  a, Enter   add a course to this term
+  d, Delete  delete this course
+  c          mark it completed, or planned again
+  w          waive its prerequisites, or stop waiving them
+  < >        move it to an earlier or later term that offers it
+  + -        change the limit on credits for this season
+  PgUp PgDn  scroll the requirements
+  u          undo
+  q          quit
+
+  ✓ completed   ✗ failed   = repeated, so no more credit
+  ! can't be taken then, or too many credits   * graduation
+  """
+
 pub fn show(edit app: App) {
   title_line(app)
   ui.row(height: :fill, () => {
@@ -21,6 +37,7 @@ pub fn show(edit app: App) {
   match app.dialog {
     none => {}
     some(:add(draft)) => add_view.show(edit app, draft)
+    some(:help) => help_dialog(edit app)
   }
 }
 
@@ -44,8 +61,15 @@ fn handle_keys(edit app: App) {
   if ui.is_pressed(:left) { app.select_left() }
   if ui.is_pressed(:right) { app.select_right() }
   if ui.is_pressed(:char('a'), help: "add") or ui.is_pressed(:enter) { app.dialog = :add(Draft {}) }
+  if ui.is_pressed(:char('c'), help: "completed") { app.toggle_passed() }
+  if ui.is_pressed(:char('w')) { app.toggle_waiver() }
+  if ui.is_pressed(:char('<')) { app.move(:earlier) }
+  if ui.is_pressed(:char('>')) { app.move(:later) }
+  if ui.is_pressed(:char('+')) or ui.is_pressed(:char('=')) { app.change_limit(1) }
+  if ui.is_pressed(:char('-')) { app.change_limit(-1) }
   if ui.is_pressed(:char('d'), help: "delete") or ui.is_pressed(:delete) { app.remove() }
   if ui.is_pressed(:char('u'), help: "undo") { app.undo() }
+  if ui.is_pressed(:char('?'), help: "help") { app.dialog = :help }
   if ui.is_pressed(:char('q'), help: "quit") { ui.quit() }
 }
 
@@ -97,10 +121,24 @@ fn details(app: App) {
 
   ui.panel(title, height: :fixed(6), () => {
     if entry is some(selected) {
-      ui.label(findings.course_summary(selected.course))
+      waiver = if selected.is_waived { " Prerequisites waived." } else { "" }
+      ui.label(findings.course_summary(selected.course) + waiver)
       show_finding(findings.standing(selected, app.audit))
     }
 
     show_finding(findings.workload(app.cursor.term, app.plan))
   })
+}
+
+fn help_dialog(edit app: App) {
+  ui.dialog("help", "Keys", width: :fixed(68), () => {
+    for line in help_text.lines() { ui.label(line) }
+    close_key(edit app)
+  })
+}
+
+fn close_key(edit app: App) {
+  ui.separator()
+  if ui.is_pressed(:escape, help: "close") or ui.is_pressed(:enter) { app.dialog = none }
+  ui.key_help()
 }

@@ -108,6 +108,36 @@ test "a course that's unknown, or already in the term, isn't added" {
   expect screen.press("a{typed}\r").contains(reason) and screen.app.plan.value == start
 }
 
+test "c marks a course completed, and w waives its prerequisites" {
+  var screen = open(plan_of(["Spring 2027: CS 102"]))
+  expect screen.selection_after("c") == "✓CS 102"
+  expect screen.selection_after("c") == "!CS 102"
+  expect screen.selection_after("w") == "CS 102" and screen.press("").contains("waived")
+  expect screen.press(right + "c").contains("Move to a course first.")
+}
+
+test "a course is moved only to a term that offers it, and the cursor follows" {
+  var screen =
+    open(plan_of(["Spring 2027: PHIL 150", "Spring 2028: CS 101", "Spring 2029: PHIL 150"]))
+  expect screen.selection_after(">") == "PHIL 150" and screen.app.cursor.term == term("Spring 2028")
+  expect screen.press(">").contains("PHIL 150 is already in Spring 2029.")
+  expect screen.selection_after("<<") == "PHIL 150"
+    and screen.app.cursor.term == term("Spring 2026")
+}
+
+test "+ and - change the limit for one season" {
+  var screen = open(Plan {})
+  text = screen.press("+" + down + "-".repeat(9))
+  expect text.contains("Spring 2028   0/9") and text.contains("Summer 2028   0/0")
+  expect text.contains("Fall 2028     0/8") and text.contains("The limit can't go any further.")
+}
+
+test "? lists the keys" {
+  var screen = open(Plan {})
+  expect screen.press("?").contains("waive its prerequisites")
+  expect not screen.press(escape).contains("waive its prerequisites")
+}
+
 test "undo takes back each change in turn" {
   start = plan_of(["Spring 2027: CS 101", "Fall 2027: CS 102"])
   var screen = open(start)
