@@ -3,7 +3,9 @@ import ./audit { Audit }
 import ./calendar { Direction, Season, Seasons, Term }
 import ./catalog { Catalog, Credits }
 import ./degree { Degree }
+import ./outlook { Setback }
 import ./plan { Entry, Plan }
+import ./slide
 
 // The cursor is on a course of `term`, or on the empty cell after its last one.
 pub data Cursor { term: Term, column: Size = 0 }
@@ -11,7 +13,11 @@ pub data Cursor { term: Term, column: Size = 0 }
 // What's been typed in the dialog for a new entry, and which of its matches is chosen.
 pub data Draft { typed: Text = "", choice: Size = 0 }
 
-pub type Dialog = add(Draft) | help
+// `failure` reports on the course that was just failed, which is the selected one.
+pub type Dialog = add(Draft) | help | failure
+
+// An entry that a failure moved. The retake is new, so it has no term that it came from.
+pub data Move { position: Size, from: Term? }
 
 type Version { plan: Frozen<Plan>, cursor: Cursor }
 
@@ -21,6 +27,8 @@ pub type App {
   pub readonly plan: Frozen<Plan>,
   pub readonly audit: Frozen<Audit>,
   pub readonly cursor: Cursor,
+  // These last until the plan's next change.
+  pub readonly moves: List<Move> = [],
   pub dialog: Dialog? = none,
   // Says why the last key did nothing.
   pub notice: Text = "",
@@ -75,6 +83,7 @@ fn App.select(edit self, position: Size) {
 fn App.show(edit self, take shown: Frozen<Plan>) {
   @audit = Frozen.of(Audit.new(shown.entries, @goal.value))
   @plan = shown
+  @moves.clear()
 }
 
 // Every change to the plan goes through here, so that it can be undone.
@@ -114,6 +123,7 @@ pub fn App.toggle_passed(edit self) {
   @edit_selected((edit revised, position) => {
     edit entry = revised.entries[position]
     entry.status = if entry.status is :passed { :planned } else { :passed }
+    entry.setback = none
   })
 }
 
@@ -141,4 +151,31 @@ pub fn App.change_limit(edit self, credits: Int) {
   edit limit = revised.limits.of(@cursor.term.season())
   limit = Credits.of(limit + credits) else return @refuse("The limit can't go any further.")
   @change_to(revised)
+}
+
+// Returns the plan as it would be if this entry were failed, with the setback noted on the entry.
+pub fn App.if_failed(self, position: Size) -> Plan {
+  var revised = slide.after_failing(@plan.value, position)
+  after = Audit.new(revised.entries, @goal.value).outlook
+  revised.entries[position].setback = Setback { before: @audit.outlook, after }
+  revised
+}
+
+pub fn App.mark_failed(edit self) {
+  position = @selected_position() else return @refuse("Move to a course first.")
+  if @plan.entries[position].status is :failed {
+    return @refuse("That's already marked as failed.")
+  }
+
+  revised = @if_failed(position) catch e { return @refuse("It can't be retaken, since {e}.") }
+
+  var moves = List<Move>()
+  for at, entry in revised.entries {
+    from = @plan.entries.get(at)?.term
+    if from != entry.term { moves.push(Move { position: at, from }) }
+  }
+
+  @change_to(revised)
+  @moves = moves.sorted_by(move => @plan.entries[move.position].term.number)
+  @dialog = :failure
 }

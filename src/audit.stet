@@ -2,15 +2,13 @@
 import ./assignment
 import ./calendar { Term }
 import ./degree { Degree, Requirement }
+import ./outlook { Outlook }
 import ./plan { Entry }
 import ./transcript { Transcript }
 
 pub data Progress { requirement: Requirement, courses: List<Entry> }
 
 pub fn Progress.is_filled(self) -> Bool { @courses.size == @requirement.needed }
-
-// A plan with gaps has no date of graduation, so it's measured by the last term that earns credit.
-pub type Outlook = graduates(Term) | has_gaps(Term?)
 
 // `progress` is in the order of the degree's requirements.
 pub data Audit {

@@ -1,6 +1,7 @@
 // A student's table of courses by term, and the workload that it puts on each term.
 import ./calendar { Season, Term }
 import ./catalog { Course, Credits }
+import ./outlook { Setback }
 
 pub type Status = planned | passed | failed
 
@@ -11,6 +12,8 @@ pub data Entry {
   status: Status = :planned,
   // The student may take it without its prerequisites, as after a placement test.
   is_waived: Bool = false,
+  // What failing it did to the plan at the time.
+  setback: Setback? = none,
 }
 
 pub fn Entry.is_offered(self) -> Bool { @course.offered.has(@term.season()) }

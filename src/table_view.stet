@@ -3,7 +3,6 @@ import extra/term_ui as ui
 import extra/tui { Run, Style }
 import ./app { App }
 import ./calendar { Term }
-import ./plan { Entry }
 import ./styles { muted, style_of }
 
 const min_code_width = 8
@@ -35,7 +34,7 @@ fn visible_terms(app: App, height: Size) -> List<Term> {
 
 fn row(app: App, term: Term, width: Size) -> List<Run> {
   var runs = heading(app, term)
-  var cells = app.plan.positions_in(term).map(position => cell(app, app.plan.entries[position]))
+  var cells = app.plan.positions_in(term).map(position => cell(app, position))
   if term != app.cursor.term { return runs + cells }
 
   cells.push(Run { text: "  + ", style: muted })
@@ -69,9 +68,12 @@ fn heading(app: App, term: Term) -> List<Run> {
   [name, Run { text: "{credits} ", style: muted }]
 }
 
-fn cell(app: App, entry: Entry) -> Run {
+fn cell(app: App, position: Size) -> Run {
+  entry = app.plan.entries[position]
+  has_slid = app.moves.any(move => move.position == position)
   (mark, style) = match app.audit.transcript.standing(entry) {
     :earns_credit if entry.status is :passed => ("✓", style_of(:good))
+    :earns_credit if has_slid => ("→", Style { color: :cyan })
     :earns_credit => (" ", Style {})
     :failed => ("✗", style_of(:bad))
     :repeats(_) => ("=", muted)

@@ -12,6 +12,7 @@ const help_text = """
   arrows     move around the table
   a, Enter   add a course to this term
   d, Delete  delete this course
+  f          mark it failed, and slide what depends on it
   c          mark it completed, or planned again
   w          waive its prerequisites, or stop waiving them
   < >        move it to an earlier or later term that offers it
@@ -20,7 +21,7 @@ const help_text = """
   u          undo
   q          quit
 
-  ✓ completed   ✗ failed   = repeated, so no more credit
+  ✓ completed   ✗ failed   → just slid   = repeated
   ! can't be taken then, or too many credits   * graduation
   """
 
@@ -37,6 +38,7 @@ pub fn show(edit app: App) {
   match app.dialog {
     none => {}
     some(:add(draft)) => add_view.show(edit app, draft)
+    some(:failure) => failure_dialog(edit app)
     some(:help) => help_dialog(edit app)
   }
 }
@@ -61,6 +63,7 @@ fn handle_keys(edit app: App) {
   if ui.is_pressed(:left) { app.select_left() }
   if ui.is_pressed(:right) { app.select_right() }
   if ui.is_pressed(:char('a'), help: "add") or ui.is_pressed(:enter) { app.dialog = :add(Draft {}) }
+  if ui.is_pressed(:char('f'), help: "failed") { app.mark_failed() }
   if ui.is_pressed(:char('c'), help: "completed") { app.toggle_passed() }
   if ui.is_pressed(:char('w')) { app.toggle_waiver() }
   if ui.is_pressed(:char('<')) { app.move(:earlier) }
@@ -127,6 +130,41 @@ fn details(app: App) {
     }
 
     show_finding(findings.workload(app.cursor.term, app.plan))
+    if app.selected_position() is some(position) { setback_line(app, position) }
+  })
+}
+
+// Says what failing an entry has cost, or what it would cost.
+fn setback_line(app: App, position: Size) {
+  entry = app.plan.entries[position]
+  if entry.setback is some(setback) {
+    ui.label("When failed: {setback.describe(app.courses.seasons)}", style: style_of(:bad))
+  } else if entry.status is :planned {
+    revised = app.if_failed(position) catch e { return ui.label("If failed, {e}.", style: muted) }
+    setback = revised.entries[position].setback else panic("a failure has a setback")
+    ui.label("If failed: {setback.describe(app.courses.seasons)}", style: muted)
+  }
+}
+
+fn failure_dialog(edit app: App) {
+  entry = app.selected() else panic("the failed course is selected")
+  setback = entry.setback else panic("a failure has a setback")
+  ui.dialog("failure", "{entry.course.code} failed in {entry.term}", width: :fixed(72), () => {
+    ui.text(setback.describe(app.courses.seasons), style: Style { bold: true })
+    ui.separator()
+    if app.moves.is_empty() { ui.label("Nothing has to move.") }
+    for move in app.moves {
+      moved = app.plan.entries[move.position]
+      from = if move.from is some(term) { "{term}" } else { "retake" }
+      load = if app.plan.workload(moved.term).is_too_heavy() { "  over the limit" } else { "" }
+      ui.label("{moved.course.code.pad_end(10)} {from.pad_end(11)} → {moved.term}{load}")
+    }
+
+    close_key(edit app)
+    if ui.is_pressed(:char('u'), help: "undo") {
+      app.undo()
+      app.dialog = none
+    }
   })
 }
 

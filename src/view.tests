@@ -132,6 +132,39 @@ test "+ and - change the limit for one season" {
   expect text.contains("Fall 2028     0/8") and text.contains("The limit can't go any further.")
 }
 
+test "the cost of failing a course shows before it's failed" {
+  var screen = open(full_plan())
+  expect screen.press(down.repeat(6))
+    .contains("If failed: Graduation moves from Spring 2030 to Spring 2031, 3 terms later.")
+  expect screen.press(right).contains("If failed: Graduation stays in Spring 2030.")
+}
+
+test "f slides the dependents, and says how far graduation moves" {
+  var screen = open(full_plan())
+  text = screen.press(down.repeat(6) + "f")
+  expect text.contains("Graduation moves from Spring 2030 to Spring 2031, 3 terms later.")
+  expect text.contains("CS 301     retake      → Spring 2030")
+  expect text.contains("CS 490     Spring 2030 → Spring 2031")
+
+  table_text = screen.press(escape)
+  expect table_text.contains("✗CS 301") and table_text.contains("Spring 2031*  4/8  →CS 490")
+  expect table_text.contains("When failed: Graduation moves")
+  expect screen.press("f").contains("That's already marked as failed.")
+  expect not screen.press("c").contains("When failed")
+}
+
+test "a failure can be undone from its dialog" {
+  var screen = open(full_plan())
+  expect screen.press("fu").contains("Graduates in Spring 2030")
+  expect screen.app.plan.value == full_plan() and screen.app.dialog is none
+}
+
+test "a failure at the end of the calendar changes nothing" {
+  start = plan_of(["Fall 9999: CS 101"])
+  var screen = open(start)
+  expect screen.press("f").contains("past the year 9999") and screen.app.plan.value == start
+}
+
 test "? lists the keys" {
   var screen = open(Plan {})
   expect screen.press("?").contains("waive its prerequisites")
