@@ -32,6 +32,8 @@ pub type App {
   pub dialog: Dialog? = none,
   // Says why the last key did nothing.
   pub notice: Text = "",
+  // Stays on the screen until a save succeeds.
+  pub save_problem: Text? = none,
   earlier_versions: List<Version> = [],
 }
   // The checks on the screen are never out of date.

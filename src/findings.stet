@@ -2,11 +2,16 @@
 import ./audit { Audit }
 import ./calendar { Term }
 import ./catalog { Course }
+import ./degree { Degree }
 import ./plan { Entry, Plan }
 import ./transcript { Obstacle }
 
 pub type Tone = good | neutral | warning | bad
 pub data Finding { tone: Tone, text: Text }
+
+pub fn title(current: Plan, goal: Degree) -> Text {
+  if current.student is some(name) { "{name}, {goal.name}" } else { goal.name }
+}
 
 pub fn course_summary(course: Course) -> Text {
   needs = course.prerequisites.map(prerequisite => "{prerequisite}").join("; ")

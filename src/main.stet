@@ -1,4 +1,4 @@
-// terms CATALOG DEGREE
+// terms CATALOG DEGREE PLAN
 //
 // Plans a student's courses term by term, on the terminal.
 import cli
@@ -12,28 +12,38 @@ import ./app { App }
 import ./calendar
 import ./catalog
 import ./degree
-import ./input { Invalid }
+import ./input { Invalid, Name }
 import ./plan { Plan }
+import ./plan_file
+import ./storage { Stored }
 import ./view
 
 // Plans a student's courses term by term.
 data Options {
   catalog: cli.File,  // the university's courses
   degree: cli.File,   // the degree's requirements
+  plan: cli.File,     // the student's plan, which is created if it's missing
+  student: Name?,     // put this name on the plan
 }
 
-Options is cli.Cli { catalog as "CATALOG", degree as "DEGREE" }
+Options is cli.Cli {
+  catalog as "CATALOG", degree as "DEGREE", plan as "PLAN", student as "--student NAME"
+}
 
 // How long the program has to finish after a signal such as SIGTERM.
 const time_to_stop = 5s
 
+// How soon a change is saved, and how often a save that failed is tried again.
+const save_delay = 250ms
+
 type Failure { message: LogLine }
+type State { app: App, stored: Stored }
 
 fn invalid_file(file: cli.File, problem: Invalid) -> Failure {
   Failure { message: "{file}: {system.unquoted_line(problem.reason)}" }
 }
 
-fn load(options: Options) -> App {
+fn load(options: Options) -> State {
   courses = catalog.read(io.read(options.catalog.path())) catch Invalid(problem) {
     fail invalid_file(options.catalog, problem)
   }
@@ -42,30 +52,63 @@ fn load(options: Options) -> App {
     fail invalid_file(options.degree, problem)
   }
 
-  App.new(courses, goal, Plan {}, calendar.term_of(time.date(Clock.now())))
+  stored = storage.load(options.plan.path(), courses) catch Invalid(problem) {
+    fail invalid_file(options.plan, problem)
+  }
+
+  start = Plan { ..stored.plan.value, student: options.student else stored.plan.student }
+  State { app: App.new(courses, goal, start, calendar.term_of(time.date(Clock.now()))), stored }
+}
+
+// After a failed save the file may hold either plan, so even an undone change is saved again.
+fn State.is_saved(self) -> Bool { @app.plan == @stored.plan and @app.save_problem is none }
+
+fn State.save(edit self, path: Path) {
+  @app.save_problem = none
+  @stored.save(path, @app.plan) catch e {
+    @app.save_problem = if e.reason is :changed {
+      "someone else has changed the file"
+    } else {
+      "{e}"
+    }
+  }
 }
 
 // Takes over the terminal, runs the view until it ends, and then puts the terminal back.
-fn run_on_screen(edit app: App) -> ui.Ending {
+fn run_on_screen(path: Path, edit state: State) -> u8 {
   (ending, received) = terminal.full_screen(time_to_stop, screen => with ScreenIo = screen.io() {
-    ui.run(edit app, ui.Options { uses_mouse: false }, (edit draft, edit provider) => {
-      with ui.View = edit provider { view.show(edit draft) }
+    ui.run(edit state, ui.Options { uses_mouse: false }, (edit draft, edit provider) => {
+      with ui.View = edit provider {
+        view.show(edit draft.app)
+        if not draft.is_saved() and ui.every("save", save_delay) { draft.save(path) }
+      }
     })
   }) catch e {
-    fail Failure { message: "can't use the terminal: {e}" }
+    return io.report(1, "terms: can't use the terminal: {e}")
   }
 
   // If a signal stopped the program, it exits by that signal once main has returned.
   if received is some(signal) { Signals.exit_with_signal(signal) }
-  ending
-}
-
-fn run(options: Options) -> u8 {
-  var app = load(options)
-  match run_on_screen(edit app) {
+  match ending {
     :quit => 0
     :interrupted => 130  // as a shell reports Ctrl-C
   }
+}
+
+fn run(options: Options) -> u8 {
+  var state = load(options)
+  code = run_on_screen(options.plan.path(), edit state)
+
+  // The adviser's work is kept however the screen ended.
+  if not state.is_saved() { state.save(options.plan.path()) }
+  if state.app.save_problem is some(problem) {
+    io.write_stdout(plan_file.write(state.app.plan))
+    fail Failure {
+      message: "the plan isn't saved, so it's printed above: {system.unquoted_line(problem)}",
+    }
+  }
+
+  code
 }
 
 fn main() -> u8 {

@@ -3,9 +3,9 @@ import extra/tui
 import server/scenarios {
   CommandResult, HostProcess, becomes_true, run_command, start_command, write_file,
 }
-import ./fixtures { catalog_file, degree_file }
+import ./fixtures { catalog_file, degree_file, plan_of, sample_catalog }
 
-const files = "catalog.json degree.json"
+const files = "catalog.json degree.json plan.json"
 
 fn with_machine(scene: fn()) {
   inputs: List<(Str, [u8])> = [("catalog.json", catalog_file), ("degree.json", degree_file)]
@@ -67,5 +67,109 @@ test "it names the file that's missing or wrong" with scenarios {
     scenarios.remove_file("catalog.json")
     expect run_command(files)
       == CommandResult { exit_code: 1, stderr: "terms: \"catalog.json\": no such file or folder\n" }
+  })
+}
+
+fn saved_plan() -> Plan? {
+  plan_file.read(try scenarios.read_file("plan.json"), sample_catalog())
+}
+
+fn saved_codes() -> List<Text> {
+  (saved_plan() else Plan {}).entries.map(entry => entry.course.code)
+}
+
+fn quit(process: HostProcess) -> Int? {
+  process.type_text("q")
+  process.wait_for_exit(1m)
+}
+
+test "a change is saved by itself, and is there the next time" with scenarios {
+  with_machine(() => {
+    first = start("{files} --student Maya")
+    press(first, "acs101\r", "4 of 60 credits")
+    expect becomes_true(1s, () => saved_codes() == ["CS 101"])
+    first.signal(:kill)
+
+    text = screen(start())
+    expect text.contains("Maya, BS Computer Science") and text.contains("4 of 60 credits")
+  })
+}
+
+test "the last change is saved, however the program is stopped" with scenarios {
+  with_machine(() => {
+    process = start()
+    press(process, "acs101\r", "4 of 60 credits")
+    match each(0..4) {
+      0 => process.type_text("q")
+      1 => process.type_text("\x03")
+      2 => process.signal(:term)
+      else => process.signal(:hup)
+    }
+
+    expect process.wait_for_exit(1m) is not none and saved_codes() == ["CS 101"]
+  })
+}
+
+test "just looking writes nothing" with scenarios {
+  with_machine(() => { expect quit(start()) == 0 and saved_plan() is none })
+}
+
+test "a file that isn't a plan is left alone" with scenarios {
+  with_machine(() => {
+    write_file("plan.json", "shopping list")
+    expect run_command(files, has_terminal: true).exit_code == 1
+    expect scenarios.read_file("plan.json") == "shopping list"
+  })
+}
+
+test "of two advisers with one plan, the second is told, and loses nothing" with scenarios {
+  with_machine(() => {
+    (first, second) = (start(), start())
+    first.type_text("acs101\r")
+    second.type_text("aeng101\r")
+    warning = "Not saved: someone else has changed the file"
+    expect becomes_true(
+      2s,
+      () => screen(first).contains(warning) or screen(second).contains(warning),
+    )
+
+    (winner, kept, loser, printed) = if screen(second).contains(warning) {
+      (first, "CS 101", second, "ENG 101")
+    } else {
+      (second, "ENG 101", first, "CS 101")
+    }
+
+    expect quit(winner) == 0 and quit(loser) == 1 and saved_codes() == [kept]
+    expect loser.stdout().contains("\"course\": \"{printed}\"")
+  })
+}
+
+test "a save that fails at any step is tried again" (steps: u8) with scenarios {
+  with_machine(() => {
+    process = start()
+    scenarios.set_disk_fault(:error_after(steps % 24), optional: true)
+    press(process, "acs101\r", "4 of 60 credits")
+    expect becomes_true(
+      1s,
+      () => screen(process).contains("Not saved") or saved_codes() == ["CS 101"],
+    )
+
+    scenarios.set_disk_fault(:ok)
+    press(process, "aeng101\r", "7 of 60 credits")
+    expect quit(process) == 0 and saved_codes() == ["CS 101", "ENG 101"]
+  })
+}
+
+test "whatever fails during a save, the file has the old plan or the new one" with scenarios {
+  with_machine(() => {
+    write_file("plan.json", plan_file.write(plan_of(["Fall 2027: CS 101"])))
+    simulate(() => {
+      process = start_command(files, has_terminal: true)
+      process.type_text("aeng101\rq")
+      _ = process.wait_for_exit(1m)
+    })
+
+    scenarios.power_loss()
+    expect saved_codes() == ["CS 101"] or saved_codes() == ["CS 101", "ENG 101"]
   })
 }

@@ -1,6 +1,7 @@
 // A student's table of courses by term, and the workload that it puts on each term.
 import ./calendar { Season, Term }
 import ./catalog { Course, Credits }
+import ./input { Name }
 import ./outlook { Setback }
 
 pub type Status = planned | passed | failed
@@ -38,7 +39,7 @@ pub fn Limits.of(self, season: Season) -> edit Credits {
 }
 
 // The entries are in the order that they were typed, so a position outlasts a change of term.
-pub data Plan { entries: List<Entry> = [], limits: Limits = Limits {} }
+pub data Plan { student: Name? = none, entries: List<Entry> = [], limits: Limits = Limits {} }
 
 pub data AlreadyInTerm { code: Text, term: Term }
 

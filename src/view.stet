@@ -27,6 +27,7 @@ const help_text = """
 
 pub fn show(edit app: App) {
   title_line(app)
+  if app.save_problem is some(problem) { ui.text("Not saved: {problem}", style: style_of(:bad)) }
   ui.row(height: :fill, () => {
     ui.panel("Terms", width: :fill, height: :fill, () => table_view.show(app))
     requirements(app)
@@ -79,7 +80,7 @@ fn handle_keys(edit app: App) {
 fn title_line(app: App) {
   outlook = findings.outlook(app.audit)
   ui.row(gap: 2, padding: (1, 0), () => {
-    ui.label(app.goal.name, style: Style { bold: true }, width: :fill)
+    ui.label(findings.title(app.plan, app.goal), style: Style { bold: true }, width: :fill)
     ui.label(outlook.text, style: Style { ..style_of(outlook.tone), bold: true })
   })
 }

@@ -31,14 +31,20 @@ fn main() {
 
   io.save("catalog.json", catalog_file)
   io.save("degree.json", degree_file)
-  :started(child) =
-    exec.start("{program} catalog.json degree.json", options) else panic("it didn't start")
+  :started(child) = exec.start("{program} catalog.json degree.json plan.json", options)
+    else panic("it didn't start")
   terminal = Exec.stream(child, :input) else panic("it has no terminal")
   var screen = tui.Pane.new(80, 24, 0)
   wait_for(terminal, edit screen, "Terms")
+  terminal.add("acs101\r".bytes)
+  wait_for(terminal, edit screen, "4 of 60 credits")
+  terminal.add("f".bytes)
+  wait_for(terminal, edit screen, "retake")
+  terminal.add("\r".bytes)
   terminal.add("q".bytes)
 
   // Read to the end, since it can't end while the terminal's buffer is full.
   while tasks.limit_waits(10s, () => terminal.next()) is not none {}
   if not exec.wait_for_end(child) is :exited(0) { panic("it didn't end cleanly") }
+  if not io.read_text("plan.json").contains("failed") { panic("it didn't save the failure") }
 }

@@ -1,0 +1,52 @@
+// A plan as it's saved. It names courses by their codes, so it follows the catalog as that changes.
+import json { Json }
+import ./calendar { Term }
+import ./catalog { Catalog }
+import ./input { Invalid, Name }
+import ./outlook { Setback }
+import ./plan { Entry, Limits, Plan, Status }
+
+data PlanFile { student: Name?, limits: Limits, entries: List<Row> }
+
+PlanFile is Json { is_saved = true }
+
+data Row {
+  course: Text,
+  term: Term,
+  status: Status = :planned,
+  waived: Bool = false,
+  setback: Setback? = none,
+}
+
+pub fn read(source: [u8], courses: Catalog) -> Plan {
+  file = input.decode<PlanFile>(source)
+  var loaded = Plan { student: file.student, limits: file.limits }
+  for row in file.entries {
+    course = courses.find(row.course)
+      else fail Invalid { reason: "{row.course} isn't in the catalog" }
+    entry = Entry {
+      course,
+      term: row.term,
+      status: row.status,
+      is_waived: row.waived,
+      setback: if row.status is :failed { row.setback } else { none },
+    }
+
+    loaded.add(entry) catch e { fail Invalid { reason: "{e}" } }
+  }
+
+  loaded
+}
+
+pub fn write(saved: Plan) -> Text {
+  entries = saved.entries.map(entry => Row {
+    course: entry.course.code,
+    term: entry.term,
+    status: entry.status,
+    waived: entry.is_waived,
+    setback: entry.setback,
+  })
+
+  json.pretty(json.encode(PlanFile { student: saved.student, limits: saved.limits, entries }))
+    + "\n"
+}

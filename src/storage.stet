@@ -1,0 +1,29 @@
+// Keeps the plan's file up to date, without overwriting what someone else has saved there.
+import file_changes { Snapshot }
+import ./catalog { Catalog }
+import ./plan { Plan }
+import ./plan_file
+
+// What the file held when this program last read or wrote it.
+pub type Stored { pub readonly plan: Frozen<Plan>, snapshot: Frozen<Snapshot> }
+
+// A file that's missing holds an empty plan.
+pub fn load(path: Path, courses: Catalog) -> Stored {
+  snapshot = file_changes.snapshot(path)
+  loaded = if snapshot.bytes is some(source) { plan_file.read(source, courses) } else { Plan {} }
+  Stored { plan: Frozen.of(loaded), snapshot: Frozen.of(snapshot) }
+}
+
+pub fn Stored.save(edit self, path: Path, current: Frozen<Plan>) {
+  text = plan_file.write(current.value)
+  written = Snapshot { bytes: copy text.bytes }
+  @snapshot.value.replace_if_unchanged(path, text) catch e {
+    // A save can fail after it has replaced the file. The next try mustn't take that for someone
+    // else's change.
+    if file_changes.snapshot(path).bytes == written.bytes { @snapshot = Frozen.of(written) }
+    fail e
+  }
+
+  @plan = current
+  @snapshot = Frozen.of(written)
+}
