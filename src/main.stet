@@ -15,6 +15,7 @@ import ./degree
 import ./input { Invalid, Name }
 import ./plan { Plan }
 import ./plan_file
+import ./printout
 import ./storage { Stored }
 import ./view
 
@@ -23,6 +24,7 @@ data Options {
   catalog: cli.File,  // the university's courses
   degree: cli.File,   // the degree's requirements
   plan: cli.File,     // the student's plan, which is created if it's missing
+  print: Bool,        // print the plan and its gaps, without opening the table
   student: Name?,     // put this name on the plan
 }
 
@@ -97,6 +99,13 @@ fn run_on_screen(path: Path, edit state: State) -> u8 {
 
 fn run(options: Options) -> u8 {
   var state = load(options)
+  if options.print {
+    // Printing an empty plan would hide a mistyped name.
+    if not io.exists(options.plan.path()) { fail io.error(options.plan.path(), :missing) }
+    io.write_stdout(printout.text(state.app.plan, state.app.courses, state.app.goal))
+    return 0
+  }
+
   code = run_on_screen(options.plan.path(), edit state)
 
   // The adviser's work is kept however the screen ended.

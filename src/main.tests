@@ -110,6 +110,17 @@ test "the last change is saved, however the program is stopped" with scenarios {
   })
 }
 
+test "--print needs no terminal, but does need a plan" with scenarios {
+  with_machine(() => {
+    expect run_command("{files} --print")
+      == CommandResult { exit_code: 1, stderr: "terms: \"plan.json\": no such file or folder\n" }
+
+    write_file("plan.json", plan_file.write(plan_of(["Fall 2027: CS 101"])))
+    result = run_command("{files} --print")
+    expect result.exit_code == 0 and result.stdout.contains("Core CS 102 needs 1 more course.")
+  })
+}
+
 test "just looking writes nothing" with scenarios {
   with_machine(() => { expect quit(start()) == 0 and saved_plan() is none })
 }

@@ -1,0 +1,75 @@
+import ./fixtures { full_plan, plan_of, sample_catalog, sample_degree }
+import ./outlook { Setback }
+
+fn small_degree() -> Degree {
+  source = """
+    \{"name": "Certificate", "credits": 20, "requirements": [
+      \{"name": "Core", "courses": ["CS 101", "CS 102"]},
+      \{"name": "Math", "choose": 2, "courses": ["MATH 1*", "PHIL 150"]},
+      \{"name": "Humanities", "choose": 2, "courses": ["PHIL *", "ART *"]}
+    ]}
+    """
+  degree.read(source, sample_catalog())
+}
+
+test "a revised plan prints with its setback, its problems and its gaps" {
+  var current = plan_of([
+    "Fall 2027: CS 101, CS 102, MATH 110",
+    "Spring 2027: CS 101 failed, PHIL 150 passed",
+    "Spring 2028: PHIL 150",
+  ])
+  current.student = "Maya"
+  current.entries[3].setback = Setback {
+    before: :has_gaps(fixtures.term("Spring 2027")),
+    after: :has_gaps(fixtures.term("Fall 2027")),
+  }
+
+  expect text(current, sample_catalog(), small_degree()) == """
+    Maya, Certificate
+    No graduation yet: 3 gaps, with 10 of 20 credits completed or planned.
+
+    COURSES
+    Spring 2027  CS 101    Introduction to Programming  4  failed
+                 PHIL 150  Logic                        3  completed
+    Fall 2027    CS 101    Introduction to Programming  4
+                 CS 102    Object-Oriented Design       4  can't be taken
+                 MATH 110  College Algebra              3
+    Spring 2028  PHIL 150  Logic                        3  repeat, no credit
+
+    FAILED COURSES
+    When CS 101 was failed in Spring 2027:
+      The plan's end moves from Spring 2027 to Fall 2027, 2 terms later.
+
+    PROBLEMS
+    CS 102 in Fall 2027: Needs CS 101 first.
+    Fall 2027 has 11 credits, over the limit of 8.
+
+    REQUIREMENTS
+    Core CS 101  1/1  CS 101
+    Core CS 102  0/1
+    Math         2/2  PHIL 150, MATH 110
+    Humanities   0/2
+
+    REMAINING GAPS
+    Core CS 102 needs 1 more course.
+      CS 102 Object-Oriented Design runs in spring and fall.
+    Humanities needs 2 more courses.
+      PHIL 210 Ethics and Technology runs in summer and fall.
+      ART 105 Visual Design runs in summer and fall.
+      PHIL 150 would fit, but counts toward Math.
+    The degree needs 10 more credits.
+
+    """
+}
+
+test "a complete plan says that it has no gaps" {
+  printed = text(full_plan(), sample_catalog(), sample_degree())
+  expect printed.contains("Graduates in Spring 2030, with 65 of 60 credits")
+  expect printed.ends_with("REMAINING GAPS\nNone.\n") and not printed.contains("PROBLEMS")
+}
+
+test "a gap that any course fills doesn't list the whole catalog" {
+  source = `{"name": "BA", "credits": 3, "requirements": [{"name": "Free", "choose": 1, "courses": ["*"]}]}`
+  printed = text(Plan {}, sample_catalog(), degree.read(source, sample_catalog()))
+  expect printed.count(" runs in ") == 8 and printed.contains("The catalog has 14 more.")
+}
