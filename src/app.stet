@@ -5,6 +5,7 @@ import ./catalog { Catalog, Credits }
 import ./degree { Degree }
 import ./outlook { Setback }
 import ./plan { Entry, Plan }
+import ./printout
 import ./slide
 
 // The cursor is on a course of `term`, or on the empty cell after its last one.
@@ -14,7 +15,7 @@ pub data Cursor { term: Term, column: Size = 0 }
 pub data Draft { typed: Text = "", choice: Size = 0 }
 
 // `failure` reports on the course that was just failed, which is the selected one.
-pub type Dialog = add(Draft) | help | failure
+pub type Dialog = add(Draft) | help | failure | printout(List<Text>)
 
 // An entry that a failure moved. The retake is new, so it has no term that it came from.
 pub data Move { position: Size, from: Term? }
@@ -30,10 +31,12 @@ pub type App {
   // These last until the plan's next change.
   pub readonly moves: List<Move> = [],
   pub dialog: Dialog? = none,
-  // Says why the last key did nothing.
+  // Says what the last key did, if that doesn't show, or why it did nothing.
   pub notice: Text = "",
   // Stays on the screen until a save succeeds.
   pub save_problem: Text? = none,
+  // Set by the view, and cleared by whoever writes the printout's file.
+  pub wants_printout: Bool = false,
   earlier_versions: List<Version> = [],
 }
   // The checks on the screen are never out of date.
@@ -181,3 +184,5 @@ pub fn App.mark_failed(edit self) {
   @moves = moves.sorted_by(move => @plan.entries[move.position].term.number)
   @dialog = :failure
 }
+
+pub fn App.printout(self) -> Text { printout.text(@plan.value, @courses.value, @goal.value) }

@@ -25,6 +25,7 @@ data Options {
   degree: cli.File,   // the degree's requirements
   plan: cli.File,     // the student's plan, which is created if it's missing
   print: Bool,        // print the plan and its gaps, without opening the table
+  out: cli.File?,     // where the p key writes, in place of printout.txt
   student: Name?,     // put this name on the plan
 }
 
@@ -76,14 +77,38 @@ fn State.save(edit self, path: Path) {
   }
 }
 
+type Paths { catalog: Path, degree: Path, plan: Path, printout: Path }
+
+// Returns a notice that says how it went.
+fn write_printout(paths: Paths, text: Str) -> Text {
+  {
+    if io.is_same_file(paths.printout, paths.plan)
+        or io.is_same_file(paths.printout, paths.catalog)
+        or io.is_same_file(paths.printout, paths.degree) {
+      return "Not printed: {paths.printout.display()} is one of the inputs."
+    }
+
+    io.save(paths.printout, text)
+  } catch e {
+    return "Not printed: {e}"
+  }
+
+  "Printed to {paths.printout.display()}."
+}
+
+fn show(paths: Paths, edit state: State) {
+  view.show(edit state.app)
+  if not state.is_saved() and ui.every("save", save_delay) { state.save(paths.plan) }
+  if replace(edit state.app.wants_printout, false) {
+    state.app.notice = write_printout(paths, state.app.printout())
+  }
+}
+
 // Takes over the terminal, runs the view until it ends, and then puts the terminal back.
-fn run_on_screen(path: Path, edit state: State) -> u8 {
+fn run_on_screen(paths: Paths, edit state: State) -> u8 {
   (ending, received) = terminal.full_screen(time_to_stop, screen => with ScreenIo = screen.io() {
     ui.run(edit state, ui.Options { uses_mouse: false }, (edit draft, edit provider) => {
-      with ui.View = edit provider {
-        view.show(edit draft.app)
-        if not draft.is_saved() and ui.every("save", save_delay) { draft.save(path) }
-      }
+      with ui.View = edit provider { show(paths, edit draft) }
     })
   }) catch e {
     return io.report(1, "terms: can't use the terminal: {e}")
@@ -106,10 +131,17 @@ fn run(options: Options) -> u8 {
     return 0
   }
 
-  code = run_on_screen(options.plan.path(), edit state)
+  paths = Paths {
+    catalog: options.catalog.path(),
+    degree: options.degree.path(),
+    plan: options.plan.path(),
+    printout: options.out?.path() else "printout.txt",
+  }
+
+  code = run_on_screen(paths, edit state)
 
   // The adviser's work is kept however the screen ended.
-  if not state.is_saved() { state.save(options.plan.path()) }
+  if not state.is_saved() { state.save(paths.plan) }
   if state.app.save_problem is some(problem) {
     io.write_stdout(plan_file.write(state.app.plan))
     fail Failure {

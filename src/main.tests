@@ -121,6 +121,27 @@ test "--print needs no terminal, but does need a plan" with scenarios {
   })
 }
 
+test "p shows the printout, and Enter writes it" with scenarios {
+  with_machine(() => {
+    (option, name) = each(("", "printout.txt"), (" --out maya.txt", "maya.txt"))
+    process = start(files + option)
+    press(process, "acs101\rf\rp", "FAILED COURSES")
+    press(process, "\r", "Printed to {name}.")
+    expect quit(process) == 0
+    expect scenarios.read_file(name) == run_command("{files} --print").stdout
+  })
+}
+
+test "the printout never replaces an input" with scenarios {
+  with_machine(() => {
+    write_file("plan.json", plan_file.write(Plan {}))
+    name = each("catalog.json", "degree.json", "plan.json")
+    before = scenarios.read_file(name)
+    press(start("{files} --out ./{name}"), "p\r", "is one of the inputs")
+    expect scenarios.read_file(name) == before
+  })
+}
+
 test "just looking writes nothing" with scenarios {
   with_machine(() => { expect quit(start()) == 0 and saved_plan() is none })
 }

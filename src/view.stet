@@ -19,6 +19,7 @@ const help_text = """
   + -        change the limit on credits for this season
   PgUp PgDn  scroll the requirements
   u          undo
+  p          print the plan and its gaps
   q          quit
 
   ✓ completed   ✗ failed   → just slid   = repeated
@@ -40,6 +41,7 @@ pub fn show(edit app: App) {
     none => {}
     some(:add(draft)) => add_view.show(edit app, draft)
     some(:failure) => failure_dialog(edit app)
+    some(:printout(lines)) => printout_dialog(edit app, lines)
     some(:help) => help_dialog(edit app)
   }
 }
@@ -73,6 +75,10 @@ fn handle_keys(edit app: App) {
   if ui.is_pressed(:char('-')) { app.change_limit(-1) }
   if ui.is_pressed(:char('d'), help: "delete") or ui.is_pressed(:delete) { app.remove() }
   if ui.is_pressed(:char('u'), help: "undo") { app.undo() }
+  if ui.is_pressed(:char('p'), help: "print") {
+    app.dialog = :printout(app.printout().lines().map(line => Text(line)))
+  }
+
   if ui.is_pressed(:char('?'), help: "help") { app.dialog = :help }
   if ui.is_pressed(:char('q'), help: "quit") { ui.quit() }
 }
@@ -166,6 +172,21 @@ fn failure_dialog(edit app: App) {
       app.undo()
       app.dialog = none
     }
+  })
+}
+
+fn printout_dialog(edit app: App, lines: [Text]) {
+  ui.dialog("printout", "Printout", width: :fill, height: :fill, () => {
+    ui.scroll_list("lines", lines.size, at => {
+      if lines[at].is_empty() { ui.label("") } else { ui.text(lines[at]) }
+    })
+
+    if ui.is_pressed(:enter, help: "write it to a file") {
+      app.wants_printout = true
+      app.dialog = none
+    }
+
+    close_key(edit app)
   })
 }
 
