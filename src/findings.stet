@@ -4,7 +4,7 @@ import ./calendar { Term }
 import ./catalog { Course }
 import ./degree { Degree }
 import ./plan { Entry, Plan }
-import ./transcript { Obstacle }
+import ./transcript { Obstacle, Transcript }
 
 pub type Tone = good | neutral | warning | bad
 pub data Finding { tone: Tone, text: Text }
@@ -78,4 +78,19 @@ pub fn outlook(result: Audit) -> Finding {
       text: "No graduation yet: {result.gap_count().with_noun("gap", "gaps")}",
     }
   }
+}
+
+// Says where the workload shaped a move, since the adviser can do something about that.
+pub fn move_remark(revised: Plan, moved: Entry, from: Term) -> Text {
+  if revised.workload(moved.term).is_too_heavy() { return "over the limit" }
+
+  transcript = Transcript.new(revised.entries)
+  full = calendar.terms_between(from, moved.term, moved.course.offered).first_where(term => {
+    load = revised.workload(term)
+    from < term < moved.term
+      and load.credits + moved.course.credits > load.limit
+      and transcript.admits(Entry { ..moved, term })
+  })
+
+  if full is some(term) { "no room in {term}" } else { "" }
 }

@@ -163,8 +163,10 @@ fn failure_dialog(edit app: App) {
     for move in app.moves {
       moved = app.plan.entries[move.position]
       from = if move.from is some(term) { "{term}" } else { "retake" }
-      load = if app.plan.workload(moved.term).is_too_heavy() { "  over the limit" } else { "" }
-      ui.label("{moved.course.code.pad_end(10)} {from.pad_end(11)} → {moved.term}{load}")
+      remark = findings.move_remark(app.plan, moved, move.from else entry.term)
+      ui.label(
+        "{moved.course.code.pad_end(10)} {from.pad_end(11)} → {"{moved.term}".pad_end(12)} {remark}"
+      )
     }
 
     close_key(edit app)

@@ -153,6 +153,13 @@ test "f slides the dependents, and says how far graduation moves" {
   expect not screen.press("c").contains("When failed")
 }
 
+test "a failure's dialog says where a lack of room held a course back" {
+  var screen = open(full_plan())
+  text = screen.press(down + down + right + "f")
+  expect text.contains("MATH 210   retake      → Fall 2029    no room in Fall 2028")
+  expect text.count("no room") == 1
+}
+
 test "a failure can be undone from its dialog" {
   var screen = open(full_plan())
   expect screen.press("fu").contains("Graduates in Spring 2030")
