@@ -47,6 +47,7 @@ spec fn is_complete_by(progress: [Progress], term: Term) -> Bool {
 }
 
 pub fn Audit.new(entries: [Entry], goal: Degree) -> Audit {
+  claim every _, attempt in result.transcript.earned { entries.has(attempt) }
   claim fills_fairly(result.progress, goal.requirements, result.transcript.earned.values())
 
   // Nobody is told that they graduate while a requirement is still open.
