@@ -21,3 +21,30 @@ SPEC.md is a short brief, so these were decided without the owner.
 6. My graduation date never relies on a course that isn't offered then, or whose prerequisites I
    won't have.
 7. A saved plan is never left half written, or overwritten by a stale copy.
+
+## Other rules
+- A year's terms are winter, spring, summer and fall, in that order, and years have four digits.
+  The table and the count of a delay leave out a season in which nothing is offered.
+- A prerequisite has to be in an earlier term. There are no corequisites, and no letter grades.
+- A completed course counts whatever the catalog says of its term or its prerequisites.
+- A course can't be in one term twice. Of several attempts, the first that can be completed earns
+  the credit.
+- A new plan allows 8 credits in a term. Failed and flagged courses count toward the workload.
+- Credits are whole numbers from 0 to 999, and a degree needs at least one.
+- A requirement that needs every course in its list is shown and counted as one for each course.
+- Once the most requirements are filled, as many other courses as possible go toward the rest.
+  Earlier courses are used first.
+- Courses after the term of graduation are extras, and don't hold it up.
+- A plan with gaps has no graduation, so a failure reports how far its last term moves.
+- No retake is added if another attempt in the plan already earns the credit. A retake keeps a
+  waiver, and gets one if the course was marked completed without its prerequisites.
+- Courses that slide take the first offered term with room, in the order they were planned. They
+  never push out another course, so an adviser may find a shorter plan by moving those.
+- Nothing slides into or before a term that has a completed course. Today's date only decides where
+  the cursor starts when nothing is planned.
+- A course whose prerequisites are waived doesn't slide with them.
+- The delay that's shown for a failed course is the one it caused when it was marked.
+- Only undo slides courses back, and it doesn't reach into an earlier run.
+- A file with an unknown field, an unknown course or prerequisites that can never be met is refused.
+- If the plan can't be saved, the screen says so and it's tried again. If it's still unsaved at the
+  end, it's written to standard output, and the exit code is 1.
