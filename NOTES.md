@@ -1,16 +1,7 @@
 # Notes
 
 ## Open questions
-SPEC.md is a short brief, so these were decided without the owner.
-
-- **How does a degree allow sharing?** A requirement may be marked `shares`. Its courses then still
-  count toward other requirements. There's no way to allow sharing between just two requirements.
-- **Are requirements counted in courses or in credits?** In courses, as in "two of these". Credits
-  count only toward the degree's total.
-- **Is an entry that fails a check refused?** No, since advisers type courses in any order. It's
-  flagged, and counts toward nothing until it's mended. Too heavy a workload is only flagged.
-- **What if a course that slides is too heavy for every term that offers it?** It gets a term to
-  itself, which is flagged. Otherwise it would vanish from the plan.
+None.
 
 ## Rules that must always hold
 1. A course fills only one requirement, unless the degree allows sharing.
@@ -23,6 +14,11 @@ SPEC.md is a short brief, so these were decided without the owner.
 7. A saved plan is never left half written, or overwritten by a stale copy.
 
 ## Other rules
+- Sharing is marked on a requirement, and can't be limited to one pair of requirements.
+- Requirements count courses, as in "two of these". Credits count only toward the degree's total.
+- An entry that fails a check is flagged, and not refused. It counts toward nothing until it's
+  mended. Too heavy a workload is only flagged.
+- A sliding course that's too heavy for every term that offers it gets a flagged term to itself.
 - A year's terms are winter, spring, summer and fall, in that order, and years have four digits.
   The table and the count of a delay leave out a season in which nothing is offered.
 - A prerequisite has to be in an earlier term. There are no corequisites, and no letter grades.
