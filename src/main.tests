@@ -205,3 +205,106 @@ test "whatever fails during a save, the file has the old plan or the new one" wi
     expect saved_codes() == ["CS 101"] or saved_codes() == ["CS 101", "ENG 101"]
   })
 }
+
+// Sets the machine's clock to a time in UTC, such as "2027-01-08T12:00".
+fn set_clock(to: Str) {
+  moment = time.parse("{to}:00Z") else panic("{to} isn't a time")
+  scenarios.move_clock(moment - Moment.from_ms(scenarios.checkpoint().at))
+}
+
+// Opens a plan at noon on a date. The cursor is on its first planned course.
+fn start_on(date: Str, rows: [Str]) -> HostProcess {
+  set_clock("{date}T12:00")
+  write_file("plan.json", plan_file.write(plan_of(rows)))
+  start()
+}
+
+// The saved entries' terms, in the order that they were typed, with any retake last.
+fn saved_terms() -> List<Text> {
+  (saved_plan() else Plan {}).entries.map(entry => "{entry.term}")
+}
+
+test "an old failure is retaken in a term that hasn't ended" with scenarios {
+  with_machine(() => {
+    delay = "The plan's end moves from Spring 2027 to Fall 2027, 2 terms later."
+    process = start_on("2027-01-08", ["Spring 2026: CS 101", "Spring 2027: CS 102"])
+    expect screen(process).contains("If failed: {delay}")
+    press(process, "f", "CS 101 failed in Spring 2026")
+    expect screen(process).contains(delay)
+    press(process, "\r", "When failed")
+    expect quit(process) == 0 and saved_terms() == ["Spring 2026", "Fall 2027", "Spring 2027"]
+    expect run_command("{files} --print").stdout.contains(delay)
+  })
+}
+
+test "a term takes a retake until its last month is over" with scenarios {
+  with_machine(() => {
+    (date, retake) = each(("2026-08-31", "Summer 2026"), ("2026-09-01", "Fall 2026"))
+    process = start_on(date, ["Spring 2026: CS 101", "Spring 2027: CS 102"])
+    press(process, "f\r", "When failed")
+    expect quit(process) == 0 and saved_terms() == ["Spring 2026", "Spring 2027", retake]
+  })
+}
+
+test "a dependent leaves a term that has ended, and an unrelated course stays" with scenarios {
+  with_machine(() => {
+    process = start_on("2027-01-08", ["Spring 2026: CS 101", "Fall 2026: CS 102, ENG 101"])
+    press(process, "f\r", "When failed")
+    expect screen(process).contains("11 of 60 credits") and quit(process) == 0
+    expect saved_terms() == ["Spring 2026", "Fall 2027", "Fall 2026", "Spring 2027"]
+  })
+}
+
+test "a course that runs only in fall waits for the next fall that hasn't ended" with scenarios {
+  with_machine(() => {
+    process = start_on("2027-01-08", ["Spring 2025: MATH 110 passed", "Fall 2025: MATH 210"])
+    press(process, "f", "MATH 210   retake      → Fall 2027")
+    expect not screen(process).contains("no room")
+  })
+}
+
+test "a completed course closes a term that hasn't ended" with scenarios {
+  with_machine(() => {
+    process = start_on("2027-01-08", ["Spring 2026: CS 101", "Spring 2027: ENG 101 passed"])
+    press(process, "f", "CS 101     retake      → Summer 2027")
+  })
+}
+
+test "winter takes a retake until January is over" with scenarios {
+  with_machine(() => {
+    course = `{"code": "W 1", "title": "W", "credits": 4, "offered": ["winter", "spring"]}`
+    write_file("catalog.json", "\{\"courses\": [{course}]}")
+    write_file(
+      "degree.json",
+      `{"name": "BA", "credits": 4, "requirements": [{"name": "Core", "courses": ["W 1"]}]}`,
+    )
+    write_file("plan.json", `{"limits": {}, "entries": [{"course": "W 1", "term": "Spring 2026"}]}`)
+
+    (date, retake) = each(("2027-01-31", "Winter 2027"), ("2027-02-01", "Spring 2027"))
+    set_clock("{date}T12:00")
+    press(start(), "f", "retake      → {retake}")
+  })
+}
+
+test "years later, opening or printing a plan moves nothing and keeps its delay" with scenarios {
+  with_machine(() => {
+    first = start_on("2026-06-01", ["Spring 2026: CS 101", "Spring 2027: CS 102"])
+    press(first, "f\r", "When failed: The plan's end stays in Spring 2027.")
+    expect quit(first) == 0
+    (saved, printed) = (scenarios.read_file("plan.json"), run_command("{files} --print"))
+
+    set_clock("2031-10-01T12:00")
+    later = start()
+    press(later, "\x1b[A", "When failed: The plan's end stays in Spring 2027.")
+    expect quit(later) == 0 and run_command("{files} --print") == printed
+    expect scenarios.read_file("plan.json") == saved
+  })
+}
+
+test "a course can be added or moved into a past term by hand, and it counts" with scenarios {
+  with_machine(() => {
+    process = start_on("2027-01-08", ["Spring 2027: CS 101"])
+    press(process, "<aeng101\r", "7 of 60 credits")
+    expect quit(process) == 0 and saved_terms() == ["Fall 2026", "Fall 2026"]
+  })
+}
