@@ -1,4 +1,5 @@
 // The state of the interface, and what the adviser can do to it. There are no ports here.
+import time
 import ./audit { Audit }
 import ./calendar { Direction, Season, Seasons, Term }
 import ./catalog { Catalog, Credits }
@@ -28,6 +29,7 @@ pub type App {
   pub readonly plan: Frozen<Plan>,
   pub readonly audit: Frozen<Audit>,
   pub readonly cursor: Cursor,
+  pub readonly today: time.Date,
   // These last until the plan's next change.
   pub readonly moves: List<Move> = [],
   pub dialog: Dialog? = none,
@@ -43,15 +45,22 @@ pub type App {
   claim identical(@audit.value, Audit.new(@plan.entries, @goal.value))
 
 // The cursor begins at the first course that's still to come.
-pub fn App.new(take courses: Catalog, take goal: Degree, take start: Plan, today: Term) -> App {
+pub fn App.new(
+  take courses: Catalog,
+  take goal: Degree,
+  take start: Plan,
+  today: time.Date,
+) -> App {
   planned = start.entries.filter(entry => entry.status is :planned)
-  term = planned.map(entry => entry.term).min() else today.or_next_in(courses.seasons)
+  term =
+    planned.map(entry => entry.term).min() else calendar.term_of(today).or_next_in(courses.seasons)
   App {
     audit: Frozen.of(Audit.new(start.entries, goal)),
     courses: Frozen.of(courses),
     goal: Frozen.of(goal),
     plan: Frozen.of(start),
     cursor: Cursor { term },
+    today,
   }
 }
 
@@ -160,13 +169,19 @@ pub fn App.change_limit(edit self, credits: Int) {
 
 // Returns the plan as it would be if this entry were failed, with the setback noted on the entry.
 pub fn App.if_failed(self, position: Size) -> Plan {
-  var revised = slide.after_failing(@plan.value, position)
+  claim if succeeds {
+    slide.avoids_ended_terms(@plan.entries, result.entries, @today)
+  }
+
+  var revised = slide.after_failing(@plan.value, position, @today)
   after = Audit.new(revised.entries, @goal.value).outlook
   revised.entries[position].setback = Setback { before: @audit.outlook, after }
   revised
 }
 
 pub fn App.mark_failed(edit self) {
+  claim slide.avoids_ended_terms((old @plan).entries, @plan.entries, old @today)
+
   position = @selected_position() else return @refuse("Move to a course first.")
   if @plan.entries[position].status is :failed {
     return @refuse("That's already marked as failed.")

@@ -51,6 +51,19 @@ pub fn Term.season(self) -> Season {
   }
 }
 
+// Universities' dates differ, so this is one simple rule for them all.
+table last_month(season: Season) -> time.Month {
+  :winter => 1
+  :spring => 5
+  :summer => 8
+  :fall   => 12
+}
+
+pub fn Term.has_ended(self, today: time.Date) -> Bool {
+  year = @number / 4
+  year < today.year or (year == today.year and last_month(@season()) < today.month)
+}
+
 pub fn Term.next(self) -> Term? { Term { number: try TermNumber.of(@number + 1) } }
 
 pub type Direction = earlier | later

@@ -1,4 +1,4 @@
-import ./fixtures { term }
+import ./fixtures { date, term }
 
 test "a term reads back from its name" (any_term: Term) {
   expect Term.read("{any_term}") == any_term
@@ -37,4 +37,17 @@ test "seasons are named once, in order" {
 test "a date falls in a term" {
   expect term_of(time.Date { year: 2027, month: 1, day: 8 }) == term("Spring 2027")
   expect term_of(time.Date { year: 2027, month: 9, day: 1 }) == term("Fall 2027")
+}
+
+test "a term has ended on every date after its last day, and on no other" (any_date: time.Date) {
+  (name, last) = each(
+    ("Winter 2027", "2027-01-31"),
+    ("Spring 2027", "2027-05-31"),
+    ("Summer 2027", "2027-08-31"),
+    ("Fall 2027", "2027-12-31"),
+  )
+
+  for today in date("2026-01-01").through(date("2028-12-31")) + [any_date] {
+    expect term(name).has_ended(today) == (today > date(last))
+  }
 }

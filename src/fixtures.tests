@@ -1,5 +1,6 @@
 // Helpers that the tests of several modules share.
 import random
+import time
 import ./calendar { Season, Term }
 import ./catalog { Catalog, Course, Prerequisite }
 import ./degree { Degree }
@@ -13,6 +14,8 @@ pub fn sample_catalog() -> Catalog { catalog.read(catalog_file) }
 pub fn sample_degree() -> Degree { degree.read(degree_file, sample_catalog()) }
 
 pub fn term(text: Str) -> Term { Term.read(text) else panic("{text} isn't a term") }
+
+pub fn date(text: Str) -> time.Date { time.Date.parse(text) else panic("{text} isn't a date") }
 
 // Makes a plan from the sample catalog, with a row such as "Fall 2027: CS 101 passed, ENG 101" for
 // each term.
@@ -74,6 +77,11 @@ pub fn random_plan(edit rng: random.Rng) -> Plan {
 
   rng.shuffle(edit made.entries)
   made
+}
+
+// Picks a date before, during or after the terms of a random plan.
+pub fn random_date(edit rng: random.Rng) -> time.Date {
+  date("2026-01-01").plus_days(rng.below(8 * 365)) else panic("it's in range")
 }
 
 fn random_course(edit rng: random.Rng, number: Int, count: Int) -> Course {

@@ -9,7 +9,6 @@ import terminal
 import time
 import extra/term_ui as ui
 import ./app { App }
-import ./calendar
 import ./catalog
 import ./degree
 import ./input { Invalid, Name }
@@ -60,7 +59,7 @@ fn load(options: Options) -> State {
   }
 
   start = Plan { ..stored.plan.value, student: options.student else stored.plan.student }
-  State { app: App.new(courses, goal, start, calendar.term_of(time.date(Clock.now()))), stored }
+  State { app: App.new(courses, goal, start, time.date(Clock.now())), stored }
 }
 
 // After a failed save the file may hold either plan, so even an undone change is saved again.

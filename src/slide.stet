@@ -1,4 +1,5 @@
 // What a failed course does to a plan: it's retaken, and the courses that depend on it slide.
+import time
 import ./calendar { Term }
 import ./plan { Entry, Limits, Plan }
 import ./transcript { Transcript }
@@ -14,7 +15,7 @@ pub OutOfCalendar is Shown {
 //
 // It goes through the later terms in order. In each, the courses that have lost a prerequisite
 // leave, and wait. Then waiting courses take the room that's left, in the order they were planned.
-pub fn after_failing(original: Plan, position: Size) -> Plan {
+pub fn after_failing(original: Plan, position: Size, today: time.Date) -> Plan {
   require position < original.entries.size
   claim if succeeds {
     original.entries.size <= result.entries.size <= original.entries.size + 1
@@ -41,6 +42,8 @@ pub fn after_failing(original: Plan, position: Size) -> Plan {
     retake.course == original.entries[position].course
       and has_slid(retake, original.entries[position].term)
   }
+
+  claim if succeeds { avoids_ended_terms(original.entries, result.entries, today) }
 
   failed = original.entries[position]
   before = Transcript.new(original.entries)
@@ -95,6 +98,13 @@ pub fn after_failing(original: Plan, position: Size) -> Plan {
   }
 
   Plan { ..original, entries }
+}
+
+// Whatever is in a term that has ended was there already, since nobody can enroll for one.
+pub spec fn avoids_ended_terms(before: [Entry], after: [Entry], today: time.Date) -> Bool {
+  every at, entry in after {
+    if entry.term.has_ended(today) { at < before.size and entry.term == before[at].term }
+  }
 }
 
 spec fn has_slid(entry: Entry, from: Term) -> Bool {

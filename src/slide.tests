@@ -1,12 +1,14 @@
 import random
 import ./calendar { Season }
-import ./fixtures { full_plan, plan_of, random_plan, term }
+import ./fixtures { date, full_plan, plan_of, random_date, random_plan, term }
+
+const before_any_term = time.Date { year: 2027, month: 1, day: 8 }
 
 // Fails the plan's first entry for that course, and lists what moved, and then any retake.
-fn changes(original: Plan, code: Str) -> List<Text> {
+fn changes(original: Plan, code: Str, today: time.Date = before_any_term) -> List<Text> {
   position = original.entries.find_where(entry => entry.course.code == code) else panic("no {code}")
   var lines = List<Text>()
-  for at, entry in after_failing(original, position).entries {
+  for at, entry in after_failing(original, position, today).entries {
     if original.entries.get(at)?.term != entry.term {
       lines.push("{entry.course.code} {entry.term}")
     }
@@ -45,6 +47,7 @@ test "a course that's too heavy for any term gets one to itself" {
   var original = plan_of(["Spring 2027: CS 101", "Fall 2027: ENG 101"])
   original.limits = Limits { spring: 3, summer: 0, fall: 3 }
   expect changes(original, "CS 101") == ["CS 101 Spring 2028"]
+  expect changes(original, "CS 101", date("2028-06-01")) == ["CS 101 Fall 2028"]
 }
 
 test "a retake that's already planned is used, and isn't added again" {
@@ -73,7 +76,9 @@ test "a dependent slides even if it lacks another prerequisite" {
 }
 
 test "a slide past the end of the calendar is refused" {
-  expect after_failing(plan_of(["Fall 9999: CS 101"]), 0) fails OutOfCalendar {}
+  expect after_failing(plan_of(["Fall 9999: CS 101"]), 0, before_any_term) fails OutOfCalendar {}
+  spring_only = plan_of(["Spring 2027: PHIL 150"])
+  expect after_failing(spring_only, 0, date("9999-06-01")) fails OutOfCalendar {}
 }
 
 // Whether the course with this code leads to an entry, however indirectly.
@@ -88,10 +93,11 @@ fn leads_to(code: Str, entry: Entry, entries: [Entry]) -> Bool {
 }
 
 // Whether nothing would be wrong with the plan if an entry were in an earlier term.
-fn could_be_in(earlier: Term, position: Size, revised: Plan) -> Bool {
+fn could_be_in(earlier: Term, position: Size, revised: Plan, today: time.Date) -> Bool {
   entry = Entry { ..revised.entries[position], term: earlier }
   workload = revised.workload(earlier)
   entry.is_offered()
+    and not earlier.has_ended(today)
     and Transcript.new(revised.entries).admits(entry)
     and not revised.has(entry.course.code, earlier)
     and workload.limit > 0
@@ -104,12 +110,13 @@ test "a failure loses no credit, and moves only its dependents, no further than 
 ) {
   var rng = random.new(seed)
   var revised = random_plan(edit rng)
+  today = each(before_any_term, random_date(edit rng))
   for _ in 0..3 {
     original = copy revised
     if original.entries.is_empty() { return }
     position = rng.below(original.entries.size)
     failed = original.entries[position]
-    revised = after_failing(original, position)
+    revised = after_failing(original, position, today)
 
     earned = Transcript.new(revised.entries).earned
     expect Transcript.new(original.entries).earned.keys().all(code => earned.has(code))
@@ -119,7 +126,7 @@ test "a failure loses no credit, and moves only its dependents, no further than 
       from = was?.term else failed.term
       if entry.term == from { continue }
 
-      expect entry.term > from and entry.is_offered()
+      expect entry.term > from and entry.is_offered() and not entry.term.has_ended(today)
       if was is some(moved) { expect leads_to(failed.course.code, moved, original.entries) }
 
       neighbors = revised.entries.filter(other => other.term == entry.term)
@@ -130,7 +137,7 @@ test "a failure loses no credit, and moves only its dependents, no further than 
       }
 
       skipped = calendar.terms_between(from, entry.term, copy Season.all)
-      expect not skipped.any(earlier => earlier > from and could_be_in(earlier, at, revised))
+      expect not skipped.any(earlier => earlier > from and could_be_in(earlier, at, revised, today))
     }
   }
 }

@@ -1,6 +1,6 @@
 // A Session runs the view with no terminal.
 import extra/tui { Frame }
-import ./fixtures { full_plan, plan_of, sample_catalog, sample_degree, term }
+import ./fixtures { date, full_plan, plan_of, sample_catalog, sample_degree, term }
 import ./plan { Plan }
 
 const up = "\x1b[A"
@@ -14,7 +14,7 @@ type Screen { app: App, session: ui.Session }
 
 fn open(start: Plan, size: (Int, Int) = (80, 24)) -> Screen {
   Screen {
-    app: App.new(sample_catalog(), sample_degree(), start, term("Winter 2027")),
+    app: App.new(sample_catalog(), sample_degree(), start, date("2027-01-08")),
     session: ui.Session.new(size),
   }
 }
