@@ -12,6 +12,7 @@ None.
 6. My graduation date never relies on a course that isn't offered then, or whose prerequisites I
    won't have.
 7. A saved plan is never left half written, or overwritten by a stale copy.
+8. Nothing slides into a term that has already ended.
 
 ## Other rules
 - Sharing is marked on a requirement, and can't be limited to one pair of requirements.
@@ -36,8 +37,8 @@ None.
   waiver, and gets one if the course was marked completed without its prerequisites.
 - Courses that slide take the first offered term with room, in the order they were planned. They
   never push out another course, so an adviser may find a shorter plan by moving those.
-- Nothing slides into or before a term that has a completed course. Today's date only decides where
-  the cursor starts when nothing is planned.
+- Nothing slides into or before a term that has a completed course.
+- When nothing is planned, the cursor starts at today's term, which in January is taken as spring.
 - A course whose prerequisites are waived doesn't slide with them.
 - The delay that's shown for a failed course is the one it caused when it was marked.
 - Only undo slides courses back, and it doesn't reach into an earlier run.

@@ -30,17 +30,17 @@ pub fn after_failing(original: Plan, position: Size, today: time.Date) -> Plan {
     }
   }
 
-  // Only a planned course moves, and only forward, into a term when it's offered.
+  // Only a planned course moves, and only forward, into a term that offers it and hasn't ended.
   claim if succeeds {
     every at, was in original.entries {
-      result.entries[at].term == was.term or has_slid(result.entries[at], was.term)
+      result.entries[at].term == was.term or has_slid(result.entries[at], was.term, today)
     }
   }
 
   // The same goes for the retake.
   claim if succeeds and result.entries.get(original.entries.size) is some(retake) {
     retake.course == original.entries[position].course
-      and has_slid(retake, original.entries[position].term)
+      and has_slid(retake, original.entries[position].term, today)
   }
 
   claim if succeeds { avoids_ended_terms(original.entries, result.entries, today) }
@@ -58,7 +58,7 @@ pub fn after_failing(original: Plan, position: Size, today: time.Date) -> Plan {
   spec start = entries
   var term = failed.term
   while not waiting.is_empty() or entries.any(entry => entry.term > term) {
-    invariant only_slid(start, entries) and can_slide(waiting, start, term)
+    invariant only_slid(start, entries, today) and can_slide(waiting, start, term)
     invariant term.number >= failed.term.number
     invariant every at in original.entries.size..entries.size {
       waiting.has(at) or entries[at].term != failed.term
@@ -76,10 +76,10 @@ pub fn after_failing(original: Plan, position: Size, today: time.Date) -> Plan {
       if must_wait(entry, term, before, so_far) { waiting.push(at) } else { here.push(entry) }
     }
 
-    if not is_over(term, entries) {
+    if not is_over(term, entries, today) {
       queue = replace(edit waiting, [])
       for turn, at in queue {
-        invariant only_slid(start, entries) and can_slide(waiting, start, term)
+        invariant only_slid(start, entries, today) and can_slide(waiting, start, term)
         invariant every other in original.entries.size..entries.size {
           waiting.has(other) or queue[turn..].has(other) or entries[other].term != failed.term
         }
@@ -107,17 +107,18 @@ pub spec fn avoids_ended_terms(before: [Entry], after: [Entry], today: time.Date
   }
 }
 
-spec fn has_slid(entry: Entry, from: Term) -> Bool {
+spec fn has_slid(entry: Entry, from: Term, today: time.Date) -> Bool {
   entry.status is :planned
     and entry.term.number > from.number
     and entry.course.offered.has(entry.term.season())
+    and not entry.term.has_ended(today)
 }
 
-spec fn only_slid(start: [Entry], entries: [Entry]) -> Bool {
+spec fn only_slid(start: [Entry], entries: [Entry], today: time.Date) -> Bool {
   entries.size == start.size and every at, was in start {
     entries[at].course == was.course
       and entries[at].status == was.status
-      and (entries[at].term == was.term or has_slid(entries[at], was.term))
+      and (entries[at].term == was.term or has_slid(entries[at], was.term, today))
   }
 }
 
@@ -145,8 +146,8 @@ fn must_wait(entry: Entry, term: Term, before: Transcript, so_far: Transcript) -
 }
 
 // A failure doesn't show that a term is over, since it may only be a "what if".
-fn is_over(term: Term, entries: [Entry]) -> Bool {
-  entries.any(entry => entry.status is :passed and entry.term >= term)
+fn is_over(term: Term, entries: [Entry], today: time.Date) -> Bool {
+  term.has_ended(today) or entries.any(entry => entry.status is :passed and entry.term >= term)
 }
 
 // Whether a course can join those that are `here` in a term.

@@ -12,6 +12,8 @@ import termios
 import time
 
 CATALOG_SIZE, PLAN_SIZE, CORE_SIZE, CHOICES = 10_000, 120, 60, 20
+# The plan begins next year, so that none of its terms has ended, whenever this is run.
+FIRST_YEAR = time.localtime().tm_year + 1
 COMMAND = [os.environ["PROGRAM"], "catalog.json", "degree.json", "plan.json"]
 
 
@@ -38,7 +40,7 @@ save("degree.json", {"name": "Everything", "credits": 480, "requirements": [
       for number in range(CHOICES)),
 ]})
 save("plan.json", {"limits": {}, "entries": [
-    {"course": code, "term": f"{['Spring', 'Fall'][number // 2 % 2]} {2027 + number // 4}"}
+    {"course": code, "term": f"{['Spring', 'Fall'][number // 2 % 2]} {FIRST_YEAR + number // 4}"}
     for number, code in enumerate(codes[:PLAN_SIZE])
 ]})
 
@@ -70,7 +72,7 @@ finally:
     program.kill()
 
 printed = subprocess.run(COMMAND + ["--print"], capture_output=True, text=True, check=True).stdout
-assert "from Fall 2056 to Spring 2057, 1 term later" in printed, printed
-assert "C 9999 in Spring 2027: Needs C 9997 first." in printed, printed
+assert f"from Fall {FIRST_YEAR + 29} to Spring {FIRST_YEAR + 30}, 1 term later" in printed, printed
+assert f"C 9999 in Spring {FIRST_YEAR}: Needs C 9997 first." in printed, printed
 with open("printout.txt") as file:
     assert file.read() == printed
