@@ -160,6 +160,18 @@ test "a failure's dialog says where a lack of room held a course back" {
   expect text.count("no room") == 1
 }
 
+test "a failure's dialog doesn't blame a full term that couldn't have taken the course anyway" {
+  (row, retake) = each(
+    ("Fall 2026: CS 101, ENG 101", "Fall 2027"),
+    ("Fall 2027: CS 101 passed, ENG 101", "Fall 2028"),
+    ("Fall 2027: MATH 210 failed, ENG 101", "Fall 2028"),
+  )
+
+  var screen = open(plan_of(["Spring 2025: MATH 110 passed", "Fall 2025: MATH 210", row]))
+  text = screen.press("f")
+  expect text.contains("MATH 210   retake      → {retake}") and not text.contains("no room")
+}
+
 test "a failure can be undone from its dialog" {
   var screen = open(full_plan())
   expect screen.press("fu").contains("Graduates in Spring 2030")
