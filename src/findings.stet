@@ -1,4 +1,5 @@
 // Says in words what the checks found, for both the screen and the printout.
+import time
 import ./audit { Audit }
 import ./calendar { Term }
 import ./catalog { Course }
@@ -81,7 +82,7 @@ pub fn outlook(result: Audit) -> Finding {
 }
 
 // Says where the workload shaped a move, since the adviser can do something about that.
-pub fn move_remark(revised: Plan, moved: Entry, from: Term) -> Text {
+pub fn move_remark(revised: Plan, moved: Entry, from: Term, _today: time.Date) -> Text {
   if revised.workload(moved.term).is_too_heavy() { return "over the limit" }
 
   transcript = Transcript.new(revised.entries)

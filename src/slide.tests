@@ -1,5 +1,6 @@
 import random
 import ./calendar { Season }
+import ./findings
 import ./fixtures { date, full_plan, plan_of, random_date, random_plan, term }
 
 const before_any_term = time.Date { year: 2027, month: 1, day: 8 }
@@ -138,6 +139,22 @@ test "a failure loses no credit, and moves only its dependents, no further than 
 
       skipped = calendar.terms_between(from, entry.term, copy Season.all)
       expect not skipped.any(earlier => earlier > from and could_be_in(earlier, at, revised, today))
+    }
+  }
+}
+
+test "a term that's blamed for having no room could take the course if it had room" (seed: u64) {
+  var rng = random.new(seed)
+  (original, today) = (random_plan(edit rng), random_date(edit rng))
+  for position, failed in original.entries {
+    revised = after_failing(original, position, today)
+    roomy = Plan { ..revised, limits: Limits { winter: 999, spring: 999, summer: 999, fall: 999 } }
+    for at, entry in revised.entries {
+      from = original.entries.get(at)?.term else failed.term
+      remark = findings.move_remark(revised, entry, from, today)
+      if remark.strip_prefix("no room in ") is some(blamed) {
+        expect could_be_in(term(blamed), at, roomy, today)
+      }
     }
   }
 }

@@ -163,7 +163,7 @@ fn failure_dialog(edit app: App) {
     for move in app.moves {
       moved = app.plan.entries[move.position]
       from = if move.from is some(term) { "{term}" } else { "retake" }
-      remark = findings.move_remark(app.plan, moved, move.from else entry.term)
+      remark = findings.move_remark(app.plan, moved, move.from else entry.term, app.today)
       ui.label(
         "{moved.course.code.pad_end(10)} {from.pad_end(11)} → {"{moved.term}".pad_end(12)} {remark}"
       )
