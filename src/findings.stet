@@ -5,6 +5,7 @@ import ./calendar { Term }
 import ./catalog { Course }
 import ./degree { Degree }
 import ./plan { Entry, Plan }
+import ./slide
 import ./transcript { Obstacle, Transcript }
 
 pub type Tone = good | neutral | warning | bad
@@ -82,14 +83,17 @@ pub fn outlook(result: Audit) -> Finding {
 }
 
 // Says where the workload shaped a move, since the adviser can do something about that.
-pub fn move_remark(revised: Plan, moved: Entry, from: Term, _today: time.Date) -> Text {
+pub fn move_remark(revised: Plan, moved: Entry, from: Term, today: time.Date) -> Text {
   if revised.workload(moved.term).is_too_heavy() { return "over the limit" }
 
   transcript = Transcript.new(revised.entries)
   full = calendar.terms_between(from, moved.term, moved.course.offered).first_where(term => {
+    if slide.is_over(term, revised.entries, today) { return false }
+
     load = revised.workload(term)
     from < term < moved.term
       and load.credits + moved.course.credits > load.limit
+      and not revised.has(moved.course.code, term)
       and transcript.admits(Entry { ..moved, term })
   })
 

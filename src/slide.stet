@@ -146,7 +146,7 @@ fn must_wait(entry: Entry, term: Term, before: Transcript, so_far: Transcript) -
 }
 
 // A failure doesn't show that a term is over, since it may only be a "what if".
-fn is_over(term: Term, entries: [Entry], today: time.Date) -> Bool {
+pub fn is_over(term: Term, entries: [Entry], today: time.Date) -> Bool {
   term.has_ended(today) or entries.any(entry => entry.status is :passed and entry.term >= term)
 }
 
