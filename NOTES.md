@@ -39,6 +39,8 @@ None.
   never push out another course, so an adviser may find a shorter plan by moving those.
 - Nothing slides into or before a term that has a completed course.
 - A failure's dialog blames a lack of room only in a term that could otherwise take the course.
+- If the date changes while the table is open, the next key uses the new one, and an idle screen
+  catches up within a minute.
 - When nothing is planned, the cursor starts at today's term, which in January is taken as spring.
 - A course whose prerequisites are waived doesn't slide with them.
 - The delay that's shown for a failed course is the one it caused when it was marked.

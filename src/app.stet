@@ -29,7 +29,8 @@ pub type App {
   pub readonly plan: Frozen<Plan>,
   pub readonly audit: Frozen<Audit>,
   pub readonly cursor: Cursor,
-  pub readonly today: time.Date,
+  // Kept up to date by whoever has the clock. A new date changes nothing in the plan.
+  pub today: time.Date,
   // These last until the plan's next change.
   pub readonly moves: List<Move> = [],
   pub dialog: Dialog? = none,

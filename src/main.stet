@@ -38,6 +38,9 @@ const time_to_stop = 5s
 // How soon a change is saved, and how often a save that failed is tried again.
 const save_delay = 250ms
 
+// How often an idle screen is redrawn, in case the date has changed.
+const date_check_period = 1m
+
 type Failure { message: LogLine }
 type State { app: App, stored: Stored }
 
@@ -96,6 +99,10 @@ fn write_printout(paths: Paths, text: Str) -> Text {
 }
 
 fn show(paths: Paths, edit state: State) {
+  // A term may end while the table is open.
+  state.app.today = time.date(Clock.now())
+  _ = ui.every("date", date_check_period)
+
   view.show(edit state.app)
   if not state.is_saved() and ui.every("save", save_delay) { state.save(paths.plan) }
   if replace(edit state.app.wants_printout, false) {

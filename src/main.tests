@@ -308,3 +308,21 @@ test "a course can be added or moved into a past term by hand, and it counts" wi
     expect quit(process) == 0 and saved_terms() == ["Fall 2026", "Fall 2026"]
   })
 }
+
+test "a term that ends while the table is open takes no retake" with scenarios {
+  with_machine(() => {
+    process = start_on("2026-08-31", ["Spring 2026: CS 101"])
+    set_clock("2026-09-01T00:00")
+    press(process, "f", "retake      → Fall 2026")
+  })
+}
+
+test "the cost of failing follows the date, without a key being pressed" with scenarios {
+  with_machine(() => {
+    process = start_on("2026-08-31", ["Spring 2026: CS 101"])
+    expect screen(process).contains("from Spring 2026 to Summer 2026")
+    set_clock("2026-09-01T00:00")
+    scenarios.wait(1m)
+    press(process, "", "from Spring 2026 to Fall 2026")
+  })
+}
