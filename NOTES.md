@@ -39,6 +39,7 @@ None.
   never push out another course, so an adviser may find a shorter plan by moving those.
 - Nothing slides into or before a term that has a completed course.
 - A failure's dialog blames a lack of room only in a term that could otherwise take the course.
+- If the computer's time zone isn't known, today's date is the one in UTC, and the screen says so.
 - If the date changes while the table is open, the next key uses the new one, and an idle screen
   catches up within a minute.
 - When nothing is planned, the cursor starts at today's term, which in January is taken as spring.

@@ -7,6 +7,7 @@ import screen_io { ScreenIo }
 import system
 import terminal
 import time
+import zone { Zone }
 import extra/term_ui as ui
 import ./app { App }
 import ./catalog
@@ -42,11 +43,13 @@ const save_delay = 250ms
 const date_check_period = 1m
 
 type Failure { message: LogLine }
-type State { app: App, stored: Stored }
+type State { app: App, stored: Stored, local_zone: Zone }
 
 fn invalid_file(file: cli.File, problem: Invalid) -> Failure {
   Failure { message: "{file}: {system.unquoted_line(problem.reason)}" }
 }
+
+fn today(local_zone: Zone) -> time.Date { local_zone.to_local(Clock.now()).date }
 
 fn load(options: Options) -> State {
   courses = catalog.read(io.read(options.catalog.path())) catch Invalid(problem) {
@@ -62,7 +65,17 @@ fn load(options: Options) -> State {
   }
 
   start = Plan { ..stored.plan.value, student: options.student else stored.plan.student }
-  State { app: App.new(courses, goal, start, time.date(Clock.now())), stored }
+
+  // A bad time zone is no reason to keep the adviser out of a plan.
+  var notice = ""
+  local_zone = zone.local(system.time_zone()) catch _ {
+    notice = "The time zone isn't known, so today's date is the one in UTC."
+    Zone.new_utc()
+  }
+
+  var app = App.new(courses, goal, start, today(local_zone))
+  app.notice = notice
+  State { app, stored, local_zone }
 }
 
 // After a failed save the file may hold either plan, so even an undone change is saved again.
@@ -100,7 +113,7 @@ fn write_printout(paths: Paths, text: Str) -> Text {
 
 fn show(paths: Paths, edit state: State) {
   // A term may end while the table is open.
-  state.app.today = time.date(Clock.now())
+  state.app.today = today(state.local_zone)
   _ = ui.every("date", date_check_period)
 
   view.show(edit state.app)

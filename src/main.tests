@@ -7,9 +7,9 @@ import ./fixtures { catalog_file, degree_file, plan_of, sample_catalog }
 
 const files = "catalog.json degree.json plan.json"
 
-fn with_machine(scene: fn()) {
+fn with_machine(settings: [Str] = [], scene: fn()) {
   inputs: List<(Str, [u8])> = [("catalog.json", catalog_file), ("degree.json", degree_file)]
-  scenarios.run(main, autostart: false, files: inputs, scene)
+  scenarios.run(main, autostart: false, settings, files: inputs, scene)
 }
 
 fn screen(process: HostProcess) -> Text {
@@ -324,5 +324,26 @@ test "the cost of failing follows the date, without a key being pressed" with sc
     set_clock("2026-09-01T00:00")
     scenarios.wait(1m)
     press(process, "", "from Spring 2026 to Fall 2026")
+  })
+}
+
+test "today's date is the adviser's, and not the one in UTC" with scenarios {
+  (setting, utc, retake) = each(
+    ("TZ=PST8", "2026-09-01T07:59", "Summer 2026"),
+    ("TZ=JST-9", "2026-08-31T15:00", "Fall 2026"),
+  )
+
+  with_machine([setting], () => {
+    write_file("plan.json", plan_file.write(plan_of(["Spring 2026: CS 101"])))
+    set_clock(utc)
+    press(start(), "f", "retake      → {retake}")
+  })
+}
+
+test "with an unknown time zone, it says that it goes by UTC" with scenarios {
+  with_machine(["TZ=Nowhere/Else"], () => {
+    process = start_on("2026-09-01", ["Spring 2026: CS 101"])
+    expect screen(process).contains("today's date is the one in UTC")
+    press(process, "f", "retake      → Fall 2026")
   })
 }
