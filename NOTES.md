@@ -33,8 +33,9 @@ None.
   Earlier courses are used first.
 - Courses after the term of graduation are extras, and don't hold it up.
 - A plan with gaps has no graduation, so a failure reports how far its last term moves.
-- No retake is added if another attempt in the plan already earns the credit. A retake keeps a
-  waiver, and gets one if the course was marked completed without its prerequisites.
+- No retake is added if another attempt in the plan already earns the credit, even one that's
+  planned in a term that has ended. A retake keeps a waiver, and gets one if the course was marked
+  completed without its prerequisites.
 - Courses that slide take the first offered term with room, in the order they were planned. They
   never push out another course, so an adviser may find a shorter plan by moving those.
 - Nothing slides into or before a term that has a completed course.

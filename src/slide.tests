@@ -54,6 +54,7 @@ test "a course that's too heavy for any term gets one to itself" {
 test "a retake that's already planned is used, and isn't added again" {
   original = plan_of(["Spring 2027: CS 101", "Fall 2027: CS 102", "Spring 2028: CS 101"])
   expect changes(original, "CS 101") == ["CS 102 Fall 2028"]
+  expect changes(original, "CS 101", date("2029-01-01")) == ["CS 102 Spring 2029"]
 }
 
 test "failing a course that was passed before changes nothing else" {
