@@ -17,10 +17,29 @@ pub type Transcript { pub readonly earned: Map<Text, Entry> }
 spec fn can_take(attempt: Entry, earned: Map<Text, Entry>) -> Bool {
   attempt.course.offered.has(attempt.term.season())
     and (attempt.is_waived or every prerequisite in attempt.course.prerequisites {
-      any code in prerequisite.options {
-        earned.get(code) is some(earlier) and earlier.term.number < attempt.term.number
-      }
+      is_met(prerequisite, attempt.term, earned)
     })
+}
+
+pub spec fn is_met(prerequisite: Prerequisite, term: Term, earned: Map<Text, Entry>) -> Bool {
+  any code in prerequisite.options {
+    earned.get(code) is some(earlier) and earlier.term.number < term.number
+  }
+}
+
+pub spec fn is_completable(attempt: Entry, earned: Map<Text, Entry>) -> Bool {
+  attempt.status is :passed or (attempt.status is :planned and can_take(attempt, earned))
+}
+
+// The attempt's course has its credit, from this term or an earlier one.
+pub spec fn is_credited(attempt: Entry, earned: Map<Text, Entry>) -> Bool {
+  earned.get(attempt.course.code) is some(first) and first.term.number <= attempt.term.number
+}
+
+pub spec fn is_in_order(attempts: [Entry]) -> Bool {
+  every later in 0..attempts.size {
+    every earlier in 0..later { attempts[earlier].term.number <= attempts[later].term.number }
+  }
 }
 
 // Why a planned course can't be taken in its term.
@@ -35,13 +54,54 @@ pub fn Transcript.new(entries: [Entry]) -> Transcript {
     if entry.status is :passed { result.earned.has(entry.course.code) }
   }
 
+  // Every course that can be completed earns its credit, by the first attempt that can.
+  claim every entry in entries {
+    if is_completable(entry, result.earned) { is_credited(entry, result.earned) }
+  }
+
+  claim is_in_order(result.earned.values())
+
   var transcript = Transcript { earned: Map() }
-  for entry in entries.sorted_by(entry => entry.term.number) { transcript.record(entry) }
+  sorted = entries.sorted_by(entry => entry.term.number)
+  for done, entry in sorted {
+    invariant every _, attempt in transcript.earned { sorted[..done].has(attempt) }
+    invariant is_in_order(transcript.earned.values())
+    invariant every at in 0..done {
+      if is_completable(sorted[at], transcript.earned) {
+        is_credited(sorted[at], transcript.earned)
+      }
+    }
+
+    transcript.record(entry)
+  }
+
   transcript
 }
 
 // Entries have to be recorded in the order of their terms.
 pub fn Transcript.record(edit self, entry: Entry) {
+  spec is_new = not (old @earned).has(entry.course.code) and is_completable(entry, old @earned)
+  claim if is_new {
+    @earned.values() == (old @earned).values() + [entry]
+  } else {
+    identical(@earned, old @earned)
+  }
+
+  claim every code: Text {
+    if is_new and code == entry.course.code {
+      @earned.get(code) == entry
+    } else {
+      @earned.get(code) == (old @earned).get(code)
+    }
+  }
+
+  // It makes no difference to what can be taken in its own term, or before that.
+  claim every other: Entry {
+    if other.term.number <= entry.term.number {
+      is_completable(other, @earned) == is_completable(other, old @earned)
+    }
+  }
+
   if @earned.has(entry.course.code) or not @can_complete(entry) { return }
 
   spec before = @earned
@@ -54,6 +114,8 @@ pub fn Transcript.record(edit self, entry: Entry) {
 
 // A course in the same term is too late to be a prerequisite.
 pub fn Transcript.meets(self, prerequisite: Prerequisite, term: Term) -> Bool {
+  claim result == is_met(prerequisite, term, @earned)
+
   prerequisite.options.any(code => @earned.get(code) is some(attempt) and attempt.term < term)
 }
 
@@ -63,6 +125,8 @@ pub fn Transcript.admits(self, entry: Entry) -> Bool {
 
 // A pass is a fact, so it stands whatever the catalog says today.
 fn Transcript.can_complete(self, entry: Entry) -> Bool {
+  claim result == is_completable(entry, @earned)
+
   match entry.status {
     :passed => true
     :failed => false
