@@ -18,15 +18,11 @@ pub data Audit {
   outlook: Outlook,
 }
 
-// Each requirement has only courses that earn credit and that it accepts, and no course is in two
-// requirements unless one of them shares.
+// Each requirement has only courses that earn credit and that it accepts, none of them twice, and
+// no more than it needs. No course is in two requirements unless one of them shares.
 spec fn fills_fairly(progress: [Progress], requirements: [Requirement], earned: [Entry]) -> Bool {
   progress.size == requirements.size
-    and every at, each in progress {
-      identical(each.requirement, requirements[at]) and every attempt in each.courses {
-        earned.has(attempt) and each.requirement.options.has(attempt.course.code)
-      }
-    }
+    and every at, each in progress { suits(each, requirements[at], earned) }
     and every at, first in progress {
       every other, second in progress {
         at == other
@@ -37,6 +33,19 @@ spec fn fills_fairly(progress: [Progress], requirements: [Requirement], earned: 
           }
       }
     }
+}
+
+spec fn suits(each: Progress, requirement: Requirement, earned: [Entry]) -> Bool {
+  identical(each.requirement, requirement)
+    and each.courses.size <= requirement.needed
+    and are_different(each.courses)
+    and every attempt in each.courses {
+      earned.has(attempt) and requirement.options.has(attempt.course.code)
+    }
+}
+
+spec fn are_different(attempts: [Entry]) -> Bool {
+  attempts.all_distinct(attempt => attempt.course.code)
 }
 
 spec fn is_complete_by(progress: [Progress], term: Term) -> Bool {
@@ -66,6 +75,7 @@ pub fn Audit.new(entries: [Entry], goal: Degree) -> Audit {
 }
 
 fn progress_of(attempts: [Entry], requirements: [Requirement]) -> List<Progress> {
+  proved require are_different(attempts)
   claim fills_fairly(result, requirements, attempts)
 
   assigned = assignment.assign(attempts.map(attempt => attempt.course.code), requirements)
@@ -73,10 +83,8 @@ fn progress_of(attempts: [Entry], requirements: [Requirement]) -> List<Progress>
   for position, requirement in requirements {
     invariant progress.size == position
     invariant every at, each in progress {
-      identical(each.requirement, requirements[at]) and every attempt in each.courses {
-        attempts.has(attempt)
-          and each.requirement.options.has(attempt.course.code)
-          and (each.requirement.shares or assigned.get(attempt.course.code) == at)
+      suits(each, requirements[at], attempts) and every attempt in each.courses {
+        each.requirement.shares or assigned.get(attempt.course.code) == at
       }
     }
 
