@@ -4,7 +4,7 @@ import ./calendar { Term }
 import ./degree { Degree, Requirement }
 import ./outlook { Outlook }
 import ./plan { Entry }
-import ./transcript { Transcript }
+import ./transcript { Transcript, is_completable, is_credited, is_in_order }
 
 pub data Progress { requirement: Requirement, courses: List<Entry> }
 
@@ -55,12 +55,38 @@ spec fn is_complete_by(progress: [Progress], term: Term) -> Bool {
   }
 }
 
+spec fn credits_by(earned: [Entry], term: Term) -> Int {
+  earned.sum(attempt => if attempt.term.number <= term.number { attempt.course.credits } else { 0 })
+}
+
+spec fn can_graduate(term: Term, earned: [Entry], progress: [Progress], credits: Int) -> Bool {
+  is_complete_by(progress, term) and credits_by(earned, term) >= credits
+}
+
 pub fn Audit.new(entries: [Entry], goal: Degree) -> Audit {
+  // It counts only the plan's own courses, and all of those that can be completed.
   claim every _, attempt in result.transcript.earned { entries.has(attempt) }
+  claim every entry in entries {
+    if is_completable(entry, result.transcript.earned) {
+      is_credited(entry, result.transcript.earned)
+    }
+  }
+
   claim fills_fairly(result.progress, goal.requirements, result.transcript.earned.values())
+  claim result.credits_needed == goal.credits
 
   // Nobody is told that they graduate while a requirement is still open.
   claim if result.outlook is :graduates(term) { is_complete_by(result.progress, term) }
+
+  // Graduation is the first term that has the degree's credits and every requirement filled.
+  // There's a date whenever there's such a term.
+  claim every term: Term {
+    can_graduate(term, result.transcript.earned.values(), result.progress, goal.credits)
+      == (result.outlook is :graduates(date) and date.number <= term.number)
+  }
+
+  // Nobody is refused a date without being shown a gap, or given one despite a gap.
+  claim (result.outlook is :graduates(_)) == (result.gap_count() == 0)
 
   earned = Transcript.new(entries)
   attempts = earned.earned.values()
@@ -100,14 +126,29 @@ fn progress_of(attempts: [Entry], requirements: [Requirement]) -> List<Progress>
   progress
 }
 
-// The attempts are in the order of their terms. Any that come after graduation are extras.
+// Any attempts that come after graduation are extras.
 fn graduation(attempts: [Entry], progress: [Progress], credits_needed: Int) -> Term? {
-  claim if result is some(term) { is_complete_by(progress, term) }
+  proved require is_in_order(attempts) and credits_needed >= 1
+  proved require every each in progress {
+    every attempt in each.courses { attempts.has(attempt) }
+  }
+
+  claim every term: Term {
+    can_graduate(term, attempts, progress, credits_needed)
+      == (result is some(date) and date.number <= term.number)
+  }
 
   if not progress.all(each => each.is_filled()) { return none }
 
   var credits = 0
-  for attempt in attempts {
+  for done, attempt in attempts {
+    invariant credits == attempts[..done].sum(each => each.course.credits)
+    invariant every term: Term {
+      if can_graduate(term, attempts, progress, credits_needed) {
+        done < attempts.size and attempts[done].term.number <= term.number
+      }
+    }
+
     credits += attempt.course.credits
     if credits >= credits_needed and progress.all(each => each.is_done_by(attempt.term)) {
       return attempt.term

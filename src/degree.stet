@@ -15,7 +15,9 @@ pub data Requirement {
   shares: Bool = false,
 }
 
-pub data Degree { name: Text, credits: Credits, requirements: List<Requirement> }
+type TotalCredits = Credits where it >= 1
+
+pub data Degree { name: Text, credits: TotalCredits, requirements: List<Requirement> }
 
 data DegreeFile is Json { name: Name, credits: Credits, requirements: List<Listing> }
 
@@ -23,9 +25,8 @@ data Listing { name: Name, courses: List<Name>, choose: CourseCount?, shares: Bo
 
 pub fn read(source: [u8], courses: Catalog) -> Degree {
   file = input.decode<DegreeFile>(source)
-  if file.credits == 0 {
-    fail Invalid { reason: "a degree needs at least one credit" }
-  }
+  credits = TotalCredits.of(file.credits)
+    else fail Invalid { reason: "a degree needs at least one credit" }
 
   var names = Set<Text>()
   for listing in file.requirements {
@@ -35,7 +36,7 @@ pub fn read(source: [u8], courses: Catalog) -> Degree {
   }
 
   requirements = file.requirements.flat_map(listing => resolve(listing, courses))
-  Degree { name: file.name, credits: file.credits, requirements }
+  Degree { name: file.name, credits, requirements }
 }
 
 // Where every course is needed, each is a requirement of its own. As one requirement, a core that's
