@@ -1,5 +1,8 @@
 import random
+import ./calendar { Season }
+import ./catalog { Course }
 import ./fixtures { full_plan, plan_of, random_plan, sample_degree, term }
+import ./plan { Status }
 
 fn audit_of(rows: [Str]) -> Audit { Audit.new(plan_of(rows).entries, sample_degree()) }
 
@@ -73,5 +76,90 @@ test "graduation is the first term by which the plan is complete" (seed: u64) {
   match Audit.new(entries, goal).outlook {
     :graduates(date) => expect complete_by.min() == date
     :has_gaps(_) => expect complete_by.is_empty()
+  }
+}
+
+// Finds a course for one of a requirement's places, if need be by taking it from a requirement that
+// can find another.
+fn find_course(
+  position: Size,
+  accepted: [List<Text>],
+  edit users: Map<Text, Size>,
+  edit tried: Set<Text>,
+) -> Bool {
+  for code in accepted[position] {
+    if not tried.add(code) { continue }
+    if users.get(code) is some(user) and not find_course(user, accepted, edit users, edit tried) {
+      continue
+    }
+
+    users[code] = position
+    return true
+  }
+
+  false
+}
+
+// The model tries filling, and not filling, each requirement from this position on.
+fn most_filled_from(
+  position: Size,
+  requirements: [Requirement],
+  accepted: [List<Text>],
+  take users: Map<Text, Size>,
+) -> Int {
+  requirement = requirements.get(position) else return 0
+  without = most_filled_from(position + 1, requirements, accepted, users)
+  if accepted[position].size < requirement.needed { return without }
+  if requirement.shares { return 1 + without }
+
+  for _ in 0..requirement.needed {
+    var tried = Set<Text>()
+    if not find_course(position, accepted, edit users, edit tried) { return without }
+  }
+
+  max(without, 1 + most_filled_from(position + 1, requirements, accepted, users))
+}
+
+fn most_filled(entries: [Entry], requirements: [Requirement]) -> Int {
+  codes = Transcript.new(entries).earned.keys()
+  accepted = requirements.map(requirement => codes.filter(code => requirement.options.has(code)))
+  most_filled_from(0, requirements, accepted, Map())
+}
+
+// Makes a long record, with failures, repeats and courses that aren't offered in their terms.
+fn random_entries(edit rng: random.Rng, codes: [Text]) -> List<Entry> {
+  var entries = List<Entry>()
+  for code in codes {
+    course = Frozen.of(Course { code, title: "A course", credits: 3, offered: [:spring, :fall] })
+    for _ in 0..=rng.below(2) {
+      when = Term.of(Season.all[rng.below(4)], 2027 + rng.below(8)) else panic("it's in range")
+      status: Status = if rng.below(3) == 0 { Status.all[rng.below(3)] } else { :passed }
+      entries.push(Entry { course, term: when, status })
+    }
+  }
+
+  entries
+}
+
+test "the audit fills as many requirements as can be filled, and graduates as soon as can be" (
+  seed: u64,
+) {
+  var rng = random.new(seed)
+  codes = List.filled_by(10 + rng.below(31), number => "C {number}")
+  entries = random_entries(edit rng, codes)
+
+  // Narrow requirements fall into separate groups, and wide ones all compete.
+  width = each(4, 7, 16)
+  requirements = List.filled_by(4 + rng.below(11), _ => Requirement {
+    name: "A requirement",
+    needed: [1, 1, 2, 2, 2, 3, 3, 4, 5, 7][rng.below(10)],
+    options: Set.of(codes.filter(_ => rng.below(codes.size) < width)),
+    shares: rng.below(5) == 0,
+  })
+
+  audit = Audit.new(entries, Degree { name: "A degree", credits: 1, requirements })
+  expect audit.progress.count(each => each.is_filled()) == most_filled(entries, requirements)
+  if audit.outlook is :graduates(date) {
+    expect most_filled(entries.filter(entry => entry.term < date), requirements) < requirements.size
   }
 }
