@@ -1,4 +1,6 @@
 // What a failed course does to a plan: it's retaken, and the courses that depend on it slide.
+part proofs/slide
+
 import time
 import ./calendar { Term }
 import ./plan { Entry, Limits, Plan }
@@ -20,13 +22,16 @@ pub fn after_failing(original: Plan, position: Size, today: time.Date) -> Plan {
   claim if succeeds {
     original.entries.size <= result.entries.size <= original.entries.size + 1
       and result.limits == original.limits
+      and result.student == original.student
   }
 
-  // No course is dropped, and no other grade changes.
+  // No course is dropped, and no other grade changes. Nor does any waiver or recorded delay.
   claim if succeeds {
     every at, was in original.entries {
       result.entries[at].course == was.course
         and result.entries[at].status == if at == position { :failed } else { was.status }
+        and result.entries[at].is_waived == was.is_waived
+        and result.entries[at].setback == was.setback
     }
   }
 
@@ -43,7 +48,19 @@ pub fn after_failing(original: Plan, position: Size, today: time.Date) -> Plan {
       and has_slid(retake, original.entries[position].term, today)
   }
 
+  // A retake keeps a waiver, and gets a new one only if the course was completed without its
+  // prerequisites.
+  spec attempt = original.entries[position]
+  claim if succeeds and result.entries.get(original.entries.size) is some(retake) {
+    retake.setback is none
+      and retake.is_waived
+        == (attempt.is_waived
+          or (attempt.status is :passed and not Transcript.new(original.entries).admits(attempt)))
+  }
+
   claim if succeeds { avoids_ended_terms(original.entries, result.entries, today) }
+  claim if succeeds { avoids_closed_terms(original.entries, result.entries) }
+  claim if succeeds { avoids_doubles(original.entries, result.entries) }
 
   failed = original.entries[position]
   before = Transcript.new(original.entries)
@@ -58,7 +75,8 @@ pub fn after_failing(original: Plan, position: Size, today: time.Date) -> Plan {
   spec start = entries
   var term = failed.term
   while not waiting.is_empty() or entries.any(entry => entry.term > term) {
-    invariant only_slid(start, entries, today) and can_slide(waiting, start, term)
+    invariant only_slid(start, entries, term, today) and can_slide(waiting, start, entries, term)
+    invariant has_no_new_doubles(start, entries, waiting)
     invariant term.number >= failed.term.number
     invariant every at in original.entries.size..entries.size {
       waiting.has(at) or entries[at].term != failed.term
@@ -66,22 +84,29 @@ pub fn after_failing(original: Plan, position: Size, today: time.Date) -> Plan {
 
     term = term.next() else fail OutOfCalendar {}
     var here = List<Entry>()
+    spec waited = waiting
     for at, entry in entries {
-      invariant can_slide(waiting, start, term)
-      invariant every other in original.entries.size..entries.size {
-        waiting.has(other) or entries[other].term != failed.term
-      }
+      invariant can_slide(waiting, start, entries, term)
+      invariant every other in waited { waiting.has(other) }
+      invariant every other in waiting { other < at or entries[other].term != term }
+      invariant are_here(here, term, entries, waiting, at)
 
       if entry.term != term { continue }
       if must_wait(entry, term, before, so_far) { waiting.push(at) } else { here.push(entry) }
     }
 
     if not is_over(term, entries, today) {
+      prove follows_every_pass(term, start)
       queue = replace(edit waiting, [])
       for turn, at in queue {
-        invariant only_slid(start, entries, today) and can_slide(waiting, start, term)
+        spec unplaced = waiting + queue[turn..]
+
+        invariant only_slid(start, entries, term, today)
+          and can_slide(unplaced, start, entries, term)
+        invariant are_here(here, term, entries, unplaced, entries.size)
+        invariant has_no_new_doubles(start, entries, unplaced)
         invariant every other in original.entries.size..entries.size {
-          waiting.has(other) or queue[turn..].has(other) or entries[other].term != failed.term
+          unplaced.has(other) or entries[other].term != failed.term
         }
 
         if must_wait(entries[at], term, before, so_far)
@@ -107,25 +132,42 @@ pub spec fn avoids_ended_terms(before: [Entry], after: [Entry], today: time.Date
   }
 }
 
+// The entry at this position is a retake, or isn't in the term where it was.
+spec fn is_moved(at: Int, before: [Entry], after: [Entry]) -> Bool {
+  before.get(at)?.term != after.get(at)?.term
+}
+
+// Nothing slides into or before a term that has a completed course.
+pub spec fn avoids_closed_terms(before: [Entry], after: [Entry]) -> Bool {
+  every at, entry in after {
+    if is_moved(at, before, after) { follows_every_pass(entry.term, after) }
+  }
+}
+
+spec fn follows_every_pass(term: Term, entries: [Entry]) -> Bool {
+  every entry in entries {
+    if entry.status is :passed { entry.term.number < term.number }
+  }
+}
+
+// Nothing slides into a term that has another attempt at the same course.
+pub spec fn avoids_doubles(before: [Entry], after: [Entry]) -> Bool {
+  every at, entry in after {
+    every other, neighbor in after {
+      if is_moved(at, before, after) and other != at { not is_double(entry, neighbor) }
+    }
+  }
+}
+
+spec fn is_double(a: Entry, b: Entry) -> Bool {
+  a.term == b.term and a.course.code == b.course.code
+}
+
 spec fn has_slid(entry: Entry, from: Term, today: time.Date) -> Bool {
   entry.status is :planned
     and entry.term.number > from.number
     and entry.course.offered.has(entry.term.season())
     and not entry.term.has_ended(today)
-}
-
-spec fn only_slid(start: [Entry], entries: [Entry], today: time.Date) -> Bool {
-  entries.size == start.size and every at, was in start {
-    entries[at].course == was.course
-      and entries[at].status == was.status
-      and (entries[at].term == was.term or has_slid(entries[at], was.term, today))
-  }
-}
-
-spec fn can_slide(waiting: [Size], start: [Entry], term: Term) -> Bool {
-  every at in waiting {
-    at < start.size and start[at].status is :planned and start[at].term.number <= term.number
-  }
 }
 
 // The retake begins in the failed attempt's term, and slides from there like any other course.
