@@ -4,7 +4,10 @@ part proofs/slide
 import time
 import ./calendar { Term }
 import ./plan { Entry, Limits, Plan }
-import ./transcript { Transcript }
+import ./transcript {
+  Transcript, are_earned_by, credits_carry_over, has_recorded, is_completable, is_credited, is_met,
+  meets_the_same,
+}
 
 pub data OutOfCalendar {}
 
@@ -62,6 +65,15 @@ pub fn after_failing(original: Plan, position: Size, today: time.Date) -> Plan {
   claim if succeeds { avoids_closed_terms(original.entries, result.entries) }
   claim if succeeds { avoids_doubles(original.entries, result.entries) }
 
+  claim if succeeds and Transcript.new(result.entries) returns after {
+    follows_prerequisites(
+      original.entries,
+      result.entries,
+      Transcript.new(original.entries).earned,
+      after.earned,
+    )
+  }
+
   failed = original.entries[position]
   before = Transcript.new(original.entries)
   var entries = copy original.entries, waiting = List<Size>()
@@ -73,56 +85,136 @@ pub fn after_failing(original: Plan, position: Size, today: time.Date) -> Plan {
   }
 
   spec start = entries
+  proof credits_carry_over(
+    before,
+    start[..original.entries.size].filter(entry => entry.term <= failed.term),
+    so_far,
+    failed.term.number,
+  )
   var term = failed.term
   while not waiting.is_empty() or entries.any(entry => entry.term > term) {
     invariant only_slid(start, entries, term, today) and can_slide(waiting, start, entries, term)
     invariant has_no_new_doubles(start, entries, waiting)
+    invariant is_recorded(entries, waiting, term, so_far.earned)
+    invariant were_stranded(original.entries, entries, waiting, before.earned, so_far.earned)
+    invariant none_is_stranded(start, entries, waiting, term, before.earned, so_far.earned)
+    invariant not is_stranded(failed, failed.term, before.earned, so_far.earned)
     invariant term.number >= failed.term.number
     invariant every at in original.entries.size..entries.size {
       waiting.has(at) or entries[at].term != failed.term
     }
 
+    spec previous = term
+    spec recorded = so_far
+    spec unplaced = entries
     term = term.next() else fail OutOfCalendar {}
-    var here = List<Entry>()
-    spec waited = waiting
-    for at, entry in entries {
-      invariant can_slide(waiting, start, entries, term)
-      invariant every other in waited { waiting.has(other) }
-      invariant every other in waiting { other < at or entries[other].term != term }
-      invariant are_here(here, term, entries, waiting, at)
-
-      if entry.term != term { continue }
-      if must_wait(entry, term, before, so_far) { waiting.push(at) } else { here.push(entry) }
-    }
-
+    var here = set_aside(entries, edit waiting, term, before, so_far)
+    prove can_slide(waiting, start, entries, term)
+    prove is_recorded(entries, waiting, previous, so_far.earned)
+    prove were_stranded(original.entries, entries, waiting, before.earned, so_far.earned)
+    prove none_is_stranded(start, entries, waiting, term, before.earned, so_far.earned)
     if not is_over(term, entries, today) {
       prove follows_every_pass(term, start)
-      queue = replace(edit waiting, [])
-      for turn, at in queue {
-        spec unplaced = waiting + queue[turn..]
-
-        invariant only_slid(start, entries, term, today)
-          and can_slide(unplaced, start, entries, term)
-        invariant are_here(here, term, entries, unplaced, entries.size)
-        invariant has_no_new_doubles(start, entries, unplaced)
-        invariant every other in original.entries.size..entries.size {
-          unplaced.has(other) or entries[other].term != failed.term
-        }
-
-        if must_wait(entries[at], term, before, so_far)
-            or not fits(entries[at], term, here, original.limits) {
-          waiting.push(at)
-        } else {
-          entries[at].term = term
-          here.push(entries[at])
-        }
-      }
+      place_waiting(edit entries, edit waiting, edit here, term, before, so_far, original.limits)
     }
 
-    for entry in here { so_far.record(entry) }
+    prove only_slid(start, entries, term, today) and can_slide(waiting, start, entries, term)
+    prove is_recorded(entries, waiting, previous, so_far.earned)
+    prove were_stranded(original.entries, entries, waiting, before.earned, so_far.earned)
+    prove none_is_stranded(start, entries, waiting, term, before.earned, so_far.earned)
+    so_far.record_term(term, here)
+    proof term_is_recorded(entries, waiting, here, previous, term, recorded, so_far)
+    proof strands_the_same(term, before.earned, recorded.earned, so_far.earned)
+  }
+
+  prove every at in 0..entries.size {
+    is_moved(at, original.entries, entries) == is_moved(at, start, entries)
+  }
+
+  prove are_earned_by(entries, so_far.earned)
+  prove follows_prerequisites(original.entries, entries, before.earned, so_far.earned)
+  prove every after: Transcript {
+    if are_earned_by(entries, after.earned) {
+      follows_prerequisites(original.entries, entries, before.earned, after.earned)
+    }
+  } by {
+    ends_with_its_transcript(original.entries, entries, term, before.earned, so_far, after)
   }
 
   Plan { ..original, entries }
+}
+
+// The term's courses that have lost a prerequisite join those that are waiting. Returns the others.
+fn set_aside(
+  entries: [Entry],
+  edit waiting: List<Size>,
+  term: Term,
+  before: Transcript,
+  so_far: Transcript,
+) -> List<Entry> {
+  proved require are_positions(waiting, entries)
+  proved require every at in waiting { entries.get(at)?.term != term }
+  claim are_positions(waiting, entries) and are_here(result, term, entries, waiting)
+  claim every at, entry in entries {
+    waiting.has(at)
+      == ((old waiting).has(at)
+        or (entry.term == term and is_stranded(entry, term, before.earned, so_far.earned)))
+  }
+
+  var here = List<Entry>()
+  for at, entry in entries {
+    invariant are_positions(waiting, entries)
+    invariant every other, each in entries {
+      waiting.has(other)
+        == ((old waiting).has(other)
+          or (other < at
+            and each.term == term
+            and is_stranded(each, term, before.earned, so_far.earned)))
+    }
+
+    invariant here == entries[..at].filter(
+      each => each.term == term and not is_stranded(each, term, before.earned, so_far.earned)
+    )
+
+    if entry.term != term { continue }
+    if must_wait(entry, term, before, so_far) { waiting.push(at) } else { here.push(entry) }
+  }
+
+  here
+}
+
+// Moves each waiting course into this term, if it has its prerequisites and fits with those `here`.
+fn place_waiting(
+  edit entries: List<Entry>,
+  edit waiting: List<Size>,
+  edit here: List<Entry>,
+  term: Term,
+  before: Transcript,
+  so_far: Transcript,
+  limits: Limits,
+) {
+  proved require are_positions(waiting, entries) and are_here(here, term, entries, waiting)
+  claim are_positions(waiting, entries) and are_here(here, term, entries, waiting)
+  claim were_placed(old entries, old waiting, entries, waiting, term, before.earned, so_far.earned)
+
+  queue = replace(edit waiting, [])
+  for turn, at in queue {
+    spec unplaced = waiting + queue[turn..]
+
+    invariant are_positions(unplaced, entries) and are_here(here, term, entries, unplaced)
+    invariant were_placed(old entries, queue, entries, unplaced, term, before.earned, so_far.earned)
+
+    spec pending = waiting + queue[turn..]
+    if must_wait(entries[at], term, before, so_far) or not fits(entries[at], term, here, limits) {
+      waiting.push(at)
+      prove waiting + queue[turn + 1..] == pending
+    } else {
+      proof one_leaves(pending, waiting.size, waiting + queue[turn + 1..], entries)
+      proof one_joins(here, term, entries, pending, waiting + queue[turn + 1..], at)
+      entries[at].term = term
+      here.push(entries[at])
+    }
+  }
 }
 
 // Whatever is in a term that has ended was there already, since nobody can enroll for one.
@@ -134,7 +226,7 @@ pub spec fn avoids_ended_terms(before: [Entry], after: [Entry], today: time.Date
 
 // The entry at this position is a retake, or isn't in the term where it was.
 spec fn is_moved(at: Int, before: [Entry], after: [Entry]) -> Bool {
-  before.get(at)?.term != after.get(at)?.term
+  0 <= at < after.size and (at >= before.size or after[at].term != before[at].term)
 }
 
 // Nothing slides into or before a term that has a completed course.
@@ -163,6 +255,31 @@ spec fn is_double(a: Entry, b: Entry) -> Bool {
   a.term == b.term and a.course.code == b.course.code
 }
 
+// A course slides if it has lost a prerequisite, and only then. It goes where it has them again.
+spec fn follows_prerequisites(
+  original: [Entry],
+  revised: [Entry],
+  before: Map<Text, Entry>,
+  after: Map<Text, Entry>,
+) -> Bool {
+  original.size <= revised.size and every at, was in original {
+    is_moved(at, original, revised) == is_stranded(was, was.term, before, after)
+      and not is_stranded(was, revised[at].term, before, after)
+  }
+}
+
+// In this term, a planned course would lack a prerequisite that it had before the failure.
+spec fn is_stranded(
+  was: Entry,
+  term: Term,
+  before: Map<Text, Entry>,
+  after: Map<Text, Entry>,
+) -> Bool {
+  was.status is :planned and not was.is_waived and any prerequisite in was.course.prerequisites {
+    is_met(prerequisite, was.term, before) and not is_met(prerequisite, term, after)
+  }
+}
+
 spec fn has_slid(entry: Entry, from: Term, today: time.Date) -> Bool {
   entry.status is :planned
     and entry.term.number > from.number
@@ -180,6 +297,8 @@ fn retake_of(failed: Entry, before: Transcript) -> Entry {
 // A course waits only for the prerequisites that it had before the failure. One that the plan never
 // met would never come.
 fn must_wait(entry: Entry, term: Term, before: Transcript, so_far: Transcript) -> Bool {
+  claim result == is_stranded(entry, term, before.earned, so_far.earned)
+
   entry.status is :planned
     and not entry.is_waived
     and entry.course.prerequisites.any(prerequisite => {
@@ -194,6 +313,11 @@ pub fn is_over(term: Term, entries: [Entry], today: time.Date) -> Bool {
 
 // Whether a course can join those that are `here` in a term.
 fn fits(entry: Entry, term: Term, here: [Entry], limits: Limits) -> Bool {
+  claim if result {
+    entry.course.offered.has(term.season())
+      and every other in here { other.course.code != entry.course.code }
+  }
+
   course = entry.course
   if not course.offered.has(term.season()) { return false }
   if here.any(other => other.course.code == course.code) { return false }

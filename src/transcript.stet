@@ -36,6 +36,40 @@ pub spec fn is_credited(attempt: Entry, earned: Map<Text, Entry>) -> Bool {
   earned.get(attempt.course.code) is some(first) and first.term.number <= attempt.term.number
 }
 
+// These are the credits that the entries earn: none is made up, and none is left out.
+pub spec fn are_earned_by(entries: [Entry], earned: Map<Text, Entry>) -> Bool {
+  every code, attempt in earned {
+    attempt.course.code == code and entries.has(attempt) and is_completable(attempt, earned)
+  }
+    and every entry in entries {
+      if is_completable(entry, earned) { is_credited(entry, earned) }
+    }
+}
+
+// If a second plan has all the attempts that earn the first its credits before some term, it earns
+// those credits too, and no later.
+pub proof fn credits_carry_over(first: Transcript, entries: [Entry], second: Transcript, end: Int) {
+  require are_earned_by(entries, second.earned)
+  require every _, attempt in first.earned {
+    if attempt.term.number < end { entries.has(attempt) }
+  }
+
+  decreases end
+  claim every _, attempt in first.earned {
+    if attempt.term.number < end { is_credited(attempt, second.earned) }
+  }
+
+  claim every prerequisite: Prerequisite {
+    every term: Term {
+      if term.number <= end and is_met(prerequisite, term, first.earned) {
+        is_met(prerequisite, term, second.earned)
+      }
+    }
+  }
+
+  if end > 0 { credits_carry_over(first, entries, second, end - 1) }
+}
+
 pub spec fn is_in_order(attempts: [Entry]) -> Bool {
   every later in 0..attempts.size {
     every earlier in 0..later { attempts[earlier].term.number <= attempts[later].term.number }
@@ -59,6 +93,7 @@ pub fn Transcript.new(entries: [Entry]) -> Transcript {
     if is_completable(entry, result.earned) { is_credited(entry, result.earned) }
   }
 
+  claim are_earned_by(entries, result.earned)
   claim is_in_order(result.earned.values())
 
   var transcript = Transcript { earned: Map() }
@@ -79,7 +114,7 @@ pub fn Transcript.new(entries: [Entry]) -> Transcript {
 }
 
 // Entries have to be recorded in the order of their terms.
-pub fn Transcript.record(edit self, entry: Entry) {
+fn Transcript.record(edit self, entry: Entry) {
   spec is_new = not (old @earned).has(entry.course.code) and is_completable(entry, old @earned)
   claim if is_new {
     @earned.values() == (old @earned).values() + [entry]
@@ -92,6 +127,16 @@ pub fn Transcript.record(edit self, entry: Entry) {
       @earned.get(code) == entry
     } else {
       @earned.get(code) == (old @earned).get(code)
+    }
+  }
+
+  claim every prerequisite: Prerequisite {
+    every term: Term {
+      is_met(prerequisite, term, @earned)
+        == (is_met(prerequisite, term, old @earned)
+          or (is_new
+            and entry.term.number < term.number
+            and prerequisite.options.has(entry.course.code)))
     }
   }
 
@@ -109,6 +154,44 @@ pub fn Transcript.record(edit self, entry: Entry) {
   @earned[entry.course.code] = entry
   prove every attempt: Entry {
     if can_take(attempt, before) { can_take(attempt, @earned) }
+  }
+}
+
+// Records all the attempts of a term that's later than those recorded so far.
+pub fn Transcript.record_term(edit self, term: Term, attempts: [Entry]) {
+  proved require every _, attempt in @earned { attempt.term.number < term.number }
+  proved require every attempt in attempts { attempt.term == term }
+  claim has_recorded(old @earned, @earned, term, attempts)
+
+  for done, attempt in attempts {
+    invariant has_recorded(old @earned, @earned, term, attempts[..done])
+
+    @record(attempt)
+  }
+}
+
+pub spec fn has_recorded(
+  before: Map<Text, Entry>,
+  after: Map<Text, Entry>,
+  term: Term,
+  attempts: [Entry],
+) -> Bool {
+  every code, attempt in before { after.get(code) == attempt }
+    and every code, attempt in after { before.has(code) or attempts.has(attempt) }
+    and every attempt in attempts {
+      if is_completable(attempt, before) { is_credited(attempt, after) }
+    }
+    and meets_the_same(term, before, after)
+}
+
+// The two meet the same prerequisites in this term, and in all those before it.
+pub spec fn meets_the_same(last: Term, first: Map<Text, Entry>, second: Map<Text, Entry>) -> Bool {
+  every prerequisite: Prerequisite {
+    every term: Term {
+      if term.number <= last.number {
+        is_met(prerequisite, term, first) == is_met(prerequisite, term, second)
+      }
+    }
   }
 }
 

@@ -13,10 +13,13 @@ spec fn only_slid(start: [Entry], entries: [Entry], term: Term, today: time.Date
   }
 }
 
+spec fn are_positions(waiting: [Size], entries: [Entry]) -> Bool {
+  waiting.all_distinct(at => at) and every at in waiting { at < entries.size }
+}
+
 spec fn can_slide(waiting: [Size], start: [Entry], entries: [Entry], term: Term) -> Bool {
-  entries.size == start.size and waiting.all_distinct(at => at) and every at in waiting {
-    at < start.size
-      and entries[at] == start[at]
+  entries.size == start.size and are_positions(waiting, entries) and every at in waiting {
+    entries[at] == start[at]
       and start[at].status is :planned
       and start[at].term.number <= term.number
   }
@@ -32,9 +35,167 @@ spec fn has_no_new_doubles(start: [Entry], entries: [Entry], waiting: [Size]) ->
   }
 }
 
-// `here` has the entries that are in the term to stay, out of the first `count`.
-spec fn are_here(here: [Entry], term: Term, entries: [Entry], waiting: [Size], count: Int) -> Bool {
+// `here` has the entries that are in the term to stay.
+spec fn are_here(here: [Entry], term: Term, entries: [Entry], waiting: [Size]) -> Bool {
   every at, entry in entries {
-    if at < count and entry.term == term and not waiting.has(at) { here.has(entry) }
+    if entry.term == term and not waiting.has(at) { here.has(entry) }
+  } and every entry in here { entry.term == term and stays(entry, entries, waiting) }
+}
+
+spec fn stays(entry: Entry, entries: [Entry], waiting: [Size]) -> Bool {
+  any at, each in entries { each == entry and not waiting.has(at) }
+}
+
+// These are the credits of the entries that have their places, up to and including this term.
+spec fn is_recorded(
+  entries: [Entry],
+  waiting: [Size],
+  term: Term,
+  earned: Map<Text, Entry>,
+) -> Bool {
+  every _, attempt in earned {
+    attempt.term.number <= term.number and stays(attempt, entries, waiting)
   }
+    and every at, entry in entries {
+      if entry.term.number <= term.number
+          and not waiting.has(at)
+          and is_completable(entry, earned) {
+        is_credited(entry, earned)
+      }
+    }
+}
+
+spec fn were_stranded(
+  start: [Entry],
+  entries: [Entry],
+  waiting: [Size],
+  before: Map<Text, Entry>,
+  so_far: Map<Text, Entry>,
+) -> Bool {
+  every at, was in start {
+    if waiting.has(at) or is_moved(at, start, entries) {
+      is_stranded(was, was.term, before, so_far)
+    }
+  }
+}
+
+spec fn none_is_stranded(
+  start: [Entry],
+  entries: [Entry],
+  waiting: [Size],
+  term: Term,
+  before: Map<Text, Entry>,
+  so_far: Map<Text, Entry>,
+) -> Bool {
+  entries.size == start.size and every at, entry in entries {
+    if entry.term.number <= term.number and not waiting.has(at) {
+      not is_stranded(start[at], entry.term, before, so_far)
+    }
+  }
+}
+
+// Those that were in the queue and are no longer waiting have moved to the term. Nothing else has.
+spec fn were_placed(
+  start: [Entry],
+  queue: [Size],
+  entries: [Entry],
+  waiting: [Size],
+  term: Term,
+  before: Map<Text, Entry>,
+  so_far: Map<Text, Entry>,
+) -> Bool {
+  entries.size == start.size and every at in waiting { queue.has(at) } and every at, was in start {
+    if queue.has(at) and not waiting.has(at) {
+      entries[at] == Entry { ..was, term }
+        and was.course.offered.has(term.season())
+        and not is_stranded(was, term, before, so_far)
+        and every other, neighbor in entries {
+          other == at or waiting.has(other) or not is_double(entries[at], neighbor)
+        }
+    } else {
+      entries[at] == was
+    }
+  }
+}
+
+proof fn one_leaves(waiting: [Size], turn: Int, rest: [Size], entries: [Entry]) {
+  require are_positions(waiting, entries), 0 <= turn < waiting.size, rest == waiting.without(turn)
+  claim are_positions(rest, entries)
+  claim every at: Size { rest.has(at) == (waiting.has(at) and at != waiting[turn]) }
+}
+
+proof fn one_joins(
+  here: [Entry],
+  term: Term,
+  entries: [Entry],
+  waiting: [Size],
+  rest: [Size],
+  at: Size,
+) {
+  require are_here(here, term, entries, waiting), at < entries.size, waiting.has(at)
+  require every other: Size { rest.has(other) == (waiting.has(other) and other != at) }
+
+  placed = Entry { ..entries[at], term }
+  claim are_here(here + [placed], term, entries.with_item_at(at, placed), rest)
+
+  prove stays(placed, entries.with_item_at(at, placed), rest)
+  prove every entry in here { stays(entry, entries.with_item_at(at, placed), rest) }
+}
+
+proof fn term_is_recorded(
+  entries: [Entry],
+  waiting: [Size],
+  here: [Entry],
+  previous: Term,
+  term: Term,
+  recorded: Transcript,
+  so_far: Transcript,
+) {
+  require term.number == previous.number + 1,
+    is_recorded(entries, waiting, previous, recorded.earned)
+  require are_here(here, term, entries, waiting),
+    has_recorded(recorded.earned, so_far.earned, term, here)
+  claim is_recorded(entries, waiting, term, so_far.earned)
+
+  prove every entry in entries {
+    if entry.term.number <= term.number {
+      is_completable(entry, so_far.earned) == is_completable(entry, recorded.earned)
+    }
+  }
+}
+
+proof fn strands_the_same(
+  last: Term,
+  before: Map<Text, Entry>,
+  first: Map<Text, Entry>,
+  second: Map<Text, Entry>,
+) {
+  require meets_the_same(last, first, second)
+  claim every was: Entry {
+    every term: Term {
+      if term.number <= last.number {
+        is_stranded(was, term, before, first) == is_stranded(was, term, before, second)
+      }
+    }
+  }
+}
+
+// The transcript that's kept along the way is as good as one that's made afresh at the end.
+proof fn ends_with_its_transcript(
+  original: [Entry],
+  entries: [Entry],
+  last: Term,
+  before: Map<Text, Entry>,
+  so_far: Transcript,
+  after: Transcript,
+) {
+  require are_earned_by(entries, so_far.earned), are_earned_by(entries, after.earned)
+  require follows_prerequisites(original, entries, before, so_far.earned)
+  require every entry in entries { entry.term.number <= last.number }
+  require every entry in original { entry.term.number <= last.number }
+  claim follows_prerequisites(original, entries, before, after.earned)
+
+  credits_carry_over(so_far, entries, after, last.number)
+  credits_carry_over(after, entries, so_far, last.number)
+  strands_the_same(last, before, so_far.earned, after.earned)
 }
