@@ -6,7 +6,7 @@ import ./calendar { Term }
 import ./plan { Entry, Limits, Plan }
 import ./transcript {
   Transcript, are_earned_by, credits_carry_over, has_recorded, is_completable, is_credited, is_met,
-  meets_the_same,
+  is_ready, meets_the_same,
 }
 
 pub data OutOfCalendar {}
@@ -22,56 +22,47 @@ pub OutOfCalendar is Shown {
 // leave, and wait. Then waiting courses take the room that's left, in the order they were planned.
 pub fn after_failing(original: Plan, position: Size, today: time.Date) -> Plan {
   require position < original.entries.size
-  claim if succeeds {
-    original.entries.size <= result.entries.size <= original.entries.size + 1
-      and result.limits == original.limits
-      and result.student == original.student
-  }
-
-  // No course is dropped, and no other grade changes. Nor does any waiver or recorded delay.
-  claim if succeeds {
-    every at, was in original.entries {
-      result.entries[at].course == was.course
-        and result.entries[at].status == if at == position { :failed } else { was.status }
-        and result.entries[at].is_waived == was.is_waived
-        and result.entries[at].setback == was.setback
-    }
-  }
-
-  // Only a planned course moves, and only forward, into a term that offers it and hasn't ended.
-  claim if succeeds {
-    every at, was in original.entries {
-      result.entries[at].term == was.term or has_slid(result.entries[at], was.term, today)
-    }
-  }
-
-  // The same goes for the retake.
-  claim if succeeds and result.entries.get(original.entries.size) is some(retake) {
-    retake.course == original.entries[position].course
-      and has_slid(retake, original.entries[position].term, today)
-  }
-
-  // A retake keeps a waiver, and gets a new one only if the course was completed without its
-  // prerequisites.
   spec attempt = original.entries[position]
-  claim if succeeds and result.entries.get(original.entries.size) is some(retake) {
-    retake.setback is none
-      and retake.is_waived
-        == (attempt.is_waived
-          or (attempt.status is :passed and not Transcript.new(original.entries).admits(attempt)))
+  spec earned = Transcript.new(original.entries)
+  claim if succeeds {
+    keeps_every_course(original.entries, result.entries, position)
+  }
+
+  claim if succeeds {
+    slides_forward(original.entries, result.entries, position, today)
+  }
+
+  claim if succeeds {
+    moves_only_dependents(original.entries, result.entries, position)
   }
 
   claim if succeeds { avoids_ended_terms(original.entries, result.entries, today) }
   claim if succeeds { avoids_closed_terms(original.entries, result.entries) }
   claim if succeeds { avoids_doubles(original.entries, result.entries) }
-
   claim if succeeds and Transcript.new(result.entries) returns after {
-    follows_prerequisites(
-      original.entries,
-      result.entries,
-      Transcript.new(original.entries).earned,
-      after.earned,
-    )
+    follows_prerequisites(original.entries, result.entries, earned.earned, after.earned)
+      and loses_no_credit(earned.earned, after.earned)
+  }
+
+  claim if succeeds {
+    result.limits == original.limits
+      and result.student == original.student
+      and result.entries[position].setback == attempt.setback
+  }
+
+  // There's a retake unless another attempt would earn the credit, with nothing moved.
+  spec unmoved = original.entries.with_item_at(position, Entry { ..attempt, status: :failed })
+  claim if succeeds {
+    (result.entries.size == original.entries.size)
+      == Transcript.new(unmoved).earned.has(attempt.course.code)
+  }
+
+  // A retake keeps a waiver, and gets a new one only if the course was completed without its
+  // prerequisites.
+  claim if succeeds and result.entries.get(original.entries.size) is some(retake) {
+    retake.setback is none
+      and retake.is_waived
+        == (attempt.is_waived or (attempt.status is :passed and not earned.admits(attempt)))
   }
 
   failed = original.entries[position]
@@ -85,6 +76,14 @@ pub fn after_failing(original: Plan, position: Size, today: time.Date) -> Plan {
   }
 
   spec start = entries
+  proof if entries.size == original.entries.size {
+    names_the_other_attempt(original.entries, entries, position, before, Transcript.new(entries))
+  }
+
+  prove if entries.size > original.entries.size and is_completable(failed, before.earned) {
+    is_ready(start[original.entries.size], before.earned)
+  }
+
   proof credits_carry_over(
     before,
     start[..original.entries.size].filter(entry => entry.term <= failed.term),
@@ -106,7 +105,6 @@ pub fn after_failing(original: Plan, position: Size, today: time.Date) -> Plan {
 
     spec previous = term
     spec recorded = so_far
-    spec unplaced = entries
     term = term.next() else fail OutOfCalendar {}
     var here = set_aside(entries, edit waiting, term, before, so_far)
     prove can_slide(waiting, start, entries, term)
@@ -133,9 +131,13 @@ pub fn after_failing(original: Plan, position: Size, today: time.Date) -> Plan {
 
   prove are_earned_by(entries, so_far.earned)
   prove follows_prerequisites(original.entries, entries, before.earned, so_far.earned)
+  prove keeps_every_course(original.entries, entries, position)
+  prove slides_forward(original.entries, entries, position, today)
+  proof does_no_harm(original.entries, entries, position, today, before, so_far)
   prove every after: Transcript {
     if are_earned_by(entries, after.earned) {
       follows_prerequisites(original.entries, entries, before.earned, after.earned)
+        and loses_no_credit(before.earned, after.earned)
     }
   } by {
     ends_with_its_transcript(original.entries, entries, term, before.earned, so_far, after)
@@ -215,6 +217,56 @@ fn place_waiting(
       here.push(entries[at])
     }
   }
+}
+
+// No course is dropped, and no other grade changes. Nor does a waiver, or another failure's delay.
+pub spec fn keeps_every_course(before: [Entry], after: [Entry], position: Size) -> Bool {
+  before.size <= after.size <= before.size + 1 and every at, was in before {
+    after[at].course == was.course
+      and after[at].is_waived == was.is_waived
+      and after[at].status == if at == position { :failed } else { was.status }
+      and (at == position or after[at].setback == was.setback)
+  }
+}
+
+// Only a planned course moves, and only forward, into a term that offers it and hasn't ended. The
+// same goes for the retake.
+pub spec fn slides_forward(
+  before: [Entry],
+  after: [Entry],
+  position: Size,
+  today: time.Date,
+) -> Bool {
+  position < before.size and every at, entry in after {
+    if at < before.size {
+      entry.term == before[at].term or has_slid(entry, before[at].term, today)
+    } else {
+      entry.course == before[position].course and has_slid(entry, before[position].term, today)
+    }
+  }
+}
+
+// A course moves only if one of its prerequisites, in an earlier term, was failed or has moved too.
+pub spec fn moves_only_dependents(before: [Entry], after: [Entry], position: Size) -> Bool {
+  every at, was in before {
+    if is_moved(at, before, after) {
+      any cause, earlier in before {
+        is_needed_by(earlier, was) and (cause == position or is_moved(cause, before, after))
+      }
+    }
+  }
+}
+
+spec fn is_needed_by(earlier: Entry, later: Entry) -> Bool {
+  earlier.term.number < later.term.number
+    and not later.is_waived
+    and any prerequisite in later.course.prerequisites {
+      prerequisite.options.has(earlier.course.code)
+    }
+}
+
+spec fn loses_no_credit(before: Map<Text, Entry>, after: Map<Text, Entry>) -> Bool {
+  every code, _ in before { after.has(code) }
 }
 
 // Whatever is in a term that has ended was there already, since nobody can enroll for one.

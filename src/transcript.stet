@@ -15,10 +15,13 @@ pub type Transcript { pub readonly earned: Map<Text, Entry> }
   }
 
 spec fn can_take(attempt: Entry, earned: Map<Text, Entry>) -> Bool {
-  attempt.course.offered.has(attempt.term.season())
-    and (attempt.is_waived or every prerequisite in attempt.course.prerequisites {
-      is_met(prerequisite, attempt.term, earned)
-    })
+  attempt.course.offered.has(attempt.term.season()) and is_ready(attempt, earned)
+}
+
+pub spec fn is_ready(attempt: Entry, earned: Map<Text, Entry>) -> Bool {
+  attempt.is_waived or every prerequisite in attempt.course.prerequisites {
+    is_met(prerequisite, attempt.term, earned)
+  }
 }
 
 pub spec fn is_met(prerequisite: Prerequisite, term: Term, earned: Map<Text, Entry>) -> Bool {
@@ -203,6 +206,8 @@ pub fn Transcript.meets(self, prerequisite: Prerequisite, term: Term) -> Bool {
 }
 
 pub fn Transcript.admits(self, entry: Entry) -> Bool {
+  claim result == is_ready(entry, @earned)
+
   entry.is_waived or entry.course.prerequisites.all(each => @meets(each, entry.term))
 }
 

@@ -194,8 +194,64 @@ proof fn ends_with_its_transcript(
   require every entry in entries { entry.term.number <= last.number }
   require every entry in original { entry.term.number <= last.number }
   claim follows_prerequisites(original, entries, before, after.earned)
+  claim loses_no_credit(so_far.earned, after.earned)
 
-  credits_carry_over(so_far, entries, after, last.number)
+  credits_carry_over(so_far, entries, after, last.number + 1)
   credits_carry_over(after, entries, so_far, last.number)
   strands_the_same(last, before, so_far.earned, after.earned)
+}
+
+spec fn has_other_attempt(original: [Entry], position: Size, before: Map<Text, Entry>) -> Bool {
+  position < original.size and any at, other in original {
+    at != position
+      and other.course.code == original[position].course.code
+      and is_completable(other, before)
+  }
+}
+
+proof fn names_the_other_attempt(
+  original: [Entry],
+  marked: [Entry],
+  position: Size,
+  before: Transcript,
+  unmoved: Transcript,
+) {
+  require position < original.size
+  require marked == original.with_item_at(position, Entry { ..original[position], status: :failed })
+  require are_earned_by(original, before.earned), are_earned_by(marked, unmoved.earned)
+  require unmoved.earned.has(original[position].course.code)
+  claim has_other_attempt(original, position, before.earned)
+
+  other = unmoved.earned[original[position].course.code]
+  credits_carry_over(unmoved, original, before, other.term.number)
+  prove is_completable(other, before.earned)
+}
+
+proof fn does_no_harm(
+  original: [Entry],
+  revised: [Entry],
+  position: Size,
+  today: time.Date,
+  before: Transcript,
+  after: Transcript,
+) {
+  require keeps_every_course(original, revised, position),
+    slides_forward(original, revised, position, today)
+  require are_earned_by(original, before.earned), are_earned_by(revised, after.earned)
+  require follows_prerequisites(original, revised, before.earned, after.earned)
+  require if revised.size == original.size {
+    has_other_attempt(original, position, before.earned)
+  } else {
+    not is_completable(original[position], before.earned)
+      or is_completable(revised[original.size], after.earned)
+  }
+
+  claim loses_no_credit(before.earned, after.earned)
+  claim moves_only_dependents(original, revised, position)
+
+  prove every at, was in original {
+    if at != position and is_completable(was, before.earned) {
+      is_completable(revised[at], after.earned) and is_credited(revised[at], after.earned)
+    }
+  }
 }
