@@ -8,6 +8,7 @@ import ./outlook { Setback }
 import ./plan { Entry, Plan }
 import ./printout
 import ./slide
+import ./transcript { Transcript }
 
 // The cursor is on a course of `term`, or on the empty cell after its last one.
 pub data Cursor { term: Term, column: Size = 0 }
@@ -44,6 +45,7 @@ pub type App {
 }
   // The checks on the screen are never out of date.
   claim identical(@audit.value, Audit.new(@plan.entries, @goal.value))
+  claim identical(@audit.transcript, Transcript.new(@plan.entries))
 
 // The cursor begins at the first course that's still to come.
 pub fn App.new(
@@ -171,17 +173,60 @@ pub fn App.change_limit(edit self, credits: Int) {
 // Returns the plan as it would be if this entry were failed, with the setback noted on the entry.
 pub fn App.if_failed(self, position: Size) -> Plan {
   claim if succeeds {
-    slide.avoids_ended_terms(@plan.entries, result.entries, @today)
+    slide.follows_the_rules(@plan.entries, result.entries, position, @today)
+  }
+
+  claim if succeeds {
+    slide.stays_on_track(@plan.entries, result.entries, @audit.transcript)
+  }
+
+  claim if succeeds {
+    result.limits == @plan.limits and result.student == @plan.student
+  }
+
+  // The delay is from the outlook on the screen to that of the plan after the slide.
+  claim if slide.after_failing(@plan.value, position, @today) returns slid {
+    succeeds
+      and result.entries[position].setback is some(setback)
+      and setback.before == @audit.outlook
+      and setback.after == Audit.new(slid.entries, @goal.value).outlook
+      and result.entries.without(position) == slid.entries.without(position)
   }
 
   var revised = slide.after_failing(@plan.value, position, @today)
   after = Audit.new(revised.entries, @goal.value).outlook
+  spec unnoted = revised.entries
   revised.entries[position].setback = Setback { before: @audit.outlook, after }
+  proof slide.setback_is_harmless(
+    @plan.entries,
+    unnoted,
+    position,
+    revised.entries[position],
+    @audit.transcript,
+  )
   revised
 }
 
 pub fn App.mark_failed(edit self) {
   claim slide.avoids_ended_terms((old @plan).entries, @plan.entries, old @today)
+
+  // If the plan changes at all, it's by a failure of the selected course.
+  spec was = old self
+  claim @plan == was.plan
+    or (was.selected_position() is some(selected)
+      and slide.follows_the_rules(was.plan.entries, @plan.entries, selected, was.today)
+      and slide.follows_prerequisites(
+        was.plan.entries, @plan.entries, was.audit.transcript.earned, @audit.transcript.earned,
+      ))
+
+  claim slide.loses_no_credit(was.audit.transcript.earned, @audit.transcript.earned)
+
+  // It does just what the "If failed" line foretold.
+  claim if was.selected_position() is some(selected)
+      and was.plan.entries[selected].status is not :failed
+      and was.if_failed(selected) returns foretold {
+    @plan.value == foretold
+  }
 
   position = @selected_position() else return @refuse("Move to a course first.")
   if @plan.entries[position].status is :failed {

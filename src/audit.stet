@@ -4,7 +4,7 @@ import ./calendar { Term }
 import ./degree { Degree, Requirement }
 import ./outlook { Outlook }
 import ./plan { Entry }
-import ./transcript { Transcript, is_completable, is_credited, is_in_order }
+import ./transcript { Transcript, are_earned_by, is_in_order }
 
 pub data Progress { requirement: Requirement, courses: List<Entry> }
 
@@ -65,12 +65,8 @@ spec fn can_graduate(term: Term, earned: [Entry], progress: [Progress], credits:
 
 pub fn Audit.new(entries: [Entry], goal: Degree) -> Audit {
   // It counts only the plan's own courses, and all of those that can be completed.
-  claim every _, attempt in result.transcript.earned { entries.has(attempt) }
-  claim every entry in entries {
-    if is_completable(entry, result.transcript.earned) {
-      is_credited(entry, result.transcript.earned)
-    }
-  }
+  claim are_earned_by(entries, result.transcript.earned)
+  claim identical(result.transcript, Transcript.new(entries))
 
   claim fills_fairly(result.progress, goal.requirements, result.transcript.earned.values())
   claim result.credits_needed == goal.credits

@@ -25,25 +25,10 @@ pub fn after_failing(original: Plan, position: Size, today: time.Date) -> Plan {
   spec attempt = original.entries[position]
   spec earned = Transcript.new(original.entries)
   claim if succeeds {
-    keeps_every_course(original.entries, result.entries, position)
+    follows_the_rules(original.entries, result.entries, position, today)
   }
 
-  claim if succeeds {
-    slides_forward(original.entries, result.entries, position, today)
-  }
-
-  claim if succeeds {
-    moves_only_dependents(original.entries, result.entries, position)
-  }
-
-  claim if succeeds { avoids_ended_terms(original.entries, result.entries, today) }
-  claim if succeeds { avoids_closed_terms(original.entries, result.entries) }
-  claim if succeeds { avoids_doubles(original.entries, result.entries) }
-  claim if succeeds and Transcript.new(result.entries) returns after {
-    follows_prerequisites(original.entries, result.entries, earned.earned, after.earned)
-      and loses_no_credit(earned.earned, after.earned)
-  }
-
+  claim if succeeds { stays_on_track(original.entries, result.entries, earned) }
   claim if succeeds {
     result.limits == original.limits
       and result.student == original.student
@@ -219,8 +204,33 @@ fn place_waiting(
   }
 }
 
+// What failing the entry at `position` may do to a plan's entries.
+pub spec fn follows_the_rules(
+  before: [Entry],
+  after: [Entry],
+  position: Size,
+  today: time.Date,
+) -> Bool {
+  keeps_every_course(before, after, position)
+    and slides_forward(before, after, position, today)
+    and moves_only_dependents(before, after, position)
+    and avoids_ended_terms(before, after, today)
+    and avoids_closed_terms(before, after)
+    and avoids_doubles(before, after)
+}
+
+// By the revised plan's own transcript, no dependent is left behind and no credit is lost.
+pub spec fn stays_on_track(original: [Entry], revised: [Entry], before: Transcript) -> Bool {
+  every after: Transcript {
+    if are_earned_by(revised, after.earned) {
+      follows_prerequisites(original, revised, before.earned, after.earned)
+        and loses_no_credit(before.earned, after.earned)
+    }
+  }
+}
+
 // No course is dropped, and no other grade changes. Nor does a waiver, or another failure's delay.
-pub spec fn keeps_every_course(before: [Entry], after: [Entry], position: Size) -> Bool {
+spec fn keeps_every_course(before: [Entry], after: [Entry], position: Size) -> Bool {
   before.size <= after.size <= before.size + 1 and every at, was in before {
     after[at].course == was.course
       and after[at].is_waived == was.is_waived
@@ -231,12 +241,7 @@ pub spec fn keeps_every_course(before: [Entry], after: [Entry], position: Size) 
 
 // Only a planned course moves, and only forward, into a term that offers it and hasn't ended. The
 // same goes for the retake.
-pub spec fn slides_forward(
-  before: [Entry],
-  after: [Entry],
-  position: Size,
-  today: time.Date,
-) -> Bool {
+spec fn slides_forward(before: [Entry], after: [Entry], position: Size, today: time.Date) -> Bool {
   position < before.size and every at, entry in after {
     if at < before.size {
       entry.term == before[at].term or has_slid(entry, before[at].term, today)
@@ -247,7 +252,7 @@ pub spec fn slides_forward(
 }
 
 // A course moves only if one of its prerequisites, in an earlier term, was failed or has moved too.
-pub spec fn moves_only_dependents(before: [Entry], after: [Entry], position: Size) -> Bool {
+spec fn moves_only_dependents(before: [Entry], after: [Entry], position: Size) -> Bool {
   every at, was in before {
     if is_moved(at, before, after) {
       any cause, earlier in before {
@@ -265,7 +270,7 @@ spec fn is_needed_by(earlier: Entry, later: Entry) -> Bool {
     }
 }
 
-spec fn loses_no_credit(before: Map<Text, Entry>, after: Map<Text, Entry>) -> Bool {
+pub spec fn loses_no_credit(before: Map<Text, Entry>, after: Map<Text, Entry>) -> Bool {
   every code, _ in before { after.has(code) }
 }
 
@@ -282,7 +287,7 @@ spec fn is_moved(at: Int, before: [Entry], after: [Entry]) -> Bool {
 }
 
 // Nothing slides into or before a term that has a completed course.
-pub spec fn avoids_closed_terms(before: [Entry], after: [Entry]) -> Bool {
+spec fn avoids_closed_terms(before: [Entry], after: [Entry]) -> Bool {
   every at, entry in after {
     if is_moved(at, before, after) { follows_every_pass(entry.term, after) }
   }
@@ -295,7 +300,7 @@ spec fn follows_every_pass(term: Term, entries: [Entry]) -> Bool {
 }
 
 // Nothing slides into a term that has another attempt at the same course.
-pub spec fn avoids_doubles(before: [Entry], after: [Entry]) -> Bool {
+spec fn avoids_doubles(before: [Entry], after: [Entry]) -> Bool {
   every at, entry in after {
     every other, neighbor in after {
       if is_moved(at, before, after) and other != at { not is_double(entry, neighbor) }
@@ -308,7 +313,7 @@ spec fn is_double(a: Entry, b: Entry) -> Bool {
 }
 
 // A course slides if it has lost a prerequisite, and only then. It goes where it has them again.
-spec fn follows_prerequisites(
+pub spec fn follows_prerequisites(
   original: [Entry],
   revised: [Entry],
   before: Map<Text, Entry>,

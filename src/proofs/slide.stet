@@ -255,3 +255,28 @@ proof fn does_no_harm(
     }
   }
 }
+
+// Noting the delay on the failed entry changes nobody's credits.
+pub proof fn setback_is_harmless(
+  original: [Entry],
+  slid: [Entry],
+  position: Size,
+  noted: Entry,
+  before: Transcript,
+) {
+  require position < slid.size, stays_on_track(original, slid, before)
+  require noted.status is :failed,
+    slid[position].status is :failed,
+    noted.term == slid[position].term
+
+  revised = slid.with_item_at(position, noted)
+  claim stays_on_track(original, revised, before)
+
+  prove every entry: Entry {
+    entry.status is :failed or revised.has(entry) == slid.has(entry)
+  }
+
+  prove every after: Transcript {
+    if are_earned_by(revised, after.earned) { are_earned_by(slid, after.earned) }
+  }
+}
