@@ -3,6 +3,8 @@
 //
 // A maximum matching gives the second but not the first, since it may leave two requirements half
 // filled where one could be whole. So a branch-and-bound search chooses which ones to fill.
+part proofs/matching
+
 import graph
 import ./degree { CourseCount, Requirement }
 
@@ -77,6 +79,9 @@ fn competing_groups(demands: [Demand], course_count: Size) -> List<List<Size>> {
 
 // Improves `best` with the matchings that fill all that `settled` does, and some of `undecided`.
 fn search(demands: [Demand], settled: Matching, undecided: [Size], edit best: Matching) {
+  proved require settled.is_valid(demands) and best.is_valid(demands)
+  claim best.is_valid(demands)
+
   open = undecided.filter(index => settled.with_filled(demands, index) is not none)
   var greedy = copy settled
   for index in open { _ = greedy.fill(demands, index) }
@@ -110,6 +115,14 @@ fn Matching.bound(self, demands: [Demand]) -> Int {
 }
 
 fn Matching.with_filled(self, demands: [Demand], index: Size) -> Matching? {
+  proved require @is_valid(demands)
+  claim if result is some(filled) {
+    filled.is_valid(demands)
+      and filled.owners.size == @owners.size
+      and grew_only_at(index, @counts, filled.counts)
+      and filled.counts[index] == demands[index].needed
+  }
+
   var trial = copy self
   if trial.fill(demands, index) { trial } else { none }
 }
@@ -117,7 +130,16 @@ fn Matching.with_filled(self, demands: [Demand], index: Size) -> Matching? {
 // Gives a demand as many courses as it can have without lowering another's count, and returns
 // whether that fills it.
 fn Matching.fill(edit self, demands: [Demand], index: Size) -> Bool {
+  proved require @is_valid(demands)
+  claim @is_valid(demands) and @owners.size == old @owners.size
+  claim grew_only_at(index, old @counts, @counts)
+    and is_exhausted(index, @counts, demands, @owners.size)
+  claim result == (@counts[index] == demands[index].needed)
+
   while @counts[index] < demands[index].needed {
+    invariant @is_valid(demands) and @owners.size == old @owners.size
+    invariant grew_only_at(index, old @counts, @counts)
+
     if not @add_course(demands, index) { return false }
   }
 
@@ -127,16 +149,48 @@ fn Matching.fill(edit self, demands: [Demand], index: Size) -> Bool {
 // Gives a demand one more course. It may take that from a second demand, which takes another from a
 // third, and so on until one takes a course that's free. The earliest such course is used.
 fn Matching.add_course(edit self, demands: [Demand], start: Size) -> Bool {
+  proved require @is_valid(demands)
+    and start < demands.size
+    and @counts[start] < demands[start].needed
+  claim @is_valid(demands) and @owners.size == old @owners.size
+  claim every index, count in old @counts {
+    @counts[index] == count + Int(result and index == start)
+  }
+
+  claim result or is_exhausted(start, @counts, demands, @owners.size)
+
   var takers = List<Size?>.filled(@owners.size, none)
   var given_up = List<Size?>.filled(demands.size, none)
   var queue: List<Size> = [start], free: Size? = none
+  spec var depths = range_list(0, demands.size)
   while queue.pop() is some(index) {
-    for course in demands[index].candidates {
+    invariant is_chain(@owners, demands, start, takers, given_up, depths)
+    invariant has_followed(@owners, start, takers, given_up, free)
+    invariant every other in queue { is_reached(other, start, given_up) }
+    invariant every other, demand in demands {
+      if is_reached(other, start, given_up) {
+        queue.has(other) or are_seen(demand.candidates, takers)
+      }
+    }
+
+    for done, course in demands[index].candidates {
+      invariant is_chain(@owners, demands, start, takers, given_up, depths)
+      invariant has_followed(@owners, start, takers, given_up, free)
+      invariant is_reached(index, start, given_up)
+        and are_seen(demands[index].candidates[..done], takers)
+      invariant every other in queue { is_reached(other, start, given_up) }
+      invariant every other, demand in demands {
+        if other != index and is_reached(other, start, given_up) {
+          queue.has(other) or are_seen(demand.candidates, takers)
+        }
+      }
+
       if takers[course] is not none { continue }
       takers[course] = index
       if @owners[course] is some(owner) {
         if owner != start and given_up[owner] is none {
           given_up[owner] = course
+          spec depths = depths.with_item_at(owner, depths[index] + 1)
           queue.push(owner)
         }
       } else {
@@ -145,13 +199,44 @@ fn Matching.add_course(edit self, demands: [Demand], start: Size) -> Bool {
     }
   }
 
+  spec end = free else @owners.size
+  proof dead_end_is_exhausted(self, demands, start, given_up, end)
   if free is none { return false }
   while free is some(course) {
+    invariant @owners.size == old @owners.size and is_allowed(@owners, demands)
+    invariant every other, owner in @owners {
+      owner is none or other == end or (old @owners)[other] is not none
+    }
+
+    invariant if free is some(next) {
+      next < @owners.size and takers[next] is some(receiver) and every index, lost in given_up {
+        if lost is some(other) and depths[index] <= depths[receiver] {
+          other != next and @owners[other] == index
+        }
+      }
+    }
+
+    invariant if free is some(next) { next == end or (old @owners)[next] is not none }
+
+    // The demand that took the last course has one too many.
+    invariant every index, count in @counts {
+      held(@owners, index)
+        == count + Int(if free is some(next) { @owners[next] == index } else { index == start })
+    }
+
     taker = takers[course] else panic("the search reached this course")
+    proof one_changes_hands(@owners, course, taker)
     @owners[course] = taker
     free = given_up[taker]
   }
 
   @counts[start] += 1
+  prove not is_possible(@counts, demands, end)
+  prove every course in 0..@owners.size {
+    if is_possible(@counts, demands, course) { is_possible(old @counts, demands, course) }
+  } by {
+    less_is_possible(@counts, old @counts, demands, course)
+  }
+
   true
 }
