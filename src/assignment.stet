@@ -3,7 +3,7 @@
 //
 // A maximum matching gives the second but not the first, since it may leave two requirements half
 // filled where one could be whole. So a branch-and-bound search chooses which ones to fill.
-part proofs/matching
+part proofs/exchange, proofs/matching
 
 import graph
 import ./degree { CourseCount, Requirement }
@@ -19,30 +19,53 @@ type Matching { owners: List<Size?>, counts: List<Size> }
 // course goes to the requirement that has fewer options.
 pub fn assign(codes: [Text], requirements: [Requirement]) -> Map<Text, Size> {
   demands = demands_of(codes, requirements)
-  var matching = Matching {
-    owners: List<Size?>.filled(codes.size, none),
-    counts: List<Size>.filled(demands.size, 0),
-  }
-
-  // Filling a requirement of one course costs another requirement at most, so it's never a mistake.
-  for index, demand in demands {
-    if demand.needed == 1 { _ = matching.fill(demands, index) }
-  }
-
-  for group in competing_groups(demands, codes.size) {
-    var best = copy matching
-    search(demands, matching, group.filter(index => demands[index].needed > 1), edit best)
-    matching = best
-  }
-
-  for index in 0..demands.size { _ = matching.fill(demands, index) }
-
+  matching = best_matching(demands, codes.size)
   var assigned = Map<Text, Size>()
   for course, owner in matching.owners {
     if owner is some(index) { assigned[codes[course]] = demands[index].requirement }
   }
 
   assigned
+}
+
+fn best_matching(demands: [Demand], course_count: Size) -> Matching {
+  claim result.is_valid(demands) and result.owners.size == course_count
+  claim every wanted: List<Size> {
+    if is_possible(wanted, demands, course_count) { wanted.sum() <= result.counts.sum() }
+  } by {
+    uses_no_more(wanted, result, demands)
+  }
+
+  var matching = Matching {
+    owners: List<Size?>.filled(course_count, none),
+    counts: List<Size>.filled(demands.size, 0),
+  }
+
+  // Filling a requirement of one course costs another requirement at most, so it's never a mistake.
+  for index, demand in demands {
+    invariant matching.is_valid(demands) and matching.owners.size == course_count
+
+    if demand.needed == 1 { _ = matching.fill(demands, index) }
+  }
+
+  for group in competing_groups(demands, course_count) {
+    invariant matching.is_valid(demands) and matching.owners.size == course_count
+
+    var best = copy matching
+    search(demands, matching, group.filter(index => demands[index].needed > 1), edit best)
+    matching = best
+  }
+
+  for index in 0..demands.size {
+    invariant matching.is_valid(demands) and matching.owners.size == course_count
+    invariant every other in 0..index {
+      is_exhausted(other, matching.counts, demands, course_count)
+    }
+
+    _ = matching.fill(demands, index)
+  }
+
+  matching
 }
 
 // The search's bound relies on the smallest demands being first.
@@ -80,7 +103,8 @@ fn competing_groups(demands: [Demand], course_count: Size) -> List<List<Size>> {
 // Improves `best` with the matchings that fill all that `settled` does, and some of `undecided`.
 fn search(demands: [Demand], settled: Matching, undecided: [Size], edit best: Matching) {
   proved require settled.is_valid(demands) and best.is_valid(demands)
-  claim best.is_valid(demands)
+  proved require best.owners.size == settled.owners.size
+  claim best.is_valid(demands) and best.owners.size == settled.owners.size
 
   open = undecided.filter(index => settled.with_filled(demands, index) is not none)
   var greedy = copy settled
@@ -135,6 +159,13 @@ fn Matching.fill(edit self, demands: [Demand], index: Size) -> Bool {
   claim grew_only_at(index, old @counts, @counts)
     and is_exhausted(index, @counts, demands, @owners.size)
   claim result == (@counts[index] == demands[index].needed)
+  claim every other in 0..demands.size {
+    if is_exhausted(other, old @counts, demands, @owners.size) {
+      is_exhausted(other, @counts, demands, @owners.size)
+    }
+  } by {
+    stays_exhausted(old @counts, @counts, demands, @owners.size)
+  }
 
   while @counts[index] < demands[index].needed {
     invariant @is_valid(demands) and @owners.size == old @owners.size

@@ -73,6 +73,15 @@ proof fn less_is_possible(more: [Size], fewer: [Size], demands: [Demand], course
   claim if is_possible(more, demands, course_count) { is_possible(fewer, demands, course_count) }
 }
 
+proof fn stays_exhausted(fewer: [Size], more: [Size], demands: [Demand], course_count: Int) {
+  require covers(more, fewer)
+  claim every index in 0..fewer.size {
+    if is_exhausted(index, fewer, demands, course_count) {
+      is_exhausted(index, more, demands, course_count)
+    }
+  }
+}
+
 spec fn is_reached(index: Int, start: Size, given_up: [Size?]) -> Bool {
   0 <= index < given_up.size and (index == start or given_up[index] is not none)
 }
