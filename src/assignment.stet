@@ -3,7 +3,7 @@
 //
 // A maximum matching gives the second but not the first, since it may leave two requirements half
 // filled where one could be whole. So a branch-and-bound search chooses which ones to fill.
-part proofs/exchange, proofs/matching
+part proofs/exchange, proofs/matching, proofs/search
 
 import graph
 import ./degree { CourseCount, Requirement }
@@ -87,13 +87,47 @@ fn demands_of(codes: [Text], requirements: [Requirement]) -> List<Demand> {
 // Splits the demands into groups that have no course in common. Searching those one at a time adds
 // their costs, where searching them together would multiply them.
 fn competing_groups(demands: [Demand], course_count: Size) -> List<List<Size>> {
-  var sets = graph.UnionFind.new()
-  for index, demand in demands {
-    for course in demand.candidates { _ = sets.union(course_count + index, course) }
+  claim every group in result {
+    is_ascending(group, demands.size) and is_separate(group, demands)
   }
 
+  claim every index in 0..demands.size {
+    any group in result { group.has(index) }
+  }
+
+  claim every later, group in result {
+    every earlier in 0..later {
+      every index in group { not result[earlier].has(index) }
+    }
+  }
+
+  var sets = graph.UnionFind.new()
+  for index, demand in demands {
+    invariant are_joined(demands[..index], course_count, sets)
+
+    for done, course in demand.candidates {
+      invariant are_joined(demands[..index], course_count, sets)
+      invariant every other in demand.candidates[..done] {
+        sets.smallest_in_set(other) == sets.smallest_in_set(course_count + index)
+      }
+
+      _ = sets.union(course_count + index, course)
+    }
+  }
+
+  spec roots = range_list(0, demands.size).map(index => sets.smallest_in_set(course_count + index))
+  prove share_roots(demands, roots)
   var groups = Map<Size, List<Size>>()
   for index in 0..demands.size {
+    invariant every other, root in roots { sets.smallest_in_set(course_count + other) == root }
+    invariant every root, group in groups {
+      is_ascending(group, index) and every other in group { roots[other] == root }
+    }
+
+    invariant every other in 0..index {
+      groups.get(roots[other]) is some(group) and group.has(other)
+    }
+
     groups.get_or_insert(sets.find(course_count + index), []).push(index)
   }
 
