@@ -29,6 +29,7 @@ pub fn assign(codes: [Text], requirements: [Requirement]) -> Map<Text, Size> {
 }
 
 fn best_matching(demands: [Demand], course_count: Size) -> Matching {
+  proved require are_smallest_first(demands)
   claim result.is_valid(demands) and result.owners.size == course_count
   claim every wanted: List<Size> {
     if is_possible(wanted, demands, course_count) { wanted.sum() <= result.counts.sum() }
@@ -44,12 +45,17 @@ fn best_matching(demands: [Demand], course_count: Size) -> Matching {
   // Filling a requirement of one course costs another requirement at most, so it's never a mistake.
   for index, demand in demands {
     invariant matching.is_valid(demands) and matching.owners.size == course_count
+    invariant every other, each in demands { each.needed == 1 or matching.counts[other] == 0 }
 
     if demand.needed == 1 { _ = matching.fill(demands, index) }
   }
 
-  for group in competing_groups(demands, course_count) {
+  groups = competing_groups(demands, course_count)
+  for done, group in groups {
     invariant matching.is_valid(demands) and matching.owners.size == course_count
+    invariant every index, count in matching.counts {
+      count == 0 or is_decided(index, demands, groups, done)
+    }
 
     var best = copy matching
     search(demands, matching, group.filter(index => demands[index].needed > 1), edit best)
@@ -70,6 +76,8 @@ fn best_matching(demands: [Demand], course_count: Size) -> Matching {
 
 // The search's bound relies on the smallest demands being first.
 fn demands_of(codes: [Text], requirements: [Requirement]) -> List<Demand> {
+  claim are_smallest_first(result)
+
   var demands = List<Demand>()
   for position, requirement in requirements {
     if requirement.shares { continue }
@@ -136,25 +144,90 @@ fn competing_groups(demands: [Demand], course_count: Size) -> List<List<Size>> {
 
 // Improves `best` with the matchings that fill all that `settled` does, and some of `undecided`.
 fn search(demands: [Demand], settled: Matching, undecided: [Size], edit best: Matching) {
-  proved require settled.is_valid(demands) and best.is_valid(demands)
-  proved require best.owners.size == settled.owners.size
+  proved require are_smallest_first(demands)
+    and settled.is_valid(demands)
+    and best.is_valid(demands)
+  proved require best.owners.size == settled.owners.size and are_empty(undecided, settled.counts)
   claim best.is_valid(demands) and best.owners.size == settled.owners.size
+  claim best.counts == old best.counts or differs_only_at(undecided, best.counts, settled.counts)
+  claim filled_by(best.counts, demands) >= filled_by(old best.counts, demands)
+  claim every wanted: List<Size> {
+    if is_choice(wanted, demands, settled, undecided) {
+      filled_by(wanted, demands) <= filled_by(best.counts, demands)
+    }
+  }
 
   open = undecided.filter(index => settled.with_filled(demands, index) is not none)
-  var greedy = copy settled
-  for index in open { _ = greedy.fill(demands, index) }
+  prove are_empty(open, settled.counts)
+  prove every index in open { undecided.has(index) }
+  prove every index in undecided { open.has(index) or is_out_of_reach(index, settled, demands) }
+  prove every wanted: List<Size> {
+    if is_choice(wanted, demands, settled, undecided) { is_choice(wanted, demands, settled, open) }
+  }
+
+  greedy = settled.with_each_topped_up(demands, open)
+  prove differs_only_at(undecided, greedy.counts, settled.counts)
   if greedy.filled_count(demands) > best.filled_count(demands) { best = copy greedy }
 
+  proof bounds_every_choice(greedy, demands, settled, open)
   partial = open.first_where(index => 0 < greedy.counts[index] < demands[index].needed) else return
   if greedy.bound(demands) <= best.filled_count(demands) { return }
 
   rest = open.filter(index => index != partial)
   chosen = settled.with_filled(demands, partial) else panic("an open demand can be filled")
+  proof splits_the_choices(demands, settled, chosen, open, partial)
+  prove every counts: List<Size> {
+    if differs_only_at(rest, counts, chosen.counts)
+        or differs_only_at(rest, counts, settled.counts) {
+      differs_only_at(undecided, counts, settled.counts)
+    }
+  }
+
   search(demands, chosen, rest, edit best)
   search(demands, settled, rest, edit best)
 }
 
+// Gives each of these demands, in turn, as many courses as it can have.
+fn Matching.with_each_topped_up(self, demands: [Demand], open: [Size]) -> Matching {
+  proved require @is_valid(demands) and are_empty(open, @counts)
+  claim result.is_valid(demands) and result.owners.size == @owners.size
+  claim differs_only_at(open, result.counts, @counts)
+  claim every wanted: List<Size> {
+    if is_choice(wanted, demands, self, open) {
+      every index in open { is_ahead(result.counts, wanted, index + 1) }
+    }
+  }
+
+  var greedy = copy self
+  for done, index in open {
+    invariant greedy.is_valid(demands) and greedy.owners.size == @owners.size
+    invariant differs_only_at(open[..done], greedy.counts, @counts)
+    invariant every other in open[..done] {
+      is_exhausted(other, greedy.counts, demands, @owners.size)
+    }
+
+    invariant every wanted: List<Size> {
+      if is_choice(wanted, demands, self, open) {
+        every other in open[..done] { is_ahead(greedy.counts, wanted, other + 1) }
+      }
+    }
+
+    spec before = greedy.counts
+    _ = greedy.fill(demands, index)
+    prove every other in open[..done] { greedy.counts[..other + 1] == before[..other + 1] }
+    prove every wanted: List<Size> {
+      if is_choice(wanted, demands, self, open) { is_ahead(greedy.counts, wanted, index + 1) }
+    } by {
+      gets_ahead(greedy, wanted, demands, index + 1)
+    }
+  }
+
+  greedy
+}
+
 fn Matching.filled_count(self, demands: [Demand]) -> Int {
+  claim result == filled_by(@counts, demands)
+
   var filled = 0
   for index, demand in demands {
     if @counts[index] == demand.needed { filled += 1 }
@@ -163,12 +236,21 @@ fn Matching.filled_count(self, demands: [Demand]) -> Int {
   filled
 }
 
+// Fractions of a demand are counted in this many parts.
+const whole = 1 << 20
+
 // Adds up the fraction of each demand that's filled. Filling the smallest demands first makes that
 // sum as large as it can be, so no other choice among them fills more whole ones than this.
 fn Matching.bound(self, demands: [Demand]) -> Int {
-  whole = 1 << 20
+  claim result == fractions(@counts, demands).sum() / whole
+
   var sum = 0
-  for index, demand in demands { sum += (@counts[index] * whole).ceil_div(demand.needed) }
+  for index, demand in demands {
+    invariant sum == fractions(@counts, demands)[..index].sum()
+
+    sum += (@counts[index] * whole).ceil_div(demand.needed)
+  }
+
   sum / whole
 }
 
@@ -179,6 +261,8 @@ fn Matching.with_filled(self, demands: [Demand], index: Size) -> Matching? {
       and filled.owners.size == @owners.size
       and grew_only_at(index, @counts, filled.counts)
       and filled.counts[index] == demands[index].needed
+  } else {
+    is_out_of_reach(index, self, demands)
   }
 
   var trial = copy self
