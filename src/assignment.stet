@@ -3,7 +3,7 @@
 //
 // A maximum matching gives the second but not the first, since it may leave two requirements half
 // filled where one could be whole. So a branch-and-bound search chooses which ones to fill.
-part proofs/exchange, proofs/matching, proofs/search
+part proofs/exchange, proofs/matching, proofs/search, proofs/stages
 
 import graph
 import ./degree { CourseCount, Requirement }
@@ -37,6 +37,12 @@ fn best_matching(demands: [Demand], course_count: Size) -> Matching {
     uses_no_more(wanted, result, demands)
   }
 
+  claim every wanted: List<Size> {
+    if is_possible(wanted, demands, course_count) {
+      filled_by(wanted, demands) <= filled_by(result.counts, demands)
+    }
+  }
+
   var matching = Matching {
     owners: List<Size?>.filled(course_count, none),
     counts: List<Size>.filled(demands.size, 0),
@@ -46,10 +52,15 @@ fn best_matching(demands: [Demand], course_count: Size) -> Matching {
   for index, demand in demands {
     invariant matching.is_valid(demands) and matching.owners.size == course_count
     invariant every other, each in demands { each.needed == 1 or matching.counts[other] == 0 }
+    invariant every other in 0..index {
+      demands[other].needed > 1 or is_exhausted(other, matching.counts, demands, course_count)
+    }
 
     if demand.needed == 1 { _ = matching.fill(demands, index) }
   }
 
+  spec singles = matching
+  prove singles.has_just_singles(demands)
   groups = competing_groups(demands, course_count)
   for done, group in groups {
     invariant matching.is_valid(demands) and matching.owners.size == course_count
@@ -57,12 +68,50 @@ fn best_matching(demands: [Demand], course_count: Size) -> Matching {
       count == 0 or is_decided(index, demands, groups, done)
     }
 
+    invariant agree_on_singles(matching.counts, singles.counts, demands)
+    invariant every wanted: List<Size> {
+      if is_possible(wanted, demands, course_count)
+          and agree_on_singles(wanted, singles.counts, demands) {
+        filled_so_far(wanted, demands, groups, done) <= filled_by(matching.counts, demands)
+      }
+    }
+
     var best = copy matching
-    search(demands, matching, group.filter(index => demands[index].needed > 1), edit best)
+    undecided = group.filter(index => demands[index].needed > 1)
+    search(demands, matching, undecided, edit best)
+    prove every wanted: List<Size> {
+      if is_possible(wanted, demands, course_count)
+          and agree_on_singles(wanted, singles.counts, demands) {
+        filled_so_far(wanted, demands, groups, done + 1) <= filled_by(best.counts, demands)
+      }
+    } by {
+      group_is_decided(
+        wanted,
+        matching,
+        demands,
+        groups,
+        done,
+        undecided,
+        filled_by(best.counts, demands),
+      )
+    }
+
     matching = best
   }
 
+  spec most = filled_by(matching.counts, demands)
+  prove every wanted: List<Size> {
+    filled_so_far(wanted, demands, groups, groups.size) == filled_by(wanted, demands)
+  }
+
+  prove every wanted: List<Size> {
+    if is_possible(wanted, demands, course_count) { filled_by(wanted, demands) <= most }
+  } by {
+    singles_are_no_mistake(wanted, singles, demands, most)
+  }
+
   for index in 0..demands.size {
+    invariant filled_by(matching.counts, demands) >= most
     invariant matching.is_valid(demands) and matching.owners.size == course_count
     invariant every other in 0..index {
       is_exhausted(other, matching.counts, demands, course_count)
