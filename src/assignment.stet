@@ -3,7 +3,7 @@
 //
 // A maximum matching gives the second but not the first, since it may leave two requirements half
 // filled where one could be whole. So a branch-and-bound search chooses which ones to fill.
-part proofs/exchange, proofs/matching, proofs/search, proofs/stages
+part proofs/demands, proofs/exchange, proofs/matching, proofs/search, proofs/stages
 
 import graph
 import ./degree { CourseCount, Requirement }
@@ -14,34 +14,101 @@ type Demand { requirement: Size, needed: CourseCount, candidates: List<Size> }
 // `owners` has the demand that each course is assigned to, and `counts` how many each demand has.
 type Matching { owners: List<Size?>, counts: List<Size> }
 
+// `places` gives each of the first courses to one requirement at most, which accepts it and doesn't
+// share. No requirement has more than it needs.
+pub spec fn is_assignment(places: [Size?], codes: [Text], requirements: [Requirement]) -> Bool {
+  places.size <= codes.size
+    and every course, place in places {
+      if place is some(position) {
+        position < requirements.size
+          and not requirements[position].shares
+          and requirements[position].options.has(codes[course])
+      }
+    }
+    and every position, requirement in requirements { held(places, position) <= requirement.needed }
+}
+
+pub spec fn held(owners: [Size?], index: Int) -> Int { owners.count(owner => owner == index) }
+
+pub spec fn fills(places: [Size?], position: Int, requirements: [Requirement]) -> Bool {
+  0 <= position < requirements.size and held(places, position) == requirements[position].needed
+}
+
+pub spec fn requirements_filled(places: [Size?], requirements: [Requirement]) -> Int {
+  range_list(0, requirements.size).count(position => fills(places, position, requirements))
+}
+
+pub spec fn courses_used(places: [Size?], requirements: [Requirement]) -> Int {
+  range_list(0, requirements.size).sum(position => held(places, position))
+}
+
+// The other assignment fills no more requirements, and uses no more courses. If it's of just the
+// first courses, and does as much for every requirement, then `places` uses no later ones either.
+pub spec fn is_as_good(places: [Size?], other: [Size?], requirements: [Requirement]) -> Bool {
+  if other.size == places.size {
+    requirements_filled(other, requirements) <= requirements_filled(places, requirements)
+      and courses_used(other, requirements) <= courses_used(places, requirements)
+  } else {
+    (any position in 0..requirements.size { held(other, position) < held(places, position) })
+      or every course in other.size..places.size { places[course] is none }
+  }
+}
+
+pub spec fn is_best_assignment(
+  places: [Size?],
+  codes: [Text],
+  requirements: [Requirement],
+) -> Bool {
+  places.size == codes.size
+    and is_assignment(places, codes, requirements)
+    and every other: List<Size?> {
+      if is_assignment(other, codes, requirements) { is_as_good(places, other, requirements) }
+    }
+}
+
 // Returns the position of the requirement that each course is assigned to. Requirements that share
 // get none, since they needn't compete. Where there's a choice, the first codes are used, and a
 // course goes to the requirement that has fewer options.
 pub fn assign(codes: [Text], requirements: [Requirement]) -> Map<Text, Size> {
+  proved require codes.all_distinct(code => code)
+  claim is_best_assignment(codes.map(code => result.get(code)), codes, requirements)
+
   demands = demands_of(codes, requirements)
   matching = best_matching(demands, codes.size)
   var assigned = Map<Text, Size>()
   for course, owner in matching.owners {
+    invariant every other, code in codes {
+      if other < course and matching.owners[other] is some(index) {
+        assigned.get(code) == demands[index].requirement
+      } else {
+        not assigned.has(code)
+      }
+    }
+
     if owner is some(index) { assigned[codes[course]] = demands[index].requirement }
   }
 
+  proof matching_is_best(
+    codes.map(code => assigned.get(code)),
+    matching,
+    demands,
+    codes,
+    requirements,
+  )
   assigned
+}
+
+spec fn Matching.is_best(self, demands: [Demand]) -> Bool {
+  @is_valid(demands) and every wanted: List<Size> {
+    if is_possible(wanted, demands, @owners.size) {
+      filled_by(wanted, demands) <= filled_by(@counts, demands) and wanted.sum() <= @counts.sum()
+    }
+  }
 }
 
 fn best_matching(demands: [Demand], course_count: Size) -> Matching {
   proved require are_smallest_first(demands)
-  claim result.is_valid(demands) and result.owners.size == course_count
-  claim every wanted: List<Size> {
-    if is_possible(wanted, demands, course_count) { wanted.sum() <= result.counts.sum() }
-  } by {
-    uses_no_more(wanted, result, demands)
-  }
-
-  claim every wanted: List<Size> {
-    if is_possible(wanted, demands, course_count) {
-      filled_by(wanted, demands) <= filled_by(result.counts, demands)
-    }
-  }
+  claim result.is_best(demands) and result.owners.size == course_count
 
   var matching = Matching {
     owners: List<Size?>.filled(course_count, none),
@@ -120,15 +187,27 @@ fn best_matching(demands: [Demand], course_count: Size) -> Matching {
     _ = matching.fill(demands, index)
   }
 
+  prove every wanted: List<Size> {
+    if is_possible(wanted, demands, course_count) { wanted.sum() <= matching.counts.sum() }
+  } by {
+    uses_no_more(wanted, matching, demands)
+  }
+
   matching
 }
 
 // The search's bound relies on the smallest demands being first.
 fn demands_of(codes: [Text], requirements: [Requirement]) -> List<Demand> {
-  claim are_smallest_first(result)
+  claim are_smallest_first(result) and are_demands_of(result, codes, requirements)
 
   var demands = List<Demand>()
   for position, requirement in requirements {
+    invariant positions_of(demands) == unshared(requirements, position)
+    invariant demands.all_distinct(demand => demand.requirement)
+    invariant every demand in demands {
+      demand.requirement < position and stands_for(demand, codes, requirements)
+    }
+
     if requirement.shares { continue }
     var candidates = List<Size>()
     for course, code in codes {

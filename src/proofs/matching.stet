@@ -3,8 +3,6 @@
 // Other assignments are mostly described by `wanted`, which is how many courses each demand gets.
 part of assignment
 
-spec fn held(owners: [Size?], index: Int) -> Int { owners.count(owner => owner == index) }
-
 spec fn is_allowed(owners: [Size?], demands: [Demand]) -> Bool {
   every course, owner in owners {
     if owner is some(index) {
