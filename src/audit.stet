@@ -1,5 +1,7 @@
 // How far a plan gets toward a degree: what fills each requirement, and when the student graduates.
-import ./assignment
+part proofs/audit
+
+import ./assignment { fills, held, is_as_good, is_assignment, is_best_assignment }
 import ./calendar { Term }
 import ./degree { Degree, Requirement }
 import ./outlook { Outlook }
@@ -48,6 +50,22 @@ spec fn are_different(attempts: [Entry]) -> Bool {
   attempts.all_distinct(attempt => attempt.course.code)
 }
 
+// No other way of assigning the courses fills more requirements, or leaves fewer courses to take.
+spec fn is_best(progress: [Progress], requirements: [Requirement], earned: [Entry]) -> Bool {
+  every other: List<Progress> {
+    if fills_fairly(other, requirements, earned) {
+      filled_count(other) <= filled_count(progress)
+        and course_count(other) <= course_count(progress)
+    }
+  }
+}
+
+spec fn filled_count(progress: [Progress]) -> Int {
+  progress.count(each => each.courses.size == each.requirement.needed)
+}
+
+spec fn course_count(progress: [Progress]) -> Int { progress.sum(each => each.courses.size) }
+
 spec fn is_complete_by(progress: [Progress], term: Term) -> Bool {
   every each in progress {
     each.courses.size == each.requirement.needed
@@ -69,6 +87,7 @@ pub fn Audit.new(entries: [Entry], goal: Degree) -> Audit {
   claim identical(result.transcript, Transcript.new(entries))
 
   claim fills_fairly(result.progress, goal.requirements, result.transcript.earned.values())
+  claim is_best(result.progress, goal.requirements, result.transcript.earned.values())
   claim result.credits_needed == goal.credits
 
   // Nobody is told that they graduate while a requirement is still open.
@@ -98,12 +117,12 @@ pub fn Audit.new(entries: [Entry], goal: Degree) -> Audit {
 
 fn progress_of(attempts: [Entry], requirements: [Requirement]) -> List<Progress> {
   proved require are_different(attempts)
-  claim fills_fairly(result, requirements, attempts)
+  claim fills_fairly(result, requirements, attempts) and is_best(result, requirements, attempts)
 
   assigned = assignment.assign(attempts.map(attempt => attempt.course.code), requirements)
   var progress = List<Progress>()
   for position, requirement in requirements {
-    invariant progress.size == position
+    invariant progress.size == position and has_first_fitting(progress, attempts, assigned)
     invariant every at, each in progress {
       suits(each, requirements[at], attempts) and every attempt in each.courses {
         each.requirement.shares or assigned.get(attempt.course.code) == at
@@ -117,6 +136,16 @@ fn progress_of(attempts: [Entry], requirements: [Requirement]) -> List<Progress>
 
     courses.truncate(requirement.needed)
     progress.push(Progress { requirement, courses })
+  }
+
+  prove is_made_by(assigned, progress, requirements, attempts)
+  prove every other: List<Progress> {
+    if fills_fairly(other, requirements, attempts) {
+      filled_count(other) <= filled_count(progress)
+        and course_count(other) <= course_count(progress)
+    }
+  } by {
+    other_fills_no_more(other, progress, requirements, attempts, assigned)
   }
 
   progress
