@@ -50,14 +50,19 @@ spec fn are_different(attempts: [Entry]) -> Bool {
   attempts.all_distinct(attempt => attempt.course.code)
 }
 
-// No other way of assigning the courses fills more requirements, or leaves fewer courses to take.
 spec fn is_best(progress: [Progress], requirements: [Requirement], earned: [Entry]) -> Bool {
   every other: List<Progress> {
-    if fills_fairly(other, requirements, earned) {
-      filled_count(other) <= filled_count(progress)
-        and course_count(other) <= course_count(progress)
-    }
+    if fills_fairly(other, requirements, earned) { is_no_better(other, progress) }
   }
+}
+
+// It fills no more requirements, leaves no fewer courses to take, and isn't complete any sooner.
+spec fn is_no_better(other: [Progress], progress: [Progress]) -> Bool {
+  filled_count(other) <= filled_count(progress)
+    and course_count(other) <= course_count(progress)
+    and every term: Term {
+      if is_complete_by(other, term) { is_complete_by(progress, term) }
+    }
 }
 
 spec fn filled_count(progress: [Progress]) -> Int {
@@ -116,7 +121,7 @@ pub fn Audit.new(entries: [Entry], goal: Degree) -> Audit {
 }
 
 fn progress_of(attempts: [Entry], requirements: [Requirement]) -> List<Progress> {
-  proved require are_different(attempts)
+  proved require are_different(attempts) and is_in_order(attempts)
   claim fills_fairly(result, requirements, attempts) and is_best(result, requirements, attempts)
 
   assigned = assignment.assign(attempts.map(attempt => attempt.course.code), requirements)
@@ -138,16 +143,7 @@ fn progress_of(attempts: [Entry], requirements: [Requirement]) -> List<Progress>
     progress.push(Progress { requirement, courses })
   }
 
-  prove is_made_by(assigned, progress, requirements, attempts)
-  prove every other: List<Progress> {
-    if fills_fairly(other, requirements, attempts) {
-      filled_count(other) <= filled_count(progress)
-        and course_count(other) <= course_count(progress)
-    }
-  } by {
-    other_fills_no_more(other, progress, requirements, attempts, assigned)
-  }
-
+  proof progress_is_best(progress, requirements, attempts, assigned)
   progress
 }
 

@@ -205,3 +205,86 @@ proof fn sharers_keep_the_lead(
     sharers_keep_the_lead(other, rival, progress, places, requirements, end - 1)
   }
 }
+
+// The requirement's first fitting courses are all before `end`, if it has enough there or none
+// later.
+proof fn first_fitting_are_early(
+  requirement: Requirement,
+  position: Int,
+  attempts: [Entry],
+  assigned: Map<Text, Size>,
+  end: Int,
+) {
+  require 0 <= end <= attempts.size
+
+  all = fitting(attempts, requirement, position, assigned)
+  early = fitting(attempts[..end], requirement, position, assigned)
+  late = fitting(attempts[end..], requirement, position, assigned)
+
+  require early.size >= requirement.needed or late.size == 0
+
+  claim every attempt in all[..min(all.size, requirement.needed)] { attempts[..end].has(attempt) }
+
+  prove all == early + late
+}
+
+proof fn other_ends_no_sooner(
+  other: [Progress],
+  term: Term,
+  progress: [Progress],
+  requirements: [Requirement],
+  attempts: [Entry],
+  assigned: Map<Text, Size>,
+) {
+  require is_made_by(assigned, progress, requirements, attempts), is_in_order(attempts)
+  require fills_fairly(other, requirements, attempts), is_complete_by(other, term)
+  claim is_complete_by(progress, term)
+
+  other_fills_no_more(other, progress, requirements, attempts, assigned)
+  prove filled_count(progress) == progress.size
+  prove every each in progress { each.courses.size == each.requirement.needed }
+
+  end = attempts.find_where(attempt => attempt.term.number > term.number) else attempts.size
+  early = attempts[..end]
+  prove every attempt in attempts { early.has(attempt) == (attempt.term.number <= term.number) }
+  prove fills_fairly(other, requirements, early)
+
+  places = codes_of(attempts).map(code => assigned.get(code))
+  rival = early.map(attempt => place_in(other, attempt))
+  counts_as_assigned(progress, requirements, attempts, assigned)
+  progress_is_an_assignment(other, requirements, early)
+  prove is_assignment(rival, codes_of(attempts), requirements)
+  prove is_as_good(places, rival, requirements)
+  prove every position in 0..requirements.size { held(rival, position) == held(places, position) }
+  prove every course in end..attempts.size { places[course] is none }
+  prove every position, each in progress {
+    every attempt in each.courses { early.has(attempt) }
+  } by {
+    if each.requirement.shares {
+      sharer_has_its_pick(other[position], each.requirement, position, early, assigned)
+    }
+
+    first_fitting_are_early(each.requirement, position, attempts, assigned, end)
+  }
+}
+
+proof fn progress_is_best(
+  progress: [Progress],
+  requirements: [Requirement],
+  attempts: [Entry],
+  assigned: Map<Text, Size>,
+) {
+  require is_made_by(assigned, progress, requirements, attempts), is_in_order(attempts)
+  claim is_best(progress, requirements, attempts)
+
+  prove every other: List<Progress> {
+    if fills_fairly(other, requirements, attempts) { is_no_better(other, progress) }
+  } by {
+    other_fills_no_more(other, progress, requirements, attempts, assigned)
+    prove every term: Term {
+      if is_complete_by(other, term) { is_complete_by(progress, term) }
+    } by {
+      other_ends_no_sooner(other, term, progress, requirements, attempts, assigned)
+    }
+  }
+}
