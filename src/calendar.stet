@@ -64,6 +64,29 @@ pub fn Term.has_ended(self, today: time.Date) -> Bool {
   year < today.year or (year == today.year and last_month(@season()) < today.month)
 }
 
+// The claims about sliding call `season` and `has_ended`, as the code does, so these need their
+// own. Winter ends with January, spring with May, summer with August and fall with December.
+pub proof fn ends_with_its_last_month(season: Season, year: Int, today: time.Date) {
+  require 1000 <= year <= 9999
+
+  months = match season {
+    :winter => 1
+    :spring => 5
+    :summer => 8
+    :fall => 12
+  }
+
+  claim Term.of(season, year) is some(term)
+    and term.season() == season
+    and term.has_ended(today) == (today.year * 12 + today.month > year * 12 + months)
+}
+
+// So a course that slides forward from a term that's open never reaches one that has ended.
+pub proof fn terms_end_in_order(earlier: Term, later: Term, today: time.Date) {
+  require earlier.number <= later.number
+  claim if later.has_ended(today) { earlier.has_ended(today) }
+}
+
 pub fn Term.next(self) -> Term? { Term { number: try TermNumber.of(@number + 1) } }
 
 pub type Direction = earlier | later
