@@ -19,6 +19,8 @@ import ./printout
 import ./storage { Stored }
 import ./view
 
+claim never uses files except [files.read, Stored.save, write_printout]
+
 // Plans a student's courses term by term.
 data Options {
   catalog: cli.File,  // the university's courses
@@ -96,6 +98,9 @@ type Paths { catalog: Path, degree: Path, plan: Path, printout: Path }
 
 // Returns a notice that says how it went.
 fn write_printout(paths: Paths, text: Str) -> Text {
+  claim never uses files except [files.read, io.save]
+  claim before io.save(target, _) { io.is_same_file(target, paths.plan) returned false }
+
   {
     if io.is_same_file(paths.printout, paths.plan)
         or io.is_same_file(paths.printout, paths.catalog)

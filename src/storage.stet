@@ -15,6 +15,23 @@ pub fn load(path: Path, courses: Catalog) -> Stored {
 }
 
 pub fn Stored.save(edit self, path: Path, current: Frozen<Plan>) {
+  // It writes only by replacing the whole file, and only if that's as this program last knew it.
+  claim never uses files except [files.read, Snapshot.replace_if_unchanged]
+  claim before Snapshot.replace_if_unchanged(expected, _, _) {
+    expected.bytes == (old @snapshot).bytes
+  }
+
+  // It never takes someone else's save for its own, which would let the next try overwrite it.
+  claim @snapshot.bytes == (old @snapshot).bytes
+    or (@snapshot.bytes is some(known) and known == plan_file.write(current.value).bytes)
+
+  // A plan counts as saved only if it was.
+  claim if succeeds {
+    @plan == current and Snapshot.replace_if_unchanged returned _
+  } else {
+    @plan == old @plan
+  }
+
   text = plan_file.write(current.value)
   written = Snapshot { bytes: copy text.bytes }
   @snapshot.value.replace_if_unchanged(path, text) catch e {
