@@ -5,7 +5,7 @@ import ./calendar { Direction, Season, Seasons, Term }
 import ./catalog { Catalog, Credits }
 import ./degree { Degree }
 import ./outlook { Setback }
-import ./plan { Entry, Plan }
+import ./plan { Entry, Plan, has_no_doubles }
 import ./printout
 import ./slide
 import ./transcript { Transcript }
@@ -46,6 +46,9 @@ pub type App {
   // The checks on the screen are never out of date.
   claim identical(@audit.value, Audit.new(@plan.entries, @goal.value))
   claim identical(@audit.transcript, Transcript.new(@plan.entries))
+  // No key puts a course in one term twice, and nor does undo.
+  claim has_no_doubles(@plan.entries)
+  claim every version in @earlier_versions { has_no_doubles(version.plan.entries) }
 
 // The cursor begins at the first course that's still to come.
 pub fn App.new(
@@ -54,6 +57,8 @@ pub fn App.new(
   take start: Plan,
   today: time.Date,
 ) -> App {
+  proved require has_no_doubles(start.entries)
+
   planned = start.entries.filter(entry => entry.status is :planned)
   term =
     planned.map(entry => entry.term).min() else calendar.term_of(today).or_next_in(courses.seasons)
@@ -98,6 +103,8 @@ fn App.select(edit self, position: Size) {
 }
 
 fn App.show(edit self, take shown: Frozen<Plan>) {
+  proved require has_no_doubles(shown.entries)
+
   @audit = Frozen.of(Audit.new(shown.entries, @goal.value))
   @plan = shown
   @moves.clear()
@@ -105,6 +112,8 @@ fn App.show(edit self, take shown: Frozen<Plan>) {
 
 // Every change to the plan goes through here, so that it can be undone.
 fn App.change_to(edit self, take revised: Plan) {
+  proved require has_no_doubles(revised.entries)
+
   @earlier_versions.push(Version { plan: @plan, cursor: @cursor })
   @show(Frozen.of(revised))
 }

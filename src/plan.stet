@@ -41,6 +41,17 @@ pub fn Limits.of(self, season: Season) -> edit Credits {
 // The entries are in the order that they were typed, so a position outlasts a change of term.
 pub data Plan { student: Name? = none, entries: List<Entry> = [], limits: Limits = Limits {} }
 
+pub spec fn is_double(a: Entry, b: Entry) -> Bool {
+  a.term == b.term and a.course.code == b.course.code
+}
+
+// No course is in one term twice. Both attempts would be shown as earning its credit.
+pub spec fn has_no_doubles(entries: [Entry]) -> Bool {
+  every at, entry in entries {
+    every other in 0..at { not is_double(entry, entries[other]) }
+  }
+}
+
 pub data AlreadyInTerm { code: Text, term: Term }
 
 pub AlreadyInTerm is Shown {

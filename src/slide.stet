@@ -3,7 +3,7 @@ part proofs/slide
 
 import time
 import ./calendar { Term }
-import ./plan { Entry, Limits, Plan }
+import ./plan { Entry, Limits, Plan, is_double }
 import ./transcript {
   Transcript, are_earned_by, credits_carry_over, has_recorded, is_completable, is_credited, is_met,
   is_ready, meets_the_same,
@@ -306,10 +306,6 @@ spec fn avoids_doubles(before: [Entry], after: [Entry]) -> Bool {
       if is_moved(at, before, after) and other != at { not is_double(entry, neighbor) }
     }
   }
-}
-
-spec fn is_double(a: Entry, b: Entry) -> Bool {
-  a.term == b.term and a.course.code == b.course.code
 }
 
 // A course slides if it has lost a prerequisite, and only then. It goes where it has them again.

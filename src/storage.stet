@@ -9,6 +9,8 @@ pub type Stored { pub readonly plan: Frozen<Plan>, snapshot: Frozen<Snapshot> }
 
 // A file that's missing holds an empty plan.
 pub fn load(path: Path, courses: Catalog) -> Stored {
+  claim if succeeds { plan.has_no_doubles(result.plan.entries) }
+
   snapshot = file_changes.snapshot(path)
   loaded = if snapshot.bytes is some(source) { plan_file.read(source, courses) } else { Plan {} }
   Stored { plan: Frozen.of(loaded), snapshot: Frozen.of(snapshot) }
