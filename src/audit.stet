@@ -108,6 +108,13 @@ pub fn Audit.new(entries: [Entry], goal: Degree) -> Audit {
   // Nobody is refused a date without being shown a gap, or given one despite a gap.
   claim (result.outlook is :graduates(_)) == (result.gap_count() == 0)
 
+  // A plan with gaps ends with the last term that earns credit.
+  claim if result.outlook is :has_gaps(end) {
+    every _, attempt in result.transcript.earned {
+      end is some(last) and attempt.term.number <= last.number
+    } and (end is none or any _, attempt in result.transcript.earned { end == attempt.term })
+  }
+
   earned = Transcript.new(entries)
   attempts = earned.earned.values()
   progress = progress_of(attempts, goal.requirements)
