@@ -144,6 +144,37 @@ test "a failure loses no credit, and moves only its dependents, no further than 
   }
 }
 
+test "sliding courses take the room in the order that they were planned" {
+  dependents = ["Spring 2028: CS 201", "Fall 2028: CS 230"]
+  rows = each(dependents, [dependents[1], dependents[0]])
+  var original = plan_of(["Fall 2027: CS 102 waived", rows[0], rows[1]])
+  original.limits = Limits { spring: 0, summer: 0, fall: 4 }
+  expect changes(original, "CS 102").sorted()
+    == ["CS 102 Fall 2028", "CS 201 Fall 2029", "CS 230 Fall 2030"]
+}
+
+test "no sliding course loses its room to one that was planned after it" (seed: u64) {
+  var rng = random.new(seed)
+  (original, today) = (random_plan(edit rng), random_date(edit rng))
+  for position, failed in original.entries {
+    revised = after_failing(original, position, today)
+    turns = List.filled_by(
+      revised.entries.size,
+      at => (original.entries.get(at)?.term else failed.term, at),
+    )
+    moved = turns.filter(((from, at)) => revised.entries[at].term != from)
+    for (from, at) in moved {
+      entry = revised.entries[at]
+      later = moved.filter(turn => turn > (from, at)).map(turn => revised.entries[turn.1])
+      for rival in later.filter(other => other.term < entry.term) {
+        kept = revised.entries.filter(other => other.term != rival.term or not later.has(other))
+        place = kept.find(entry) else panic("it's in another term")
+        expect not could_be_in(rival.term, place, Plan { ..revised, entries: kept }, today)
+      }
+    }
+  }
+}
+
 test "a term that's blamed for having no room could take the course if it had room" (seed: u64) {
   var rng = random.new(seed)
   (original, today) = (random_plan(edit rng), random_date(edit rng))
