@@ -17,3 +17,11 @@ test "the end of a plan with gaps isn't called a graduation" {
   expect described(:has_gaps(none), :has_gaps(none))
     == "The plan has gaps, so there's no date to move."
 }
+
+// A retake may be in a term that offers the course, when the failed attempt wasn't.
+test "a failure that helps the plan isn't called a delay" {
+  (spring, fall) = (term("Spring 2030"), term("Fall 2030"))
+  expect described(:has_gaps(none), :graduates(fall)) == "Graduation is then in Fall 2030."
+  expect described(:graduates(fall), :graduates(spring))
+    == "Graduation moves from Fall 2030 to Spring 2030, 1 term sooner."
+}
