@@ -328,12 +328,12 @@ fn Matching.with_each_topped_up(self, demands: [Demand], open: [Size]) -> Matchi
 
   var greedy = copy self
   for done, index in open {
-    invariant greedy.is_valid(demands) and greedy.owners.size == @owners.size
     invariant differs_only_at(open[..done], greedy.counts, @counts)
     invariant every other in open[..done] {
       is_exhausted(other, greedy.counts, demands, @owners.size)
     }
 
+    // No choice has more courses in the demands so far, which is what makes `bound` a bound.
     invariant every wanted: List<Size> {
       if is_choice(wanted, demands, self, open) {
         every other in open[..done] { is_ahead(greedy.counts, wanted, other + 1) }
@@ -409,14 +409,9 @@ fn Matching.fill(edit self, demands: [Demand], index: Size) -> Bool {
     if is_exhausted(other, old @counts, demands, @owners.size) {
       is_exhausted(other, @counts, demands, @owners.size)
     }
-  } by {
-    stays_exhausted(old @counts, @counts, demands, @owners.size)
   }
 
   while @counts[index] < demands[index].needed {
-    invariant @is_valid(demands) and @owners.size == old @owners.size
-    invariant grew_only_at(index, old @counts, @counts)
-
     if not @add_course(demands, index) { return false }
   }
 
@@ -441,7 +436,6 @@ fn Matching.add_course(edit self, demands: [Demand], start: Size) -> Bool {
   var queue: List<Size> = [start], free: Size? = none
   spec var depths = range_list(0, demands.size)
   while queue.pop() is some(index) {
-    invariant is_chain(@owners, demands, start, takers, given_up, depths)
     invariant has_followed(@owners, start, takers, given_up, free)
     invariant every other in queue { is_reached(other, start, given_up) }
     invariant every other, demand in demands {
@@ -502,7 +496,6 @@ fn Matching.add_course(edit self, demands: [Demand], start: Size) -> Bool {
     }
 
     taker = takers[course] else panic("the search reached this course")
-    proof one_changes_hands(@owners, course, taker)
     @owners[course] = taker
     free = given_up[taker]
   }

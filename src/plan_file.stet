@@ -24,8 +24,6 @@ pub fn read(source: [u8], courses: Catalog) -> Plan {
   file = input.decode<PlanFile>(source)
   var loaded = Plan { student: file.student, limits: file.limits }
   for row in file.entries {
-    invariant plan.has_no_doubles(loaded.entries)
-
     course = courses.find(row.course)
       else fail Invalid { reason: "{row.course} isn't in the catalog" }
     entry = Entry {

@@ -150,7 +150,6 @@ fn set_aside(
 
   var here = List<Entry>()
   for at, entry in entries {
-    invariant are_positions(waiting, entries)
     invariant every other, each in entries {
       waiting.has(other)
         == ((old waiting).has(other)
@@ -158,10 +157,6 @@ fn set_aside(
             and each.term == term
             and is_stranded(each, term, before.earned, so_far.earned)))
     }
-
-    invariant here == entries[..at].filter(
-      each => each.term == term and not is_stranded(each, term, before.earned, so_far.earned)
-    )
 
     if entry.term != term { continue }
     if must_wait(entry, term, before, so_far) { waiting.push(at) } else { here.push(entry) }
@@ -196,7 +191,6 @@ fn place_waiting(
       waiting.push(at)
       prove waiting + queue[turn + 1..] == pending
     } else {
-      proof one_leaves(pending, waiting.size, waiting + queue[turn + 1..], entries)
       proof one_joins(here, term, entries, pending, waiting + queue[turn + 1..], at)
       entries[at].term = term
       here.push(entries[at])

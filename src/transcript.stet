@@ -152,12 +152,7 @@ fn Transcript.record(edit self, entry: Entry) {
 
   if @earned.has(entry.course.code) or not @can_complete(entry) { return }
 
-  spec before = @earned
-  prove if entry.status is :planned { can_take(entry, before) }
   @earned[entry.course.code] = entry
-  prove every attempt: Entry {
-    if can_take(attempt, before) { can_take(attempt, @earned) }
-  }
 }
 
 // Records all the attempts of a term that's later than those recorded so far.

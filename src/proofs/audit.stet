@@ -80,7 +80,6 @@ proof fn each_is_counted_once(courses: [Entry], attempts: [Entry]) {
   claim attempts.count(attempt => courses.has(attempt)) == courses.size
 
   found = attempts.filter(attempt => courses.has(attempt))
-  filter_is(attempts, attempt => courses.has(attempt))
   pigeonhole(courses, attempt => attempt, found)
   pigeonhole(found, attempt => attempt, courses)
 }
@@ -101,18 +100,6 @@ proof fn progress_is_an_assignment(
     held(places, position) == if each.requirement.shares { 0 } else { each.courses.size }
   } by {
     each_is_counted_once(each.courses, attempts)
-    prove every course, attempt in attempts {
-      (places[course] == position) == (not each.requirement.shares and each.courses.has(attempt))
-    }
-
-    prove every end in 0..attempts.size + 1 {
-      held(places[..end], position)
-        == if each.requirement.shares {
-          0
-        } else {
-          attempts[..end].count(attempt => each.courses.has(attempt))
-        }
-    }
   }
 }
 
@@ -224,8 +211,6 @@ proof fn first_fitting_are_early(
   require early.size >= requirement.needed or late.size == 0
 
   claim every attempt in all[..min(all.size, requirement.needed)] { attempts[..end].has(attempt) }
-
-  prove all == early + late
 }
 
 proof fn other_ends_no_sooner(
@@ -241,7 +226,6 @@ proof fn other_ends_no_sooner(
   claim is_complete_by(progress, term)
 
   other_fills_no_more(other, progress, requirements, attempts, assigned)
-  prove filled_count(progress) == progress.size
   prove every each in progress { each.courses.size == each.requirement.needed }
 
   end = attempts.find_where(attempt => attempt.term.number > term.number) else attempts.size

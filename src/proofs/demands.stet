@@ -75,8 +75,6 @@ proof fn totals_agree(
 
   prove in_order.count(position => fills(places, position, requirements))
     == requirements_filled(places, requirements)
-  prove positions.count(position => fills(places, position, requirements))
-    == in_order.count(position => fills(places, position, requirements))
   prove every end in 0..demands.size + 1 {
     positions[..end].count(position => fills(places, position, requirements))
       == range_list(0, end).count(index => is_filled(index, counts, demands))
@@ -101,13 +99,7 @@ proof fn assignment_is_possible(
   claim is_possible(counts, demands, places.size)
 
   owners = places.map(place => demand_for(place, demands))
-  prove every position, each in requirements {
-    each.shares or unshared(requirements, requirements.size).has(position)
-  }
 
-  prove every position, each in requirements { each.shares or positions_of(demands).has(position) }
-  prove correspond(owners, places, demands)
-  hold_the_same(owners, places, demands, owners.size)
   prove supplies(owners, counts, demands)
 }
 
@@ -131,10 +123,8 @@ proof fn other_is_no_better(
   assignment_is_possible(wanted, other, demands, codes, requirements)
   totals_agree(wanted, other, demands, codes, requirements)
   totals_agree(matching.counts, places, demands, codes, requirements)
-  prove are_counts_of(wanted, other, demands)
   if every position in 0..requirements.size { held(other, position) >= held(places, position) } {
     prove covers(wanted, matching.counts)
-    less_is_possible(wanted, matching.counts, demands, other.size)
     prove every course in other.size..places.size {
       is_possible(matching.counts, demands, course)
     } by {

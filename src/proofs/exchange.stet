@@ -43,6 +43,8 @@ spec fn missing_course(rival: [Size?], owners: [Size?], index: Size, end: Int) -
   }
 }
 
+// A demand that's behind takes a course that it has in the matching, and whoever had that course in
+// the rival loses it. The two then agree on one more course, so this can't go on forever.
 proof fn trade(rival: [Size?], wanted: [Size], matching: Matching, demands: [Demand]) {
   require matching.is_consistent(demands), rival.size == matching.owners.size
   require is_within_needs(wanted, demands), supplies(rival, wanted, demands)
@@ -53,35 +55,19 @@ proof fn trade(rival: [Size?], wanted: [Size], matching: Matching, demands: [Dem
     index = Size(found)
     raised = wanted.with_item_at(index, Size(wanted[index] + 1))
     if held(rival, index) > wanted[index] {
-      prove shortfall(raised, matching.counts) < shortfall(wanted, matching.counts)
       trade(rival, raised, matching, demands)
-      traded_is_as_good(raised, wanted, matching, demands)
     } else {
       course = Size(missing_course(rival, matching.owners, index, rival.size))
       changed = rival.with_item_at(course, index)
-      one_changes_hands(rival, course, index)
       prove disagreements(changed, matching.owners) < disagreements(rival, matching.owners)
       if rival[course] is some(loser) and wanted[loser] > 0 {
         lowered = raised.with_item_at(loser, Size(wanted[loser] - 1))
         trade(changed, lowered, matching, demands)
-        traded_is_as_good(lowered, wanted, matching, demands)
       } else {
         trade(changed, raised, matching, demands)
-        traded_is_as_good(raised, wanted, matching, demands)
       }
     }
-  } else {
-    prove has_caught_up(wanted, wanted, matching.counts)
-      and is_possible(wanted, demands, rival.size)
   }
-}
-
-proof fn traded_is_as_good(traded: [Size], wanted: [Size], matching: Matching, demands: [Demand]) {
-  require can_catch_up(traded, matching, demands),
-    traded.size == wanted.size == matching.counts.size
-  require traded.sum() >= wanted.sum()
-  require every index, count in traded { count <= max(wanted[index], matching.counts[index]) }
-  claim can_catch_up(wanted, matching, demands)
 }
 
 proof fn catches_up(wanted: [Size], matching: Matching, demands: [Demand]) {

@@ -58,26 +58,9 @@ spec fn Matching.is_valid(self, demands: [Demand]) -> Bool {
   @is_consistent(demands) and @uses_earliest(demands)
 }
 
-proof fn one_changes_hands(owners: [Size?], course: Size, taker: Size) {
-  require course < owners.size
-  claim every index: Int {
-    held(owners.with_item_at(course, taker), index)
-      == held(owners, index) + Int(index == taker) - Int(owners[course] == index)
-  }
-}
-
 proof fn less_is_possible(more: [Size], fewer: [Size], demands: [Demand], course_count: Int) {
   require covers(more, fewer)
   claim if is_possible(more, demands, course_count) { is_possible(fewer, demands, course_count) }
-}
-
-proof fn stays_exhausted(fewer: [Size], more: [Size], demands: [Demand], course_count: Int) {
-  require covers(more, fewer)
-  claim every index in 0..fewer.size {
-    if is_exhausted(index, fewer, demands, course_count) {
-      is_exhausted(index, more, demands, course_count)
-    }
-  }
 }
 
 spec fn is_reached(index: Int, start: Size, given_up: [Size?]) -> Bool {
@@ -85,7 +68,7 @@ spec fn is_reached(index: Int, start: Size, given_up: [Size?]) -> Bool {
 }
 
 // Each course that the search has seen is wanted by a demand that it has reached. Each such demand
-// would give up a course to one that's nearer the start, so the chain has no circle.
+// would give up a course to one of less depth, so the chain has no circle.
 spec fn is_chain(
   owners: [Size?],
   demands: [Demand],
@@ -162,7 +145,6 @@ proof fn reached_hold_more(
   if end > 0 {
     reached_hold_more(rival, owners, start, given_up, end - 1)
     one_more_reached(rival, start, given_up, end - 1)
-    one_more_reached(owners, start, given_up, end - 1)
   }
 }
 

@@ -114,7 +114,6 @@ proof fn gets_ahead(greedy: Matching, wanted: [Size], demands: [Demand], end: In
   claim is_ahead(greedy.counts, wanted, end)
 
   cut_down = wanted[..end] + greedy.counts[end..]
-  less_is_possible(wanted, cut_down, demands, greedy.owners.size)
   uses_no_more(cut_down, greedy, demands)
 }
 
@@ -148,7 +147,6 @@ proof fn gains_add_up(gains: [Int], counts: [Size], wanted: [Size], demands: [De
   if end > 0 {
     last = end - 1
     gains_add_up(gains, counts, wanted, demands, last)
-    prove gains[..end].sum() == gains[..last].sum() + gains[last]
     prove gains[..last].sum() * demands[last].needed
       >= (counts[..last].sum() - wanted[..last].sum()) * whole
   }

@@ -118,12 +118,6 @@ spec fn were_placed(
   }
 }
 
-proof fn one_leaves(waiting: [Size], turn: Int, rest: [Size], entries: [Entry]) {
-  require are_positions(waiting, entries), 0 <= turn < waiting.size, rest == waiting.without(turn)
-  claim are_positions(rest, entries)
-  claim every at: Size { rest.has(at) == (waiting.has(at) and at != waiting[turn]) }
-}
-
 proof fn one_joins(
   here: [Entry],
   term: Term,
@@ -137,9 +131,6 @@ proof fn one_joins(
 
   placed = Entry { ..entries[at], term }
   claim are_here(here + [placed], term, entries.with_item_at(at, placed), rest)
-
-  prove stays(placed, entries.with_item_at(at, placed), rest)
-  prove every entry in here { stays(entry, entries.with_item_at(at, placed), rest) }
 }
 
 proof fn term_is_recorded(
@@ -156,12 +147,6 @@ proof fn term_is_recorded(
   require are_here(here, term, entries, waiting),
     has_recorded(recorded.earned, so_far.earned, term, here)
   claim is_recorded(entries, waiting, term, so_far.earned)
-
-  prove every entry in entries {
-    if entry.term.number <= term.number {
-      is_completable(entry, so_far.earned) == is_completable(entry, recorded.earned)
-    }
-  }
 }
 
 proof fn strands_the_same(
@@ -198,7 +183,6 @@ proof fn ends_with_its_transcript(
 
   credits_carry_over(so_far, entries, after, last.number + 1)
   credits_carry_over(after, entries, so_far, last.number)
-  strands_the_same(last, before, so_far.earned, after.earned)
 }
 
 spec fn has_other_attempt(original: [Entry], position: Size, before: Map<Text, Entry>) -> Bool {
@@ -224,7 +208,6 @@ proof fn names_the_other_attempt(
 
   other = unmoved.earned[original[position].course.code]
   credits_carry_over(unmoved, original, before, other.term.number)
-  prove is_completable(other, before.earned)
 }
 
 proof fn does_no_harm(
@@ -271,12 +254,4 @@ pub proof fn setback_is_harmless(
 
   revised = slid.with_item_at(position, noted)
   claim stays_on_track(original, revised, before)
-
-  prove every entry: Entry {
-    entry.status is :failed or revised.has(entry) == slid.has(entry)
-  }
-
-  prove every after: Transcript {
-    if are_earned_by(revised, after.earned) { are_earned_by(slid, after.earned) }
-  }
 }

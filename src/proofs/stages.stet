@@ -55,7 +55,6 @@ proof fn singles_are_no_mistake(wanted: [Size], singles: Matching, demands: [Dem
     }
   } by {
     trading_costs_nothing(traded, wanted, singles, demands)
-    prove agree_on_singles(traded, singles.counts, demands)
   }
 }
 
@@ -96,6 +95,8 @@ proof fn splicing_keeps_counts(
 
   if end > 0 {
     splicing_keeps_counts(rival, owners, demands, group, end - 1)
+
+    // Two demands that accept one course are both in the group, or both outside it.
     prove if rival[end - 1] is some(first) and owners[end - 1] is some(second) {
       compete(demands[first], demands[second])
     }
@@ -125,7 +126,6 @@ proof fn mixture_is_possible(
     }
   } by {
     splicing_keeps_counts(rival, matching.owners, demands, group, rival.size)
-    prove supplies(spliced(rival, matching.owners, group, rival.size), mixed, demands)
   }
 }
 
