@@ -179,12 +179,23 @@ fn place_waiting(
   claim are_positions(waiting, entries) and are_here(here, term, entries, waiting)
   claim were_placed(old entries, old waiting, entries, waiting, term, before.earned, so_far.earned)
 
+  // A course goes on waiting only if it lacks a prerequisite, or the term has no place for it.
+  claim every at in waiting {
+    is_stranded(entries[at], term, before.earned, so_far.earned)
+      or not has_place(entries[at], term, here, limits)
+  }
+
   queue = replace(edit waiting, [])
   for turn, at in queue {
     spec unplaced = waiting + queue[turn..]
 
     invariant are_positions(unplaced, entries) and are_here(here, term, entries, unplaced)
     invariant were_placed(old entries, queue, entries, unplaced, term, before.earned, so_far.earned)
+
+    invariant every other in waiting {
+      is_stranded(entries[other], term, before.earned, so_far.earned)
+        or not has_place(entries[other], term, here, limits)
+    }
 
     spec pending = waiting + queue[turn..]
     if must_wait(entries[at], term, before, so_far) or not fits(entries[at], term, here, limits) {
@@ -358,12 +369,22 @@ pub fn is_over(term: Term, entries: [Entry], today: time.Date) -> Bool {
   term.has_ended(today) or entries.any(entry => entry.status is :passed and entry.term >= term)
 }
 
+spec fn has_place(entry: Entry, term: Term, here: [Entry], limits: Limits) -> Bool {
+  entry.course.offered.has(term.season())
+    and every other in here { other.course.code != entry.course.code }
+    and limits.of(term.season()) > 0
+    and here.sum(other => other.course.credits) + entry.course.credits <= limits.of(term.season())
+}
+
 // Whether a course can join those that are `here` in a term.
 fn fits(entry: Entry, term: Term, here: [Entry], limits: Limits) -> Bool {
   claim if result {
     entry.course.offered.has(term.season())
       and every other in here { other.course.code != entry.course.code }
   }
+
+  // Only a course that has the term to itself can be over the limit.
+  claim if has_place(entry, term, here, limits) { result } else { not result or here.is_empty() }
 
   course = entry.course
   if not course.offered.has(term.season()) { return false }
