@@ -142,6 +142,15 @@ test "the printout never replaces an input" with scenarios {
   })
 }
 
+test "the printout never takes the place of a plan that's yet to be saved" with scenarios {
+  with_machine(() => {
+    process = start("{files} --out {each("plan.json", "./plan.json", "/here/plan.json")}")
+    press(process, "p\r", "is one of the inputs")
+    press(process, "acs101\r", "4 of 60 credits")
+    expect quit(process) == 0 and saved_codes() == ["CS 101"]
+  })
+}
+
 test "just looking writes nothing" with scenarios {
   with_machine(() => { expect quit(start()) == 0 and saved_plan() is none })
 }
