@@ -96,15 +96,29 @@ fn State.save(edit self, path: Path) {
 
 type Paths { catalog: Path, degree: Path, plan: Path, printout: Path }
 
+// A new plan has no file to compare with, so its full path is compared instead.
+fn would_replace(output: Path, source: Path) -> Bool {
+  claim if succeeds and not result {
+    io.is_same_file(output, source) returned false
+      and (io.exists(source) returned true or io.is_within(output, source) returned false)
+  }
+
+  io.is_same_file(output, source) or (not io.exists(source) and io.is_within(output, source))
+}
+
 // Returns a notice that says how it went.
 fn write_printout(paths: Paths, text: Str) -> Text {
   claim never uses files except [files.read, io.save]
-  claim before io.save(target, _) { io.is_same_file(target, paths.plan) returned false }
+  claim before io.save(target, _) {
+    would_replace(target, paths.plan) returned false
+      and would_replace(target, paths.catalog) returned false
+      and would_replace(target, paths.degree) returned false
+  }
 
   {
-    if io.is_same_file(paths.printout, paths.plan)
-        or io.is_same_file(paths.printout, paths.catalog)
-        or io.is_same_file(paths.printout, paths.degree) {
+    if would_replace(paths.printout, paths.plan)
+        or would_replace(paths.printout, paths.catalog)
+        or would_replace(paths.printout, paths.degree) {
       return "Not printed: {paths.printout.display()} is one of the inputs."
     }
 
