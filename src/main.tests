@@ -201,6 +201,20 @@ test "a save that fails at any step is tried again" (steps: u8) with scenarios {
   })
 }
 
+test "saving goes on after the disk drops out partway through a save" with scenarios {
+  with_machine(() => {
+    process = start()
+    outage = [each(0..40)] + List.filled(400, 0)
+    scenarios.main_host().edit_disk(disk => { disk.failing_calls = outage })
+    press(process, "acs101\r", "4 of 60 credits")
+    scenarios.wait(1s)
+
+    scenarios.main_host().edit_disk(disk => { disk.failing_calls = [] })
+    press(process, "aeng101\r", "7 of 60 credits")
+    expect quit(process) == 0 and saved_codes() == ["CS 101", "ENG 101"]
+  })
+}
+
 test "whatever fails during a save, the file has the old plan or the new one" with scenarios {
   with_machine(() => {
     write_file("plan.json", plan_file.write(plan_of(["Fall 2027: CS 101"])))
