@@ -5,7 +5,17 @@ import ./plan { Plan }
 import ./plan_file
 
 // What the file held when this program last read or wrote it.
-pub type Stored { pub readonly plan: Frozen<Plan>, snapshot: Frozen<Snapshot> }
+pub type Stored {
+  pub readonly plan: Frozen<Plan>,
+  snapshot: Frozen<Snapshot>,
+  // A save can fail after it has replaced the file, so the file may hold this instead.
+  unconfirmed: Frozen<Snapshot>? = none,
+}
+
+spec fn Stored.knows(self, contents: Snapshot) -> Bool {
+  contents.bytes == @snapshot.bytes
+    or (@unconfirmed is some(tried) and contents.bytes == tried.bytes)
+}
 
 // A file that's missing holds an empty plan.
 pub fn load(path: Path, courses: Catalog) -> Stored {
@@ -19,13 +29,15 @@ pub fn load(path: Path, courses: Catalog) -> Stored {
 pub fn Stored.save(edit self, path: Path, current: Frozen<Plan>) {
   // It writes only by replacing the whole file, and only if that's as this program last knew it.
   claim never uses files except [files.read, Snapshot.replace_if_unchanged]
-  claim before Snapshot.replace_if_unchanged(expected, _, _) {
-    expected.bytes == (old @snapshot).bytes
-  }
+  claim before Snapshot.replace_if_unchanged(expected, _, _) { (old self).knows(expected) }
 
   // It never takes someone else's save for its own, which would let the next try overwrite it.
-  claim @snapshot.bytes == (old @snapshot).bytes
-    or (@snapshot.bytes is some(known) and known == plan_file.write(current.value).bytes)
+  claim every contents: Snapshot {
+    if @knows(contents) {
+      (old self).knows(contents)
+        or (contents.bytes is some(known) and known == plan_file.write(current.value).bytes)
+    }
+  }
 
   // A plan counts as saved only if it was.
   claim if succeeds {
@@ -34,15 +46,16 @@ pub fn Stored.save(edit self, path: Path, current: Frozen<Plan>) {
     @plan == old @plan
   }
 
-  text = plan_file.write(current.value)
-  written = Snapshot { bytes: copy text.bytes }
-  @snapshot.value.replace_if_unchanged(path, text) catch e {
-    // A save can fail after it has replaced the file. The next try mustn't take that for someone
-    // else's change.
-    if file_changes.snapshot(path).bytes == written.bytes { @snapshot = Frozen.of(written) }
-    fail e
+  if @unconfirmed is some(tried) and file_changes.snapshot(path).bytes == tried.bytes {
+    @snapshot = tried
   }
 
+  text = plan_file.write(current.value)
+  written = Frozen.of(Snapshot { bytes: copy text.bytes })
+  @unconfirmed = written
+  @snapshot.value.replace_if_unchanged(path, text)
+
   @plan = current
-  @snapshot = Frozen.of(written)
+  @snapshot = written
+  @unconfirmed = none
 }
