@@ -20,6 +20,7 @@ spec fn Stored.knows(self, contents: Snapshot) -> Bool {
 // A file that's missing holds an empty plan.
 pub fn load(path: Path, courses: Catalog) -> Stored {
   claim if succeeds { plan.has_no_doubles(result.plan.entries) }
+  claim if succeeds { result.unconfirmed is none }
 
   snapshot = file_changes.snapshot(path)
   loaded = if snapshot.bytes is some(source) { plan_file.read(source, courses) } else { Plan {} }
@@ -30,6 +31,11 @@ pub fn Stored.save(edit self, path: Path, current: Frozen<Plan>) {
   // It writes only by replacing the whole file, and only if that's as this program last knew it.
   claim never uses files except [files.read, Snapshot.replace_if_unchanged]
   claim before Snapshot.replace_if_unchanged(expected, _, _) { (old self).knows(expected) }
+
+  // What it writes is the plan that it was given.
+  claim before Snapshot.replace_if_unchanged(_, _, contents) {
+    contents == plan_file.write(current.value).bytes
+  }
 
   // It never takes someone else's save for its own, which would let the next try overwrite it.
   claim every contents: Snapshot {
