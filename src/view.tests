@@ -1,6 +1,7 @@
 // A Session runs the view with no terminal.
 import extra/tui { Frame }
-import ./fixtures { date, full_plan, plan_of, sample_catalog, sample_degree, term }
+import ./degree { Degree }
+import ./fixtures { date, degree_file, full_plan, plan_of, sample_catalog, sample_degree, term }
 import ./plan { Plan }
 
 const up = "\x1b[A"
@@ -12,9 +13,9 @@ const page_down = "\x1b[6~"
 
 type Screen { app: App, session: ui.Session }
 
-fn open(start: Plan, size: (Int, Int) = (80, 24)) -> Screen {
+fn open(start: Plan, size: (Int, Int) = (80, 24), goal: Degree = sample_degree()) -> Screen {
   Screen {
-    app: App.new(sample_catalog(), sample_degree(), start, date("2027-01-08")),
+    app: App.new(sample_catalog(), goal, start, date("2027-01-08")),
     session: ui.Session.new(size),
   }
 }
@@ -32,6 +33,26 @@ fn Screen.press(edit self, keys: Str) -> Text {
 fn Screen.selection_after(edit self, keys: Str) -> Text {
   @session.send_keys(keys)
   ui.highlighted_text(@draw()).trim()
+}
+
+fn without_spaces(text: Str) -> Text { text.replace(" ", "") }
+
+// Whether the box whose title begins this way has the text, however it's broken into lines.
+fn Screen.box_has(edit self, title: Str, text: Str) -> Bool {
+  lines = @press("").lines()
+  top = lines.find_where(line => line.contains("╭ {title}")) else panic("there's no {title} box")
+  first = lines[top].cut_text("╭ {title}").0.char_count() + 1
+  width = lines[top].char_list()[first..].find('╮') else panic("the box has a corner")
+  var contents = ""
+  for line in lines[top + 1..] {
+    cells = line.char_list()
+    if cells[first - 1] == '╰' { break }
+    for cell in cells[first..first + width] {
+      if cell != '┃' { contents.push_char(cell) }
+    }
+  }
+
+  without_spaces(contents).contains(without_spaces(text))
 }
 
 test "the screen shows the terms, the requirements and the graduation" {
@@ -52,6 +73,20 @@ test "each problem is marked in the table" {
   expect text.contains("Fall 2027    11/8! ✗CS 101   ✓ENG 101  !CS 301")
     and text.contains("=ENG 101")
   expect text.contains("Runs only in spring. Needs CS 201 first. Needs MATH 210 first.")
+}
+
+test "a waiver and a delay are shown in full on a screen of 80 columns" {
+  var screen = open(plan_of(["Fall 2027: CS 370 waived"]))
+  expect screen.box_has("CS 370", "Prerequisites waived.")
+
+  screen = open(plan_of(["Spring 2027: PHIL 150"]))
+  expect screen.box_has("PHIL 150", "from Spring 2027 to Spring 2028, 3 terms later.")
+}
+
+test "a requirement's long name doesn't hide the course that it lacks" {
+  source = degree_file.replace("Core", "Computer Science Core")
+  var screen = open(Plan {}, goal: degree.read(source, sample_catalog()))
+  expect screen.box_has("Requirements", "0/1 Computer Science Core CS 101")
 }
 
 test "the arrows move among the courses, and skip a season that has no classes" {
