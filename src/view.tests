@@ -1,8 +1,10 @@
 // A Session runs the view with no terminal.
+import random
 import extra/tui { Frame }
+import ./audit { Audit }
 import ./degree { Degree }
 import ./fixtures { date, degree_file, full_plan, plan_of, sample_catalog, sample_degree, term }
-import ./plan { Plan }
+import ./plan { Entry, Plan }
 
 const up = "\x1b[A"
 const down = "\x1b[B"
@@ -87,6 +89,52 @@ test "a requirement's long name doesn't hide the course that it lacks" {
   source = degree_file.replace("Core", "Computer Science Core")
   var screen = open(Plan {}, goal: degree.read(source, sample_catalog()))
   expect screen.box_has("Requirements", "0/1 Computer Science Core CS 101")
+}
+
+// Opens part of the sample plan on a tall screen of any width, with wordy names in its degree.
+fn random_screen(edit rng: random.Rng) -> Screen {
+  var start = full_plan(), goal = sample_degree()
+  start.entries.retain(_ => rng.below(4) > 0)
+  for edit entry in start.entries { entry.is_waived = rng.below(3) == 0 }
+  for edit requirement in goal.requirements {
+    requirement.name = "wordy ".repeat(rng.below(8)) + requirement.name
+  }
+
+  open(start, size: (72 + rng.below(60), 120), goal)
+}
+
+test "if the screen is tall enough, nothing that the checks find is cut off" (seed: u64) {
+  var rng = random.new(seed)
+  var screen = random_screen(edit rng)
+  _ = screen.press(down.repeat(rng.below(10)))
+  app = copy screen.app
+  for each in app.audit.progress { expect screen.box_has("Requirements", each.requirement.name) }
+
+  if app.selected_position() is some(position) {
+    entry = app.if_failed(position).entries[position]
+    delay = entry.setback else panic("a failure has a setback")
+    for text in [
+      findings.course_summary(entry.course),
+      findings.standing(app.plan.entries[position], app.audit).text,
+      findings.workload(entry.term, app.plan).text,
+      delay.describe(app.courses.seasons),
+    ] {
+      expect screen.box_has(entry.course.code, text)
+    }
+  }
+
+  course = app.courses.courses[rng.below(app.courses.courses.size)]
+  if not app.plan.has(course.code, app.cursor.term) {
+    _ = screen.press("a{course.code}")
+    added = Entry { course, term: app.cursor.term }
+    after = Audit.new(app.plan.entries + [added], app.goal.value)
+    for finding in [findings.standing(added, after)] + findings.reassignments(app.audit, after) {
+      expect screen.box_has("Add a course", finding.text)
+    }
+  }
+
+  screen.app.notice = "Not printed: {"folder/".repeat(rng.below(30))}: the disk is full"
+  expect without_spaces(screen.press("").replace("\n", "")).contains("thediskisfull")
 }
 
 test "the arrows move among the courses, and skip a season that has no classes" {
