@@ -6,7 +6,7 @@ import ./audit { Audit }
 import ./calendar
 import ./findings { Finding }
 import ./plan { Entry }
-import ./styles { muted, show_finding, style_of }
+import ./styles { at_least, muted, show_finding, style_of }
 
 pub fn show(edit app: App, take draft: Draft) {
   term = app.cursor.term
@@ -27,7 +27,7 @@ pub fn show(edit app: App, take draft: Draft) {
 
     ui.separator()
     chosen = matches.get(draft.choice)
-    ui.column(height: :fixed(6), () => {
+    at_least(6, () => {
       if chosen is some(entry) {
         for finding in preview(app, entry) { show_finding(finding) }
       } else {

@@ -13,3 +13,11 @@ pub table style_of(tone: Tone) -> Style {
 }
 
 pub fn show_finding(finding: Finding) { ui.text(finding.text, style: style_of(finding.tone)) }
+
+// Keeps room for this many rows, so that the screen holds still, but grows to show any more.
+pub fn at_least(rows: Size, children: fn()) {
+  ui.row(() => {
+    ui.column(width: :fixed(0), height: :fixed(rows), () => {})
+    ui.column(width: :fill, children)
+  })
+}

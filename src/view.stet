@@ -5,7 +5,7 @@ import ./add_view
 import ./app { App, Draft }
 import ./audit { Progress }
 import ./findings
-import ./styles { muted, show_finding, style_of }
+import ./styles { at_least, muted, show_finding, style_of }
 import ./table_view
 
 const help_text = """
@@ -47,11 +47,7 @@ pub fn show(edit app: App) {
 }
 
 fn status_line(edit app: App) {
-  if app.notice.is_empty() {
-    ui.key_help()
-  } else {
-    ui.label(app.notice, style: style_of(:warning))
-  }
+  if app.notice.is_empty() { ui.key_help() } else { ui.text(app.notice, style: style_of(:warning)) }
 
   // Any key clears the notice, and then does its own job.
   ui.intercept_keys(_ => {
@@ -107,18 +103,19 @@ fn requirements(app: App) {
 }
 
 fn requirement_line(progress: Progress) {
-  count = Run {
-    text: "{progress.courses.size}/{progress.requirement.needed} ",
-    style: style_of(if progress.is_filled() { :good } else { :warning }),
-  }
-
   // A requirement for one named course has no need to name it again.
   codes = progress.courses
     .map(entry => entry.course.code)
     .filter(code => { not progress.requirement.name.ends_with(code) })
 
   name = Run { text: progress.requirement.name }
-  ui.styled_text([count, name, Run { text: "  {codes.join(", ")}", style: muted }], wraps: false)
+  ui.row(gap: 1, () => {
+    ui.label(
+      "{progress.courses.size}/{progress.requirement.needed}",
+      style: style_of(if progress.is_filled() { :good } else { :warning }),
+    )
+    ui.styled_text([name, Run { text: "  {codes.join(", ")}", style: muted }], width: :fill)
+  })
 }
 
 fn details(app: App) {
@@ -129,27 +126,27 @@ fn details(app: App) {
     "{app.cursor.term}"
   }
 
-  ui.panel(title, height: :fixed(6), () => {
+  ui.panel(title, () => at_least(4, () => {
     if entry is some(selected) {
       waiver = if selected.is_waived { " Prerequisites waived." } else { "" }
-      ui.label(findings.course_summary(selected.course) + waiver)
+      ui.text(findings.course_summary(selected.course) + waiver)
       show_finding(findings.standing(selected, app.audit))
     }
 
     show_finding(findings.workload(app.cursor.term, app.plan))
     if app.selected_position() is some(position) { setback_line(app, position) }
-  })
+  }))
 }
 
 // Says what failing an entry has cost, or what it would cost.
 fn setback_line(app: App, position: Size) {
   entry = app.plan.entries[position]
   if entry.setback is some(setback) {
-    ui.label("When failed: {setback.describe(app.courses.seasons)}", style: style_of(:bad))
+    ui.text("When failed: {setback.describe(app.courses.seasons)}", style: style_of(:bad))
   } else if entry.status is :planned {
-    revised = app.if_failed(position) catch e { return ui.label("If failed, {e}.", style: muted) }
+    revised = app.if_failed(position) catch e { return ui.text("If failed, {e}.", style: muted) }
     setback = revised.entries[position].setback else panic("a failure has a setback")
-    ui.label("If failed: {setback.describe(app.courses.seasons)}", style: muted)
+    ui.text("If failed: {setback.describe(app.courses.seasons)}", style: muted)
   }
 }
 
