@@ -91,6 +91,12 @@ test "a requirement's long name doesn't hide the course that it lacks" {
   expect screen.box_has("Requirements", "0/1 Computer Science Core CS 101")
 }
 
+test "a requirement says which course fills it, even if its name ends with that code" {
+  source = degree_file.replace("Systems", "CS 340 or CS 330")
+  var screen = open(full_plan(), goal: degree.read(source, sample_catalog()))
+  expect screen.box_has("Requirements", "1/1 CS 340 or CS 330  CS 330")
+}
+
 // Opens part of the sample plan on a tall screen of any width, with wordy names in its degree.
 fn random_screen(edit rng: random.Rng) -> Screen {
   var start = full_plan(), goal = sample_degree()
