@@ -104,6 +104,9 @@ fn random_screen(edit rng: random.Rng) -> Screen {
   for edit entry in start.entries { entry.is_waived = rng.below(3) == 0 }
   for edit requirement in goal.requirements {
     requirement.name = "wordy ".repeat(rng.below(8)) + requirement.name
+    if rng.below(3) == 0 {
+      requirement.name += " of {requirement.options.keys().join(", ")}"
+    }
   }
 
   open(start, size: (72 + rng.below(60), 120), goal)
@@ -114,7 +117,11 @@ test "if the screen is tall enough, nothing that the checks find is cut off" (se
   var screen = random_screen(edit rng)
   _ = screen.press(down.repeat(rng.below(10)))
   app = copy screen.app
-  for each in app.audit.progress { expect screen.box_has("Requirements", each.requirement.name) }
+  for each in app.audit.progress {
+    is_choice = each.requirement.options.size > 1
+    codes = if is_choice { each.courses.map(entry => entry.course.code).join(", ") } else { "" }
+    expect screen.box_has("Requirements", each.requirement.name + codes)
+  }
 
   if app.selected_position() is some(position) {
     entry = app.if_failed(position).entries[position]
