@@ -104,9 +104,10 @@ fn requirements(app: App) {
 
 fn requirement_line(progress: Progress) {
   // A requirement for one named course has no need to name it again.
+  is_choice = progress.requirement.options.size > 1
   codes = progress.courses
     .map(entry => entry.course.code)
-    .filter(code => { not progress.requirement.name.ends_with(code) })
+    .filter(code => is_choice or not progress.requirement.name.ends_with(code))
 
   name = Run { text: progress.requirement.name }
   ui.row(gap: 1, () => {
