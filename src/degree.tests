@@ -32,6 +32,15 @@ test "where every course is needed, each is a requirement of its own" {
   ]
 }
 
+test "a star matches only the start of a code" {
+  expect refusal(`{"name": "A", "courses": ["S 1*"]}`) == "A names S 1*, which isn't in the catalog"
+}
+
+test "a list in which every course is needed may share them all" {
+  listed = requirements(`{"name": "A", "shares": true, "courses": ["CS 101", "CS 102"]}`)
+  expect listed.map(each => each.shares) == [true, true]
+}
+
 fn refusal(listings: Str) -> Text {
   _ = requirements(listings) catch e { return e.reason }
   "accepted"

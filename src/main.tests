@@ -98,7 +98,11 @@ test "a change is saved by itself, and is there the next time" with scenarios {
 test "the last change is saved, however the program is stopped" with scenarios {
   with_machine(() => {
     process = start()
-    press(process, "acs101\r", "4 of 60 credits")
+    process.type_text("acs101\r")
+
+    // The shorter wait leaves the save to the end of the run.
+    scenarios.wait(each(save_delay / 5, save_delay * 2))
+    expect screen(process).contains("4 of 60 credits")
     match each(0..4) {
       0 => process.type_text("q")
       1 => process.type_text("\x03")
@@ -198,6 +202,22 @@ test "a save that fails at any step is tried again" (steps: u8) with scenarios {
     scenarios.set_disk_fault(:ok)
     press(process, "aeng101\r", "7 of 60 credits")
     expect quit(process) == 0 and saved_codes() == ["CS 101", "ENG 101"]
+  })
+}
+
+test "a change that's undone doesn't stay in the file after a save that failed" with scenarios {
+  with_machine(() => {
+    write_file("plan.json", plan_file.write(plan_of(["Fall 2027: CS 101"])))
+    process = start()
+
+    // The file is replaced, and then its folder can't be synced.
+    scenarios.set_disk_fault(:error_after(1))
+    press(process, "d", "Not saved")
+    expect saved_codes().is_empty()
+    press(process, "u", "4 of 60 credits")
+
+    scenarios.set_disk_fault(:ok)
+    expect quit(process) == 0 and saved_codes() == ["CS 101"]
   })
 }
 

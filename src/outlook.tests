@@ -11,6 +11,11 @@ test "a delay is counted in the terms that have classes" {
   expect described(:graduates(spring), :graduates(spring)) == "Graduation stays in Spring 2030."
 }
 
+test "a delay counts the term that it ends in, and not the one that it starts from" {
+  expect described(:graduates(term("Winter 2030")), :graduates(term("Spring 2030")))
+    == "Graduation moves from Winter 2030 to Spring 2030, 1 term later."
+}
+
 test "the end of a plan with gaps isn't called a graduation" {
   expect described(:has_gaps(term("Spring 2030")), :has_gaps(term("Fall 2030")))
     == "The plan's end moves from Spring 2030 to Fall 2030, 1 term later."

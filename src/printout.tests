@@ -68,6 +68,11 @@ test "a complete plan says that it has no gaps" {
   expect printed.ends_with("REMAINING GAPS\nNone.\n") and not printed.contains("PROBLEMS")
 }
 
+test "a waiver that the plan relies on is printed" {
+  printed = text(plan_of(["Fall 2027: CS 102 waived"]), sample_catalog(), sample_degree())
+  expect printed.contains("Object-Oriented Design  4  prerequisites waived")
+}
+
 test "a gap that any course fills doesn't list the whole catalog" {
   source = `{"name": "BA", "credits": 3, "requirements": [{"name": "Free", "choose": 1, "courses": ["*"]}]}`
   printed = text(Plan {}, sample_catalog(), degree.read(source, sample_catalog()))

@@ -226,6 +226,7 @@ test "+ and - change the limit for one season" {
   text = screen.press("+" + down + "-".repeat(9))
   expect text.contains("Spring 2028   0/9") and text.contains("Summer 2028   0/0")
   expect text.contains("Fall 2028     0/8") and text.contains("The limit can't go any further.")
+  expect screen.press(down + "-").contains("Fall 2028     0/7")
 }
 
 test "the cost of failing a course shows before it's failed" {
@@ -266,6 +267,11 @@ test "a failure's dialog doesn't blame a full term that couldn't have taken the 
   var screen = open(plan_of(["Spring 2025: MATH 110 passed", "Fall 2025: MATH 210", row]))
   text = screen.press("f")
   expect text.contains("MATH 210   retake      → {retake}") and not text.contains("no room")
+}
+
+test "the marks on the courses that slid last only until the next change" {
+  var screen = open(full_plan())
+  expect screen.press("f\r").contains("→CS 102") and not screen.press("u").contains("→")
 }
 
 test "a failure can be undone from its dialog" {
