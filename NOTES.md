@@ -1,7 +1,24 @@
 # Notes
 
 ## Open questions
-None.
+- **Should a half-done core give up its course to fill an elective?** Say Core needs A and B,
+  Elective needs A or D, and the plan has only A. Read literally, SPEC.md gives A to Elective, which
+  fills one requirement and not none. The program counts each core course as a requirement and keeps
+  A in Core, since the student can't graduate any other way.
+- **Should sliding courses take the room in the order that graduates soonest?** They take it in the
+  order they were planned, so the order of typing can change the delay. Say B runs in spring and
+  fall, C only in spring, both slide, and the next spring has room for one. If B was typed first, C
+  waits a year, where B could have gone in the fall between.
+- **Should a flagged course wait for a prerequisite that it never had, when it slides or is
+  retaken?** It doesn't, and stays flagged, even if that prerequisite comes later in the plan. The
+  failure's dialog doesn't mention it.
+- **Should a star ignore spaces, as a whole code does?** If the catalog spells one code CS340, then
+  "CS 340" names it, but "CS 3*" leaves it out without a word. Ignoring spaces would count it, but
+  would also let "CS H*" count CSH 101.
+- **Where should a plan go if it can't be saved and the terminal is closed?** Standard output has
+  gone too, so the changes are lost. The program could write a second file, but may not today.
+- **Is an exact assignment worth any wait?** README.md says which degrees are slow. A time limit
+  would keep the screen alive on those, but would give up rule 3.
 
 ## Rules that must always hold
 1. A course fills only one requirement, unless the degree allows sharing.
@@ -49,4 +66,6 @@ None.
 - Only undo slides courses back, and it doesn't reach into an earlier run.
 - A file with an unknown field, an unknown course or prerequisites that can never be met is refused.
 - If the plan can't be saved, the screen says so and it's tried again. If it's still unsaved at the
-  end, it's written to standard output, and the exit code is 1.
+  end, it's written to standard output, and the exit code is 1, unless a signal stopped the program.
+- `--student` renames the saved plan, even if there's no terminal to open the table on. With
+  `--print` it changes only the printout.
