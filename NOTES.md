@@ -1,24 +1,12 @@
 # Notes
 
 ## Open questions
-- **Should a half-done core give up its course to fill an elective?** Say Core needs A and B,
-  Elective needs A or D, and the plan has only A. Read literally, SPEC.md gives A to Elective, which
-  fills one requirement and not none. The program counts each core course as a requirement and keeps
-  A in Core, since the student can't graduate any other way.
-- **Should sliding courses take the room in the order that graduates soonest?** They take it in the
-  order they were planned, so the order of typing can change the delay. Say B runs in spring and
-  fall, C only in spring, both slide, and the next spring has room for one. If B was typed first, C
-  waits a year, where B could have gone in the fall between.
-- **Should a flagged course wait for a prerequisite that it never had, when it slides or is
-  retaken?** It doesn't, and stays flagged, even if that prerequisite comes later in the plan. The
-  failure's dialog doesn't mention it.
-- **Should a star ignore spaces, as a whole code does?** If the catalog spells one code CS340, then
-  "CS 340" names it, but "CS 3*" leaves it out without a word. Ignoring spaces would count it, but
-  would also let "CS H*" count CSH 101.
-- **Where should a plan go if it can't be saved and the terminal is closed?** Standard output has
-  gone too, so the changes are lost. The program could write a second file, but may not today.
-- **Is an exact assignment worth any wait?** README.md says which degrees are slow. A time limit
-  would keep the screen alive on those, but would give up rule 3.
+- **May a course of no credits stay in a term whose limit is 0?** A limit of 0 takes nothing, but
+  that term isn't overloaded, and a plan with no gaps, flags or overloads is never delayed. A
+  proposal moves such a course out, unless that would break rule 11. Then it changes nothing.
+- **Should a proposal add a course only to graduate sooner?** It can't add one that could be deleted
+  without a gap or a flag, so it never replaces a slow elective of the student's with a quick one.
+  It may add the quicker side of an "A or B" prerequisite, since deleting that would flag an entry.
 
 ## Rules that must always hold
 1. A course fills only one requirement, unless the degree allows sharing.
@@ -30,6 +18,11 @@
    won't have.
 7. A saved plan is never left half written, or overwritten by a stale copy.
 8. Nothing slides into a term that has already ended.
+9. A proposal keeps every course of mine, changes nothing before its first term, and leaves no gaps.
+10. A proposal never puts a course in a term that has ended, doesn't offer it or has no room, or
+    ahead of a prerequisite that isn't waived.
+11. A proposal never delays the graduation of a plan that has no gaps, flags or overloads, and
+    "soonest possible" is always true.
 
 ## Other rules
 - Sharing is marked on a requirement, and can't be limited to one pair of requirements.
@@ -45,7 +38,10 @@
   the credit.
 - A new plan allows 8 credits in a term. Failed and flagged courses count toward the workload.
 - Credits are whole numbers from 0 to 999, and a degree needs at least one.
-- A requirement that needs every course in its list is shown and counted as one for each course.
+- A requirement that needs every course in its list is shown and counted as one for each course. So
+  a half-done core keeps its course, even if that would fill an elective.
+- A star matches codes only as they're spelled, spaces included, though a whole code ignores spaces.
+- The assignment of courses to requirements is exact, however long it takes.
 - Once the most requirements are filled, as many other courses as possible go toward the rest.
   Earlier courses are used first.
 - Courses after the term of graduation are extras, and don't hold it up.
@@ -53,8 +49,10 @@
 - No retake is added if another attempt in the plan already earns the credit, even one that's
   planned in a term that has ended. A retake keeps a waiver, and gets one if the course was marked
   completed without its prerequisites.
-- Courses that slide take the first offered term with room, in the order they were planned. They
-  never push out another course, so an adviser may find a shorter plan by moving those.
+- Courses that slide take the first offered term with room, in the order they were planned, even if
+  another order would graduate sooner. They never push out another course, as a proposal may.
+- A flagged course that slides or is retaken doesn't wait for a prerequisite that it never had. It
+  stays flagged, and the failure's dialog doesn't mention it.
 - Nothing slides into or before a term that has a completed course.
 - A failure's dialog blames a lack of room only in a term that could otherwise take the course.
 - If the computer's time zone isn't known, today's date is the one in UTC, and the screen says so.
@@ -67,5 +65,17 @@
 - A file with an unknown field, an unknown course or prerequisites that can never be met is refused.
 - If the plan can't be saved, the screen says so and it's tried again. If it's still unsaved at the
   end, it's written to standard output, and the exit code is 1, unless a signal stopped the program.
+  No second file is written, so if the terminal has been closed too, the changes are lost.
 - `--student` renames the saved plan, even if there's no terminal to open the table on. With
   `--print` it changes only the printout.
+- A proposal never adds a second attempt at a course that earns credit before its first term, or that
+  the plan has from that term on. A course that it adds has no waiver.
+- A proposal finds a proper term for each of the student's courses from its first term on, even a
+  repeat or an extra, which may be after graduation. If one has no such term, there's no proposal.
+- A proposal counts on every course that earns credit, so it names all those that are still planned
+  in an ended term as assumed passed.
+- A proposal's search stops after a fixed amount of work and not by the clock, so that it repeats.
+  It may know that its date is the soonest possible, and still say that a better plan may exist.
+- If the date changes while a proposal is open, it's worked out again. Enter doesn't accept one whose
+  first term has ended.
+- Accepting a proposal that changes nothing leaves nothing to undo.
