@@ -1,0 +1,123 @@
+// What a proposal may do to a plan. The search is clever, so these plain checks have the last word.
+import time
+import ../audit { Audit }
+import ../calendar { Season, Seasons, Term }
+import ../degree { Degree }
+import ../plan { Entry, Plan, has_no_doubles }
+import ../transcript { Transcript, is_ready }
+
+// A term is open if it hasn't ended, and is after every completed or failed course.
+pub fn is_open(term: Term, entries: [Entry], today: time.Date) -> Bool {
+  not term.has_ended(today)
+    and entries.all(entry => entry.status is :planned or entry.term.number < term.number)
+}
+
+// Returns the earliest open term in one of these seasons, or none at the calendar's end.
+pub fn first_open_term(entries: [Entry], seasons: Seasons, today: time.Date) -> Term? {
+  claim if result is some(term) { is_open(term, entries, today) }
+
+  var term = try Term.of(Season.winter, today.year)
+  while not (seasons.has(term.season()) and is_open(term, entries, today)) {
+    term = try term.next()
+  }
+
+  term
+}
+
+// Only the terms of courses from `first` on are changed, and only planned courses are added.
+pub spec fn keeps_the_rest(before: Plan, after: Plan, first: Term) -> Bool {
+  after.student == before.student
+    and after.limits == before.limits
+    and after.entries.size >= before.entries.size
+    and every at, entry in after.entries {
+      if at >= before.entries.size {
+        entry.term.number >= first.number
+          and entry.status is :planned
+          and not entry.is_waived
+          and entry.setback is none
+      } else if before.entries[at].term.number < first.number {
+        entry == before.entries[at]
+      } else {
+        entry.term.number >= first.number
+          and entry == Entry { ..before.entries[at], term: entry.term }
+      }
+    }
+}
+
+// The entry's term offers it and has room for it, and its prerequisites are earlier or waived.
+pub spec fn is_well_placed(entry: Entry, within: Plan, earned: Map<Text, Entry>) -> Bool {
+  entry.course.offered.has(entry.term.season())
+    and is_ready(entry, earned)
+    and within.limits.of(entry.term.season()) > 0
+    and within.entries.sum(other => if other.term == entry.term { other.course.credits } else { 0 })
+      <= within.limits.of(entry.term.season())
+}
+
+// Whether `after` may be proposed in place of `before`.
+pub fn is_allowed(before: Plan, after: Plan, first: Term, goal: Degree) -> Bool {
+  claim if result {
+    keeps_the_rest(before, after, first) and has_no_doubles(after.entries)
+  }
+
+  claim if result { Audit.new(after.entries, goal).gap_count() == 0 }
+  claim if result {
+    every entry in after.entries {
+      if entry.term.number >= first.number {
+        is_well_placed(entry, after, Transcript.new(after.entries).earned)
+      }
+    }
+  }
+
+  earned = Transcript.new(after.entries)
+  changes_only_terms(before, after, first)
+    and not has_doubles(after.entries)
+    and after.entries.all(entry => entry.term < first or has_its_place(entry, after, earned))
+    and Audit.new(after.entries, goal).gap_count() == 0
+}
+
+fn changes_only_terms(before: Plan, after: Plan, first: Term) -> Bool {
+  claim if result { keeps_the_rest(before, after, first) }
+
+  if after.student != before.student or after.limits != before.limits { return false }
+  if after.entries.size < before.entries.size { return false }
+
+  for at, entry in after.entries {
+    was = before.entries.get(at) else Entry { course: entry.course, term: first }
+    if was.term < first {
+      if entry != was { return false }
+    } else if entry.term < first or entry != (Entry { ..was, term: entry.term }) {
+      return false
+    }
+  }
+
+  true
+}
+
+fn has_doubles(entries: [Entry]) -> Bool {
+  claim if not result { has_no_doubles(entries) }
+
+  for at, entry in entries {
+    if entries[..at].any(
+      other => other.term == entry.term and other.course.code == entry.course.code
+    ) {
+      return true
+    }
+  }
+
+  false
+}
+
+fn has_its_place(entry: Entry, within: Plan, earned: Transcript) -> Bool {
+  claim if result { is_well_placed(entry, within, earned.earned) }
+
+  load = within.workload(entry.term)
+  entry.is_offered() and earned.admits(entry) and load.limit > 0 and not load.is_too_heavy()
+}
+
+// Whether the table would show no flag and no overload.
+pub fn has_no_problems(current: Plan, earned: Transcript) -> Bool {
+  current.entries.all(entry => {
+    (entry.status is not :planned or (entry.is_offered() and earned.admits(entry)))
+      and not current.workload(entry.term).is_too_heavy()
+  })
+}
