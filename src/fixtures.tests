@@ -98,3 +98,10 @@ fn random_course(edit rng: random.Rng, number: Int, count: Int) -> Course {
 
   Course { code: "C {number}", title: "A course", credits: rng.below(6), offered, prerequisites }
 }
+
+// A small university, and a student's plan in it, for proposals to be tried on.
+pub data World { courses: List<Frozen<Course>>, goal: Degree, start: Plan, first: Term }
+
+pub fn sample_world(start: Plan, first: Str = "Spring 2027") -> World {
+  World { courses: sample_catalog().courses, goal: sample_degree(), start, first: term(first) }
+}

@@ -1,0 +1,156 @@
+// What a proposal has to work with, and what stands in the way if there can be none.
+import ../calendar { Season, Term }
+import ../catalog { Course }
+import ../degree { Degree }
+import ../plan { Entry, Plan }
+import ../transcript { Transcript }
+import ./coverage { Goal }
+import ./task { SeasonSet, Task, earliest_terms, unreachable }
+
+// Why no plan is possible, in words for the adviser.
+pub data DeadEnd { reason: Text }
+
+pub data Problem {
+  original: Plan,
+  degree: Degree,
+  first: Term,
+  courses: List<Frozen<Course>>,
+  goal: Goal,
+  // The student's own entries from the first term on, and then the courses that could be added.
+  tasks: List<Task>,
+  // Where each of the student's own tasks is in the plan.
+  positions: List<Size>,
+  earliest: List<Int>,
+}
+
+pub fn Problem.new(
+  original: Plan,
+  listed: [Frozen<Course>],
+  degree: Degree,
+  first: Term,
+) -> Problem {
+  earned = Transcript.new(original.entries.filter(entry => entry.term < first)).earned
+  positions = List<Size>
+    .filled_by(original.entries.size, at => at)
+    .filter(at => original.entries[at].term >= first)
+  own = positions.map(at => original.entries[at])
+  own_codes = Set.of(own.map(entry => entry.course.code))
+  others = listed.filter(course => not earned.has(course.code) and not own_codes.has(course.code))
+  attempts = own + others.map(course => Entry { course, term: first })
+
+  var attempts_at = Map<Text, List<Size>>()
+  for at, entry in attempts { attempts_at.get_or_insert(entry.course.code, []).push(at) }
+
+  numbers = Set.of(listed.map(course => course.code))
+  var tasks = List<Task>()
+  for at, entry in attempts {
+    open = entry.course.prerequisites.filter(prerequisite => {
+      not entry.is_waived and not prerequisite.options.any(code => earned.has(code))
+    })
+
+    tasks.push(Task {
+      course: number_of(entry.course.code, numbers),
+      credits: entry.course.credits,
+      seasons: seasons_with_room(entry.course, original),
+      needs: open.map(prerequisite => Set.of(prerequisite.options).keys().flat_map(code => {
+        attempts_at.get(code) else panic("a prerequisite is in the catalog")
+      })),
+      release: first.number,
+      home: if at < own.size { entry.term.number } else { none },
+    })
+  }
+
+  Problem {
+    original,
+    degree,
+    first,
+    courses: copy listed,
+    goal: Goal.new(degree, listed, earned.keys().map(code => number_of(code, numbers))),
+    earliest: earliest_terms(tasks),
+    tasks,
+    positions,
+  }
+}
+
+fn number_of(code: Str, numbers: Set<Text>) -> Size {
+  numbers.position(code) else panic("the plan's courses are in the catalog")
+}
+
+fn seasons_with_room(course: Course, current: Plan) -> SeasonSet {
+  Season.all.sum(season => {
+    limit = current.limits.of(season)
+    if course.offered.has(season) and limit > 0 and course.credits <= limit {
+      1 << Int(season)
+    } else {
+      0
+    }
+  })
+}
+
+pub fn Problem.is_own(self, task: Size) -> Bool { task < @positions.size }
+
+pub fn Problem.tasks_where(self, is_wanted: fn(Size) -> Bool) -> List<Size> {
+  var wanted = List<Size>()
+  for task in 0..@tasks.size {
+    if is_wanted(task) { wanted.push(task) }
+  }
+
+  wanted
+}
+
+pub fn Problem.cover(self, tasks: [Size]) -> coverage.Cover {
+  @goal.cover(tasks.map(task => @tasks[task].course))
+}
+
+// Time is unlimited, so there's a plan just if the student's own courses can each be taken some
+// day, and the degree is completed by taking everything that can be.
+pub fn Problem.check_possible(self) {
+  blocked = @tasks_where(task => @earliest[task] == unreachable)
+  if blocked.first() is some(task) and @is_own(task) { fail DeadEnd { reason: @explain(task) } }
+
+  cover = @cover(@tasks_where(task => @earliest[task] != unreachable))
+  if cover.shortages.first() is some(shortage) {
+    name = @degree.requirements[shortage[0]].name
+    for requirement in shortage {
+      option = blocked.first_where(task => @goal.accepted_by[@tasks[task].course].has(requirement))
+      if option is some(task) {
+        fail DeadEnd { reason: "{name} can't be filled. {@explain(task)}" }
+      }
+    }
+
+    rivals = shortage[1..].map(requirement => @degree.requirements[requirement].name).join(" and ")
+    fail DeadEnd { reason: "{name} can't be filled, since its courses are needed for {rivals}." }
+  }
+
+  if cover.spare_credits < 0 {
+    most = @degree.credits + cover.spare_credits
+    example = blocked.first_where(task => @tasks[task].credits > 0).map(task => " {@explain(task)}")
+    fail DeadEnd {
+      reason: "The degree needs {@degree.credits} credits, and only {most} can be earned."
+        + (example else ""),
+    }
+  }
+}
+
+// Follows the prerequisites of a task that can never be taken, to one that no term has room for.
+fn Problem.explain(self, start: Size) -> Text {
+  var causes = Set<Size>.of([start]), done = 0
+  while @tasks[causes.key_at(done)].seasons != 0 {
+    for options in @tasks[causes.key_at(done)].needs {
+      if options.all(option => @earliest[option] == unreachable) { causes.extend(options) }
+    }
+
+    done += 1
+  }
+
+  (code, cause) = (@course_of(start).code, @course_of(causes.key_at(done)))
+  subject = if done == 0 { code } else { "{code} depends on {cause.code}, which" }
+  limits = Season.all
+    .filter(season => cause.offered.has(season))
+    .map(season => "{@original.limits.of(season)} in {season.name}")
+
+  "{subject} has {cause.credits.with_noun("credit", "credits")} and runs only in "
+    + "{calendar.describe(cause.offered)}. The limit is {limits.join(", and ")}."
+}
+
+pub fn Problem.course_of(self, task: Size) -> Frozen<Course> { @courses[@tasks[task].course] }

@@ -1,0 +1,72 @@
+// A course as the search sees it. Terms are known by their numbers here, and tasks by their
+// positions in a list.
+
+// The earliest term of a task that can never be taken.
+pub const unreachable = 1 << 40
+
+// Has a bit for each season, with winter's lowest.
+pub type SeasonSet = Int where 0 <= it < 16
+
+pub fn has_term(seasons: SeasonSet, term: Int) -> Bool { ((seasons >> (term & 3)) & 1) == 1 }
+
+pub data Task {
+  // Two attempts at one course have the same number.
+  course: Size,
+  credits: Size,
+  // The seasons that offer it, and whose limit it fits.
+  seasons: SeasonSet,
+  // It has to come after one task from each of these lists.
+  needs: List<List<Size>> = [],
+  // It can't be before this term.
+  release: Int,
+  // Where the student has it now. Any other term counts as a move.
+  home: Int? = none,
+}
+
+// Returns the first term from this one on that it runs in.
+pub fn Task.first_from(self, start: Int) -> Int {
+  for term in start..start + 4 {
+    if has_term(@seasons, term) { return term }
+  }
+
+  unreachable
+}
+
+// Returns the first term that each task could be in, if terms had room for any number.
+pub fn earliest_terms(tasks: [Task]) -> List<Int> {
+  var dependents = List.filled(tasks.size, List<(Size, Size)>())
+  var queue = Heap<(Int, Size)>()
+  for at, task in tasks {
+    if task.needs.is_empty() {
+      queue.push((task.first_from(task.release), at), (a, b) => a < b)
+    }
+
+    for need, options in task.needs {
+      for option in options { dependents[option].push((at, need)) }
+    }
+  }
+
+  var earliest = List.filled(tasks.size, unreachable)
+  var is_met = tasks.map(task => List.filled(task.needs.size, false))
+  while queue.pop((a, b) => a < b) is some((term, at)) and term < unreachable {
+    earliest[at] = term
+    for (dependent, need) in dependents[at] {
+      if replace(edit is_met[dependent][need], true) or is_met[dependent].has(false) { continue }
+      start = tasks[dependent].first_from(max(term + 1, tasks[dependent].release))
+      queue.push((start, dependent), (a, b) => a < b)
+    }
+  }
+
+  earliest
+}
+
+// Says of each task whether it's one of these, or could be a prerequisite on the way to one.
+pub fn leads_to(tasks: [Task], targets: [Size]) -> List<Bool> {
+  var leads = List.filled(tasks.size, false), waiting = copy targets
+  while waiting.pop() is some(at) {
+    if replace(edit leads[at], true) { continue }
+    for options in tasks[at].needs { waiting.extend(options) }
+  }
+
+  leads
+}
