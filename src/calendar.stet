@@ -16,6 +16,8 @@ type TermNumber = Int where 4 * 1000 <= it < 4 * 10_000
 
 pub data Term { number: TermNumber }
 
+pub const last_term = Term { number: 4 * 10_000 - 1 }
+
 pub Term is Ordered
 
 pub Term is Shown {

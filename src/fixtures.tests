@@ -3,7 +3,7 @@ import random
 import time
 import ./calendar { Season, Term }
 import ./catalog { Catalog, Course, Prerequisite }
-import ./degree { Degree }
+import ./degree { Degree, Requirement }
 import ./plan { Entry, Plan, Status }
 
 pub const catalog_file: [u8] = embed "../sample/catalog.json"
@@ -104,4 +104,35 @@ pub data World { courses: List<Frozen<Course>>, goal: Degree, start: Plan, first
 
 pub fn sample_world(start: Plan, first: Str = "Spring 2027") -> World {
   World { courses: sample_catalog().courses, goal: sample_degree(), start, first: term(first) }
+}
+
+// Makes a world of up to `size` courses, whose plan may have gaps, flags, repeats and overloads.
+pub fn random_world(edit rng: random.Rng, size: Int) -> World {
+  count = size - rng.below(2)
+  courses = List.filled_by(count, number => Frozen.of(random_course(edit rng, number, count)))
+  first = Term.of(Season.all[rng.below(4)], 2027) else panic("it's in range")
+
+  var start = Plan {}
+  for season in Season.all {
+    start.limits.of(season) = [0, 4, 5, 5, 6, 7, 8, 12][rng.below(8)]
+  }
+
+  for _ in 0..rng.below(count + 1) {
+    when = Term { number: first.number - 2 + rng.below(10) }
+    status = if when < first { Status.all[rng.below(3)] } else { :planned }
+    course = courses[rng.below(count)]
+    if not start.has(course.code, when) {
+      start.add(Entry { course, term: when, status, is_waived: rng.below(8) == 0 })
+    }
+  }
+
+  requirements = List.filled_by(rng.below(3), number => Requirement {
+    name: "Area {number}",
+    needed: 1 + rng.below(3) / 2,
+    options: Set.of(courses.filter(_ => rng.below(3) > 0).map(course => course.code)),
+    shares: rng.below(4) == 0,
+  })
+
+  credits = 1 + rng.below(1 + courses.sum(course => Int(course.credits)) * 3 / 4)
+  World { courses, goal: Degree { name: "A degree", credits, requirements }, start, first }
 }

@@ -1,11 +1,12 @@
 // What a proposal has to work with, and what stands in the way if there can be none.
+import arrays
 import ../calendar { Season, Term }
 import ../catalog { Course }
 import ../degree { Degree }
 import ../plan { Entry, Plan }
 import ../transcript { Transcript }
 import ./coverage { Goal }
-import ./task { SeasonSet, Task, earliest_terms, unreachable }
+import ./task { SeasonLimits, SeasonSet, Task, earliest_terms, unreachable }
 
 // Why no plan is possible, in words for the adviser.
 pub data DeadEnd { reason: Text }
@@ -14,6 +15,7 @@ pub data Problem {
   original: Plan,
   degree: Degree,
   first: Term,
+  limits: SeasonLimits,
   courses: List<Frozen<Course>>,
   goal: Goal,
   // The student's own entries from the first term on, and then the courses that could be added.
@@ -64,6 +66,7 @@ pub fn Problem.new(
     original,
     degree,
     first,
+    limits: arrays.map(Season.all, season => Int(original.limits.of(season))),
     courses: copy listed,
     goal: Goal.new(degree, listed, earned.keys().map(code => number_of(code, numbers))),
     earliest: earliest_terms(tasks),
@@ -154,3 +157,25 @@ fn Problem.explain(self, start: Size) -> Text {
 }
 
 pub fn Problem.course_of(self, task: Size) -> Frozen<Course> { @courses[@tasks[task].course] }
+
+pub data Placement { task: Size, term: Int }
+
+// Every one of the student's own tasks has to be placed. Added courses come last, in term order.
+pub fn Problem.plan_with(self, placements: [Placement]) -> Plan {
+  var revised = copy @original
+  for placed in placements.sorted_by(each => (each.term, each.task)) {
+    course = @course_of(placed.task)
+    if placed.term > calendar.last_term.number {
+      fail DeadEnd { reason: "{course.code} would have to be after the year 9999." }
+    }
+
+    term = Term { number: placed.term }
+    if @is_own(placed.task) {
+      revised.entries[@positions[placed.task]].term = term
+    } else {
+      revised.entries.push(Entry { course, term })
+    }
+  }
+
+  revised
+}

@@ -9,6 +9,9 @@ pub type SeasonSet = Int where 0 <= it < 16
 
 pub fn has_term(seasons: SeasonSet, term: Int) -> Bool { ((seasons >> (term & 3)) & 1) == 1 }
 
+// The most credits in a term of each season, with winter's first.
+pub type SeasonLimits = [Int; 4]
+
 pub data Task {
   // Two attempts at one course have the same number.
   course: Size,
@@ -30,6 +33,19 @@ pub fn Task.first_from(self, start: Int) -> Int {
   }
 
   unreachable
+}
+
+// Returns the first term in which it would have its prerequisites, if the tasks were in these
+// terms.
+pub fn Task.ready_from(self, terms: [Int]) -> Int {
+  var ready = @release
+  for options in @needs {
+    var met = unreachable
+    for option in options { met = min(met, terms[option] + 1) }
+    ready = max(ready, met)
+  }
+
+  ready
 }
 
 // Returns the first term that each task could be in, if terms had room for any number.

@@ -1,0 +1,102 @@
+// Makes a plan that follows the rules, quickly and without searching, so that there's always one to
+// offer. It takes the courses that can be reached soonest, and puts each in the first term it can.
+import ./problem { Placement, Problem }
+import ./task { unreachable }
+
+// The problem has to be one that's possible.
+pub fn place(problem: Problem) -> List<Placement> {
+  without_needless(problem, first_fit(problem, choose(problem)))
+}
+
+fn choose(problem: Problem) -> List<Size> {
+  own = problem.tasks_where(task => problem.is_own(task))
+  others = problem
+    .tasks_where(task => not problem.is_own(task) and problem.earliest[task] != unreachable)
+    .sorted_by(task => (problem.earliest[task], problem.tasks[task].credits))
+
+  var chosen = Set.of(own)
+  _ = add_prerequisites(problem, edit chosen, 0)
+  used = Set.of(problem.cover(chosen.keys() + others).used.flat_map(courses => courses))
+  chosen.extend(others.filter(task => used.has(problem.tasks[task].course)))
+  _ = add_prerequisites(problem, edit chosen, 0)
+
+  var short = -problem.cover(chosen.keys()).spare_credits
+  for task in others {
+    if short <= 0 { break }
+    if chosen.add(task) {
+      short -= problem.tasks[task].credits
+        + add_prerequisites(problem, edit chosen, chosen.size - 1)
+    }
+  }
+
+  chosen.keys()
+}
+
+// Adds the prerequisites of the chosen tasks from this position on, and returns their credits. Each
+// can be taken sooner than the task that needs it, so they never go in a circle.
+fn add_prerequisites(problem: Problem, edit chosen: Set<Size>, from: Size) -> Int {
+  var done = from, credits = 0
+  while done < chosen.size {
+    task = chosen.key_at(done)
+    done += 1
+    for options in problem.tasks[task].needs {
+      option = options
+          .filter(each => problem.earliest[each] < problem.earliest[task])
+          .min_by(each => (not chosen.has(each), problem.earliest[each]))
+        else panic("the task can be reached")
+      if chosen.add(option) { credits += problem.tasks[option].credits }
+    }
+  }
+
+  credits
+}
+
+fn first_fit(problem: Problem, chosen: [Size]) -> List<Placement> {
+  var terms = List.filled(problem.tasks.size, unreachable)
+  var loads = Map<Int, Int>(), attempts = Set<(Size, Int)>()
+  for at in chosen.sorted_by(task => problem.earliest[task]) {
+    task = problem.tasks[at]
+    var term = task.first_from(task.ready_from(terms))
+    while (loads.get(term) else 0) + task.credits > problem.limits[term % 4]
+        or attempts.has((task.course, term)) {
+      term = task.first_from(term + 1)
+    }
+
+    terms[at] = term
+    loads.get_or_insert(term, 0) += task.credits
+    attempts.add((task.course, term))
+  }
+
+  chosen.map(task => Placement { task, term: terms[task] })
+}
+
+// Deletes added courses, the latest first, until deleting any other would leave a gap or a flag.
+pub fn without_needless(problem: Problem, placements: [Placement]) -> List<Placement> {
+  var kept = placements.sorted_by(placed => placed.term)
+  loop {
+    is_essential = problem.cover(kept.map(placed => placed.task)).is_essential
+    is_support = sole_supports(problem, kept)
+    needless = kept.find_last_where(placed => {
+      not problem.is_own(placed.task)
+        and not is_essential[problem.tasks[placed.task].course]
+        and not is_support[placed.task]
+    }) else return kept
+
+    _ = kept.remove(needless)
+  }
+}
+
+// Says of each task whether it's the only one that meets some prerequisite in time.
+fn sole_supports(problem: Problem, placements: [Placement]) -> List<Bool> {
+  var terms = List.filled(problem.tasks.size, unreachable)
+  for placed in placements { terms[placed.task] = placed.term }
+
+  var is_support = List.filled(problem.tasks.size, false)
+  for placed in placements {
+    for options in problem.tasks[placed.task].needs {
+      if options.filter(option => terms[option] < placed.term) is [only] { is_support[only] = true }
+    }
+  }
+
+  is_support
+}
