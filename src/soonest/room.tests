@@ -1,0 +1,30 @@
+import random
+
+test "a term's room is the most that any set of its tasks can put in it" (seed: u64) {
+  var rng = random.new(seed)
+  tasks = List.filled_by(rng.below(8), course => {
+    Task { course, credits: rng.below(6), seasons: rng.below(16), release: 0 }
+  })
+
+  limits = [rng.below(13), rng.below(13), rng.below(13), rng.below(13)]
+  (room, term) = (Room(tasks, limits), rng.below(8))
+  sets =
+    List.filled_by(1 << tasks.size, bits => tasks.filter(task => (bits >> task.course) % 2 == 1))
+  fitting = sets.filter(set => {
+    set.all(task => has_term(task.seasons, term))
+      and set.sum(task => task.credits) <= limits[term % 4]
+  })
+
+  for measure in Measure.all {
+    expect room.between(term, term, 15, measure)
+      == fitting.map(set => set.sum(task => measure.of(task.credits))).max()
+  }
+}
+
+test "the room in a run of terms is the sum for those in the given seasons" {
+  room =
+    Room(List.filled(4, Task { course: 0, credits: 3, seasons: 15, release: 0 }), [0, 8, 3, 12])
+  expect room.between(1, 9, 15, :credits) == 3 * 6 + 2 * 3 + 2 * 12
+  expect room.between(1, 9, 0b0010, :courses) == 3 * 2
+  expect room.between(5, 4, 15, :courses) == 0
+}
