@@ -7,6 +7,8 @@ pub const unreachable = 1 << 40
 // Has a bit for each season, with winter's lowest.
 pub type SeasonSet = Int where 0 <= it < 16
 
+pub const all_seasons: SeasonSet = 15
+
 pub fn has_term(seasons: SeasonSet, term: Int) -> Bool { ((seasons >> (term & 3)) & 1) == 1 }
 
 // The most credits in a term of each season, with winter's first.
@@ -24,6 +26,11 @@ pub data Task {
   release: Int,
   // Where the student has it now. Any other term counts as a move.
   home: Int? = none,
+  // It has to be taken by the deadline. Other tasks may come after graduation.
+  is_due: Bool = false,
+  // The degree can do without it, so it may be added only if it's the one task that meets some
+  // other's prerequisite in time.
+  must_support: Bool = false,
 }
 
 // Returns the first term from this one on that it runs in.
@@ -33,6 +40,13 @@ pub fn Task.first_from(self, start: Int) -> Int {
   }
 
   unreachable
+}
+
+// Returns the last term up to this one that it runs in. It has to run in some season.
+pub fn Task.last_by(self, end: Int) -> Int {
+  var term = end
+  while not has_term(@seasons, term) { term -= 1 }
+  term
 }
 
 // Returns the first term in which it would have its prerequisites, if the tasks were in these

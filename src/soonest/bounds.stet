@@ -1,0 +1,181 @@
+// What can be said about a timetable before it's finished: whether it can still meet the deadline,
+// and how many moves it's sure to make.
+import ../calendar { last_term }
+import ./room { Measure, Room }
+import ./task { SeasonLimits, SeasonSet, Task, all_seasons, earliest_terms, has_term }
+
+// A task that must support another is `unused` from when it's placed until it does.
+pub type Mark = waiting | placed | unused
+
+pub type Bounds {
+  // A home that a task can't have is left out, and counted in `forced_moves`.
+  pub readonly tasks: List<Task>,
+  pub readonly forced_moves: Int,
+  pub readonly latest: List<Int>,
+  // The same, but supposing that each task needs all of its options. It's only a guide.
+  pub readonly wanted_by: List<Int>,
+  // The work that one estimate takes.
+  pub readonly steps: Int,
+  earliest: List<Int>,
+  // The tasks, in order of their earliest terms.
+  order: List<Size>,
+  deadline: Int,
+  room: Room,
+  loads: List<Load>,
+  uses: List<Uses>,
+}
+
+// The due tasks that run only in these seasons, with the most urgent first.
+type Load { seasons: SeasonSet, measure: Measure, parts: List<LoadPart> }
+
+// `room` is what there is from the start until the task's latest term.
+type LoadPart { task: Size, size: Int, room: Int }
+
+// The prerequisites that a task which must support another could meet, each as a task and its need.
+type Uses { task: Size, needs: List<(Size, Size)> }
+
+// Returns none if some task can't be in time, however much room there is.
+pub fn Bounds.new(take tasks: List<Task>, room: Room, deadline: Int) -> Bounds? {
+  earliest = earliest_terms(tasks)
+  if earliest.any(term => term > last_term.number) { return none }
+
+  order = List<Size>.filled_by(tasks.size, at => at).sorted_by(at => earliest[at])
+  var latest =
+    tasks.map(task => task.last_by(if task.is_due { deadline } else { last_term.number }))
+  var wanted_by = copy latest
+  for at in reverse order {
+    if earliest[at] > latest[at] { return none }
+    for options in tasks[at].needs {
+      in_time = options.filter(option => earliest[option] < latest[at])
+      for option in in_time {
+        if in_time.size == 1 {
+          latest[option] = min(latest[option], tasks[option].last_by(latest[at] - 1))
+        }
+
+        if earliest[option] < earliest[at] {
+          wanted_by[option] = min(wanted_by[option], tasks[option].last_by(wanted_by[at] - 1))
+        }
+      }
+    }
+  }
+
+  var forced_moves = 0
+  for at, edit task in tasks {
+    home = task.home else continue
+    if not (has_term(task.seasons, home) and earliest[at] <= home <= latest[at]) {
+      task.home = none
+      forced_moves += 1
+    }
+  }
+
+  due = order.filter(at => latest[at] <= deadline).sorted_by(at => latest[at])
+  loads = loads_of(tasks, due, latest, room)
+  uses = uses_of(tasks)
+  steps = tasks.sum(task => 6 + 2 * task.needs.sum(options => options.size))
+    + loads.sum(load => 8 + load.parts.size)
+    + uses.sum(each => 4 * each.needs.size)
+
+  Bounds {
+    tasks,
+    forced_moves,
+    latest,
+    wanted_by,
+    steps,
+    earliest,
+    order,
+    deadline,
+    room,
+    loads,
+    uses,
+  }
+}
+
+fn loads_of(tasks: [Task], due: [Size], latest: [Int], room: Room) -> List<Load> {
+  var loads = List<Load>()
+  for seasons in 1..=all_seasons {
+    members = due.filter(at => (tasks[at].seasons & ~seasons) == 0)
+
+    // A season that none of them runs in would only weaken the bound.
+    var in_use = 0
+    for at in members { in_use |= tasks[at].seasons }
+    if in_use != seasons { continue }
+
+    for measure in Measure.all {
+      parts = members.map(at => LoadPart {
+        task: at,
+        size: measure.of(tasks[at].credits),
+        room: room.between(0, latest[at], seasons, measure),
+      })
+
+      loads.push(Load { seasons, measure, parts: parts.filter(each => each.size > 0) })
+    }
+  }
+
+  loads.filter(load => not load.parts.is_empty())
+}
+
+fn uses_of(tasks: [Task]) -> List<Uses> {
+  var needs = List.filled(tasks.size, List<(Size, Size)>())
+  for at, task in tasks {
+    for need, options in task.needs {
+      for option in options { needs[option].push((at, need)) }
+    }
+  }
+
+  var uses = List<Uses>()
+  for at, task in tasks {
+    if task.must_support { uses.push(Uses { task: at, needs: needs[at] }) }
+  }
+
+  uses
+}
+
+// `moves` counts the waiting tasks that can no longer be at home. `pressure` is a guide to how hard
+// the deadline will be to meet.
+pub data Estimate { moves: Int = 0, pressure: Int = 0 }
+
+// Judges a timetable whose waiting tasks have to go in `next` or later. Returns none if it's sure
+// that they can't.
+pub fn Bounds.estimate(self, marks: [Mark], next: Int) -> Estimate? {
+  if not @has_room(marks, next) or not @uses.all(each => @can_support(each, marks)) { return none }
+
+  var estimate = Estimate {}
+  var terms = List.filled_by(marks.size, at => {
+    if marks[at] is :waiting { max(@earliest[at], next) } else { next - 1 }
+  })
+
+  for at in @order {
+    if marks[at] is not :waiting { continue }
+    task = @tasks[at]
+    terms[at] = task.first_from(max(terms[at], task.ready_from(terms)))
+    if terms[at] > @latest[at] { return none }
+    if task.home is some(home) and home < terms[at] { estimate.moves += 1 }
+    if @wanted_by[at] <= @deadline {
+      estimate.pressure += (task.credits + 1) * (@deadline + 8 - @wanted_by[at])
+    }
+  }
+
+  estimate
+}
+
+fn Bounds.has_room(self, marks: [Mark], next: Int) -> Bool {
+  for load in @loads {
+    var taken = @room.between(0, next - 1, load.seasons, load.measure)
+    for each in load.parts {
+      if marks[each.task] is not :waiting { continue }
+      taken += each.size
+      if taken > each.room { return false }
+    }
+  }
+
+  true
+}
+
+fn Bounds.can_support(self, uses: Uses, marks: [Mark]) -> Bool {
+  marks[uses.task] is :placed or uses.needs.any(((dependent, need)) => {
+    marks[dependent] is :waiting
+      and @tasks[dependent].needs[need].all(
+        option => option == uses.task or marks[option] is :waiting
+      )
+  })
+}
