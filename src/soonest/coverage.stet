@@ -37,6 +37,7 @@ pub fn Goal.new(degree: Degree, courses: [Frozen<Course>], take earned: List<Siz
 }
 
 pub data Cover {
+  has_course: List<Bool>,
   // The courses that go toward requirements. The first list is for all the requirements that
   // compete for courses, and each one that shares has a list of its own.
   used: List<List<Size>>,
@@ -56,10 +57,11 @@ pub fn Cover.is_complete(self) -> Bool { @shortages.is_empty() and @spare_credit
 // Fills the requirements from the earned courses and these, which may be listed more than once.
 // It prefers earlier courses, so if they're in order of cost, no other choice is cheaper.
 pub fn Goal.cover(self, courses: [Size]) -> Cover {
-  var is_listed = List.filled(@credits.size, false)
-  ranked = (@earned + courses).filter(course => not replace(edit is_listed[course], true))
+  var has_course = List.filled(@credits.size, false)
+  ranked = (@earned + courses).filter(course => not replace(edit has_course[course], true))
   var matching = Matching.new(self, ranked)
   var cover = Cover {
+    has_course,
     used: [[]],
     shortages: [],
     spare_credits: ranked.sum(course => @credits[course]) - @credits_needed,

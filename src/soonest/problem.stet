@@ -23,6 +23,8 @@ pub data Problem {
   // Where each of the student's own tasks is in the plan.
   positions: List<Size>,
   earliest: List<Int>,
+  // Whether each task's course has another attempt, as a task or with credit already.
+  is_repeated: List<Bool>,
 }
 
 pub fn Problem.new(
@@ -70,6 +72,9 @@ pub fn Problem.new(
     courses: copy listed,
     goal: Goal.new(degree, listed, earned.keys().map(code => number_of(code, numbers))),
     earliest: earliest_terms(tasks),
+    is_repeated: attempts.map(entry => {
+      earned.has(entry.course.code) or attempts_at.get(entry.course.code)?.size != 1
+    }),
     tasks,
     positions,
   }

@@ -2,7 +2,7 @@
 //
 // Credits alone say too little: at a limit of 8, three courses of 3 credits need two terms. So a
 // load is measured in several ways, and has to fit by every one.
-import ./task { SeasonLimits, SeasonSet, Task, has_term }
+import ./task { SeasonLimits, SeasonSet, Task, has_term, unreachable }
 
 pub type Measure = courses | credits | over_one | over_two | over_three
 
@@ -78,4 +78,28 @@ pub fn Room.between(self, first: Int, last: Int, seasons: SeasonSet, measure: Me
   }
 
   total
+}
+
+// The least load with which some of these courses can earn this many credits, by each measure. The
+// courses are given by their credits, and have to have enough between them.
+pub fn least_loads(courses: [Size], credits: Int, edit steps_left: Int) -> List<Int> {
+  if credits <= 0 { return List.filled(Measure.all.size, 0) }
+
+  var counts = Map<Size, Int>()
+  for each in courses { counts.increment(each) }
+  parcels = parcels_of(counts, credits + (courses.max() else 0))
+  steps_left -= 10 * courses.size + Measure.all.size * (1 + parcels.size) * credits
+
+  Measure.all.map(measure => {
+    var least = List.filled(credits + 1, unreachable)
+    least[0] = 0
+    for parcel in parcels {
+      (earned, load) = (parcel.count * parcel.credits, parcel.count * measure.of(parcel.credits))
+      for short in reverse 1..credits + 1 {
+        least[short] = min(least[short], least[max(short - earned, 0)] + load)
+      }
+    }
+
+    least[credits]
+  })
 }

@@ -28,3 +28,9 @@ test "the room in a run of terms is the sum for those in the given seasons" {
   expect room.between(1, 9, 0b0010, :courses) == 3 * 2
   expect room.between(5, 4, 15, :courses) == 0
 }
+
+test "credits come in whole courses" {
+  var steps = 0
+  expect least_loads([3, 3, 4, 4, 4], 5, edit steps) == [2, 6, 4, 2, 0]
+  expect least_loads([3, 3, 4, 4, 4], 12, edit steps) == [3, 12, 9, 6, 2]
+}
