@@ -1,6 +1,6 @@
 import random
 import ./fixtures { World, plan_of, random_world, sample_world }
-import ./proposal_model { adds_too_much, is_possible }
+import ./proposal_model { adds_too_much, best_score, is_possible, score }
 
 fn propose_in(world: World) -> Proposal {
   propose(world.start, world.courses, world.goal, world.first)
@@ -28,4 +28,28 @@ test "a plan that would run past the calendar isn't proposed" {
   }
 
   expect reason.ends_with("would have to be after the year 9999.")
+}
+
+test "no plan is better than the proposal, in a world small enough to try them all" (seed: u64) {
+  var rng = random.new(seed)
+  world = random_world(edit rng, 5)
+  if not is_possible(world) { return }
+
+  found = propose_in(world)
+  expect found.is_soonest and found.is_best and not adds_too_much(world, found.plan)
+  own = score(world, found.plan) else panic("a proposal has no gaps")
+  if best_score(world, 8) is some(best) { expect own <= best }
+}
+
+test "a search that's cut short is valid, and doesn't say more than it knows" (seed: u64) {
+  var rng = random.new(seed)
+  world = random_world(edit rng, 2 + rng.below(9))
+  if not is_possible(world) { return }
+
+  found = propose(world.start, world.courses, world.goal, world.first, rng.below(400) * 1000)
+  own = score(world, found.plan) else panic("a proposal has no gaps")
+  best = score(world, propose_in(world).plan) else panic("a proposal has no gaps")
+  expect best <= own and not adds_too_much(world, found.plan)
+  if found.is_soonest { expect own.0 == best.0 }
+  if found.is_best { expect own == best }
 }

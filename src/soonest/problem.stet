@@ -23,8 +23,13 @@ pub data Problem {
   // Where each of the student's own tasks is in the plan.
   positions: List<Size>,
   earliest: List<Int>,
+  by_earliest: List<Size>,
+  // Courses to add that have the same number here are alike in every way that matters.
+  kinds: List<Size>,
   // Whether each task's course has another attempt, as a task or with credit already.
   is_repeated: List<Bool>,
+  // About how many steps it takes to look at every task, with its needs and its requirements.
+  size: Int,
 }
 
 pub fn Problem.new(
@@ -64,20 +69,37 @@ pub fn Problem.new(
     })
   }
 
+  goal = Goal.new(degree, listed, earned.keys().map(code => number_of(code, numbers)))
+  earliest = earliest_terms(tasks)
   Problem {
     original,
     degree,
     first,
     limits: arrays.map(Season.all, season => Int(original.limits.of(season))),
     courses: copy listed,
-    goal: Goal.new(degree, listed, earned.keys().map(code => number_of(code, numbers))),
-    earliest: earliest_terms(tasks),
+    by_earliest: List<Size>.filled_by(tasks.size, at => at).sorted_by(at => earliest[at]),
+    kinds: kinds_of(tasks, goal),
+    size: tasks.sum(task => {
+      10 + 2 * task.needs.sum(options => options.size) + goal.accepted_by[task.course].size
+    }),
+    goal,
+    earliest,
     is_repeated: attempts.map(entry => {
       earned.has(entry.course.code) or attempts_at.get(entry.course.code)?.size != 1
     }),
     tasks,
     positions,
   }
+}
+
+fn kinds_of(tasks: [Task], goal: Goal) -> List<Size> {
+  prerequisites = Set.of(tasks.flat_map(task => task.needs.flat_map(options => options)))
+  var kinds = Map<(Size, SeasonSet, List<List<Size>>, List<Size>), Size>()
+  List<Size>.filled_by(tasks.size, at => {
+    task = tasks[at]
+    if task.home is not none or prerequisites.has(at) { return at }
+    kinds.get_or_insert((task.credits, task.seasons, task.needs, goal.accepted_by[task.course]), at)
+  })
 }
 
 fn number_of(code: Str, numbers: Set<Text>) -> Size {
@@ -183,4 +205,11 @@ pub fn Problem.plan_with(self, placements: [Placement]) -> Plan {
   }
 
   revised
+}
+
+// The student's own tasks, where they are now.
+pub fn Problem.at_home(self) -> List<Placement> {
+  List.filled_by(@positions.size, task => {
+    Placement { task, term: @original.entries[@positions[task]].term.number }
+  })
 }

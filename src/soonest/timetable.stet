@@ -230,7 +230,8 @@ fn Sweep.choose(
     at = filling.ready[position]
     task = @bounds.tasks[at]
     is_early = task.home is some(home) and home > filling.term
-    is_double = filling.chosen.any(other => @bounds.tasks[other].course == task.course)
+    is_double = @traits[at].is_repeated
+      and filling.chosen.any(other => @bounds.tasks[other].course == task.course)
     was_tried = position > from and @traits[filling.ready[position - 1]].kind == @traits[at].kind
     if task.credits <= room and not is_double and not was_tried {
       if is_early and moves_left == 0 {
