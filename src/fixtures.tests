@@ -5,13 +5,17 @@ import ./calendar { Season, Term }
 import ./catalog { Catalog, Course, Prerequisite }
 import ./degree { Degree, Requirement }
 import ./plan { Entry, Plan, Status }
+import ./plan_file
 
 pub const catalog_file: [u8] = embed "../sample/catalog.json"
 pub const degree_file: [u8] = embed "../sample/degree.json"
+pub const maya_file: [u8] = embed "../sample/maya.json"
 
 pub fn sample_catalog() -> Catalog { catalog.read(catalog_file) }
 
 pub fn sample_degree() -> Degree { degree.read(degree_file, sample_catalog()) }
+
+pub fn sample_plan() -> Plan { plan_file.read(maya_file, sample_catalog()) }
 
 pub fn term(text: Str) -> Term { Term.read(text) else panic("{text} isn't a term") }
 

@@ -1,5 +1,10 @@
 import random
-import ./fixtures { World, plan_of, random_world, sample_world }
+import ./calendar { Season }
+import ./catalog { Prerequisite }
+import ./degree { Requirement }
+import ./fixtures { World, date, plan_of, random_world, sample_plan, sample_world, term }
+import ./plan { Entry, Limits }
+import ./slide
 import ./proposal_model { adds_too_much, best_score, is_possible, score }
 
 fn propose_in(world: World) -> Proposal {
@@ -52,4 +57,141 @@ test "a search that's cut short is valid, and doesn't say more than it knows" (s
   expect best <= own and not adds_too_much(world, found.plan)
   if found.is_soonest { expect own.0 == best.0 }
   if found.is_best { expect own == best }
+}
+
+// Returns the graduation, the added credits and the moves of a proposal that's known to be best.
+fn best_for(world: World) -> (Text, Int, Int) {
+  found = propose_in(world)
+  expect found.is_soonest and found.is_best and not adds_too_much(world, found.plan)
+  (graduation, credits, moves) = score(world, found.plan) else panic("a proposal has no gaps")
+  ("{graduation}", credits, moves)
+}
+
+test "the sample plan can't be bettered, and a course that's deleted from it is put back" {
+  var world = sample_world(sample_plan())
+  expect best_for(world) == ("Spring 2030", 0, 0)
+
+  _ = world.start.entries.pop()
+  expect best_for(world) == ("Spring 2030", 4, 0) and propose_in(world).plan == sample_plan()
+}
+
+test "after MATH 210 is failed, five moves win back a year, unless it's too late for them" {
+  failed = slide.after_failing(sample_plan(), 5, date("2027-01-08"))
+  expect best_for(sample_world(failed, first: "Spring 2028")) == ("Spring 2030", 0, 5)
+  expect best_for(sample_world(failed, first: "Spring 2029")) == ("Spring 2031", 0, 0)
+}
+
+test "an empty plan is filled, with summers or without" {
+  var world = sample_world(Plan {})
+  expect best_for(world) == ("Spring 2030", 61, 0)
+
+  world.start.limits.summer = 0
+  expect best_for(world) == ("Spring 2031", 61, 0)
+  expect propose_in(world).plan.entries.all(entry => entry.term.season() is not :summer)
+}
+
+test "a flagged course is moved behind the prerequisites that are added for it" {
+  world = sample_world(plan_of(["Fall 2027: CS 370"]))
+  expect best_for(world) == ("Spring 2030", 57, 1)
+  expect propose_in(world).plan.entries[0].term == term("Fall 2029")
+}
+
+test "a flagged course in a term that has ended stays there, and is added again" {
+  world = sample_world(plan_of(["Fall 2026: CS 101, MATH 210"]))
+  expect best_for(world) == ("Fall 2029", 57, 0)
+  expect propose_in(world).plan.entries.count(entry => entry.course.code == "MATH 210") == 2
+}
+
+fn course(
+  code: Str,
+  credits: Int = 3,
+  offered: List<Season> = [:spring, :fall],
+  after: [Str] = [],
+) -> Frozen<Course> {
+  prerequisites =
+    after.map(each => Prerequisite { options: each.split_text(" or ").map(option => Text(option)) })
+  Frozen.of(Course { code, title: "A course", credits, offered, prerequisites })
+}
+
+fn requirement(options: [Str], needed: Int = 1) -> Requirement {
+  Requirement { name: "A requirement", needed, options: Set.of(options.map(code => Text(code))) }
+}
+
+// Each row has a course's position and its term.
+fn world_of(
+  courses: [Frozen<Course>],
+  credits: Int,
+  needs: [Requirement],
+  rows: [(Int, Str)],
+) -> World {
+  World {
+    courses: copy courses,
+    goal: Degree { name: "A degree", credits, requirements: copy needs },
+    start: Plan {
+      entries: rows.map(((at, when)) => Entry { course: courses[at], term: term(when) }),
+    },
+    first: term("Spring 2027"),
+  }
+}
+
+test "a quick elective isn't added in place of the student's own slow one" {
+  courses = [course("SLOW", offered: [:fall]), course("QUICK")]
+  world = world_of(courses, 3, [requirement(["SLOW", "QUICK"])], [(0, "Fall 2028")])
+  expect best_for(world) == ("Fall 2027", 0, 1)
+}
+
+test "a quicker way to meet a prerequisite is added, since the plan then relies on it" {
+  courses = [
+    course("SLOW", offered: [:fall]),
+    course("QUICK"),
+    course("GOAL", after: ["SLOW or QUICK"]),
+  ]
+  world = world_of(courses, 3, [requirement(["GOAL"])], [(0, "Fall 2027"), (2, "Spring 2028")])
+  expect best_for(world) == ("Fall 2027", 3, 1)
+}
+
+test "an extra course makes way for one that's needed, and is kept after graduation" {
+  courses = [course("EXTRA", credits: 8), course("GOAL")]
+  world = world_of(courses, 3, [requirement(["GOAL"])], [(0, "Spring 2027"), (1, "Fall 2027")])
+  expect best_for(world) == ("Spring 2027", 0, 2)
+}
+
+test "a course of no credits leaves a term whose limit is 0, unless that would delay the plan" {
+  (offered, graduation) =
+    each(([Season.spring, :summer], "Spring 2027"), ([Season.fall, :summer], "Summer 2027"))
+  courses = [course("SEMINAR", credits: 0, offered: copy offered), course("GOAL")]
+  var world =
+    world_of(courses, 3, [requirement(["SEMINAR"])], [(0, "Summer 2027"), (1, "Spring 2027")])
+  world.start.limits.summer = 0
+  expect propose_in(world).after.outlook == :graduates(term(graduation))
+}
+
+test "forty courses are chosen from five hundred, in a small part of the time allowed" {
+  courses = List.filled_by(500, at => {
+    if at % 5 == 0 { course("C {at}") } else { course("C {at}", after: ["C {at - 1}"]) }
+  })
+
+  needs = [
+    requirement(["C 4"]),
+    requirement(["C 129"]),
+    requirement(["C 254"]),
+    requirement(["C 499"]),
+  ]
+  any_ten = requirement(courses.map(each => each.code[..]), needed: 10)
+  var world = world_of(courses, 120, needs + [any_ten], [])
+  world.start.limits = Limits { winter: 9, spring: 9, summer: 9, fall: 9 }
+  found = propose(world.start, world.courses, world.goal, world.first, usual_steps / 10)
+  expect found.plan.entries.size == 40 and found.after.outlook == :graduates(term("Fall 2033"))
+  expect found.is_best
+}
+
+test "an accepted proposal changes only to graduate sooner, however short the search" (seed: u64) {
+  var rng = random.new(seed)
+  var world = random_world(edit rng, 2 + rng.below(9))
+  if not is_possible(world) { return }
+
+  found = propose_in(world)
+  again = propose(found.plan, world.courses, world.goal, world.first, 0)
+  expect not is_later(again.after, found.after)
+  expect again.plan == found.plan or is_later(found.after, again.after)
 }

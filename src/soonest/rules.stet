@@ -1,10 +1,8 @@
 // What a proposal may do to a plan. The search is clever, so these plain checks have the last word.
 import time
-import ../audit { Audit }
 import ../calendar { Season, Seasons, Term }
-import ../degree { Degree }
 import ../plan { Entry, Plan, has_no_doubles }
-import ../transcript { Transcript, is_ready }
+import ../transcript { Transcript, is_completable, is_ready }
 
 // A term is open if it hasn't ended, and is after every completed or failed course.
 pub fn is_open(term: Term, entries: [Entry], today: time.Date) -> Bool {
@@ -49,30 +47,31 @@ pub spec fn is_well_placed(entry: Entry, within: Plan, earned: Map<Text, Entry>)
   entry.course.offered.has(entry.term.season())
     and is_ready(entry, earned)
     and within.limits.of(entry.term.season()) > 0
-    and within.entries.sum(other => if other.term == entry.term { other.course.credits } else { 0 })
-      <= within.limits.of(entry.term.season())
+    and credits_in(entry.term, within) <= within.limits.of(entry.term.season())
 }
 
-// Whether `after` may be proposed in place of `before`.
-pub fn is_allowed(before: Plan, after: Plan, first: Term, goal: Degree) -> Bool {
-  claim if result {
-    keeps_the_rest(before, after, first) and has_no_doubles(after.entries)
-  }
+spec fn credits_in(term: Term, within: Plan) -> Int {
+  within.entries.sum(entry => if entry.term == term { entry.course.credits } else { 0 })
+}
 
-  claim if result { Audit.new(after.entries, goal).gap_count() == 0 }
-  claim if result {
-    every entry in after.entries {
+pub spec fn follows_the_rules(before: Plan, after: Plan, first: Term) -> Bool {
+  keeps_the_rest(before, after, first)
+    and has_no_doubles(after.entries)
+    and every entry in after.entries {
       if entry.term.number >= first.number {
         is_well_placed(entry, after, Transcript.new(after.entries).earned)
       }
     }
-  }
+}
+
+// Whether `after` may be proposed in place of `before`, if it has no gaps.
+pub fn is_allowed(before: Plan, after: Plan, first: Term) -> Bool {
+  claim if result { follows_the_rules(before, after, first) }
 
   earned = Transcript.new(after.entries)
   changes_only_terms(before, after, first)
     and not has_doubles(after.entries)
     and after.entries.all(entry => entry.term < first or has_its_place(entry, after, earned))
-    and Audit.new(after.entries, goal).gap_count() == 0
 }
 
 fn changes_only_terms(before: Plan, after: Plan, first: Term) -> Bool {
@@ -114,8 +113,17 @@ fn has_its_place(entry: Entry, within: Plan, earned: Transcript) -> Bool {
   entry.is_offered() and earned.admits(entry) and load.limit > 0 and not load.is_too_heavy()
 }
 
-// Whether the table would show no flag and no overload.
-pub fn has_no_problems(current: Plan, earned: Transcript) -> Bool {
+// No entry is flagged, and no term is overloaded.
+pub spec fn has_no_problems(current: Plan, earned: Map<Text, Entry>) -> Bool {
+  every entry in current.entries {
+    (entry.status is :failed or is_completable(entry, earned))
+      and credits_in(entry.term, current) <= current.limits.of(entry.term.season())
+  }
+}
+
+pub fn is_clean(current: Plan, earned: Transcript) -> Bool {
+  claim result == has_no_problems(current, earned.earned)
+
   current.entries.all(entry => {
     (entry.status is not :planned or (entry.is_offered() and earned.admits(entry)))
       and not current.workload(entry.term).is_too_heavy()

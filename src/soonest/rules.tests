@@ -1,4 +1,4 @@
-import ../fixtures { date, full_plan, plan_of, sample_catalog, sample_degree, term }
+import ../fixtures { date, full_plan, plan_of, sample_catalog, term }
 
 fn first_term(rows: [Str], today: Str) -> Term? {
   first_open_term(plan_of(rows).entries, sample_catalog().seasons, date(today))
@@ -14,7 +14,7 @@ test "the first term hasn't ended, and is after every completed or failed course
 }
 
 fn allows(after: Plan, first: Str = "Fall 2027") -> Bool {
-  is_allowed(full_plan(), after, term(first), sample_degree())
+  is_allowed(full_plan(), after, term(first))
 }
 
 fn with_move(code: Str, to: Str) -> Plan {
@@ -62,11 +62,6 @@ test "no course may be dropped, and no waiver, grade or limit changed" {
   expect not allows(after)
 }
 
-test "no gap may be left" {
-  start = plan_of(["Fall 2027: CS 101"])
-  expect not is_allowed(start, start, term("Fall 2027"), sample_degree())
-}
-
 test "a flag or an overload is a problem, and a repeat isn't" {
   (row, is_fine) = each(
     ("Summer 2029: ENG 101", true),
@@ -75,5 +70,5 @@ test "a flag or an overload is a problem, and a repeat isn't" {
   )
 
   current = with_added(row)
-  expect has_no_problems(current, Transcript.new(current.entries)) == is_fine
+  expect is_clean(current, Transcript.new(current.entries)) == is_fine
 }
