@@ -7,7 +7,11 @@ import ./degree { Degree }
 import ./outlook { Setback }
 import ./plan { Entry, Plan, has_no_doubles }
 import ./printout
+import ./proposal { Proposal }
+import ./proposal_text
 import ./slide
+import ./soonest/problem { DeadEnd }
+import ./soonest/rules
 import ./transcript { Transcript }
 
 // The cursor is on a course of `term`, or on the empty cell after its last one.
@@ -73,12 +77,16 @@ pub fn App.new(
 }
 
 // The table has rows for the seasons that the university teaches in, and any other that's in use.
-pub fn App.seasons(self) -> Seasons {
+fn App.usual_seasons(self) -> Seasons {
   Season.all.filter(season => {
-    @courses.seasons.has(season)
-      or @cursor.term.season() == season
-      or @plan.entries.any(entry => entry.term.season() == season)
+    @courses.seasons.has(season) or @plan.entries.any(entry => entry.term.season() == season)
   })
+}
+
+// A season that has just been emptied keeps its rows while the cursor is in one.
+pub fn App.seasons(self) -> Seasons {
+  usual = @usual_seasons()
+  Season.all.filter(season => usual.has(season) or @cursor.term.season() == season)
 }
 
 pub fn App.selected_position(self) -> Size? { @plan.positions_in(@cursor.term).get(@cursor.column) }
@@ -256,3 +264,20 @@ pub fn App.mark_failed(edit self) {
 }
 
 pub fn App.printout(self) -> Text { printout.text(@plan.value, @courses.value, @goal.value) }
+
+// The earliest term from which a proposal may change the plan.
+fn App.first_open_term(self) -> Term {
+  rules.first_open_term(@plan.entries, @usual_seasons(), @today)
+    else fail DeadEnd { reason: "No term is left before the calendar ends." }
+}
+
+fn App.proposal_from(self, first: Term) -> Proposal {
+  proposal.propose(@plan.value, @courses.courses, @goal.value, first)
+}
+
+pub fn App.proposal_printout(self) -> Text {
+  proposed = @proposal_from(@first_open_term())
+  said = proposal_text.lines(proposed, @courses.seasons, @today).map(line => line.text)
+  "PROPOSAL, NOT SAVED\n{said.join("\n")}\n\n"
+    + printout.text(proposed.plan, @courses.value, @goal.value)
+}

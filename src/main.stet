@@ -15,7 +15,7 @@ import ./degree
 import ./input { Invalid, Name }
 import ./plan { Plan }
 import ./plan_file
-import ./printout
+import ./soonest/problem { DeadEnd }
 import ./storage { Stored }
 import ./view
 
@@ -27,9 +27,10 @@ data Options {
   degree: cli.File,   // the degree's requirements
   plan: cli.File,     // the student's plan, which is created if it's missing
   print: Bool,        // print the plan and its gaps, without opening the table
+  soonest: Bool,      // with --print, print the plan that graduates soonest, and save nothing
   out: cli.File?,     // where the p key writes, in place of printout.txt
   student: Name?,     // put this name on the plan
-}
+} where print or not soonest, "--soonest needs --print"
 
 Options is cli.Cli {
   catalog as "CATALOG", degree as "DEGREE", plan as "PLAN", student as "--student NAME"
@@ -165,7 +166,9 @@ fn run(options: Options) -> u8 {
   if options.print {
     // Printing an empty plan would hide a mistyped name.
     if not io.exists(options.plan.path()) { fail io.error(options.plan.path(), :missing) }
-    io.write_stdout(printout.text(state.app.plan, state.app.courses, state.app.goal))
+    io.write_stdout(
+      if options.soonest { state.app.proposal_printout() } else { state.app.printout() }
+    )
     return 0
   }
 
@@ -195,7 +198,8 @@ fn main() -> u8 {
   run(options) catch e {
     match e {
       Failure(failure) => io.report(1, "terms: {failure.message}")
-      io.Error(problem) => io.report(1, "terms: {problem}")
+      DeadEnd(end) => io.report(1, "terms: no plan is possible. {system.unquoted_line(end.reason)}")
+      io.Error(reason) => io.report(1, "terms: {reason}")
     }
   }
 }

@@ -3,7 +3,9 @@ import extra/tui
 import server/scenarios {
   CommandResult, HostProcess, becomes_true, run_command, start_command, write_file,
 }
-import ./fixtures { catalog_file, degree_file, plan_of, sample_catalog }
+import ./fixtures { catalog_file, degree_file, plan_of, sample_catalog, sample_plan }
+import ./plan { Limits }
+import ./slide
 
 const files = "catalog.json degree.json plan.json"
 
@@ -388,5 +390,37 @@ test "with an unknown time zone, it says that it goes by UTC" with scenarios {
     process = start_on("2026-09-01", ["Spring 2026: CS 101"])
     expect screen(process).contains("today's date is the one in UTC")
     press(process, "f", "retake      → Fall 2026")
+  })
+}
+
+test "--print --soonest prints the proposal, and leaves the file as it was" with scenarios {
+  with_machine(() => {
+    set_clock("2027-01-08T12:00")
+    failed = plan_file.write(slide.after_failing(sample_plan(), 5, fixtures.date("2027-01-08")))
+    write_file("plan.json", failed)
+    result = run_command("{files} --print --soonest --student Sam")
+    expect result.exit_code == 0 and scenarios.read_file("plan.json") == failed
+    expect result.stdout.starts_with("PROPOSAL, NOT SAVED\nThe first term is Spring 2028.\n")
+    expect result.stdout.count("\nMove ") == 5 and result.stdout.contains("soonest possible")
+    expect result.stdout.contains("Sam, BS Computer Science\nGraduates in Spring 2030")
+  })
+}
+
+test "--print --soonest gives the reason if no plan is possible" with scenarios {
+  with_machine(() => {
+    write_file("plan.json", plan_file.write(Plan { limits: Limits { spring: 0 } }))
+    expect run_command("{files} --print --soonest") == CommandResult {
+      exit_code: 1,
+      stderr: "terms: no plan is possible. Core CS 301 can't be filled. "
+        + "CS 301 has 4 credits and runs only in spring. The limit is 0 in spring.\n",
+    }
+  })
+}
+
+test "--soonest is refused without --print" with scenarios {
+  with_machine(() => {
+    result = run_command("{files} --soonest", has_terminal: true)
+    expect result.exit_code == 2 and saved_plan() is none
+    expect run_command("{files} --soonest").stderr.contains("--soonest needs --print")
   })
 }

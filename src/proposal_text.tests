@@ -1,0 +1,66 @@
+import ./fixtures { date, plan_of, sample_catalog, sample_degree, sample_plan, term }
+import ./plan { Plan }
+import ./slide
+
+fn said_of(
+  start: Plan,
+  first: Str = "Spring 2027",
+  steps: Int = proposal.usual_steps,
+) -> List<Text> {
+  courses = sample_catalog()
+  proposed = proposal.propose(start, courses.courses, sample_degree(), term(first), steps)
+  lines(proposed, courses.seasons, date("2027-01-08")).map(line => line.text)
+}
+
+test "it gives the first term, the graduation before and after, and each move" {
+  failed = slide.after_failing(sample_plan(), 5, date("2027-01-08"))
+  expect said_of(failed, first: "Spring 2028") == [
+    "The first term is Spring 2028.",
+    "Graduation moves from Spring 2031 to Spring 2030, 3 terms sooner.",
+    "That's the soonest possible.",
+    "Move MATH 210 from Fall 2029 to Fall 2028.",
+    "Move CS 301 from Spring 2030 to Spring 2029.",
+    "Move CS 350 from Fall 2028 to Fall 2029.",
+    "Move CS 370 from Fall 2030 to Fall 2029.",
+    "Move CS 490 from Spring 2031 to Spring 2030.",
+  ]
+}
+
+test "it says so if there's nothing to change" {
+  expect said_of(sample_plan())[1..] == [
+    "Graduation stays in Spring 2030.",
+    "That's the soonest possible.",
+    "There's nothing to change.",
+  ]
+}
+
+fn without(code: Str) -> Plan {
+  Plan {
+    ..sample_plan(),
+    entries: sample_plan().entries.filter(entry => entry.course.code != code),
+  }
+}
+
+test "an added course is for a requirement, a prerequisite or credits" {
+  said = said_of(without("CS 490"))
+  expect said[1] == "There's no graduation now, with 2 gaps. Graduation is then in Spring 2030."
+  expect said[3..] == ["Add CS 490 Capstone Project in Spring 2030, for Core CS 490."]
+
+  expect said_of(without("MATH 110"))[3..] == [
+    "Add MATH 110 College Algebra in Spring 2027, for Mathematics, "
+      + "and as a prerequisite of STAT 200 and MATH 210.",
+  ]
+
+  expect said_of(without("ENG 210"))[3].ends_with(", for total credits.")
+}
+
+test "only a course that earns credit in an ended term, and isn't completed, is assumed passed" {
+  start = plan_of(["Fall 2026: CS 101, MATH 210, ENG 101 passed", "Spring 2027: HIST 120"])
+  expect said_of(start, first: "Summer 2027").filter(line => line.contains("assumed"))
+    == ["CS 101 is assumed passed, though it's still planned in Fall 2026."]
+}
+
+test "a search that's cut short says that a better plan may exist" {
+  said = said_of(Plan {}, steps: 0).join(" ")
+  expect said.contains("a better one may exist") and not said.contains("soonest possible")
+}
