@@ -4,6 +4,7 @@ import ./audit { Audit }
 import ./calendar { Direction, Season, Seasons, Term }
 import ./catalog { Catalog, Credits }
 import ./degree { Degree }
+import ./findings { Finding }
 import ./outlook { Setback }
 import ./plan { Entry, Plan, has_no_doubles }
 import ./printout
@@ -20,8 +21,11 @@ pub data Cursor { term: Term, column: Size = 0 }
 // What's been typed in the dialog for a new entry, and which of its matches is chosen.
 pub data Draft { typed: Text = "", choice: Size = 0 }
 
+// A proposal from this first term, if a plan is possible, and what its dialog said on this date.
+pub data Offer { first: Term, proposal: Proposal?, lines: List<Finding>, date: time.Date }
+
 // `failure` reports on the course that was just failed, which is the selected one.
-pub type Dialog = add(Draft) | help | failure | printout(List<Text>)
+pub type Dialog = add(Draft) | help | failure | printout(List<Text>) | soonest(Frozen<Offer>)
 
 // An entry that a failure moved. The retake is new, so it has no term that it came from.
 pub data Move { position: Size, from: Term? }
@@ -280,4 +284,47 @@ pub fn App.proposal_printout(self) -> Text {
   said = proposal_text.lines(proposed, @courses.seasons, @today).map(line => line.text)
   "PROPOSAL, NOT SAVED\n{said.join("\n")}\n\n"
     + printout.text(proposed.plan, @courses.value, @goal.value)
+}
+
+// Opens the dialog of a proposal, from the earliest open term unless a later one is wanted.
+pub fn App.propose(edit self, wanted: Term? = none) {
+  earliest = @first_open_term() catch e {
+    @dialog = none
+    return @refuse(e.reason)
+  }
+
+  first = max(earliest, wanted else earliest)
+  var offer = Offer { first, proposal: none, lines: [], date: @today }
+  {
+    proposed = @proposal_from(first)
+    offer.lines = proposal_text.lines(proposed, @courses.seasons, @today)
+    offer.proposal = proposed
+  } catch e {
+    offer.lines = proposal_text.dead_end_lines(first, e.reason)
+  }
+
+  @dialog = :soonest(Frozen.of(offer))
+}
+
+pub fn App.move_first_term(edit self, from: Term, direction: Direction) {
+  first = from.step(direction, @usual_seasons()) else return
+  if rules.is_open(first, @plan.entries, @today) { @propose(first) }
+}
+
+pub fn App.accept(edit self, offer: Offer) {
+  // If the plan changes at all, it's to the proposed one, from a first term that's still open.
+  claim @plan.value == (old @plan).value
+    or (offer.proposal is some(accepted)
+      and @plan.value == accepted.plan
+      and rules.follows_the_rules((old @plan).value, @plan.value, accepted.first)
+      and not accepted.first.has_ended(old @today))
+
+  proposed = offer.proposal else return
+  if proposed.original != @plan.value { panic("the plan can't change behind a dialog") }
+  if proposed.first.has_ended(@today) { return @propose(proposed.first) }
+
+  @dialog = none
+  if proposed.plan == proposed.original { return }
+  @change_to(proposed.plan)
+  @cursor.column = min(@cursor.column, @plan.positions_in(@cursor.term).size)
 }

@@ -417,6 +417,31 @@ test "--print --soonest gives the reason if no plan is possible" with scenarios 
   })
 }
 
+test "an accepted proposal is saved, and so is taking it back" with scenarios {
+  with_machine(() => {
+    set_clock("2027-01-08T12:00")
+    write_file("plan.json", fixtures.maya_file)
+    process = start()
+    press(process, "\x1b[B\x1b[B\x1b[Cfs", "soonest possible")
+    press(process, "\r", "Graduates in Spring 2030")
+    expect becomes_true(1s, () => saved_terms().last() == "Fall 2028")
+    press(process, "u", "Graduates in Spring 2031")
+    expect becomes_true(1s, () => saved_terms().last() == "Fall 2029")
+  })
+}
+
+test "a proposal whose first term ends while it's open is worked out again" with scenarios {
+  with_machine(() => {
+    process = start_on("2027-05-31", ["Fall 2027: CS 101"])
+    press(process, "s", "The first term is Spring 2027.")
+    set_clock("2027-06-01T00:00")
+    if each(true, false) { process.type_text("\r") } else { scenarios.wait(1m) }
+    press(process, "", "The first term is Summer 2027.")
+    scenarios.wait(1s)
+    expect saved_terms() == ["Fall 2027"]
+  })
+}
+
 test "--soonest is refused without --print" with scenarios {
   with_machine(() => {
     result = run_command("{files} --soonest", has_terminal: true)

@@ -1,6 +1,6 @@
 // Says in words what a proposal would do, for both its dialog and its printout.
 import time
-import ./calendar { Seasons }
+import ./calendar { Seasons, Term }
 import ./findings { Finding }
 import ./outlook { Setback }
 import ./plan { Entry }
@@ -9,7 +9,7 @@ import ./proposal { Proposal }
 // `seasons` are those that have classes, in which a change of date is counted.
 pub fn lines(proposed: Proposal, seasons: Seasons, today: time.Date) -> List<Finding> {
   var found: List<Finding> = [
-    Finding { tone: :neutral, text: "The first term is {proposed.first}." },
+    first_term(proposed.first),
     Finding { tone: :good, text: graduation(proposed, seasons) },
   ]
 
@@ -32,6 +32,14 @@ pub fn lines(proposed: Proposal, seasons: Seasons, today: time.Date) -> List<Fin
   found
     + assumptions(proposed, today).map(text => Finding { tone: :warning, text })
     + changes.map(text => Finding { tone: :neutral, text })
+}
+
+pub fn dead_end_lines(first: Term, reason: Str) -> List<Finding> {
+  [first_term(first), Finding { tone: :bad, text: "No plan is possible. {reason}" }]
+}
+
+fn first_term(first: Term) -> Finding {
+  Finding { tone: :neutral, text: "The first term is {first}." }
 }
 
 fn graduation(proposed: Proposal, seasons: Seasons) -> Text {

@@ -5,6 +5,7 @@ import ./add_view
 import ./app { App, Draft }
 import ./audit { Progress }
 import ./findings
+import ./proposal_view
 import ./styles { at_least, muted, show_finding, style_of }
 import ./table_view
 
@@ -13,6 +14,7 @@ const help_text = """
   a, Enter   add a course to this term
   d, Delete  delete this course
   f          mark it failed, and slide what depends on it
+  s          propose the plan that graduates soonest
   c          mark it completed, or planned again
   w          waive its prerequisites, or stop waiving them
   < >        move it to an earlier or later term that offers it
@@ -42,6 +44,7 @@ pub fn show(edit app: App) {
     some(:add(draft)) => add_view.show(edit app, draft)
     some(:failure) => failure_dialog(edit app)
     some(:printout(lines)) => printout_dialog(edit app, lines)
+    some(:soonest(offer)) => proposal_view.show(edit app, copy offer)
     some(:help) => help_dialog(edit app)
   }
 }
@@ -63,6 +66,7 @@ fn handle_keys(edit app: App) {
   if ui.is_pressed(:right) { app.select_right() }
   if ui.is_pressed(:char('a'), help: "add") or ui.is_pressed(:enter) { app.dialog = :add(Draft {}) }
   if ui.is_pressed(:char('f'), help: "failed") { app.mark_failed() }
+  if ui.is_pressed(:char('s'), help: "plan") { app.propose() }
   if ui.is_pressed(:char('c'), help: "completed") { app.toggle_passed() }
   if ui.is_pressed(:char('w')) { app.toggle_waiver() }
   if ui.is_pressed(:char('<')) { app.move(:earlier) }
@@ -172,6 +176,8 @@ fn failure_dialog(edit app: App) {
       app.undo()
       app.dialog = none
     }
+
+    if ui.is_pressed(:char('s'), help: "propose the soonest plan") { app.propose() }
   })
 }
 

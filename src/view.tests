@@ -3,8 +3,10 @@ import random
 import extra/tui { Frame }
 import ./audit { Audit }
 import ./degree { Degree }
-import ./fixtures { date, degree_file, full_plan, plan_of, sample_catalog, sample_degree, term }
-import ./plan { Entry, Plan }
+import ./fixtures {
+  date, degree_file, full_plan, plan_of, sample_catalog, sample_degree, sample_plan, term,
+}
+import ./plan { Entry, Limits, Plan }
 
 const up = "\x1b[A"
 const down = "\x1b[B"
@@ -318,4 +320,80 @@ test "whatever keys are pressed, the cursor is in the table and undo leads back"
 
   for _ in keys { screen.app.undo() }
   expect screen.app.plan.value == start
+}
+
+test "s is in the help and on the status line, and a failure's dialog offers it" {
+  var screen = open(sample_plan())
+  expect screen.press("").contains("s plan") and screen.press("").contains("q quit")
+  expect screen.press("?").contains("propose the plan that graduates soonest")
+  _ = screen.press(escape)
+  expect screen.press("f").contains("s propose the soonest plan")
+  expect screen.press("s").contains("The first term is Summer 2027.")
+}
+
+fn after_failing_math() -> Screen {
+  var screen = open(sample_plan())
+  _ = screen.press(down + down + right + "f\r")
+  screen
+}
+
+test "Enter accepts a proposal, and one u takes it all back" {
+  var screen = after_failing_math()
+  failed = copy screen.app.plan.value
+  text = screen.press("s")
+  expect text.contains("from Spring 2031 to Spring 2030") and text.count("Move ") == 5
+
+  accepted = screen.press("\r")
+  expect accepted.contains("Graduates in Spring 2030") and accepted.contains("3 terms later")
+  expect screen.app.plan.entries[5] == failed.entries[5] and screen.app.dialog is none
+  expect screen.press("u").contains("Graduates in Spring 2031") and screen.app.plan.value == failed
+}
+
+test "Escape leaves the plan untouched, and so does a proposal that changes nothing" {
+  (start, key) = each((Plan {}, escape), (sample_plan(), "\r"))
+  var screen = open(start)
+  _ = screen.press("s")
+  _ = screen.press(key)
+  expect screen.app.plan.value == start and screen.press("u").contains("There's nothing to undo.")
+}
+
+test "> and < move the first term, but not back past a failure" {
+  var screen = after_failing_math()
+  text = screen.press("s>>>")
+  expect text.contains("The first term is Spring 2029.") and text.contains("stays in Spring 2031")
+  expect text.contains("There's nothing to change.") and text.contains("soonest possible")
+  expect screen.press("<").contains("The first term is Fall 2028.")
+  expect screen.press("<<<<").contains("The first term is Spring 2028.")
+}
+
+test "with no possible plan, the dialog gives the reason and Enter does nothing" {
+  start = Plan { limits: Limits { spring: 0 } }
+  var screen = open(start)
+  expect screen.press("s\r").contains("No plan is possible. Core CS 301 can't be filled.")
+  expect screen.app.plan.value == start and screen.box_has("Soonest", "The limit is 0 in spring.")
+}
+
+test "a long proposal scrolls, and none of it is cut off at 80 by 24" {
+  source = degree_file.replace("Core", "The Core of the Bachelor of Science in Computer Science")
+  var screen = open(Plan {}, goal: degree.read(source, sample_catalog()))
+  _ = screen.press("s")
+  some(:soonest(offer)) = copy screen.app.dialog else panic("the dialog is open")
+  var unseen = offer.lines.map(line => line.text)
+  expect unseen.size == 20 and not screen.box_has("Soonest", unseen[19])
+  for _ in 0..30 {
+    unseen.retain(line => not screen.box_has("Soonest", line))
+    expect screen.press(down).contains("Esc cancel")
+  }
+
+  expect unseen.is_empty() and screen.press(">").contains("The first term is Summer 2027.")
+}
+
+test "the cursor stays in the table when its courses move away" {
+  var screen = open(plan_of(["Fall 2035: CS 101, CS 102"]))
+  expect screen.selection_after(right + right + "s\r") == "+" and screen.app.cursor.column == 0
+}
+
+test "s says so if the calendar has no term left" {
+  var screen = open(plan_of(["Fall 9999: CS 101 failed"]))
+  expect screen.press("s").contains("No term is left") and screen.app.dialog is none
 }
