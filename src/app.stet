@@ -319,6 +319,8 @@ pub fn App.accept(edit self, offer: Offer) {
       and rules.follows_the_rules((old @plan).value, @plan.value, accepted.first)
       and not accepted.first.has_ended(old @today))
 
+  claim slide.avoids_ended_terms((old @plan).entries, @plan.entries, old @today)
+
   proposed = offer.proposal else return
   if proposed.original != @plan.value { panic("the plan can't change behind a dialog") }
   if proposed.first.has_ended(@today) { return @propose(proposed.first) }
