@@ -195,3 +195,17 @@ test "an accepted proposal changes only to graduate sooner, however short the se
   expect not is_later(again.after, found.after)
   expect again.plan == found.plan or is_later(found.after, again.after)
 }
+
+test "of two courses that look alike, the one that's also a prerequisite is added" {
+  courses = [
+    course("A"),
+    course("B"),
+    course("X", after: ["B"]),
+    course("Y", after: ["B"]),
+    course("Z", credits: 5, offered: [:summer]),
+    course("LAST", offered: [:fall]),
+  ]
+
+  needs = [requirement(["A", "B"]), requirement(["X", "Y", "Z"]), requirement(["LAST"])]
+  expect best_for(world_of(courses, 3, needs, [])) == ("Fall 2027", 9, 0)
+}

@@ -95,3 +95,39 @@ test "with no steps left, nothing is called impossible" {
   request = Request { tasks, limits: [8; 4], deadline: start, max_moves: 0 }
   expect find(request, 1024, edit steps) is :unknown
 }
+
+// A due task that takes a whole term.
+fn whole_term(course: Size) -> Task {
+  Task { course, credits: 8, seasons: 15, release: start, is_due: true }
+}
+
+fn can_be_done(tasks: [Task], max_moves: Int) -> Bool {
+  var steps = plenty
+  request = Request { tasks: copy tasks, limits: [8; 4], deadline: start + 2, max_moves }
+  find(request, 1024, edit steps) is :found(_)
+}
+
+test "of two ways to place the same tasks, the one with fewer moves is kept, even if it's second" {
+  tasks = [
+    whole_term(0),
+    Task { ..whole_term(1), credits: 3, home: start },
+    Task { ..whole_term(2), credits: 3, home: start + 2 },
+    Task { ..whole_term(3), release: start + 2 },
+    Task { ..whole_term(4), home: start + 3, is_due: false },
+    Task { ..whole_term(5), home: start + 3, is_due: false },
+  ]
+
+  expect can_be_done(tasks, 2) and not can_be_done(tasks, 1)
+}
+
+test "tasks that look alike can't trade places if they meet different prerequisites" {
+  tasks = [
+    whole_term(0),
+    whole_term(1),
+    Task { ..whole_term(2), is_due: false },
+    Task { ..whole_term(3), seasons: 0b0010, needs: [[1, 2]] },
+    Task { ..whole_term(4), seasons: 0b0010, needs: [[0, 1]], credits: 0 },
+  ]
+
+  expect can_be_done(tasks, 0)
+}
