@@ -76,6 +76,9 @@
   in an ended term as assumed passed.
 - A proposal's search stops after a fixed amount of work and not by the clock, so that it repeats.
   It may know that its date is the soonest possible, and still say that a better plan may exist.
-- If the date changes while a proposal is open, it's worked out again. Enter doesn't accept one whose
-  first term has ended.
+- If the date changes while a proposal is open, it's worked out again within a minute. If its first
+  term has ended by then, Enter shows a new one in place of accepting it.
+- With no possible plan, `>` and `<` still move the first term, and Enter does nothing.
+- An added course is said to be for total credits if it only takes over a requirement that was filled
+  already, and the degree needs its credits.
 - Accepting a proposal that changes nothing leaves nothing to undo.
