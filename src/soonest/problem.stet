@@ -1,9 +1,8 @@
 // What a proposal has to work with, and what stands in the way if there can be none.
-import arrays
 import ../calendar { Season, Term }
 import ../catalog { Course }
 import ../degree { Degree }
-import ../plan { Entry, Plan }
+import ../plan { Entry, Limits, Plan }
 import ../transcript { Transcript }
 import ./coverage { Goal }
 import ./task { SeasonLimits, SeasonSet, Task, earliest_terms, unreachable }
@@ -75,7 +74,7 @@ pub fn Problem.new(
     original,
     degree,
     first,
-    limits: arrays.map(Season.all, season => Int(original.limits.of(season))),
+    limits: limits_of(original.limits),
     courses: copy listed,
     by_earliest: List<Size>.filled_by(tasks.size, at => at).sorted_by(at => earliest[at]),
     kinds: kinds_of(tasks, goal),
@@ -100,6 +99,10 @@ fn kinds_of(tasks: [Task], goal: Goal) -> List<Size> {
     if task.home is not none or prerequisites.has(at) { return at }
     kinds.get_or_insert((task.credits, task.seasons, task.needs, goal.accepted_by[task.course]), at)
   })
+}
+
+fn limits_of(limits: Limits) -> SeasonLimits {
+  [Int(limits.winter), Int(limits.spring), Int(limits.summer), Int(limits.fall)]
 }
 
 fn number_of(code: Str, numbers: Set<Text>) -> Size {
