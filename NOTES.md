@@ -1,12 +1,7 @@
 # Notes
 
 ## Open questions
-- **May a course of no credits stay in a term whose limit is 0?** A limit of 0 takes nothing, but
-  that term isn't overloaded, and a plan with no gaps, flags or overloads is never delayed. A
-  proposal moves such a course out, unless that would break rule 11. Then it changes nothing.
-- **Should a proposal add a course only to graduate sooner?** It can't add one that could be deleted
-  without a gap or a flag, so it never replaces a slow elective of the student's with a quick one.
-  It may add the quicker side of an "A or B" prerequisite, since deleting that would flag an entry.
+None.
 
 ## Rules that must always hold
 1. A course fills only one requirement, unless the degree allows sharing.
@@ -23,6 +18,9 @@
     ahead of a prerequisite that isn't waived.
 11. A proposal never delays the graduation of a plan that has no gaps, flags or overloads, and
     "soonest possible" is always true.
+12. A term that I take off stays empty until I open it again.
+13. Taking a term off moves only its courses and those that depend on them, only forward, and never
+    drops one.
 
 ## Other rules
 - Sharing is marked on a requirement, and can't be limited to one pair of requirements.
@@ -62,7 +60,8 @@
 - A course whose prerequisites are waived doesn't slide with them.
 - The delay that's shown for a failed course is the one it caused when it was marked.
 - Only undo slides courses back, and it doesn't reach into an earlier run.
-- A file with an unknown field, an unknown course or prerequisites that can never be met is refused.
+- A file with an unknown field, an unknown course, a course in a term off or prerequisites that can
+  never be met is refused.
 - If the plan can't be saved, the screen says so and it's tried again. If it's still unsaved at the
   end, it's written to standard output, and the exit code is 1, unless a signal stopped the program.
   No second file is written, so if the terminal has been closed too, the changes are lost.
@@ -82,3 +81,16 @@
 - An added course is said to be for total credits if it only takes over a requirement that was filled
   already, and the degree needs its credits.
 - Accepting a proposal that changes nothing leaves nothing to undo.
+- A proposal moves a course of no credits out of a term whose limit is 0, though that term isn't
+  overloaded. If that would break rule 11, it changes nothing.
+- A proposal never adds a quick elective in place of the student's slow one. It may add the quicker
+  side of an "A or B" prerequisite, since deleting that would flag an entry.
+- The courses of a term that's taken off slide by the same rules as after a failure, even those that
+  are flagged, waived or repeats. If one would run past the year 9999, the term isn't taken off.
+- A term can be taken off even if it has ended, or a later one has a completed course.
+- The delay from taking a term off is shown only in its dialog, and isn't recorded. There `o` opens
+  the term again, as it does in the table.
+- On a term off, `a` still opens its dialog, which refuses each course. So the letters of a code
+  aren't taken for commands.
+- A proposal's first term may be a term off, which it leaves empty.
+- A season in which nothing is offered keeps its rows in the table while one of its terms is off.
