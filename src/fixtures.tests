@@ -22,12 +22,17 @@ pub fn term(text: Str) -> Term { Term.read(text) else panic("{text} isn't a term
 pub fn date(text: Str) -> time.Date { time.Date.parse(text) else panic("{text} isn't a date") }
 
 // Makes a plan from the sample catalog, with a row such as "Fall 2027: CS 101 passed, ENG 101" for
-// each term.
+// each term, or "Fall 2027: off".
 pub fn plan_of(rows: [Str]) -> Plan {
   courses = sample_catalog()
   var made = Plan {}
   for row in rows {
     (name, some(cells)) = row.cut(':') else panic("{row} has no colon")
+    if cells == " off" {
+      made.terms_off.add(term(name))
+      continue
+    }
+
     for cell in cells.split(',') {
       words = cell.words().list()
       course = courses.find("{words[0]} {words[1]}") else panic("{cell} isn't in the sample")

@@ -39,7 +39,13 @@ pub fn Limits.of(self, season: Season) -> edit Credits {
 }
 
 // The entries are in the order that they were typed, so a position outlasts a change of term.
-pub data Plan { student: Name? = none, entries: List<Entry> = [], limits: Limits = Limits {} }
+pub data Plan {
+  student: Name? = none,
+  entries: List<Entry> = [],
+  limits: Limits = Limits {},
+  // The terms that the student sits out. No course may be in one.
+  terms_off: Set<Term> = Set(),
+}
 
 pub spec fn is_double(a: Entry, b: Entry) -> Bool {
   a.term == b.term and a.course.code == b.course.code
@@ -58,21 +64,28 @@ pub AlreadyInTerm is Shown {
   fn text(self) -> Text { "{@code} is already in {@term}" }
 }
 
+pub data TermIsOff { code: Text, term: Term }
+
+pub TermIsOff is Shown {
+  fn text(self) -> Text { "{@code} can't be in {@term}, which is a term off" }
+}
+
 pub fn Plan.has(self, code: Str, term: Term) -> Bool {
   @entries.any(entry => entry.term == term and entry.course.code == code)
 }
 
-pub fn Plan.add(edit self, take entry: Entry) {
-  if @has(entry.course.code, entry.term) {
-    fail AlreadyInTerm { code: entry.course.code, term: entry.term }
-  }
+fn Plan.check_place(self, code: Str, term: Term) {
+  if @terms_off.has(term) { fail TermIsOff { code, term } }
+  if @has(code, term) { fail AlreadyInTerm { code, term } }
+}
 
+pub fn Plan.add(edit self, take entry: Entry) {
+  @check_place(entry.course.code, entry.term)
   @entries.push(entry)
 }
 
 pub fn Plan.move(edit self, position: Size, term: Term) {
-  code = @entries[position].course.code
-  if @has(code, term) { fail AlreadyInTerm { code, term } }
+  @check_place(@entries[position].course.code, term)
   @entries[position].term = term
 }
 

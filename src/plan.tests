@@ -21,3 +21,11 @@ test "a course can't be in one term twice" {
   plan.move(0, term("Summer 2028"))
   expect plan.positions_in(term("Summer 2028")) == [0]
 }
+
+test "a course can't be added or moved to a term off" {
+  var plan = plan_of(["Fall 2027: CS 101", "Spring 2028: off"])
+  before = copy plan
+  expect plan.add(Entry { ..plan.entries[0], term: term("Spring 2028") }) fails TermIsOff { .. }
+  expect plan.move(0, term("Spring 2028")) fails TermIsOff { .. }
+  expect plan == before
+}

@@ -6,9 +6,13 @@ import ./input { Invalid, Name }
 import ./outlook { Setback }
 import ./plan { Entry, Limits, Plan, Status }
 
-data PlanFile { student: Name?, limits: Limits, entries: List<Row> }
+data PlanFile { student: Name?, limits: Limits, entries: List<Row>, terms_off: List<Term> = [] }
 
-PlanFile is Json { is_saved = true }
+// A plan with no terms off is saved without that field, so older versions can still open it.
+PlanFile is Json {
+  is_saved = true
+  omits_defaults = true
+}
 
 data Row {
   course: Text,
@@ -22,7 +26,12 @@ pub fn read(source: [u8], courses: Catalog) -> Plan {
   claim if succeeds { plan.has_no_doubles(result.entries) }
 
   file = input.decode<PlanFile>(source)
-  var loaded = Plan { student: file.student, limits: file.limits }
+  var loaded = Plan {
+    student: file.student,
+    limits: file.limits,
+    terms_off: Set.of(file.terms_off),
+  }
+
   for row in file.entries {
     course = courses.find(row.course)
       else fail Invalid { reason: "{row.course} isn't in the catalog" }
@@ -49,6 +58,7 @@ pub fn write(saved: Plan) -> Text {
     setback: entry.setback,
   })
 
-  json.pretty(json.encode(PlanFile { student: saved.student, limits: saved.limits, entries }))
-    + "\n"
+  terms_off = saved.terms_off.keys().sorted()
+  file = PlanFile { student: saved.student, limits: saved.limits, entries, terms_off }
+  json.pretty(json.encode(file)) + "\n"
 }
