@@ -82,8 +82,9 @@ pub fn App.new(
 
 // The table has rows for the seasons that the university teaches in, and any other that's in use.
 fn App.usual_seasons(self) -> Seasons {
+  in_use = @plan.terms_in_use()
   Season.all.filter(season => {
-    @courses.seasons.has(season) or @plan.entries.any(entry => entry.term.season() == season)
+    @courses.seasons.has(season) or in_use.any(term => term.season() == season)
   })
 }
 
@@ -172,12 +173,17 @@ pub fn App.toggle_waiver(edit self) {
   })
 }
 
-// Moves the selected course, and nothing else, to the nearest term that offers it.
+// Moves the selected course, and nothing else, to the nearest term that offers it and isn't off.
 pub fn App.move(edit self, direction: Direction) {
   position = @selected_position() else return @refuse("Move to a course first.")
   var revised = copy @plan.value
-  term = @cursor.term.step(direction, revised.entries[position].course.offered)
-    else return @refuse("The calendar ends here.")
+  var term = @cursor.term
+  loop {
+    term = term.step(direction, revised.entries[position].course.offered)
+      else return @refuse("The calendar ends here.")
+    if not revised.terms_off.has(term) { break }
+  }
+
   revised.move(position, term) catch e { return @refuse("{e}.") }
   @change_to(revised)
   @select(position)

@@ -49,6 +49,10 @@ pub fn standing(entry: Entry, result: Audit) -> Finding {
 }
 
 pub fn workload(term: Term, current: Plan) -> Finding {
+  if current.terms_off.has(term) {
+    return Finding { tone: :neutral, text: "{term} is a term off." }
+  }
+
   load = current.workload(term)
   credits = load.credits.with_noun("credit", "credits")
   if load.is_too_heavy() {

@@ -98,6 +98,11 @@ pub fn Plan.positions_in(self, term: Term) -> List<Size> {
   positions
 }
 
+// The terms that have a course or are off, in no order and with repeats.
+pub fn Plan.terms_in_use(self) -> List<Term> {
+  @entries.map(entry => entry.term) + @terms_off.keys()
+}
+
 pub data Workload { credits: Int, limit: Credits }
 
 pub fn Workload.is_too_heavy(self) -> Bool { @credits > @limit }

@@ -1,7 +1,7 @@
 // The plan as plain text, with its setbacks and its remaining gaps.
 import unicode
 import ./audit { Audit, Progress }
-import ./calendar
+import ./calendar { Term }
 import ./catalog { Catalog }
 import ./degree { Degree }
 import ./findings
@@ -15,7 +15,7 @@ pub fn text(current: Plan, courses: Catalog, goal: Degree) -> Text {
   entries = current.entries.sorted_by(entry => entry.term.number)
   credits = "{result.transcript.credits()} of {goal.credits} credits completed or planned"
   "{findings.title(current, goal)}\n{findings.outlook(result).text}, with {credits}.\n"
-    + section("COURSES", course_lines(entries, result))
+    + section("COURSES", course_lines(entries, current, result))
     + section("FAILED COURSES", setback_lines(entries, courses))
     + section("PROBLEMS", problem_lines(entries, current, result))
     + section("REQUIREMENTS", requirement_lines(result))
@@ -30,16 +30,19 @@ fn aligned(rows: [List<Text>], alignments: [unicode.Align]) -> List<Text> {
   unicode.format_table(rows, alignments).lines().map(line => Text(line))
 }
 
-fn course_lines(entries: [Entry], result: Audit) -> List<Text> {
-  var rows = List<List<Text>>()
+fn course_lines(entries: [Entry], current: Plan, result: Audit) -> List<Text> {
+  var rows = List<(Term, List<Text>)>()
+  for term in current.terms_off { rows.push((term, ["{term}", "Term off"])) }
   for at, entry in entries {
     is_first = at == 0 or entries[at - 1].term != entry.term
     course = entry.course
     term = if is_first { "{entry.term}" } else { "" }
-    rows.push([term, course.code, course.title, "{course.credits}", remark(entry, result)])
+    rows.push(
+      (entry.term, [term, course.code, course.title, "{course.credits}", remark(entry, result)])
+    )
   }
 
-  aligned(rows, [:left, :left, :left, :right])
+  aligned(rows.sorted_by(row => row.0.number).map(row => row.1), [:left, :left, :left, :right])
 }
 
 fn remark(entry: Entry, result: Audit) -> Text {

@@ -78,3 +78,24 @@ test "a gap that any course fills doesn't list the whole catalog" {
   printed = text(Plan {}, sample_catalog(), degree.read(source, sample_catalog()))
   expect printed.count(" runs in ") == 8 and printed.contains("The catalog has 14 more.")
 }
+
+test "each term off is listed in its place, even before the first course or after the last" {
+  current = plan_of([
+    "Fall 2028: off",
+    "Spring 2028: CS 102",
+    "Fall 2027: off",
+    "Summer 2027: CS 101, ENG 101",
+    "Spring 2027: off",
+  ])
+
+  expect text(current, sample_catalog(), sample_degree()).contains("""
+    COURSES
+    Spring 2027  Term off
+    Summer 2027  CS 101    Introduction to Programming  4
+                 ENG 101   Composition                  3
+    Fall 2027    Term off
+    Spring 2028  CS 102    Object-Oriented Design       4
+    Fall 2028    Term off
+
+    """)
+}

@@ -16,7 +16,7 @@ pub fn show(app: App) {
 // Shows the plan from its first term, and scrolls only once the cursor would be near the bottom.
 fn visible_terms(app: App, height: Size) -> List<Term> {
   seasons = app.seasons()
-  first = app.plan.entries.map(entry => entry.term).min() else app.cursor.term
+  first = app.plan.terms_in_use().min() else app.cursor.term
   var top = app.cursor.term
   for _ in 0..height * 3 / 4 {
     if top <= first { break }
@@ -60,7 +60,8 @@ fn heading(app: App, term: Term) -> List<Run> {
   }
 
   load = app.plan.workload(term)
-  credits = "{load.credits}/{load.limit}".pad_start(5)
+  credits =
+    (if app.plan.terms_off.has(term) { "off" } else { "{load.credits}/{load.limit}" }).pad_start(5)
   if load.is_too_heavy() {
     return [name, Run { text: "{credits}!", style: style_of(:warning) }]
   }

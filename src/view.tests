@@ -397,3 +397,33 @@ test "s says so if the calendar has no term left" {
   var screen = open(plan_of(["Fall 9999: CS 101 failed"]))
   expect screen.press("s").contains("No term is left") and screen.app.dialog is none
 }
+
+test "a term off says so in place of its credits, and is in view above the first course" {
+  var screen = open(plan_of(["Spring 2027: off", "Summer 2027: ENG 101"]))
+  text = screen.press(up + down)
+  expect text.contains("Spring 2027   off") and text.contains("Spring 2028   0/8")
+  expect screen.press(up).contains("Spring 2027 is a term off.")
+}
+
+test "a term off keeps its row, even in a season that has no classes" {
+  var screen = open(plan_of(["Fall 2027: ENG 101", "Winter 2028: off"]))
+  expect screen.press("").contains("Winter 2028   off")
+}
+
+test "a course isn't added to a term off, and the dialog says why" {
+  start = plan_of(["Spring 2027: off"])
+  var screen = open(start)
+  _ = screen.press("ahist120\r")
+  expect screen.box_has("Add a course", "HIST 120 can't be in Spring 2027, which is a term off.")
+  expect screen.app.plan.value == start
+}
+
+test "a course that's moved passes over every term off in its way" {
+  start = plan_of(["Spring 2027: CS 102", "Fall 2027: off", "Spring 2028: off"])
+  var screen = open(start)
+  expect screen.selection_after(">") == "!CS 102" and screen.app.cursor.term == term("Fall 2028")
+  expect screen.selection_after("<") == "!CS 102" and screen.app.plan.value == start
+
+  screen = open(plan_of(["Summer 9999: CS 101", "Fall 9999: off"]))
+  expect screen.press(">").contains("The calendar ends here.")
+}
