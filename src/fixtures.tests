@@ -85,7 +85,18 @@ pub fn random_plan(edit rng: random.Rng) -> Plan {
   }
 
   rng.shuffle(edit made.entries)
+  take_some_off(edit made, term("Winter 2027"), 28, edit rng)
   made
+}
+
+// Half of the time, takes off some of the empty terms among the `count` that begin with `first`.
+fn take_some_off(edit made: Plan, first: Term, count: Int, edit rng: random.Rng) {
+  share = [0, 0, 0, 1, 2, 4][rng.below(6)]
+  for number in first.number..first.number + count {
+    if rng.below(5) < share and made.positions_in(Term { number }).is_empty() {
+      made.terms_off.add(Term { number })
+    }
+  }
 }
 
 // Picks a date before, during or after the terms of a random plan.

@@ -96,7 +96,7 @@ pub fn after_failing(original: Plan, position: Size, today: time.Date) -> Plan {
     prove is_recorded(entries, waiting, previous, so_far.earned)
     prove were_stranded(original.entries, entries, waiting, before.earned, so_far.earned)
     prove none_is_stranded(start, entries, waiting, term, before.earned, so_far.earned)
-    if not is_over(term, entries, today) {
+    if not is_over(term, entries, today) and not original.terms_off.has(term) {
       prove follows_every_pass(term, start)
       place_waiting(edit entries, edit waiting, edit here, term, before, so_far, original.limits)
     }

@@ -39,6 +39,15 @@ test "a retake skips a term that's full, or that the student takes off" {
   expect changes(original, "CS 101") == ["CS 101 Spring 2028"]
 }
 
+test "neither a retake nor a dependent goes in a term off, even one that's too heavy for any" {
+  var original =
+    plan_of(["Spring 2027: CS 101", "Summer 2027: off", "Fall 2027: CS 102", "Spring 2028: off"])
+  expect changes(original, "CS 101") == ["CS 102 Fall 2028", "CS 101 Fall 2027"]
+
+  original.limits = Limits { spring: 0, summer: 0, fall: 0 }
+  expect changes(original, "CS 101") == ["CS 102 Fall 2028", "CS 101 Fall 2027"]
+}
+
 test "a retake takes the room that its dependent leaves" {
   original = plan_of(["Fall 2027: CS 101", "Spring 2028: CS 102, MATH 120"])
   expect changes(original, "CS 101") == ["CS 102 Fall 2028", "CS 101 Spring 2028"]
@@ -100,6 +109,7 @@ fn could_be_in(earlier: Term, position: Size, revised: Plan, today: time.Date) -
   workload = revised.workload(earlier)
   entry.is_offered()
     and not earlier.has_ended(today)
+    and not revised.terms_off.has(earlier)
     and Transcript.new(revised.entries).admits(entry)
     and not revised.has(entry.course.code, earlier)
     and workload.limit > 0
@@ -129,6 +139,7 @@ test "a failure loses no credit, and moves only its dependents, no further than 
       if entry.term == from { continue }
 
       expect entry.term > from and entry.is_offered() and not entry.term.has_ended(today)
+      expect not original.terms_off.has(entry.term)
       if was is some(moved) { expect leads_to(failed.course.code, moved, original.entries) }
 
       neighbors = revised.entries.filter(other => other.term == entry.term)
