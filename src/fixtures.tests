@@ -154,5 +154,6 @@ pub fn random_world(edit rng: random.Rng, size: Int) -> World {
   })
 
   credits = 1 + rng.below(1 + courses.sum(course => Int(course.credits)) * 3 / 4)
+  take_some_off(edit start, Term { number: first.number - 1 }, 8, edit rng)
   World { courses, goal: Degree { name: "A degree", credits, requirements }, start, first }
 }

@@ -43,7 +43,7 @@ test "no plan is better than the proposal, in a world small enough to try them a
   found = propose_in(world)
   expect found.is_soonest and found.is_best and not adds_too_much(world, found.plan)
   own = score(world, found.plan) else panic("a proposal has no gaps")
-  if best_score(world, 8) is some(best) { expect own <= best }
+  if best_score(world, 8 + world.start.terms_off.size) is some(best) { expect own <= best }
 }
 
 test "a search that's cut short is valid, and doesn't say more than it knows" (seed: u64) {
@@ -88,6 +88,25 @@ test "an empty plan is filled, with summers or without" {
   world.start.limits.summer = 0
   expect best_for(world) == ("Spring 2031", 61, 0)
   expect propose_in(world).plan.entries.all(entry => entry.term.season() is not :summer)
+}
+
+test "an empty plan is filled around a term off" {
+  world = sample_world(plan_of(["Fall 2027: off"]))
+  expect best_for(world) == ("Fall 2030", 61, 0)
+  expect propose_in(world).plan.positions_in(term("Fall 2027")).is_empty()
+}
+
+test "a century off puts graduation back by a century, which is still known to be the soonest" {
+  var world = sample_world(Plan {})
+  world.start.terms_off =
+    Set.of(calendar.terms_between(term("Winter 2028"), term("Fall 2127"), copy Season.all))
+  expect best_for(world) == ("Spring 2130", 61, 0)
+}
+
+test "there's no proposal if every term that offers a required course is off" {
+  var world = sample_world(Plan {})
+  world.start.terms_off = Set.of(calendar.terms_between(world.first, calendar.last_term, [:spring]))
+  expect propose_in(world) fails problem.DeadEnd { .. }
 }
 
 test "a flagged course is moved behind the prerequisites that are added for it" {

@@ -27,6 +27,7 @@ pub fn adds_too_much(world: World, revised: Plan) -> Bool {
 fn has_room(entry: Entry, so_far: Plan) -> Bool {
   load = so_far.workload(entry.term)
   load.limit > 0
+    and not so_far.terms_off.has(entry.term)
     and load.credits + entry.course.credits <= load.limit
     and not so_far.has(entry.course.code, entry.term)
 }
@@ -45,7 +46,7 @@ pub fn is_possible(world: World) -> Bool {
 
   var own = world.start.entries.filter(entry => entry.term >= world.first)
   var others = world.courses.map(course => Entry { course, term: world.first })
-  for distance in 0..4 * (own.size + others.size) {
+  for distance in 0..4 * (own.size + others.size + world.start.terms_off.size) {
     term = Term { number: world.first.number + distance }
     if own.find_where(entry => can_join(Entry { ..entry, term }, so_far)) is some(at) {
       so_far.entries.push(Entry { ..own.remove(at), term })

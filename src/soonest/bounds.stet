@@ -36,12 +36,12 @@ type Uses { task: Size, needs: List<(Size, Size)> }
 
 // Returns none if some task can't be in time, however much room there is.
 pub fn Bounds.new(take tasks: List<Task>, room: Room, deadline: Int) -> Bounds? {
-  earliest = earliest_terms(tasks)
+  earliest = earliest_terms(tasks, room.off)
   if earliest.any(term => term > last_term.number) { return none }
 
   order = List<Size>.filled_by(tasks.size, at => at).sorted_by(at => earliest[at])
   var latest =
-    tasks.map(task => task.last_by(if task.is_due { deadline } else { last_term.number }))
+    tasks.map(task => task.last_by(if task.is_due { deadline } else { last_term.number }, room.off))
   var wanted_by = copy latest
   for at in reverse order {
     if earliest[at] > latest[at] { return none }
@@ -49,11 +49,12 @@ pub fn Bounds.new(take tasks: List<Task>, room: Room, deadline: Int) -> Bounds? 
       in_time = options.filter(option => earliest[option] < latest[at])
       for option in in_time {
         if in_time.size == 1 {
-          latest[option] = min(latest[option], tasks[option].last_by(latest[at] - 1))
+          latest[option] = min(latest[option], tasks[option].last_by(latest[at] - 1, room.off))
         }
 
         if earliest[option] < earliest[at] {
-          wanted_by[option] = min(wanted_by[option], tasks[option].last_by(wanted_by[at] - 1))
+          wanted_by[option] =
+            min(wanted_by[option], tasks[option].last_by(wanted_by[at] - 1, room.off))
         }
       }
     }
@@ -147,7 +148,7 @@ pub fn Bounds.estimate(self, marks: [Mark], next: Int) -> Estimate? {
   for at in @order {
     if marks[at] is not :waiting { continue }
     task = @tasks[at]
-    terms[at] = task.first_from(max(terms[at], task.ready_from(terms)))
+    terms[at] = task.first_from(max(terms[at], task.ready_from(terms)), @room.off)
     if terms[at] > @latest[at] { return none }
     if task.home is some(home) and home < terms[at] { estimate.moves += 1 }
     if @wanted_by[at] <= @deadline {

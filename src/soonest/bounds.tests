@@ -1,3 +1,5 @@
+import ./time_off { TimeOff }
+
 const start = 8000
 
 fn task_with(
@@ -8,15 +10,15 @@ fn task_with(
   Task { course: 0, credits, seasons, needs, release: start, is_due: true }
 }
 
-fn estimate_for(tasks: [Task], terms: Int) -> Estimate? {
-  bounds = try Bounds(copy tasks, Room(tasks, [8; 4]), start + terms - 1)
+fn estimate_for(tasks: [Task], terms: Int, off: [Int] = []) -> Estimate? {
+  bounds = try Bounds(copy tasks, Room(tasks, [8; 4], Frozen.of(TimeOff(off))), start + terms - 1)
   estimate = try bounds.estimate(List.filled(tasks.size, Mark.waiting), start)
   Estimate { moves: bounds.forced_moves + estimate.moves }
 }
 
-fn fewest_terms(tasks: [Task]) -> Int {
+fn fewest_terms(tasks: [Task], off: [Int] = []) -> Int {
   var terms = 1
-  while estimate_for(tasks, terms) is none { terms += 1 }
+  while estimate_for(tasks, terms, off) is none { terms += 1 }
   terms
 }
 
@@ -28,6 +30,14 @@ test "a chain needs a term for each course, unless there's a way around it" {
 test "courses need room, by their number and by their seasons" {
   expect fewest_terms(List.filled(5, task_with())) == 3
   expect fewest_terms(List.filled(3, task_with(seasons: 0b0001)) + [task_with()]) == 5
+}
+
+test "a term off neither holds a course nor helps a chain along" {
+  expect fewest_terms(List.filled(5, task_with()), off: [start + 1]) == 4
+  expect fewest_terms([task_with(seasons: 0b0001), task_with(needs: [[0]])], off: [
+    start,
+    start + 5,
+  ]) == 7
 }
 
 test "a course whose home is too early or too late is sure to move" {

@@ -56,10 +56,10 @@ fn first_fit(problem: Problem, chosen: [Size]) -> List<Placement> {
   var loads = Map<Int, Int>(), attempts = Set<(Size, Int)>()
   for at in chosen.sorted_by(task => problem.earliest[task]) {
     task = problem.tasks[at]
-    var term = task.first_from(task.ready_from(terms))
+    var term = task.first_from(task.ready_from(terms), problem.off)
     while (loads.get(term) else 0) + task.credits > problem.limits[term % 4]
         or attempts.has((task.course, term)) {
-      term = task.first_from(term + 1)
+      term = task.first_from(term + 1, problem.off)
     }
 
     terms[at] = term

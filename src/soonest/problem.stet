@@ -6,6 +6,7 @@ import ../plan { Entry, Limits, Plan }
 import ../transcript { Transcript }
 import ./coverage { Goal }
 import ./task { SeasonLimits, SeasonSet, Task, earliest_terms, unreachable }
+import ./time_off { TimeOff }
 
 // Why no plan is possible, in words for the adviser.
 pub data DeadEnd { reason: Text }
@@ -15,6 +16,7 @@ pub data Problem {
   degree: Degree,
   first: Term,
   limits: SeasonLimits,
+  off: Frozen<TimeOff>,
   courses: List<Frozen<Course>>,
   goal: Goal,
   // The student's own entries from the first term on, and then the courses that could be added.
@@ -69,12 +71,14 @@ pub fn Problem.new(
   }
 
   goal = Goal.new(degree, listed, earned.keys().map(code => number_of(code, numbers)))
-  earliest = earliest_terms(tasks)
+  off = Frozen.of(TimeOff(original.terms_off.map(term => Int(term.number))))
+  earliest = earliest_terms(tasks, off)
   Problem {
     original,
     degree,
     first,
     limits: limits_of(original.limits),
+    off,
     courses: copy listed,
     by_earliest: List<Size>.filled_by(tasks.size, at => at).sorted_by(at => earliest[at]),
     kinds: kinds_of(tasks, goal),

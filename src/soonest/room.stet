@@ -3,6 +3,7 @@
 // Credits alone say too little: at a limit of 8, three courses of 3 credits need two terms. So a
 // load is measured in several ways, and has to fit by every one.
 import ./task { SeasonLimits, SeasonSet, Task, has_term, unreachable }
+import ./time_off { TimeOff }
 
 pub type Measure = courses | credits | over_one | over_two | over_three
 
@@ -17,9 +18,13 @@ pub fn Measure.of(self, credits: Int) -> Int {
 }
 
 // The most that some tasks can put in one term, by each measure and then by season.
-pub type Room { per_term: List<[Int; 4]>, pub readonly steps: Int }
+pub type Room {
+  per_term: List<[Int; 4]>,
+  pub readonly off: Frozen<TimeOff>,
+  pub readonly steps: Int,
+}
 
-pub fn Room.new(tasks: [Task], limits: SeasonLimits) -> Room {
+pub fn Room.new(tasks: [Task], limits: SeasonLimits, off: Frozen<TimeOff>) -> Room {
   var per_term = List.filled(Measure.all.size, [0; 4]), steps = 0
   for season in 0..4 {
     var counts = Map<Size, Int>()
@@ -34,7 +39,7 @@ pub fn Room.new(tasks: [Task], limits: SeasonLimits) -> Room {
     }
   }
 
-  Room { per_term, steps }
+  Room { per_term, off, steps }
 }
 
 // Some courses that have the same number of credits.
@@ -73,7 +78,7 @@ pub fn Room.between(self, first: Int, last: Int, seasons: SeasonSet, measure: Me
   var total = 0
   for term in first..min(first + 4, last + 1) {
     if has_term(seasons, term) {
-      total += @per_term[Int(measure)][term & 3] * ((last - term) / 4 + 1)
+      total += @per_term[Int(measure)][term & 3] * @off.count_open(term, last)
     }
   }
 

@@ -26,6 +26,7 @@ pub fn first_open_term(entries: [Entry], seasons: Seasons, today: time.Date) -> 
 pub spec fn keeps_the_rest(before: Plan, after: Plan, first: Term) -> Bool {
   after.student == before.student
     and after.limits == before.limits
+    and after.terms_off == before.terms_off
     and after.entries.size >= before.entries.size
     and every at, entry in after.entries {
       if at >= before.entries.size {
@@ -42,9 +43,11 @@ pub spec fn keeps_the_rest(before: Plan, after: Plan, first: Term) -> Bool {
     }
 }
 
-// The entry's term offers it and has room for it, and its prerequisites are earlier or waived.
+// The entry's term offers it, isn't off and has room for it, and its prerequisites are earlier or
+// waived.
 pub spec fn is_well_placed(entry: Entry, within: Plan, earned: Map<Text, Entry>) -> Bool {
   entry.course.offered.has(entry.term.season())
+    and not within.terms_off.has(entry.term)
     and is_ready(entry, earned)
     and within.limits.of(entry.term.season()) > 0
     and credits_in(entry.term, within) <= within.limits.of(entry.term.season())
@@ -78,7 +81,9 @@ fn changes_only_terms(before: Plan, after: Plan, first: Term) -> Bool {
   claim if result { keeps_the_rest(before, after, first) }
 
   if after.student != before.student or after.limits != before.limits { return false }
-  if after.entries.size < before.entries.size { return false }
+  if after.terms_off != before.terms_off or after.entries.size < before.entries.size {
+    return false
+  }
 
   for at, entry in after.entries {
     was = before.entries.get(at) else Entry { course: entry.course, term: first }
@@ -108,6 +113,8 @@ fn has_doubles(entries: [Entry]) -> Bool {
 
 fn has_its_place(entry: Entry, within: Plan, earned: Transcript) -> Bool {
   claim if result { is_well_placed(entry, within, earned.earned) }
+
+  if within.terms_off.has(entry.term) { return false }
 
   load = within.workload(entry.term)
   entry.is_offered() and earned.admits(entry) and load.limit > 0 and not load.is_too_heavy()

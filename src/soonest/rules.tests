@@ -62,6 +62,16 @@ test "no course may be dropped, and no waiver, grade or limit changed" {
   expect not allows(after)
 }
 
+test "no term off may be used or opened, and no other taken off" {
+  var before = full_plan()
+  before.terms_off.add(term("Summer 2030"))
+  moved = with_move("ART 105", "Summer 2030")
+  first = term("Fall 2027")
+  expect is_allowed(before, before, first) and allows(moved)
+  expect not is_allowed(before, Plan { ..before, entries: moved.entries }, first)
+  expect not is_allowed(before, moved, first) and not allows(before)
+}
+
 test "a flag or an overload is a problem, and a repeat isn't" {
   (row, is_fine) = each(
     ("Summer 2029: ENG 101", true),

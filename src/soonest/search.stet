@@ -259,6 +259,7 @@ fn Search.find(edit self, frame: Frame, take tasks: List<Task>, max_moves: Int?)
   request = Request {
     tasks,
     limits: @problem.limits,
+    off: @problem.off,
     deadline: frame.deadline,
     max_moves: max_moves else 0,
   }

@@ -32,7 +32,7 @@ pub fn Frame.new(problem: Problem, deadline: Int, edit steps_left: Int) -> Frame
   in_time = problem
     .tasks_where(task => problem.earliest[task] <= deadline)
     .sorted_by(task => problem.tasks[task].credits)
-  room = Room(in_time.map(task => problem.tasks[task]), problem.limits)
+  room = Room(in_time.map(task => problem.tasks[task]), problem.limits, problem.off)
   steps_left -= room.steps + 15 * problem.size
   own = problem.tasks_where(task => problem.is_own(task))
   Frame { problem, deadline, room, may_be_extra: leads_to(problem.tasks, own), in_time }

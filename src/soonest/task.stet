@@ -1,5 +1,6 @@
 // A course as the search sees it. Terms are known by their numbers here, and tasks by their
 // positions in a list.
+import ./time_off { TimeOff }
 
 // The earliest term of a task that can never be taken.
 pub const unreachable = 1 << 40
@@ -33,20 +34,27 @@ pub data Task {
   must_support: Bool = false,
 }
 
-// Returns the first term from this one on that it runs in.
-pub fn Task.first_from(self, start: Int) -> Int {
+// Returns the first term from this one on that it runs in and that isn't off.
+pub fn Task.first_from(self, start: Int, off: TimeOff) -> Int {
+  var first = unreachable
   for term in start..start + 4 {
-    if has_term(@seasons, term) { return term }
+    if not has_term(@seasons, term) { continue }
+    if not off.has(term) { return term }
+    first = min(first, off.next_open(term))
   }
 
-  unreachable
+  first
 }
 
-// Returns the last term up to this one that it runs in. It has to run in some season.
-pub fn Task.last_by(self, end: Int) -> Int {
-  var term = end
-  while not has_term(@seasons, term) { term -= 1 }
-  term
+// Returns the last term up to this one that it runs in and that isn't off. It has to run in some
+// season.
+pub fn Task.last_by(self, end: Int, off: TimeOff) -> Int {
+  var last = -unreachable
+  for term in end - 3..=end {
+    if has_term(@seasons, term) { last = max(last, off.last_open(term)) }
+  }
+
+  last
 }
 
 // Returns the first term in which it would have its prerequisites, if the tasks were in these
@@ -63,12 +71,12 @@ pub fn Task.ready_from(self, terms: [Int]) -> Int {
 }
 
 // Returns the first term that each task could be in, if terms had room for any number.
-pub fn earliest_terms(tasks: [Task]) -> List<Int> {
+pub fn earliest_terms(tasks: [Task], off: TimeOff) -> List<Int> {
   var dependents = List.filled(tasks.size, List<(Size, Size)>())
   var queue = Heap<(Int, Size)>()
   for at, task in tasks {
     if task.needs.is_empty() {
-      queue.push((task.first_from(task.release), at), (a, b) => a < b)
+      queue.push((task.first_from(task.release, off), at), (a, b) => a < b)
     }
 
     for need, options in task.needs {
@@ -82,7 +90,7 @@ pub fn earliest_terms(tasks: [Task]) -> List<Int> {
     earliest[at] = term
     for (dependent, need) in dependents[at] {
       if replace(edit is_met[dependent][need], true) or is_met[dependent].has(false) { continue }
-      start = tasks[dependent].first_from(max(term + 1, tasks[dependent].release))
+      start = tasks[dependent].first_from(max(term + 1, tasks[dependent].release), off)
       queue.push((start, dependent), (a, b) => a < b)
     }
   }

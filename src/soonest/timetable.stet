@@ -7,8 +7,15 @@ import ../calendar { last_term }
 import ./bounds { Bounds, Mark }
 import ./room { Room }
 import ./task { SeasonLimits, SeasonSet, Task, has_term }
+import ./time_off { TimeOff }
 
-pub data Request { tasks: List<Task>, limits: SeasonLimits, deadline: Int, max_moves: Int }
+pub data Request {
+  tasks: List<Task>,
+  limits: SeasonLimits,
+  off: Frozen<TimeOff>,
+  deadline: Int,
+  max_moves: Int,
+}
 
 // `found` has each task's term.
 pub type Answer = found(List<Int>) | impossible | unknown
@@ -18,7 +25,7 @@ const tries_per_place = 16
 
 // Tries narrow searches first, since those usually do. It gives up when there are no steps left.
 pub fn find(request: Request, max_width: Size, edit steps_left: Int) -> Answer {
-  room = Room(request.tasks, request.limits)
+  room = Room(request.tasks, request.limits, request.off)
   steps_left -= room.steps + 1000 + 500 * request.tasks.size
   bounds = Bounds(request.tasks, room, request.deadline) else return :impossible
   traits = traits_of(bounds)
@@ -28,6 +35,7 @@ pub fn find(request: Request, max_width: Size, edit steps_left: Int) -> Answer {
       bounds,
       traits,
       limits: request.limits,
+      off: request.off.value,
       max_moves: request.max_moves,
       steps_left,
     }
@@ -81,6 +89,7 @@ type Sweep {
   bounds: read Bounds,
   traits: [Traits],
   limits: SeasonLimits,
+  off: read TimeOff,
   max_moves: Int,
   steps_left: Int,
   // The ways to fill the current term and those before it, and where each is by its marks.
@@ -91,7 +100,7 @@ type Sweep {
 }
 
 fn Sweep.run(edit self, width: Size) -> Answer {
-  terms = useful_terms(@bounds.tasks)
+  terms = useful_terms(@bounds.tasks, @off)
   count = @bounds.tasks.size
   @steps_left -= terms.size
   @keep(List.filled(count, Mark.waiting), @bounds.forced_moves, terms.first() else 0, () => {
@@ -99,6 +108,7 @@ fn Sweep.run(edit self, width: Size) -> Answer {
   })
 
   for term in terms {
+    if @off.has(term) { continue }
     var parents = replace(edit @partials, [])
     parents.retain(parent => parent.least_moves <= @max_moves)
     if parents.is_empty() { break }
@@ -122,15 +132,20 @@ fn Sweep.run(edit self, width: Size) -> Answer {
   if @best is some(found) { :found(found) } else if @is_exhaustive { :impossible } else { :unknown }
 }
 
-// A task that's neither at home nor just released gains nothing by waiting through an empty year.
-// So it's within a year for each task of one of those, however far apart they are.
-fn useful_terms(tasks: [Task]) -> List<Int> {
+// A task that's neither at home nor just released gains nothing by waiting through an empty year,
+// unless that year has a term off. So it's within a year for each task of a home, a release or a
+// term off, however far apart they are.
+fn useful_terms(tasks: [Task], off: TimeOff) -> List<Int> {
   anchors = tasks.map(task => task.release) + tasks.filter_map(task => task.home)
   var terms = List<Int>(), next = 0
   for anchor in anchors.sorted() {
-    end = min(anchor + 4 * tasks.size, last_term.number) + 1
-    for term in max(anchor, next)..end { terms.push(term) }
-    next = end
+    var last = anchor + 4 * tasks.size
+    next = max(anchor, next)
+    while next <= min(last, last_term.number) {
+      if off.has(next) { last = next + 4 * tasks.size }
+      terms.push(next)
+      next += 1
+    }
   }
 
   terms

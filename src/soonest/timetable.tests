@@ -3,6 +3,8 @@ import random
 const start = 8000
 const plenty = 1_000_000_000
 
+fn time_off_of(terms: [Int] = []) -> Frozen<TimeOff> { Frozen.of(TimeOff(terms)) }
+
 fn random_request(edit rng: random.Rng) -> Request {
   count = 1 + rng.below(4)
   limits = [4 + rng.below(4), 4 + rng.below(4), 4 + rng.below(4), 4 + rng.below(4)]
@@ -20,7 +22,9 @@ fn random_request(edit rng: random.Rng) -> Request {
     must_support: rng.below(8) == 0,
   })
 
-  Request { tasks, limits, deadline: start + rng.below(7), max_moves: rng.below(4) }
+  skipped = List.filled_by(rng.below(2) * rng.below(8), _ => start + rng.below(8))
+  off = time_off_of(skipped.filter(term => not tasks.any(task => task.home == term)))
+  Request { tasks, limits, off, deadline: start + rng.below(7), max_moves: rng.below(4) }
 }
 
 // Whether the first tasks can have these terms, leaving aside their prerequisites.
@@ -30,7 +34,10 @@ fn has_room(request: Request, terms: [Int]) -> Bool {
     task = request.tasks[at]
     loads.get_or_insert(term, 0) += task.credits
     moves += Int(task.home is some(home) and home != term)
-    if not has_term(task.seasons, term) or term < task.release { return false }
+    if not has_term(task.seasons, term) or term < task.release or request.off.has(term) {
+      return false
+    }
+
     if (task.is_due and term > request.deadline) or not attempts.add((task.course, term)) {
       return false
     }
@@ -85,14 +92,31 @@ test "a task can stay at a home that's centuries away, for little work" {
   first = Task { course: 0, credits: 3, seasons: 15, release: start }
   tasks = [first, Task { ..first, course: 1, needs: [[0]], home: 39_000 }]
   var steps = 100_000
-  request = Request { tasks: copy tasks, limits: [8; 4], deadline: start, max_moves: 0 }
+  request = Request {
+    tasks: copy tasks,
+    limits: [8; 4],
+    off: time_off_of(),
+    deadline: start,
+    max_moves: 0,
+  }
+
   expect find(request, 1, edit steps) == :found([start, 39_000])
+}
+
+test "a task waits for as many years as its season is off, even if that's just after another's" {
+  first = Task { course: 0, credits: 3, seasons: 0b0001, release: start }
+  tasks = [first, Task { ..first, course: 1, needs: [[0]] }]
+  (from, expected) = each((start, [start + 400, start + 404]), (start + 4, [start, start + 404]))
+  off = time_off_of(List.filled_by(100, year => from + 4 * year))
+  var steps = plenty
+  request = Request { tasks: copy tasks, limits: [8; 4], off, deadline: start, max_moves: 0 }
+  expect find(request, 1, edit steps) == :found(copy expected)
 }
 
 test "with no steps left, nothing is called impossible" {
   tasks = List.filled_by(3, course => Task { course, credits: 3, seasons: 15, release: start })
   var steps = 0
-  request = Request { tasks, limits: [8; 4], deadline: start, max_moves: 0 }
+  request = Request { tasks, limits: [8; 4], off: time_off_of(), deadline: start, max_moves: 0 }
   expect find(request, 1024, edit steps) is :unknown
 }
 
@@ -103,7 +127,14 @@ fn whole_term(course: Size) -> Task {
 
 fn can_be_done(tasks: [Task], max_moves: Int) -> Bool {
   var steps = plenty
-  request = Request { tasks: copy tasks, limits: [8; 4], deadline: start + 2, max_moves }
+  request = Request {
+    tasks: copy tasks,
+    limits: [8; 4],
+    off: time_off_of(),
+    deadline: start + 2,
+    max_moves,
+  }
+
   find(request, 1024, edit steps) is :found(_)
 }
 

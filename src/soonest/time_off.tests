@@ -1,0 +1,19 @@
+import random
+
+test "each answer is the one that stepping from year to year gives" (seed: u64) {
+  var rng = random.new(seed)
+  terms = List.filled_by(rng.below(20), _ => 8008 + rng.below(20))
+  off = TimeOff(terms)
+  for term in 8000..8036 {
+    var earlier = term, later = term, count = 0
+    while terms.has(earlier) { earlier -= 4 }
+    while terms.has(later) { later += 4 }
+    expect off.last_open(term) == earlier and off.next_open(term) == later
+    expect off.has(term) == terms.has(term)
+
+    for last in term..8036 {
+      if (last - term) % 4 == 0 and not terms.has(last) { count += 1 }
+      expect off.count_open(term, last) == count
+    }
+  }
+}
