@@ -17,9 +17,6 @@ pub OutOfCalendar is Shown {
 
 // Returns the plan after the entry at `position` is failed. Every entry keeps its position, and the
 // retake comes last, unless another attempt in the plan already earns that course's credit.
-//
-// It goes through the later terms in order. In each, the courses that have lost a prerequisite
-// leave, and wait. Then waiting courses take the room that's left, in the order they were planned.
 pub fn after_failing(original: Plan, position: Size, today: time.Date) -> Plan {
   require position < original.entries.size
   spec attempt = original.entries[position]
@@ -75,40 +72,9 @@ pub fn after_failing(original: Plan, position: Size, today: time.Date) -> Plan {
     so_far,
     failed.term.number,
   )
-  var term = failed.term
-  while not waiting.is_empty() or entries.any(entry => entry.term > term) {
-    invariant only_slid(start, entries, term, today) and can_slide(waiting, start, entries, term)
-    invariant has_no_new_doubles(start, entries, waiting)
-    invariant is_recorded(entries, waiting, term, so_far.earned)
-    invariant were_stranded(original.entries, entries, waiting, before.earned, so_far.earned)
-    invariant none_is_stranded(start, entries, waiting, term, before.earned, so_far.earned)
-    invariant not is_stranded(failed, failed.term, before.earned, so_far.earned)
-    invariant term.number >= failed.term.number
-    invariant every at in original.entries.size..entries.size {
-      waiting.has(at) or entries[at].term != failed.term
-    }
-
-    spec previous = term
-    spec recorded = so_far
-    term = term.next() else fail OutOfCalendar {}
-    var here = set_aside(entries, edit waiting, term, before, so_far)
-    prove can_slide(waiting, start, entries, term)
-    prove is_recorded(entries, waiting, previous, so_far.earned)
-    prove were_stranded(original.entries, entries, waiting, before.earned, so_far.earned)
-    prove none_is_stranded(start, entries, waiting, term, before.earned, so_far.earned)
-    if not is_over(term, entries, today) and not original.terms_off.has(term) {
-      prove follows_every_pass(term, start)
-      place_waiting(edit entries, edit waiting, edit here, term, before, so_far, original.limits)
-    }
-
-    prove only_slid(start, entries, term, today) and can_slide(waiting, start, entries, term)
-    prove is_recorded(entries, waiting, previous, so_far.earned)
-    prove were_stranded(original.entries, entries, waiting, before.earned, so_far.earned)
-    prove none_is_stranded(start, entries, waiting, term, before.earned, so_far.earned)
-    so_far.record_term(term, here)
-    proof term_is_recorded(entries, waiting, here, previous, term, recorded, so_far)
-    proof strands_the_same(term, before.earned, recorded.earned, so_far.earned)
-  }
+  spec at_first = so_far
+  slide_from(failed.term, waiting, edit entries, edit so_far, before, original, today)
+  proof strands_the_same(failed.term, before.earned, at_first.earned, so_far.earned)
 
   prove every at in 0..entries.size {
     is_moved(at, original.entries, entries) == is_moved(at, start, entries)
@@ -125,10 +91,82 @@ pub fn after_failing(original: Plan, position: Size, today: time.Date) -> Plan {
         and loses_no_credit(before.earned, after.earned)
     }
   } by {
-    ends_with_its_transcript(original.entries, entries, term, before.earned, so_far, after)
+    ends_with_its_transcript(original.entries, entries, before.earned, so_far, after)
   }
 
   Plan { ..original, entries }
+}
+
+// Slides the entries that are `leaving` the term `from`, and the courses that depend on them.
+// `so_far` has the credits of those that stay, up to that term at first, and all of them at the
+// end.
+//
+// It goes through the later terms in order. In each, the courses that have lost a prerequisite
+// leave, and wait. Then waiting courses take the room that's left, in the order they were planned.
+fn slide_from(
+  from: Term,
+  leaving: [Size],
+  edit entries: List<Entry>,
+  edit so_far: Transcript,
+  before: Transcript,
+  original: Plan,
+  today: time.Date,
+) {
+  proved require can_slide(leaving, entries, entries, from)
+  proved require is_recorded(entries, leaving, from, so_far.earned)
+  proved require none_is_stranded(entries, entries, leaving, from, before.earned, so_far.earned)
+  claim if succeeds {
+    only_slid(old entries, entries, calendar.last_term, today)
+      and has_no_new_doubles(old entries, entries, [])
+      and avoids_terms_off(old entries, entries, original.terms_off)
+      and are_earned_by(entries, so_far.earned)
+      and meets_the_same(from, (old so_far).earned, so_far.earned)
+      and were_stranded(old entries, leaving, entries, [], before.earned, so_far.earned)
+      and none_is_stranded(
+        old entries,
+        entries,
+        [],
+        calendar.last_term,
+        before.earned,
+        so_far.earned,
+      )
+      and every at in leaving { is_moved(at, old entries, entries) }
+  }
+
+  spec start = entries
+  var term = from, waiting = copy leaving
+  while not waiting.is_empty() or entries.any(entry => entry.term > term) {
+    invariant only_slid(start, entries, term, today) and can_slide(waiting, start, entries, term)
+    invariant has_no_new_doubles(start, entries, waiting)
+    invariant avoids_terms_off(start, entries, original.terms_off)
+    invariant is_recorded(entries, waiting, term, so_far.earned)
+    invariant were_stranded(start, leaving, entries, waiting, before.earned, so_far.earned)
+    invariant none_is_stranded(start, entries, waiting, term, before.earned, so_far.earned)
+    invariant meets_the_same(from, (old so_far).earned, so_far.earned)
+    invariant term.number >= from.number
+    invariant every at in leaving { waiting.has(at) or is_moved(at, start, entries) }
+
+    spec previous = term
+    spec recorded = so_far
+    term = term.next() else fail OutOfCalendar {}
+    var here = set_aside(entries, edit waiting, term, before, so_far)
+    prove can_slide(waiting, start, entries, term)
+    prove is_recorded(entries, waiting, previous, so_far.earned)
+    prove were_stranded(start, leaving, entries, waiting, before.earned, so_far.earned)
+    prove none_is_stranded(start, entries, waiting, term, before.earned, so_far.earned)
+    if not is_over(term, entries, today) and not original.terms_off.has(term) {
+      prove follows_every_pass(term, start)
+      place_waiting(edit entries, edit waiting, edit here, term, before, so_far, original.limits)
+    }
+
+    prove only_slid(start, entries, term, today) and can_slide(waiting, start, entries, term)
+    prove is_recorded(entries, waiting, previous, so_far.earned)
+    prove were_stranded(start, leaving, entries, waiting, before.earned, so_far.earned)
+    prove none_is_stranded(start, entries, waiting, term, before.earned, so_far.earned)
+    so_far.record_term(term, here)
+    proof term_is_recorded(entries, waiting, here, previous, term, recorded, so_far)
+    proof strands_the_same(term, before.earned, recorded.earned, so_far.earned)
+  }
 }
 
 // The term's courses that have lost a prerequisite join those that are waiting. Returns the others.
@@ -301,6 +339,12 @@ spec fn avoids_closed_terms(before: [Entry], after: [Entry]) -> Bool {
 spec fn follows_every_pass(term: Term, entries: [Entry]) -> Bool {
   every entry in entries {
     if entry.status is :passed { entry.term.number < term.number }
+  }
+}
+
+spec fn avoids_terms_off(before: [Entry], after: [Entry], terms_off: Set<Term>) -> Bool {
+  every at, entry in after {
+    if is_moved(at, before, after) { not terms_off.has(entry.term) }
   }
 }
 

@@ -65,8 +65,10 @@ spec fn is_recorded(
     }
 }
 
+// Apart from those that were `leaving` from the start, a course waits only if it's stranded.
 spec fn were_stranded(
   start: [Entry],
+  leaving: [Size],
   entries: [Entry],
   waiting: [Size],
   before: Map<Text, Entry>,
@@ -74,7 +76,7 @@ spec fn were_stranded(
 ) -> Bool {
   every at, was in start {
     if waiting.has(at) or is_moved(at, start, entries) {
-      is_stranded(was, was.term, before, so_far)
+      leaving.has(at) or is_stranded(was, was.term, before, so_far)
     }
   }
 }
@@ -169,20 +171,17 @@ proof fn strands_the_same(
 proof fn ends_with_its_transcript(
   original: [Entry],
   entries: [Entry],
-  last: Term,
   before: Map<Text, Entry>,
   so_far: Transcript,
   after: Transcript,
 ) {
   require are_earned_by(entries, so_far.earned), are_earned_by(entries, after.earned)
   require follows_prerequisites(original, entries, before, so_far.earned)
-  require every entry in entries { entry.term.number <= last.number }
-  require every entry in original { entry.term.number <= last.number }
   claim follows_prerequisites(original, entries, before, after.earned)
   claim loses_no_credit(so_far.earned, after.earned)
 
-  credits_carry_over(so_far, entries, after, last.number + 1)
-  credits_carry_over(after, entries, so_far, last.number)
+  credits_carry_over(so_far, entries, after, calendar.last_term.number + 1)
+  credits_carry_over(after, entries, so_far, calendar.last_term.number)
 }
 
 spec fn has_other_attempt(original: [Entry], position: Size, before: Map<Text, Entry>) -> Bool {
