@@ -1,4 +1,5 @@
-// What a failed course does to a plan: it's retaken, and the courses that depend on it slide.
+// What a failed course or a term off does to a plan. The course is retaken, or the term's courses
+// leave it, and then the courses that depend on them slide.
 part proofs/slide
 
 import time
@@ -95,6 +96,31 @@ pub fn after_failing(original: Plan, position: Size, today: time.Date) -> Plan {
   }
 
   Plan { ..original, entries }
+}
+
+// The entry is completed or failed, so it can't leave its term.
+pub data HasGrade { entry: Entry }
+
+pub HasGrade is Shown {
+  fn text(self) -> Text {
+    "{@entry.course.code} is marked {if @entry.status is :passed { "completed" } else { "failed" }}"
+  }
+}
+
+// Returns the plan after this term is taken off. Every entry keeps its position.
+pub fn after_taking_off(original: Plan, term: Term, today: time.Date) -> Plan {
+  leaving = original.positions_in(term)
+  for at in leaving {
+    entry = original.entries[at]
+    if entry.status is not :planned { fail HasGrade { entry } }
+  }
+
+  before = Transcript.new(original.entries)
+  var entries = copy original.entries, terms_off = copy original.terms_off
+  var so_far = Transcript.new(entries.filter(entry => entry.term < term))
+  slide_from(term, leaving, edit entries, edit so_far, before, original, today)
+  terms_off.add(term)
+  Plan { ..original, entries, terms_off }
 }
 
 // Slides the entries that are `leaving` the term `from`, and the courses that depend on them.

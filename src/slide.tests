@@ -201,3 +201,112 @@ test "a term that's blamed for having no room could take the course if it had ro
     }
   }
 }
+
+// Takes a term off, and lists what moved.
+fn moves_from(original: Plan, off: Str, today: time.Date = before_any_term) -> List<Text> {
+  var lines = List<Text>()
+  for at, entry in after_taking_off(original, term(off), today).entries {
+    if original.entries[at].term != entry.term { lines.push("{entry.course.code} {entry.term}") }
+  }
+
+  lines
+}
+
+test "a term's courses take the room in the order they were planned, ahead of their dependents" {
+  original = plan_of(["Spring 2027: MATH 110, ENG 101", "Summer 2027: STAT 200, HIST 120"])
+  expect moves_from(original, "Spring 2027")
+    == ["MATH 110 Summer 2027", "ENG 101 Fall 2027", "STAT 200 Fall 2027"]
+}
+
+test "the courses of a term off pass other terms off, ended terms and completed courses" {
+  (row, today) = each(
+    ("Summer 2027: off", "2027-01-08"),
+    ("Summer 2027: HIST 120", "2027-09-01"),
+    ("Summer 2027: STAT 200 passed", "2027-01-08"),
+  )
+
+  original = plan_of(["Spring 2027: MATH 110", row])
+  expect moves_from(original, "Spring 2027", date(today)) == ["MATH 110 Fall 2027"]
+}
+
+test "a flagged, waived or repeated course leaves a term off too" {
+  original = plan_of(["Fall 2026: ENG 101 passed", "Spring 2027: CS 230, CS 301 waived, ENG 101"])
+  expect moves_from(original, "Spring 2027")
+    == ["CS 230 Fall 2027", "CS 301 Spring 2028", "ENG 101 Summer 2027"]
+}
+
+test "a dependent stays if its prerequisite is still in time, or is waived" {
+  original = plan_of(["Spring 2027: CS 101", "Summer 2027: CS 102 waived", "Fall 2027: CS 102"])
+  expect moves_from(original, "Spring 2027") == ["CS 101 Summer 2027"]
+}
+
+test "a term isn't taken off if it has a grade, or the calendar has no room for its courses" {
+  graded = plan_of(["Spring 2027: MATH 110, CS 101 {each("passed", "failed")}"])
+  expect after_taking_off(graded, term("Spring 2027"), before_any_term) fails HasGrade { .. }
+
+  last = plan_of(["Summer 9999: CS 101", "Fall 9999: off"])
+  expect after_taking_off(last, term("Summer 9999"), before_any_term) fails OutOfCalendar {}
+}
+
+// A plain model of a term off, from the ticket's words. It deals with one course at a time, in the
+// order that they were planned, and works out every transcript afresh.
+fn model_of_term_off(original: Plan, off: Term, today: time.Date) -> Plan {
+  before = Transcript.new(original.entries)
+  var revised = copy original
+  revised.terms_off.add(off)
+  var waiting = original.positions_in(off), now = off
+  while not waiting.is_empty() or revised.entries.any(entry => entry.term > now) {
+    now = now.next() else panic("the calendar is long enough")
+    earned = Transcript.new(without(revised, waiting).entries)
+    lost = original.entries.map(was => {
+      was.status is :planned and not was.is_waived and was.course.prerequisites.any(needed => {
+        before.meets(needed, was.term) and not earned.meets(needed, now)
+      })
+    })
+
+    waiting.extend(original.positions_in(now).filter(at => lost[at]))
+    if now.has_ended(today) or revised.terms_off.has(now) { continue }
+    if original.entries.any(entry => entry.status is :passed and entry.term >= now) { continue }
+
+    for at in waiting.sorted_by(each => (original.entries[each].term, each)) {
+      (course, placed) = (original.entries[at].course, without(revised, waiting))
+      load = placed.workload(now)
+      has_room = (load.limit > 0 and load.credits + course.credits <= load.limit)
+        or (placed.positions_in(now).is_empty()
+          and course.offered.map(season => original.limits.of(season)).max() == load.limit)
+      if has_room
+          and course.offered.has(now.season())
+          and not lost[at]
+          and not placed.has(course.code, now) {
+        revised.entries[at].term = now
+        waiting.retain(each => each != at)
+      }
+    }
+  }
+
+  revised
+}
+
+fn without(whole: Plan, positions: [Size]) -> Plan {
+  var rest = copy whole
+  for at in positions.sorted().reversed() { _ = rest.entries.remove(at) }
+  rest
+}
+
+test "a term off does what the model does, and no course goes further than it must" (seed: u64) {
+  var rng = random.new(seed)
+  original = random_plan(edit rng)
+  today = each(before_any_term, random_date(edit rng))
+  for off in original.terms_in_use() {
+    if original.entries.any(entry => entry.term == off and entry.status is not :planned) {
+      continue
+    }
+
+    revised = after_taking_off(original, off, today)
+    expect revised == model_of_term_off(original, off, today)
+    for at, entry in revised.entries {
+      skipped = calendar.terms_between(original.entries[at].term, entry.term, copy Season.all)
+      expect not skipped[1..].any(earlier => could_be_in(earlier, at, revised, today))
+    }
+  }
+}
