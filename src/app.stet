@@ -24,10 +24,17 @@ pub data Draft { typed: Text = "", choice: Size = 0 }
 // A proposal from this first term, if a plan is possible, and what its dialog said on this date.
 pub data Offer { first: Term, proposal: Proposal?, lines: List<Finding>, date: time.Date }
 
-// `failure` reports on the course that was just failed, which is the selected one.
-pub type Dialog = add(Draft) | help | failure | printout(List<Text>) | soonest(Frozen<Offer>)
+// `failure` reports on the course that was just failed, which is the selected one, and `term_off`
+// on the cursor's term.
+pub type Dialog =
+  | add(Draft)
+  | help
+  | failure
+  | term_off(Setback)
+  | printout(List<Text>)
+  | soonest(Frozen<Offer>)
 
-// An entry that a failure moved. The retake is new, so it has no term that it came from.
+// An entry that slid. A retake is new, so it has no term that it came from.
 pub data Move { position: Size, from: Term? }
 
 type Version { plan: Frozen<Plan>, cursor: Cursor }
@@ -262,6 +269,35 @@ pub fn App.mark_failed(edit self) {
 
   revised = @if_failed(position) catch e { return @refuse("It can't be retaken, since {e}.") }
 
+  @slide_to(revised)
+  @dialog = :failure
+}
+
+// Takes the cursor's term off, or opens it again.
+pub fn App.toggle_term_off(edit self) {
+  term = @cursor.term
+  if @plan.terms_off.has(term) {
+    var opened = copy @plan.value
+    opened.terms_off.swap_remove(term)
+    return @change_to(opened)
+  }
+
+  revised = slide.after_taking_off(@plan.value, term, @today) catch e {
+    return @refuse("{term} can't be taken off, since {e}.")
+  }
+
+  before = @audit.outlook
+  @slide_to(revised)
+  @cursor.column = 0
+  if not @moves.is_empty() {
+    @dialog = :term_off(Setback { before, after: @audit.outlook })
+  }
+}
+
+// Changes the plan to one whose entries have kept their positions, and notes which of them slid.
+fn App.slide_to(edit self, take revised: Plan) {
+  proved require has_no_doubles(revised.entries)
+
   var moves = List<Move>()
   for at, entry in revised.entries {
     from = @plan.entries.get(at)?.term
@@ -270,7 +306,6 @@ pub fn App.mark_failed(edit self) {
 
   @change_to(revised)
   @moves = moves.sorted_by(move => @plan.entries[move.position].term.number)
-  @dialog = :failure
 }
 
 pub fn App.printout(self) -> Text { printout.text(@plan.value, @courses.value, @goal.value) }

@@ -1,4 +1,4 @@
-// When a plan ends, and how a failure changed that.
+// When a plan ends, and how a failure or a term off changed that.
 import ./calendar { Seasons, Term }
 
 // A plan with gaps has no date of graduation, so it's measured by the last term that earns credit.

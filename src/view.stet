@@ -5,6 +5,7 @@ import ./add_view
 import ./app { App, Draft }
 import ./audit { Progress }
 import ./findings
+import ./outlook { Setback }
 import ./proposal_view
 import ./styles { at_least, muted, show_finding, style_of }
 import ./table_view
@@ -14,6 +15,7 @@ const help_text = """
   a, Enter   add a course to this term
   d, Delete  delete this course
   f          mark it failed, and slide what depends on it
+  o          take this term off, or open it again
   s          propose the plan that graduates soonest
   c          mark it completed, or planned again
   w          waive its prerequisites, or stop waiving them
@@ -43,6 +45,7 @@ pub fn show(edit app: App) {
     none => {}
     some(:add(draft)) => add_view.show(edit app, draft)
     some(:failure) => failure_dialog(edit app)
+    some(:term_off(setback)) => term_off_dialog(edit app, setback)
     some(:printout(lines)) => printout_dialog(edit app, lines)
     some(:soonest(offer)) => proposal_view.show(edit app, copy offer)
     some(:help) => help_dialog(edit app)
@@ -68,6 +71,7 @@ fn handle_keys(edit app: App) {
   if ui.is_pressed(:char('f'), help: "failed") { app.mark_failed() }
   if ui.is_pressed(:char('s'), help: "plan") { app.propose() }
   if ui.is_pressed(:char('c'), help: "completed") { app.toggle_passed() }
+  if ui.is_pressed(:char('o')) { app.toggle_term_off() }
   if ui.is_pressed(:char('w')) { app.toggle_waiver() }
   if ui.is_pressed(:char('<')) { app.move(:earlier) }
   if ui.is_pressed(:char('>')) { app.move(:later) }
@@ -159,26 +163,41 @@ fn failure_dialog(edit app: App) {
   entry = app.selected() else panic("the failed course is selected")
   setback = entry.setback else panic("a failure has a setback")
   ui.dialog("failure", "{entry.course.code} failed in {entry.term}", width: :fixed(72), () => {
-    ui.text(setback.describe(app.courses.seasons), style: Style { bold: true })
-    ui.separator()
-    if app.moves.is_empty() { ui.label("Nothing has to move.") }
-    for move in app.moves {
-      moved = app.plan.entries[move.position]
-      from = if move.from is some(term) { "{term}" } else { "retake" }
-      remark = findings.move_remark(app.plan, moved, move.from else entry.term, app.today)
-      ui.label(
-        "{moved.course.code.pad_end(10)} {from.pad_end(11)} → {"{moved.term}".pad_end(12)} {remark}"
-      )
-    }
+    slide_report(edit app, setback)
+  })
+}
 
-    close_key(edit app)
-    if ui.is_pressed(:char('u'), help: "undo") {
-      app.undo()
+fn term_off_dialog(edit app: App, setback: Setback) {
+  ui.dialog("term off", "{app.cursor.term} taken off", width: :fixed(72), () => {
+    slide_report(edit app, setback)
+    if ui.is_pressed(:char('o')) {
+      app.toggle_term_off()
       app.dialog = none
     }
-
-    if ui.is_pressed(:char('s'), help: "propose the soonest plan") { app.propose() }
   })
+}
+
+// Lists what has just slid, because of a change to the cursor's term.
+fn slide_report(edit app: App, setback: Setback) {
+  ui.text(setback.describe(app.courses.seasons), style: Style { bold: true })
+  ui.separator()
+  if app.moves.is_empty() { ui.label("Nothing has to move.") }
+  for move in app.moves {
+    moved = app.plan.entries[move.position]
+    from = if move.from is some(term) { "{term}" } else { "retake" }
+    remark = findings.move_remark(app.plan, moved, move.from else app.cursor.term, app.today)
+    ui.label(
+      "{moved.course.code.pad_end(10)} {from.pad_end(11)} → {"{moved.term}".pad_end(12)} {remark}"
+    )
+  }
+
+  close_key(edit app)
+  if ui.is_pressed(:char('u'), help: "undo") {
+    app.undo()
+    app.dialog = none
+  }
+
+  if ui.is_pressed(:char('s'), help: "propose the soonest plan") { app.propose() }
 }
 
 fn printout_dialog(edit app: App, lines: [Text]) {
