@@ -6,7 +6,7 @@ import ./catalog { Catalog, Credits }
 import ./degree { Degree }
 import ./findings { Finding }
 import ./outlook { Setback }
-import ./plan { Entry, Plan, has_no_doubles }
+import ./plan { Entry, Plan, is_sound }
 import ./printout
 import ./proposal { Proposal }
 import ./proposal_text
@@ -61,9 +61,9 @@ pub type App {
   // The checks on the screen are never out of date.
   claim identical(@audit.value, Audit.new(@plan.entries, @goal.value))
   claim identical(@audit.transcript, Transcript.new(@plan.entries))
-  // No key puts a course in one term twice, and nor does undo.
-  claim has_no_doubles(@plan.entries)
-  claim every version in @earlier_versions { has_no_doubles(version.plan.entries) }
+  // No key puts a course in one term twice or in a term off, and nor does undo.
+  claim is_sound(@plan.value)
+  claim every version in @earlier_versions { is_sound(version.plan.value) }
 
 // The cursor begins at the first course that's still to come.
 pub fn App.new(
@@ -72,7 +72,7 @@ pub fn App.new(
   take start: Plan,
   today: time.Date,
 ) -> App {
-  proved require has_no_doubles(start.entries)
+  proved require is_sound(start)
 
   planned = start.entries.filter(entry => entry.status is :planned)
   term =
@@ -123,7 +123,7 @@ fn App.select(edit self, position: Size) {
 }
 
 fn App.show(edit self, take shown: Frozen<Plan>) {
-  proved require has_no_doubles(shown.entries)
+  proved require is_sound(shown.value)
 
   @audit = Frozen.of(Audit.new(shown.entries, @goal.value))
   @plan = shown
@@ -132,7 +132,7 @@ fn App.show(edit self, take shown: Frozen<Plan>) {
 
 // Every change to the plan goes through here, so that it can be undone.
 fn App.change_to(edit self, take revised: Plan) {
-  proved require has_no_doubles(revised.entries)
+  proved require is_sound(revised)
 
   @earlier_versions.push(Version { plan: @plan, cursor: @cursor })
   @show(Frozen.of(revised))
@@ -218,6 +218,8 @@ pub fn App.if_failed(self, position: Size) -> Plan {
     result.limits == @plan.limits and result.student == @plan.student
   }
 
+  claim if succeeds { result.terms_off == @plan.terms_off and is_sound(result) }
+
   // The delay is from the outlook on the screen to that of the plan after the slide.
   claim if slide.after_failing(@plan.value, position, @today) returns slid {
     succeeds
@@ -275,6 +277,20 @@ pub fn App.mark_failed(edit self) {
 
 // Takes the cursor's term off, or opens it again.
 pub fn App.toggle_term_off(edit self) {
+  spec was = old self
+  claim if was.plan.terms_off.has(was.cursor.term) {
+    // Opening a term moves nothing.
+    @plan.entries == was.plan.entries and not @plan.terms_off.has(was.cursor.term)
+  } else if slide.after_taking_off(was.plan.value, was.cursor.term, was.today) returns slid {
+    @plan.value == slid
+  } else {
+    @plan == was.plan
+  }
+
+  claim every other: Term {
+    other == was.cursor.term or @plan.terms_off.has(other) == was.plan.terms_off.has(other)
+  }
+
   term = @cursor.term
   if @plan.terms_off.has(term) {
     var opened = copy @plan.value
@@ -296,7 +312,7 @@ pub fn App.toggle_term_off(edit self) {
 
 // Changes the plan to one whose entries have kept their positions, and notes which of them slid.
 fn App.slide_to(edit self, take revised: Plan) {
-  proved require has_no_doubles(revised.entries)
+  proved require is_sound(revised)
 
   var moves = List<Move>()
   for at, entry in revised.entries {

@@ -58,6 +58,12 @@ pub spec fn has_no_doubles(entries: [Entry]) -> Bool {
   }
 }
 
+// No course is in one term twice, and none is in a term off.
+pub spec fn is_sound(plan: Plan) -> Bool {
+  has_no_doubles(plan.entries)
+    and every entry in plan.entries { not plan.terms_off.has(entry.term) }
+}
+
 pub data AlreadyInTerm { code: Text, term: Term }
 
 pub AlreadyInTerm is Shown {
@@ -90,8 +96,16 @@ pub fn Plan.move(edit self, position: Size, term: Term) {
 }
 
 pub fn Plan.positions_in(self, term: Term) -> List<Size> {
+  claim result.all_distinct(at => at)
+  claim every at: Size { result.has(at) == (@entries.get(at)?.term == term) }
+
   var positions = List<Size>()
   for position, entry in @entries {
+    invariant positions.all_distinct(at => at)
+    invariant every at: Size {
+      positions.has(at) == (at < position and @entries.get(at)?.term == term)
+    }
+
     if entry.term == term { positions.push(position) }
   }
 

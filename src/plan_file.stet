@@ -23,7 +23,7 @@ data Row {
 }
 
 pub fn read(source: [u8], courses: Catalog) -> Plan {
-  claim if succeeds { plan.has_no_doubles(result.entries) }
+  claim if succeeds { plan.is_sound(result) }
 
   file = input.decode<PlanFile>(source)
   var loaded = Plan {

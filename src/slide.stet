@@ -28,7 +28,12 @@ pub fn after_failing(original: Plan, position: Size, today: time.Date) -> Plan {
 
   claim if succeeds { stays_on_track(original.entries, result.entries, earned) }
   claim if succeeds {
+    avoids_terms_off(original.entries, result.entries, original.terms_off)
+  }
+
+  claim if succeeds {
     result.limits == original.limits
+      and result.terms_off == original.terms_off
       and result.student == original.student
       and result.entries[position].setback == attempt.setback
   }
@@ -109,6 +114,38 @@ pub HasGrade is Shown {
 
 // Returns the plan after this term is taken off. Every entry keeps its position.
 pub fn after_taking_off(original: Plan, term: Term, today: time.Date) -> Plan {
+  spec earned = Transcript.new(original.entries)
+  claim if original.entries.any(entry => entry.term == term and entry.status is not :planned) {
+    fails HasGrade
+  } else {
+    succeeds or fails OutOfCalendar
+  }
+
+  claim if succeeds {
+    result.limits == original.limits and result.student == original.student and every other: Term {
+      result.terms_off.has(other) == (other == term or original.terms_off.has(other))
+    }
+  }
+
+  claim if succeeds {
+    empties_the_term(original.entries, result.entries, term, today)
+      and moves_only_its_dependents(original.entries, result.entries, term)
+      and avoids_ended_terms(original.entries, result.entries, today)
+      and avoids_closed_terms(original.entries, result.entries)
+      and avoids_doubles(original.entries, result.entries)
+      and avoids_terms_off(original.entries, result.entries, original.terms_off)
+  }
+
+  // By the revised plan's own transcript, no dependent is left behind and no credit is lost.
+  claim if succeeds {
+    every after: Transcript {
+      if are_earned_by(result.entries, after.earned) {
+        follows_the_term(original.entries, result.entries, term, earned.earned, after.earned)
+          and loses_no_credit(earned.earned, after.earned)
+      }
+    }
+  }
+
   leaving = original.positions_in(term)
   for at in leaving {
     entry = original.entries[at]
@@ -118,7 +155,21 @@ pub fn after_taking_off(original: Plan, term: Term, today: time.Date) -> Plan {
   before = Transcript.new(original.entries)
   var entries = copy original.entries, terms_off = copy original.terms_off
   var so_far = Transcript.new(entries.filter(entry => entry.term < term))
+  proof credits_carry_over(before, entries.filter(entry => entry.term < term), so_far, term.number)
   slide_from(term, leaving, edit entries, edit so_far, before, original, today)
+  prove empties_the_term(original.entries, entries, term, today)
+  prove follows_the_term(original.entries, entries, term, before.earned, so_far.earned)
+  proof term_off_does_no_harm(original.entries, entries, term, today, before, so_far)
+  prove every after: Transcript {
+    if are_earned_by(entries, after.earned) {
+      follows_the_term(original.entries, entries, term, before.earned, after.earned)
+        and loses_no_credit(before.earned, after.earned)
+    }
+  } by {
+    credits_carry_over(so_far, entries, after, calendar.last_term.number + 1)
+    credits_carry_over(after, entries, so_far, calendar.last_term.number)
+  }
+
   terms_off.add(term)
   Plan { ..original, entries, terms_off }
 }
@@ -331,6 +382,27 @@ spec fn moves_only_dependents(before: [Entry], after: [Entry], position: Size) -
   }
 }
 
+// The term is left empty. No course is dropped or added, and all that may change about one is that
+// it slides forward, into a term that offers it and hasn't ended.
+spec fn empties_the_term(before: [Entry], after: [Entry], off: Term, today: time.Date) -> Bool {
+  after.size == before.size and every at, entry in after {
+    entry == Entry { ..before[at], term: entry.term }
+      and entry.term != off
+      and (entry.term == before[at].term or has_slid(entry, before[at].term, today))
+  }
+}
+
+// A course moves only if it was in the term, or one of its prerequisites has moved too.
+spec fn moves_only_its_dependents(before: [Entry], after: [Entry], off: Term) -> Bool {
+  every at, was in before {
+    if is_moved(at, before, after) and was.term != off {
+      any cause, earlier in before {
+        is_needed_by(earlier, was) and is_moved(cause, before, after)
+      }
+    }
+  }
+}
+
 spec fn is_needed_by(earlier: Entry, later: Entry) -> Bool {
   earlier.term.number < later.term.number
     and not later.is_waived
@@ -368,6 +440,7 @@ spec fn follows_every_pass(term: Term, entries: [Entry]) -> Bool {
   }
 }
 
+// Nothing slides into a term off.
 spec fn avoids_terms_off(before: [Entry], after: [Entry], terms_off: Set<Term>) -> Bool {
   every at, entry in after {
     if is_moved(at, before, after) { not terms_off.has(entry.term) }
@@ -396,7 +469,22 @@ pub spec fn follows_prerequisites(
   }
 }
 
-// In this term, a planned course would lack a prerequisite that it had before the failure.
+// The same goes for a term off, except that its own courses slide whatever they've lost.
+spec fn follows_the_term(
+  original: [Entry],
+  revised: [Entry],
+  off: Term,
+  before: Map<Text, Entry>,
+  after: Map<Text, Entry>,
+) -> Bool {
+  original.size <= revised.size and every at, was in original {
+    is_moved(at, original, revised)
+        == (was.term == off or is_stranded(was, was.term, before, after))
+      and not is_stranded(was, revised[at].term, before, after)
+  }
+}
+
+// In this term, a planned course would lack a prerequisite that it had before the slide.
 spec fn is_stranded(
   was: Entry,
   term: Term,
@@ -422,7 +510,7 @@ fn retake_of(failed: Entry, before: Transcript) -> Entry {
   Entry { course: failed.course, term: failed.term, is_waived: failed.is_waived or was_let_in }
 }
 
-// A course waits only for the prerequisites that it had before the failure. One that the plan never
+// A course waits only for the prerequisites that it had before the slide. One that the plan never
 // met would never come.
 fn must_wait(entry: Entry, term: Term, before: Transcript, so_far: Transcript) -> Bool {
   claim result == is_stranded(entry, term, before.earned, so_far.earned)

@@ -19,7 +19,7 @@ spec fn Stored.knows(self, contents: Snapshot) -> Bool {
 
 // A file that's missing holds an empty plan.
 pub fn load(path: Path, courses: Catalog) -> Stored {
-  claim if succeeds { plan.has_no_doubles(result.plan.entries) }
+  claim if succeeds { plan.is_sound(result.plan.value) }
   claim if succeeds { result.unconfirmed is none }
 
   snapshot = file_changes.snapshot(path)

@@ -307,14 +307,17 @@ test "undo takes back each change in turn" {
 test "whatever keys are pressed, the cursor is in the table and undo leads back" (
   choices: List<u8>,
 ) {
-  start = plan_of(["Spring 2027: CS 101, MATH 110", "Fall 2027: CS 102, MATH 210"])
+  var start = plan_of(["Spring 2027: CS 101, MATH 110", "Fall 2027: CS 102, MATH 210"])
+  if each(false, true) { start.terms_off.add(term("Summer 2027")) }
   var screen = open(start)
   _ = screen.draw()
   keys = choices.first_items(40)
   for choice in keys {
     events = screen.session.active_events()
-    screen.session.send_event(events[choice % events.size])
+    (event, terms_off) = (events[choice % events.size], copy screen.app.plan.terms_off)
+    screen.session.send_event(event)
     _ = screen.draw()
+    expect screen.app.plan.terms_off == terms_off or event is :key(:char('o' | 'u'), _)
     expect screen.app.cursor.column <= screen.app.plan.positions_in(screen.app.cursor.term).size
     expect screen.app.plan.entries.all(entry => not screen.app.plan.terms_off.has(entry.term))
   }

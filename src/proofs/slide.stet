@@ -1,5 +1,6 @@
-// What's true while courses slide. `start` is the plan with the failure marked, and with any retake
-// still in the failed attempt's term. A course that's waiting keeps its old term until it's placed.
+// What's true while courses slide. `start` is the plan before anything has moved. After a failure,
+// that's marked, and any retake is still in the failed attempt's term. A course that's waiting
+// keeps its old term until it's placed.
 part of slide
 
 spec fn only_slid(start: [Entry], entries: [Entry], term: Term, today: time.Date) -> Bool {
@@ -233,6 +234,27 @@ proof fn does_no_harm(
 
   prove every at, was in original {
     if at != position and is_completable(was, before.earned) {
+      is_completable(revised[at], after.earned) and is_credited(revised[at], after.earned)
+    }
+  }
+}
+
+proof fn term_off_does_no_harm(
+  original: [Entry],
+  revised: [Entry],
+  off: Term,
+  today: time.Date,
+  before: Transcript,
+  after: Transcript,
+) {
+  require empties_the_term(original, revised, off, today)
+  require are_earned_by(original, before.earned), are_earned_by(revised, after.earned)
+  require follows_the_term(original, revised, off, before.earned, after.earned)
+  claim loses_no_credit(before.earned, after.earned)
+  claim moves_only_its_dependents(original, revised, off)
+
+  prove every at, was in original {
+    if is_completable(was, before.earned) {
       is_completable(revised[at], after.earned) and is_credited(revised[at], after.earned)
     }
   }
