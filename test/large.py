@@ -39,18 +39,14 @@ save("degree.json", {"name": "Everything", "credits": 480, "requirements": [
     *({"name": f"Area {number}", "choose": random.randint(2, 4), "courses": random.sample(electives, 6)}
       for number in range(CHOICES)),
 ]})
-save("plan.json", {"limits": {}, "entries": [
+entries = [
     {"course": code, "term": f"{['Spring', 'Fall'][number // 2 % 2]} {FIRST_YEAR + number // 4}"}
     for number, code in enumerate(codes[:PLAN_SIZE])
-]})
-
-keyboard, terminal = pty.openpty()
-fcntl.ioctl(terminal, termios.TIOCSWINSZ, struct.pack("4H", 80, 100, 0, 0))
-program = subprocess.Popen(COMMAND, stdin=terminal, stdout=terminal)
-os.close(terminal)
+]
+save("plan.json", {"limits": {}, "entries": entries})
 
 
-def press(keys, expected):
+def press(keyboard, keys, expected):
     start, screen = time.monotonic(), b""
     os.write(keyboard, keys.encode())
     while expected.encode() not in screen:
@@ -59,20 +55,33 @@ def press(keys, expected):
     print(f"{keys!r}: {time.monotonic() - start:.3f} s")
 
 
-try:
-    press("", "Requirements")
-    press("f", "retake")
-    press("\ra", "Add a course")
-    press("c9999", "9997")
-    press("\rp", "COURSES")
-    press("\r", "Printed")
-    press("q", "\x1b[?1049l")
-    assert program.wait(20) == 0
-finally:
-    program.kill()
+def run(*steps):
+    keyboard, terminal = pty.openpty()
+    fcntl.ioctl(terminal, termios.TIOCSWINSZ, struct.pack("4H", 80, 100, 0, 0))
+    program = subprocess.Popen(COMMAND, stdin=terminal, stdout=terminal)
+    os.close(terminal)
+    try:
+        for keys, expected in [("", "Requirements"), *steps, ("q", "\x1b[?1049l")]:
+            press(keyboard, keys, expected)
+        assert program.wait(20) == 0
+    finally:
+        program.kill()
 
+
+run(("f", "retake"), ("\ra", "Add a course"), ("c9999", "9997"), ("\rp", "COURSES"), ("\r", "Printed"))
 printed = subprocess.run(COMMAND + ["--print"], capture_output=True, text=True, check=True).stdout
 assert f"from Fall {FIRST_YEAR + 29} to Spring {FIRST_YEAR + 30}, 1 term later" in printed, printed
 assert f"C 9999 in Spring {FIRST_YEAR}: Needs C 9997 first." in printed, printed
 with open("printout.txt") as file:
     assert file.read() == printed
+
+# Now every term is off from the plan's end until the year 9990, and then its first is taken off.
+save("plan.json", {"limits": {}, "entries": entries, "terms_off": [
+    f"{season} {year}" for year in range(FIRST_YEAR + 30, 9990)
+    for season in ["Winter", "Spring", "Summer", "Fall"]
+]})
+run(("o", "taken off"), ("\r\x1b[B\x1b[B", "If failed"), ("p", "COURSES"), ("\r", "Printed"))
+with open("printout.txt") as file:
+    printed = file.read()
+assert printed.count("Term off") == 4 * (9990 - FIRST_YEAR - 30) + 1
+assert "Spring 9990  C 118" in printed and "PROBLEMS" not in printed

@@ -15,13 +15,13 @@ def course(code, credits=3, offered=("spring", "fall"), prerequisites=()):
             "prerequisites": prerequisites}
 
 
-def propose(name, courses, credits, requirements, limit, entries=()):
+def propose(name, courses, credits, requirements, limit, entries=(), terms_off=()):
     failure = {"course": courses[0]["code"], "term": f"Fall {YEAR}", "status": "failed"}
     files = {
         "catalog.json": {"courses": courses},
         "degree.json": {"name": name, "credits": credits, "requirements": requirements},
         "plan.json": {"limits": {"spring": limit, "summer": limit, "fall": limit},
-                      "entries": [failure, *entries]},
+                      "entries": [failure, *entries], "terms_off": terms_off},
     }
     for path, value in files.items():
         with open(path, "w") as file:
@@ -39,12 +39,18 @@ def propose(name, courses, credits, requirements, limit, entries=()):
 
 
 chains = [course(f"C {n}", prerequisites=[f"C {n - 1}"] if n % 5 else []) for n in range(500)]
-printed = propose("A hundred chains", chains, 120, [
+ends = [
     {"name": "Core", "courses": ["C 4", "C 129", "C 254", "C 499"]},
     {"name": "Free", "choose": 10, "courses": ["*"]},
-], limit=9)
+]
+printed = propose("A hundred chains", chains, 120, ends, limit=9)
 assert printed.count("\nAdd ") == 40 and f"Graduates in Fall {YEAR + 7}" in printed, printed
 assert "soonest possible" in printed, printed
+
+ages = [f"{season} {year}" for year in range(YEAR + 3, YEAR + 7003)
+        for season in ["Winter", "Spring", "Summer", "Fall"]]
+printed = propose("Seven thousand years off", chains, 120, ends, limit=9, terms_off=ages)
+assert f"Graduates in Fall {YEAR + 7007}" in printed and "soonest possible" in printed, printed[:999]
 
 deep = [course(f"C {n}", prerequisites=[f"C {n - 2}"] if n >= 2 else []) for n in range(10_000)]
 printed = propose("Five thousand prerequisites", deep, 120, [], limit=8,

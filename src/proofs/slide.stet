@@ -253,6 +253,7 @@ proof fn term_off_does_no_harm(
   claim loses_no_credit(before.earned, after.earned)
   claim moves_only_its_dependents(original, revised, off)
 
+  // An attempt that could be completed still can, wherever it has gone, so its credit is kept.
   prove every at, was in original {
     if is_completable(was, before.earned) {
       is_completable(revised[at], after.earned) and is_credited(revised[at], after.earned)
