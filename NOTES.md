@@ -50,9 +50,9 @@ None.
 - Courses that slide take the first offered term with room, in the order they were planned, even if
   another order would graduate sooner. They never push out another course, as a proposal may.
 - A flagged course that slides or is retaken doesn't wait for a prerequisite that it never had. It
-  stays flagged, and the failure's dialog doesn't mention it.
+  stays flagged, and the dialog of the slide doesn't mention that.
 - Nothing slides into or before a term that has a completed course.
-- A failure's dialog blames a lack of room only in a term that could otherwise take the course.
+- A slide's dialog blames a lack of room only in a term that could otherwise take the course.
 - If the computer's time zone isn't known, today's date is the one in UTC, and the screen says so.
 - If the date changes while the table is open, the next key uses the new one, and an idle screen
   catches up within a minute.
@@ -60,8 +60,7 @@ None.
 - A course whose prerequisites are waived doesn't slide with them.
 - The delay that's shown for a failed course is the one it caused when it was marked.
 - Only undo slides courses back, and it doesn't reach into an earlier run.
-- A file with an unknown field, an unknown course, a course in a term off or prerequisites that can
-  never be met is refused.
+- A file with an unknown field, an unknown course or prerequisites that can never be met is refused.
 - If the plan can't be saved, the screen says so and it's tried again. If it's still unsaved at the
   end, it's written to standard output, and the exit code is 1, unless a signal stopped the program.
   No second file is written, so if the terminal has been closed too, the changes are lost.
