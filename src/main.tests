@@ -1,4 +1,5 @@
 // These tests run the real main on a simulated machine.
+import file_details
 import extra/tui
 import server/scenarios {
   CommandResult, HostProcess, becomes_true, run_command, start_command, write_file,
@@ -152,6 +153,35 @@ test "the printout never takes the place of a plan that's yet to be saved" with 
   with_machine(() => {
     process = start("{files} --out {each("plan.json", "./plan.json", "/here/plan.json")}")
     press(process, "p\r", "is one of the inputs")
+    press(process, "acs101\r", "4 of 60 credits")
+    expect quit(process) == 0 and saved_codes() == ["CS 101"]
+  })
+}
+
+test "the printout doesn't replace another student's plan, whatever its catalog" with scenarios {
+  with_machine(() => {
+    other = fixtures.maya_file.replace("CS 490", each("CS 490", "LAW 490"))
+    write_file("plan.json", fixtures.maya_file)
+    write_file("other.json", other)
+    press(start("{files} --out other.json"), "p\r", "Not printed: other.json holds a JSON object")
+    expect scenarios.read_file_bytes("other.json") == other
+  })
+}
+
+test "the printout replaces an earlier one" with scenarios {
+  with_machine(() => {
+    write_file("plan.json", fixtures.maya_file)
+    write_file("maya.txt", run_command("{files} --print --student \{Sam}").stdout)
+    press(start("{files} --out maya.txt"), "p\r", "Printed to maya.txt.")
+    expect scenarios.read_file("maya.txt") == run_command("{files} --print").stdout
+  })
+}
+
+test "the printout isn't written through a link to a plan that's yet to be saved" with scenarios {
+  with_machine(() => {
+    file_details.make_symlink("plan.json", "link")
+    process = start("{files} --out link")
+    press(process, "p\r", "Not printed: link is a link that leads to no file.")
     press(process, "acs101\r", "4 of 60 credits")
     expect quit(process) == 0 and saved_codes() == ["CS 101"]
   })
