@@ -1,5 +1,7 @@
 // These tests run the real main on a simulated machine.
 import file_details
+import random
+import system { FakeDisk }
 import extra/tui
 import server/scenarios {
   CommandResult, HostProcess, becomes_true, run_command, start_command, write_file,
@@ -185,6 +187,75 @@ test "the printout isn't written through a link to a plan that's yet to be saved
     press(process, "acs101\r", "4 of 60 credits")
     expect quit(process) == 0 and saved_codes() == ["CS 101"]
   })
+}
+
+// Makes a JSON value of any kind, with repeated names, huge numbers and deep nesting.
+fn random_json(edit rng: random.Rng, depth: Int, is_object: Bool) -> Text {
+  parts = List.filled_by(rng.below(depth), _ => random_json(edit rng, depth - 1, rng.below(2) == 0))
+  if is_object {
+    return "\{{parts.map(each => "\"é{rng.below(3)}\": {each}").join(",")}}"
+  }
+
+  match rng.below(6) {
+    0 => "null"
+    1 => "1e999"
+    2 => `"{}"`
+    3 => "[".repeat(20_000) + "]".repeat(20_000)
+    else => "[{parts.join(",")}]"
+  }
+}
+
+fn paths_with(printout: Path) -> Paths {
+  Paths { catalog: "catalog.json", degree: "degree.json", plan: "plan.json", printout }
+}
+
+test "a file is kept from the printout just if it holds a JSON object" (seed: u64)
+    with Fs, Disk, FileInfo, FileControl = FakeDisk.new() {
+  var rng = random.new(seed)
+  is_object = rng.below(3) > 0
+  mark = ["", "\u{feff}"][rng.below(2)]
+  margin = " \t\r\n".repeat([0, 1, 50_000][rng.below(3)])
+  ending = ["", "\n", ", BS Computer Science"][rng.below(3)]
+  text = mark + margin + random_json(edit rng, 4, is_object) + ending
+
+  // An editor may have saved it in Latin-1.
+  contents = if rng.below(4) == 0 { text.bytes.replace("é", [0xe9]) } else { copy text.bytes }
+  io.save("file", contents)
+  file_details.make_symlink("file", "link")
+
+  notice = write_printout(paths_with(if rng.below(2) == 0 { "file" } else { "link" }), "A printout")
+  if is_object and ending.is_blank() {
+    expect notice.starts_with("Not printed") and io.read("file") == contents
+  } else {
+    expect notice.starts_with("Printed") and io.read_text("file") == "A printout"
+  }
+}
+
+test "wherever links lead, a new plan can be saved after the printout" (seed: u64)
+    with Fs, Disk, FileInfo, FileControl = FakeDisk.new() {
+  var rng = random.new(seed)
+  names: List<Path> = ["plan.json", "a", "b", "c"]
+  detours: List<Path> = ["here/plan.json", "here/a", "here/b", "here/c"]
+  file_details.make_symlink(".", "here")
+
+  // Says which name each one finally leads to. No link goes in a circle.
+  var ends = [0, 1, 2, 3]
+  var order = [0, 1, 2, 3]
+  rng.shuffle(edit order)
+  for done in 1..order.size {
+    if rng.below(2) == 0 { continue }
+    (from, to) = (order[done], order[rng.below(done)])
+    file_details.make_symlink([names, detours][rng.below(2)][to], names[from])
+    ends[from] = ends[to]
+  }
+
+  var stored = storage.load("plan.json", sample_catalog())
+  out = rng.below(names.size)
+  notice = write_printout(paths_with(names[out]), "A printout")
+  expect notice.starts_with("Printed") == (ends[out] == out and out != ends[0])
+
+  stored.save("plan.json", Frozen.of(sample_plan()))
+  expect storage.load("plan.json", sample_catalog()).plan.value == sample_plan()
 }
 
 test "just looking writes nothing" with scenarios {
