@@ -21,6 +21,7 @@ None.
 12. A term that I take off stays empty until I open it again.
 13. Taking a term off moves only its courses and those that depend on them, only forward, and never
     drops one.
+14. A printout never replaces a plan.
 
 ## Other rules
 - Sharing is marked on a requirement, and can't be limited to one pair of requirements.
@@ -64,6 +65,8 @@ None.
 - If the plan can't be saved, the screen says so and it's tried again. If it's still unsaved at the
   end, it's written to standard output, and the exit code is 1, unless a signal stopped the program.
   No second file is written, so if the terminal has been closed too, the changes are lost.
+- The printout doesn't replace a file that can't be read, since that may be a plan. It does replace
+  one that's too damaged to be JSON.
 - `--student` renames the saved plan, even if there's no terminal to open the table on. With
   `--print` it changes only the printout.
 - A proposal never adds a second attempt at a course that earns credit before its first term, or that

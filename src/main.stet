@@ -2,7 +2,9 @@
 //
 // Plans a student's courses term by term, on the terminal.
 import cli
+import file_details
 import io
+import json
 import screen_io { ScreenIo }
 import system
 import terminal
@@ -97,14 +99,36 @@ fn State.save(edit self, path: Path) {
 
 type Paths { catalog: Path, degree: Path, plan: Path, printout: Path }
 
-// A new plan has no file to compare with, so its full path is compared instead.
+// A new plan has no file to compare with, so the full path of where it will be saved is compared
+// instead.
 fn would_replace(output: Path, source: Path) -> Bool {
   claim if succeeds and not result {
     io.is_same_file(output, source) returned false
-      and (io.exists(source) returned true or io.is_within(output, source) returned false)
+      and (io.stat(source) returned some(_)
+        or any file_details.resolve_link(link) returned destination {
+          link == source and io.is_within(output, destination) returned false
+        })
   }
 
-  io.is_same_file(output, source) or (not io.exists(source) and io.is_within(output, source))
+  io.is_same_file(output, source)
+    or (io.stat(source) is none and io.is_within(output, file_details.resolve_link(source)))
+}
+
+// A pipe or a device isn't read, since that may never end.
+fn holds_json_object(path: Path) -> Bool {
+  if io.stat(path)?.kind != :file { return false }
+
+  // Most files can be told from their start, however large they are.
+  var reader = io.reader(path)
+  start = reader.next() else return false
+  first = (start.strip_prefix("\u{feff}") else start).trim_start().first()
+  if first is some(byte) and byte != '{' { return false }
+
+  // A plan is worth keeping even if it repeats a field, or was saved in Latin-1.
+  text = io.read(path, max_bytes: json.max_size).utf8_lossy()
+  options = json.Options { allow_duplicates: true, keep_deeper_raw: true }
+  document = json.parse_with(text, options) catch _ { return false }
+  document.root().value() is :object(_)
 }
 
 // Returns a notice that says how it went.
@@ -114,13 +138,23 @@ fn write_printout(paths: Paths, text: Str) -> Text {
     would_replace(target, paths.plan) returned false
       and would_replace(target, paths.catalog) returned false
       and would_replace(target, paths.degree) returned false
+      and holds_json_object(target) returned false
   }
 
+  name = paths.printout.display()
   {
     if would_replace(paths.printout, paths.plan)
         or would_replace(paths.printout, paths.catalog)
         or would_replace(paths.printout, paths.degree) {
-      return "Not printed: {paths.printout.display()} is one of the inputs."
+      return "Not printed: {name} is one of the inputs."
+    }
+
+    if holds_json_object(paths.printout) {
+      return "Not printed: {name} holds a JSON object, so it may be a plan."
+    }
+
+    if io.stat(paths.printout) is none and io.exists(paths.printout) {
+      return "Not printed: {name} is a link that leads to no file."
     }
 
     io.save(paths.printout, text)
@@ -128,7 +162,7 @@ fn write_printout(paths: Paths, text: Str) -> Text {
     return "Not printed: {e}"
   }
 
-  "Printed to {paths.printout.display()}."
+  "Printed to {name}."
 }
 
 fn show(paths: Paths, edit state: State) {
