@@ -57,6 +57,12 @@ fn invalid_file(file: cli.File, problem: Invalid) -> Failure {
 fn today(local_zone: Zone) -> time.Date { local_zone.to_local(Clock.now()).date }
 
 fn load(options: Options) -> State {
+  // A plan that may be saved opens as its file has it, except that one with no name may get one.
+  claim if succeeds and not options.print {
+    saved = result.stored.plan.value
+    result.app.plan.value == Plan { ..saved, student: saved.student else options.student }
+  }
+
   courses = catalog.read(io.read(options.catalog.path())) catch Invalid(problem) {
     fail invalid_file(options.catalog, problem)
   }

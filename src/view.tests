@@ -308,6 +308,7 @@ test "whatever keys are pressed, the cursor is in the table and undo leads back"
   choices: List<u8>,
 ) {
   var start = plan_of(["Spring 2027: CS 101, MATH 110", "Fall 2027: CS 102, MATH 210"])
+  start.student = "Maya"
   if each(false, true) { start.terms_off.add(term("Summer 2027")) }
   var screen = open(start)
   _ = screen.draw()
@@ -317,6 +318,7 @@ test "whatever keys are pressed, the cursor is in the table and undo leads back"
     (event, terms_off) = (events[choice % events.size], copy screen.app.plan.terms_off)
     screen.session.send_event(event)
     _ = screen.draw()
+    expect screen.app.plan.student == "Maya"
     expect screen.app.plan.terms_off == terms_off or event is :key(:char('o' | 'u'), _)
     expect screen.app.cursor.column <= screen.app.plan.positions_in(screen.app.cursor.term).size
     expect screen.app.plan.entries.all(entry => not screen.app.plan.terms_off.has(entry.term))
