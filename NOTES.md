@@ -21,7 +21,7 @@ None.
 12. A term that I take off stays empty until I open it again.
 13. Taking a term off moves only its courses and those that depend on them, only forward, and never
     drops one.
-14. A printout never replaces a plan.
+14. A printout never replaces a plan, and `--student` never changes a name that's saved.
 
 ## Other rules
 - Sharing is marked on a requirement, and can't be limited to one pair of requirements.
@@ -67,8 +67,8 @@ None.
   No second file is written, so if the terminal has been closed too, the changes are lost.
 - The printout doesn't replace a file that can't be read, since that may be a plan. It does replace
   one that's too damaged to be JSON.
-- `--student` renames the saved plan, even if there's no terminal to open the table on. With
-  `--print` it changes only the printout.
+- `--student` names a plan that has no name, even if there's no terminal to open the table on. Two
+  names are different if they differ at all, even in capitals or spaces.
 - A proposal never adds a second attempt at a course that earns credit before its first term, or that
   the plan has from that term on. A course that it adds has no waiver.
 - A proposal finds a proper term for each of the student's courses from its first term on, even a

@@ -31,7 +31,7 @@ data Options {
   print: Bool,        // print the plan and its gaps, without opening the table
   soonest: Bool,      // with --print, print the plan that graduates soonest, and save nothing
   out: cli.File?,     // where the p key writes, in place of printout.txt
-  student: Name?,     // put this name on the plan
+  student: Name?,     // put this name on a plan that has none, or on what --print prints
 } where print or not soonest, "--soonest needs --print"
 
 Options is cli.Cli {
@@ -73,6 +73,14 @@ fn load(options: Options) -> State {
 
   stored = storage.load(options.plan.path(), courses) catch Invalid(problem) {
     fail invalid_file(options.plan, problem)
+  }
+
+  if not options.print
+      and stored.plan.student is some(owner)
+      and options.student is some(given)
+      and given != owner {
+    reason = "the plan belongs to {owner}, and not to {given}. To correct the name, edit the file."
+    fail invalid_file(options.plan, Invalid { reason })
   }
 
   start = Plan { ..stored.plan.value, student: options.student else stored.plan.student }
