@@ -539,3 +539,46 @@ test "the dialog of a term off scrolls, if the screen is too short for its moves
   expect not screen.press(down + down + "o").contains("CS 490     Spring 2030 →")
   expect screen.press(page_down.repeat(3)).contains("CS 490     Spring 2030 →")
 }
+
+test "courses that are still planned in ended terms count, but are shown as assumed passed" {
+  var start = sample_plan()
+  for edit entry in start.entries { entry.term.number -= 4 * 10 }
+  var screen = open(start)
+  text = screen.press("")
+  expect text.contains("Graduates in Spring 2020") and screen.box_has("CS 101", "assumed passed")
+  expect start.entries.all(entry => text.contains("?{entry.course.code}"))
+  expect screen.app.printout().count("  assumed passed\n") == 17
+  expect screen.app.printout().lines()[1..3] == [
+    "Graduates in Spring 2020, with 61 of 60 credits completed or planned.",
+    "17 courses are assumed passed, though still planned in an ended term.",
+  ]
+
+  expect screen.selection_after("c") == "✓CS 101" and not screen.box_has("CS 101", "assumed")
+  expect screen.app.printout().count("  assumed passed\n") == 16
+  expect screen.app.printout().contains("\n16 courses are assumed passed")
+  expect screen.press("?").contains("? assumed passed") and screen.box_has("Keys", "close")
+}
+
+test "nothing in the sample plan is assumed passed" {
+  var screen = open(sample_plan())
+  expect not screen.press("").contains("assumed") and not screen.app.printout().contains("assumed")
+}
+
+test "a failure's dialog says if there's no retake because another attempt is assumed passed" {
+  start = plan_of([
+    "Spring 2026: CS 101",
+    "Summer 2026: CS 101",
+    "Fall 2026: MATH 210, ENG 101 passed",
+    "Spring 2027: CS 102",
+  ])
+
+  var screen = open(start)
+  text = screen.press("")
+  expect text.contains("Spring 2026   4/8  ?CS 101") and text.contains("Summer 2026   4/8  =CS 101")
+  expect text.contains("!MATH 210 ✓ENG 101") and text.contains("Spring 2027   4/8   CS 102")
+
+  expect screen.press("f").contains("Nothing has to move.")
+  expect screen.box_has("CS 101 failed", "CS 101 in Summer 2026 is assumed passed")
+  expect screen.press("\r").contains("Summer 2026   4/8  ?CS 101")
+  expect screen.app.plan.entries.map(entry => entry.term) == start.entries.map(entry => entry.term)
+}
