@@ -2,11 +2,12 @@
 import random
 import extra/tui { Frame }
 import ./audit { Audit }
+import ./calendar { Term }
 import ./degree { Degree }
 import ./fixtures {
   date, degree_file, full_plan, plan_of, sample_catalog, sample_degree, sample_plan, term,
 }
-import ./plan { Entry, Limits, Plan }
+import ./plan { Entry, Limits, Plan, Status }
 
 const up = "\x1b[A"
 const down = "\x1b[B"
@@ -581,4 +582,56 @@ test "a failure's dialog says if there's no retake because another attempt is as
   expect screen.box_has("CS 101 failed", "CS 101 in Summer 2026 is assumed passed")
   expect screen.press("\r").contains("Summer 2026   4/8  ?CS 101")
   expect screen.app.plan.entries.map(entry => entry.term) == start.entries.map(entry => entry.term)
+}
+
+// Whether the plan has credit for this entry, though its term is over and it has no grade.
+fn is_taken_on_trust(entry: Entry, app: App) -> Bool {
+  app.audit.transcript.earned.values().has(entry)
+    and entry.status is :planned
+    and entry.term.has_ended(app.today)
+}
+
+test "on any date, just the credit that's taken on trust is shown as assumed passed" (seed: u64) {
+  var rng = random.new(seed)
+  var start = full_plan()
+  start.entries.retain(_ => rng.below(6) > 0)
+  for entry in copy start.entries {
+    again = Entry { ..entry, term: Term { number: entry.term.number + 4 } }
+    if rng.below(3) == 0 { start.add(again) }
+  }
+
+  for edit entry in start.entries {
+    entry.status = [Status.passed, :failed, :planned, :planned, :planned][rng.below(5)]
+    entry.is_waived = rng.below(3) == 0
+  }
+
+  var screen = open(start, size: (120, 60))
+  screen.app.today = fixtures.random_date(edit rng)
+  trusted = start.entries.filter(entry => is_taken_on_trust(entry, screen.app))
+  printed = screen.app.printout().lines().map(line => Text(line))
+  expect printed[2].starts_with("{trusted.size} course") == not trusted.is_empty()
+
+  rows = printed[(printed.find("COURSES") else panic("there are courses")) + 1..]
+  for at, entry in start.entries.sorted_by(each => each.term.number) {
+    expect rows[at].contains("assumed passed") == trusted.has(entry)
+    if trusted.has(entry) {
+      expect rows[at].contains("prerequisites waived") == entry.is_waived
+    }
+  }
+
+  for _ in 0..20 { screen.app.select_term(:earlier) }
+  expect screen.press("").replace("? help", "").count("?") == trusted.size
+
+  position = rng.below(start.entries.size)
+  entry = start.entries[position]
+  while screen.app.cursor.term < entry.term { screen.app.select_term(:later) }
+  while screen.app.selected_position() != position { screen.app.select_right() }
+  expect screen.selection_after("").starts_with("?") == trusted.has(entry)
+  expect screen.box_has(entry.course.code, "assumed passed") == trusted.has(entry)
+
+  if entry.status is :failed { return }
+  _ = screen.press("f")
+  others = screen.app.plan.entries.filter(other => other.course == entry.course)
+  expect screen.box_has("{entry.course.code} failed", "is assumed passed")
+    == others.any(other => is_taken_on_trust(other, screen.app))
 }
