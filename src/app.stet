@@ -275,6 +275,13 @@ pub fn App.mark_failed(edit self) {
   @dialog = :failure
 }
 
+// Returns the attempt that's assumed passed, if that's why the failure just now added no retake.
+pub fn App.stand_in_for(self, failed: Entry) -> Entry? {
+  other = try @audit.transcript.earned.get(failed.course.code)
+  has_retake = @moves.any(move => move.from is none)
+  if has_retake or not @audit.transcript.assumes_passed(other, @today) { none } else { other }
+}
+
 // Takes the cursor's term off, or opens it again.
 pub fn App.toggle_term_off(edit self) {
   spec was = old self
@@ -324,7 +331,9 @@ fn App.slide_to(edit self, take revised: Plan) {
   @moves = moves.sorted_by(move => @plan.entries[move.position].term.number)
 }
 
-pub fn App.printout(self) -> Text { printout.text(@plan.value, @courses.value, @goal.value) }
+pub fn App.printout(self) -> Text {
+  printout.text(@plan.value, @courses.value, @goal.value, @today)
+}
 
 // The earliest term from which a proposal may change the plan.
 fn App.first_open_term(self) -> Term {
@@ -340,7 +349,7 @@ pub fn App.proposal_printout(self) -> Text {
   proposed = @proposal_from(@first_open_term())
   said = proposal_text.lines(proposed, @courses.seasons, @today).map(line => line.text)
   "PROPOSAL, NOT SAVED\n{said.join("\n")}\n\n"
-    + printout.text(proposed.plan, @courses.value, @goal.value)
+    + printout.text(proposed.plan, @courses.value, @goal.value, @today)
 }
 
 // Opens the dialog of a proposal, from the earliest open term unless a later one is wanted.

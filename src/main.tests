@@ -474,7 +474,12 @@ test "years later, opening or printing a plan moves nothing and keeps its delay"
     set_clock("2031-10-01T12:00")
     later = start()
     press(later, "\x1b[A", "When failed: The plan's end stays in Spring 2027.")
-    expect quit(later) == 0 and run_command("{files} --print") == printed
+    expect quit(later) == 0
+    now = run_command("{files} --print")
+    warning = "2 courses are assumed passed, though still planned in an ended term.\n"
+    expect now.stdout.contains(warning) and now.stdout.count("  assumed passed\n") == 2
+    unwarned = now.stdout.replace(warning, "").replace("  assumed passed", "")
+    expect (CommandResult { ..now, stdout: unwarned }) == printed
     expect scenarios.read_file("plan.json") == saved
   })
 }

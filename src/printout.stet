@@ -1,4 +1,5 @@
 // The plan as plain text, with its setbacks and its remaining gaps.
+import time
 import unicode
 import ./audit { Audit, Progress }
 import ./calendar { Term }
@@ -10,16 +11,23 @@ import ./plan { Entry, Plan }
 // A free elective would otherwise list the whole catalog.
 const max_suggestions = 8
 
-pub fn text(current: Plan, courses: Catalog, goal: Degree) -> Text {
+pub fn text(current: Plan, courses: Catalog, goal: Degree, today: time.Date) -> Text {
   result = Audit.new(current.entries, goal)
   entries = current.entries.sorted_by(entry => entry.term.number)
   credits = "{result.transcript.credits()} of {goal.credits} credits completed or planned"
   "{findings.title(current, goal)}\n{findings.outlook(result).text}, with {credits}.\n"
-    + section("COURSES", course_lines(entries, current, result))
+    + assumed_line(entries.count(entry => result.transcript.assumes_passed(entry, today)))
+    + section("COURSES", course_lines(entries, current, result, today))
     + section("FAILED COURSES", setback_lines(entries, courses))
     + section("PROBLEMS", problem_lines(entries, current, result))
     + section("REQUIREMENTS", requirement_lines(result))
     + section("REMAINING GAPS", gap_lines(result, courses))
+}
+
+fn assumed_line(count: Int) -> Text {
+  if count == 0 { return "" }
+  subject = count.with_noun("course is", "courses are")
+  "{subject} assumed passed, though still planned in an ended term.\n"
 }
 
 fn section(heading: Str, lines: [Text]) -> Text {
@@ -30,24 +38,26 @@ fn aligned(rows: [List<Text>], alignments: [unicode.Align]) -> List<Text> {
   unicode.format_table(rows, alignments).lines().map(line => Text(line))
 }
 
-fn course_lines(entries: [Entry], current: Plan, result: Audit) -> List<Text> {
+fn course_lines(entries: [Entry], current: Plan, result: Audit, today: time.Date) -> List<Text> {
   var rows = List<(Term, List<Text>)>()
   for term in current.terms_off { rows.push((term, ["{term}", "Term off"])) }
   for at, entry in entries {
     is_first = at == 0 or entries[at - 1].term != entry.term
     course = entry.course
     term = if is_first { "{entry.term}" } else { "" }
-    rows.push(
-      (entry.term, [term, course.code, course.title, "{course.credits}", remark(entry, result)])
-    )
+    said = remark(entry, result, today)
+    rows.push((entry.term, [term, course.code, course.title, "{course.credits}", said]))
   }
 
   aligned(rows.sorted_by(row => row.0.number).map(row => row.1), [:left, :left, :left, :right])
 }
 
-fn remark(entry: Entry, result: Audit) -> Text {
+fn remark(entry: Entry, result: Audit, today: time.Date) -> Text {
   match result.transcript.standing(entry) {
     :earns_credit if entry.status is :passed => "completed"
+    :earns_credit if result.transcript.assumes_passed(entry, today) => {
+      if entry.is_waived { "assumed passed, prerequisites waived" } else { "assumed passed" }
+    }
     :earns_credit => if entry.is_waived { "prerequisites waived" } else { "" }
     :failed => "failed"
     :repeats(_) => "repeat, no credit"

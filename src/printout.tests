@@ -1,6 +1,10 @@
 import ./fixtures { full_plan, plan_of, sample_catalog, sample_degree }
 import ./outlook { Setback }
 
+fn printout_of(current: Plan, goal: Degree = sample_degree()) -> Text {
+  text(current, sample_catalog(), goal, fixtures.date("2027-01-08"))
+}
+
 fn small_degree() -> Degree {
   source = """
     \{"name": "Certificate", "credits": 20, "requirements": [
@@ -24,7 +28,7 @@ test "a revised plan prints with its setback, its problems and its gaps" {
     after: :has_gaps(fixtures.term("Fall 2027")),
   }
 
-  expect text(current, sample_catalog(), small_degree()) == """
+  expect printout_of(current, small_degree()) == """
     Maya, Certificate
     No graduation yet: 3 gaps, with 10 of 20 credits completed or planned.
 
@@ -63,19 +67,19 @@ test "a revised plan prints with its setback, its problems and its gaps" {
 }
 
 test "a complete plan says that it has no gaps" {
-  printed = text(full_plan(), sample_catalog(), sample_degree())
+  printed = printout_of(full_plan())
   expect printed.contains("Graduates in Spring 2030, with 65 of 60 credits")
   expect printed.ends_with("REMAINING GAPS\nNone.\n") and not printed.contains("PROBLEMS")
 }
 
 test "a waiver that the plan relies on is printed" {
-  printed = text(plan_of(["Fall 2027: CS 102 waived"]), sample_catalog(), sample_degree())
+  printed = printout_of(plan_of(["Fall 2027: CS 102 waived"]))
   expect printed.contains("Object-Oriented Design  4  prerequisites waived")
 }
 
 test "a gap that any course fills doesn't list the whole catalog" {
   source = `{"name": "BA", "credits": 3, "requirements": [{"name": "Free", "choose": 1, "courses": ["*"]}]}`
-  printed = text(Plan {}, sample_catalog(), degree.read(source, sample_catalog()))
+  printed = printout_of(Plan {}, degree.read(source, sample_catalog()))
   expect printed.count(" runs in ") == 8 and printed.contains("The catalog has 14 more.")
 }
 
@@ -88,7 +92,7 @@ test "each term off is listed in its place, even before the first course or afte
     "Spring 2027: off",
   ])
 
-  expect text(current, sample_catalog(), sample_degree()).contains("""
+  expect printout_of(current).contains("""
     COURSES
     Spring 2027  Term off
     Summer 2027  CS 101    Introduction to Programming  4

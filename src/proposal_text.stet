@@ -51,8 +51,9 @@ fn graduation(proposed: Proposal, seasons: Seasons) -> Text {
 }
 
 fn assumptions(proposed: Proposal, today: time.Date) -> List<Text> {
-  proposed.after.transcript.earned.values()
-    .filter(entry => entry.status is :planned and entry.term.has_ended(today))
+  transcript = proposed.after.transcript
+  transcript.earned.values()
+    .filter(entry => transcript.assumes_passed(entry, today))
     .map(
       entry => "{entry.course.code} is assumed passed, though it's still planned in {entry.term}."
     )

@@ -1,4 +1,5 @@
 // Which of a plan's attempts earn credit, supposing that every planned course is passed.
+import time
 import ./calendar { Term }
 import ./catalog { Prerequisite }
 import ./plan { Entry }
@@ -236,6 +237,13 @@ pub fn Transcript.standing(self, entry: Entry) -> Standing {
 
   first = @earned.get(entry.course.code) else panic("the entry is in the transcript's plan")
   if first.term == entry.term { :earns_credit } else { :repeats(first.term) }
+}
+
+// It earns credit, though its term has ended and nobody has marked it completed.
+pub fn Transcript.assumes_passed(self, entry: Entry, today: time.Date) -> Bool {
+  entry.status is :planned
+    and entry.term.has_ended(today)
+    and @earned.get(entry.course.code)?.term == entry.term
 }
 
 pub fn Transcript.credits(self) -> Int { @earned.values().sum(entry => Int(entry.course.credits)) }

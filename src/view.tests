@@ -220,7 +220,7 @@ test "a course is moved only to a term that offers it, and the cursor follows" {
     open(plan_of(["Spring 2027: PHIL 150", "Spring 2028: CS 101", "Spring 2029: PHIL 150"]))
   expect screen.selection_after(">") == "PHIL 150" and screen.app.cursor.term == term("Spring 2028")
   expect screen.press(">").contains("PHIL 150 is already in Spring 2029.")
-  expect screen.selection_after("<<") == "PHIL 150"
+  expect screen.selection_after("<<") == "?PHIL 150"
     and screen.app.cursor.term == term("Spring 2026")
 }
 
@@ -634,4 +634,11 @@ test "on any date, just the credit that's taken on trust is shown as assumed pas
   others = screen.app.plan.entries.filter(other => other.course == entry.course)
   expect screen.box_has("{entry.course.code} failed", "is assumed passed")
     == others.any(other => is_taken_on_trust(other, screen.app))
+}
+
+test "a retake isn't denied by its dialog, if its term ends while that's open" {
+  var screen = open(plan_of(["Spring 2026: CS 101"]))
+  expect screen.press("f").contains("retake      → Spring 2027")
+  screen.app.today = date("2027-06-01")
+  expect not screen.press("").contains("no retake")
 }
