@@ -628,3 +628,47 @@ test "a file with a course in a term off is refused, and left alone" with scenar
     expect scenarios.read_file("plan.json") == source
   })
 }
+
+fn catalog_with_winter() -> List<u8> {
+  catalog_file.replace(`"offered": ["summer", "fall"]}`, `"offered": ["winter", "summer", "fall"]}`)
+}
+
+fn math_delay(terms: Int) -> Text {
+  "Graduation moves from Spring 2030 to Spring 2031, {terms} terms later."
+}
+
+test "a recorded delay stays as it was when the catalog gains or loses a season" with scenarios {
+  with_machine(() => {
+    (first, second, terms) = each(
+      (copy catalog_file, catalog_with_winter(), 3),
+      (catalog_with_winter(), copy catalog_file, 4),
+    )
+
+    set_clock("2027-01-08T12:00")
+    write_file("plan.json", fixtures.maya_file)
+    write_file("catalog.json", first)
+    process = start()
+    press(process, "\x1b[B\x1b[B\x1b[Cf\r", "When failed: {math_delay(terms)}")
+    expect quit(process) == 0
+
+    write_file("catalog.json", second)
+    press(start(), "\x1b[B\x1b[B\x1b[C", "When failed: {math_delay(terms)}")
+    expect run_command("{files} --print").stdout.contains(math_delay(terms))
+  })
+}
+
+test "a delay that an older version recorded is counted by today's catalog" with scenarios {
+  with_machine(() => {
+    delay = `{"before": {"graduates": "Spring 2030"}, "after": {"graduates": "Spring 2031"}}`
+    row = `"course": "MATH 210", "term": "Fall 2027", "status": "failed"`
+    write_file("plan.json", "\{\"limits\": \{}, \"entries\": [\{{row}, \"setback\": {delay}}]}")
+    expect run_command("{files} --print").stdout.contains(math_delay(3))
+
+    // Saving it again records no count.
+    process = start()
+    press(process, "acs101\r", "4 of 60 credits")
+    expect quit(process) == 0
+    write_file("catalog.json", catalog_with_winter())
+    expect run_command("{files} --print").stdout.contains(math_delay(4))
+  })
+}
