@@ -229,6 +229,14 @@ pub fn App.if_failed(self, position: Size) -> Plan {
       and result.entries.without(position) == slid.entries.without(position)
   }
 
+  // Whatever seasons a later catalog has, the delay reads as it does with this one.
+  claim if succeeds and result.entries[position].setback is some(setback) {
+    every later: Seasons {
+      setback.describe(later)
+        == Setback { before: setback.before, after: setback.after }.describe(@courses.seasons)
+    }
+  }
+
   var revised = slide.after_failing(@plan.value, position, @today)
   after = Audit.new(revised.entries, @goal.value).outlook
   spec unnoted = revised.entries
