@@ -22,6 +22,7 @@ None.
 13. Taking a term off moves only its courses and those that depend on them, only forward, and never
     drops one.
 14. A printout never replaces a plan, and `--student` never changes a name that's saved.
+15. A delay that's recorded with its count of terms never changes with the catalog.
 
 ## Other rules
 - Sharing is marked on a requirement, and can't be limited to one pair of requirements.

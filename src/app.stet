@@ -240,7 +240,7 @@ pub fn App.if_failed(self, position: Size) -> Plan {
   var revised = slide.after_failing(@plan.value, position, @today)
   after = Audit.new(revised.entries, @goal.value).outlook
   spec unnoted = revised.entries
-  revised.entries[position].setback = Setback { before: @audit.outlook, after }
+  revised.entries[position].setback = Setback.record(@audit.outlook, after, @courses.seasons)
   proof slide.setback_is_harmless(
     @plan.entries,
     unnoted,

@@ -4,22 +4,41 @@ import ./calendar { Seasons, Term }
 // A plan with gaps has no date of graduation, so it's measured by the last term that earns credit.
 pub type Outlook = graduates(Term) | has_gaps(Term?)
 
-pub data Setback { before: Outlook, after: Outlook }
+fn Outlook.end(self) -> Term? {
+  match self {
+    :graduates(term) => term
+    :has_gaps(last) => last
+  }
+}
 
-// The delay is counted in terms of these seasons, which are the ones that have classes.
+// `terms` is how far apart the two ends were when it was recorded. Older plans don't have it.
+pub data Setback { before: Outlook, after: Outlook, terms: Size? = none }
+
+// Counts the delay now, so that it stays the same when the catalog's seasons change.
+pub fn Setback.record(before: Outlook, after: Outlook, seasons: Seasons) -> Setback {
+  (some(from), some(to)) = (before.end(), after.end()) else return Setback { before, after }
+  Setback { before, after, terms: distance(from, to, seasons) }
+}
+
+// A delay with no recorded count is counted in these seasons, which are the ones that have classes.
 pub fn Setback.describe(self, seasons: Seasons) -> Text {
   match (@before, @after) {
-    (:graduates(from), :graduates(to)) => "Graduation {change(from, to, seasons)}."
+    (:graduates(from), :graduates(to)) => "Graduation {@change(from, to, seasons)}."
     (:has_gaps(_), :graduates(to)) => "Graduation is then in {to}."
-    (:has_gaps(some(from)), :has_gaps(some(to))) => "The plan's end {change(from, to, seasons)}."
+    (:has_gaps(some(from)), :has_gaps(some(to))) => "The plan's end {@change(from, to, seasons)}."
     (_, :has_gaps(_)) => "The plan has gaps, so there's no date to move."
   }
 }
 
-fn change(from: Term, to: Term, seasons: Seasons) -> Text {
+fn Setback.change(self, from: Term, to: Term, seasons: Seasons) -> Text {
   if from == to { return "stays in {to}" }
 
-  (first, last, direction) = if from < to { (from, to, "later") } else { (to, from, "sooner") }
-  count = calendar.terms_between(first, last, seasons).count(term => term != first)
+  count = @terms else distance(from, to, seasons)
+  direction = if from < to { "later" } else { "sooner" }
   "moves from {from} to {to}, {count.with_noun("term", "terms")} {direction}"
+}
+
+fn distance(from: Term, to: Term, seasons: Seasons) -> Size {
+  (first, last) = if from < to { (from, to) } else { (to, from) }
+  calendar.terms_between(first, last, seasons).count(term => term != first)
 }
