@@ -1,3 +1,4 @@
+import ./degree
 import ./fixtures { date, plan_of, sample_catalog, sample_degree, sample_plan, term }
 import ./plan { Plan }
 import ./slide
@@ -63,4 +64,49 @@ test "only a course that earns credit in an ended term, and isn't completed, is 
 test "a search that's cut short says that a better plan may exist" {
   said = said_of(Plan {}, steps: 0).join(" ")
   expect said.contains("a better one may exist") and not said.contains("soonest possible")
+}
+
+// What's proposed on 8 January 2027 for a certificate with these credits and requirements.
+fn said_for(
+  credits: Int,
+  requirements: Str,
+  rows: [Str],
+  first: Str = "Spring 2027",
+) -> List<Text> {
+  courses = sample_catalog()
+  source =
+    "\{\"name\": \"Certificate\", \"credits\": {credits}, \"requirements\": [{requirements}]}"
+  proposed =
+    proposal.propose(plan_of(rows), courses.courses, degree.read(source, courses), term(first))
+  lines(proposed, courses.seasons, date("2027-01-08"))[1..].map(line => line.text)
+}
+
+test "a prerequisite isn't moved away so that its other side can replace an elective" {
+  needs = `{"name": "Core", "courses": ["STAT 200"]}, `
+    + `{"name": "Elective", "choose": 1, "courses": ["MATH 120", "MATH 210"]}`
+  rows: List<Str> = ["Spring 2027: MATH 110", "Summer 2027: STAT 200", "Fall 2027: MATH 210"]
+  expect said_for(9, needs, rows) == [
+    "Graduation stays in Fall 2027.",
+    "That's the soonest possible.",
+    "There's nothing to change.",
+  ]
+}
+
+test "a prerequisite isn't moved away so that its other side can bring quick credits" {
+  rows: List<Str> = ["Spring 2027: MATH 120", "Summer 2027: STAT 200", "Spring 2028: MATH 220"]
+  expect said_for(10, `{"name": "Core", "courses": ["STAT 200"]}`, rows) == [
+    "Graduation stays in Spring 2028.",
+    "That's the soonest possible.",
+    "There's nothing to change.",
+  ]
+}
+
+test "the other side of a prerequisite is added if it really is quicker" {
+  rows: List<Str> = ["Spring 2027: MATH 120 failed", "Fall 2027: MATH 120", "Fall 2028: MATH 210"]
+  expect said_for(3, `{"name": "Core", "courses": ["MATH 210"]}`, rows, first: "Summer 2027") == [
+    "Graduation moves from Fall 2028 to Fall 2027, 3 terms sooner.",
+    "That's the soonest possible.",
+    "Move MATH 210 from Fall 2028 to Fall 2027.",
+    "Add MATH 110 College Algebra in Summer 2027, as a prerequisite of MATH 210.",
+  ]
 }
