@@ -157,3 +157,26 @@ pub fn random_world(edit rng: random.Rng, size: Int) -> World {
   take_some_off(edit start, Term { number: first.number - 1 }, 8, edit rng)
   World { courses, goal: Degree { name: "A degree", credits, requirements }, start, first }
 }
+
+// Makes a world in which most prerequisites are "A or B", and the plan has most of the courses. So
+// there's often a side that the student lacks, which could be quicker than her own.
+pub fn random_forked_world(edit rng: random.Rng, size: Int) -> World {
+  var world = random_world(edit rng, size)
+  count = world.courses.size
+  for number in min(2, count)..count {
+    options = Set.of([rng.below(number), rng.below(number), rng.below(count)]).map(at => "C {at}")
+    world.courses[number].edit_value(course => {
+      course.prerequisites = course.prerequisites.first_items(rng.below(2)) + [Prerequisite { options }]
+    })
+  }
+
+  world.start.entries.clear()
+  for number, course in world.courses {
+    when = Term { number: world.first.number + rng.below(8) }
+    if rng.below(4) < min(number + 1, 3) and not world.start.terms_off.has(when) {
+      world.start.add(Entry { course, term: when, is_waived: rng.below(12) == 0 })
+    }
+  }
+
+  world
+}

@@ -2,7 +2,9 @@ import random
 import ./calendar { Season }
 import ./catalog { Prerequisite }
 import ./degree { Requirement }
-import ./fixtures { World, date, plan_of, random_world, sample_plan, sample_world, term }
+import ./fixtures {
+  World, date, plan_of, random_forked_world, random_world, sample_plan, sample_world, term,
+}
 import ./plan { Entry, Limits }
 import ./slide
 import ./proposal_model { adds_too_much, best_score, is_possible, score }
@@ -35,15 +37,37 @@ test "a plan that would run past the calendar isn't proposed" {
   expect reason.ends_with("would have to be after the year 9999.")
 }
 
-test "no plan is better than the proposal, in a world small enough to try them all" (seed: u64) {
-  var rng = random.new(seed)
-  world = random_world(edit rng, 5)
+fn expect_best(world: World) {
   if not is_possible(world) { return }
 
   found = propose_in(world)
   expect found.is_soonest and found.is_best and not adds_too_much(world, found.plan)
   own = score(world, found.plan) else panic("a proposal has no gaps")
   if best_score(world, 8 + world.start.terms_off.size) is some(best) { expect own <= best }
+}
+
+test "no plan is better than the proposal, in a world small enough to try them all" (seed: u64) {
+  var rng = random.new(seed)
+  expect_best(random_world(edit rng, 5))
+}
+
+test "the other side of a prerequisite is added only if it's quicker, however short the search" (
+  seed: u64,
+) {
+  var rng = random.new(seed)
+  for _ in 0..10 {
+    world = random_forked_world(edit rng, 4 + rng.below(7))
+    if not is_possible(world) { continue }
+    for steps in [0, usual_steps] {
+      found = propose(world.start, world.courses, world.goal, world.first, steps)
+      expect not adds_too_much(world, found.plan)
+    }
+  }
+}
+
+test "no plan is better than the proposal, where most prerequisites have another side" (seed: u64) {
+  var rng = random.new(seed)
+  expect_best(random_forked_world(edit rng, 5))
 }
 
 test "a search that's cut short is valid, and doesn't say more than it knows" (seed: u64) {

@@ -6,22 +6,43 @@ import ./fixtures { World }
 import ./plan { Entry, Plan }
 import ./transcript { Transcript }
 
-fn flag_count(entries: [Entry]) -> Int {
-  earned = Transcript.new(entries)
-  entries.count(entry => earned.standing(entry) is :blocked(_))
-}
-
-// Whether the student could do without one of the courses that were added.
+// Whether a course was added, though the others can fill the degree without it, and could meet in
+// time every prerequisite that it meets.
 pub fn adds_too_much(world: World, revised: Plan) -> Bool {
   for at in world.start.entries.size..revised.entries.size {
+    code = revised.entries[at].course.code
     rest = revised.entries[..at] + revised.entries[at + 1..]
-    if flag_count(rest) == flag_count(revised.entries)
-        and Audit.new(rest, world.goal).gap_count() == 0 {
-      return true
-    }
+    passed = rest.map(each => if each.term < world.first { each } else { Entry { ..each, status: :passed } })
+    if Audit.new(passed, world.goal).gap_count() > 0 { continue }
+
+    soonest = soonest_credits(world, rest)
+    is_wanted = rest.any(entry => {
+      entry.term >= world.first and not entry.is_waived and entry.course.prerequisites.any(each => {
+        each.options.has(code) and not soonest.meets(each, entry.term)
+      })
+    })
+
+    if not is_wanted { return true }
   }
 
   false
+}
+
+// Takes each course from the first term on as soon as it can be, as if no other took up room.
+fn soonest_credits(world: World, entries: [Entry]) -> Transcript {
+  empty = Plan { ..world.start, entries: [] }
+  last = entries.map(entry => entry.term).max() else world.first
+  var taken = entries.filter(entry => entry.term < world.first)
+  for number in world.first.number..=last.number {
+    earned = Transcript.new(taken)
+    for entry in entries {
+      if entry.term < world.first or earned.earned.has(entry.course.code) { continue }
+      attempt = Entry { ..entry, term: Term { number } }
+      if has_room(attempt, empty) and earned.obstacles(attempt).is_empty() { taken.push(attempt) }
+    }
+  }
+
+  Transcript.new(taken)
 }
 
 fn has_room(entry: Entry, so_far: Plan) -> Bool {
