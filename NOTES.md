@@ -23,6 +23,7 @@ None.
     drops one.
 14. A printout never replaces a plan, and `--student` never changes a name that's saved.
 15. A delay that's recorded with its count of terms never changes with the catalog.
+16. A proposal never adds a course only for a prerequisite that its other courses could meet in time.
 
 ## Other rules
 - Sharing is marked on a requirement, and can't be limited to one pair of requirements.
@@ -86,8 +87,8 @@ None.
 - Accepting a proposal that changes nothing leaves nothing to undo.
 - A proposal moves a course of no credits out of a term whose limit is 0, though that term isn't
   overloaded. If that would break rule 11, it changes nothing.
-- A proposal never adds a quick elective in place of the student's slow one. It may add the quicker
-  side of an "A or B" prerequisite, since deleting that would flag an entry.
+- A side of an "A or B" that a proposal adds for being quicker counts like any other course. So it may
+  fill an elective ahead of the student's slow one.
 - The courses of a term that's taken off slide by the same rules as after a failure, even those that
   are flagged, waived or repeats. If one would run past the year 9999, the term isn't taken off.
 - A term can be taken off even if it has ended, or a later one has a completed course.

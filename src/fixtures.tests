@@ -166,7 +166,8 @@ pub fn random_forked_world(edit rng: random.Rng, size: Int) -> World {
   for number in min(2, count)..count {
     options = Set.of([rng.below(number), rng.below(number), rng.below(count)]).map(at => "C {at}")
     world.courses[number].edit_value(course => {
-      course.prerequisites = course.prerequisites.first_items(rng.below(2)) + [Prerequisite { options }]
+      course.prerequisites =
+        course.prerequisites.first_items(rng.below(2)) + [Prerequisite { options }]
     })
   }
 

@@ -12,7 +12,12 @@ pub fn adds_too_much(world: World, revised: Plan) -> Bool {
   for at in world.start.entries.size..revised.entries.size {
     code = revised.entries[at].course.code
     rest = revised.entries[..at] + revised.entries[at + 1..]
-    passed = rest.map(each => if each.term < world.first { each } else { Entry { ..each, status: :passed } })
+    passed = rest.map(each => if each.term < world.first {
+      each
+    } else {
+      Entry { ..each, status: :passed }
+    })
+
     if Audit.new(passed, world.goal).gap_count() > 0 { continue }
 
     soonest = soonest_credits(world, rest)

@@ -4,7 +4,7 @@ import ../calendar { last_term }
 import ./room { Measure, Room }
 import ./task { SeasonLimits, SeasonSet, Task, all_seasons, earliest_terms, has_term }
 
-// A task that must support another is `unused` from when it's placed until it does.
+// A task that's added only for some uses is `unused` from when it's placed until one of them holds.
 pub type Mark = waiting | placed | unused
 
 pub type Bounds {
@@ -22,7 +22,6 @@ pub type Bounds {
   deadline: Int,
   room: Room,
   loads: List<Load>,
-  uses: List<Uses>,
 }
 
 // The due tasks that run only in these seasons, with the most urgent first.
@@ -30,9 +29,6 @@ type Load { seasons: SeasonSet, measure: Measure, parts: List<LoadPart> }
 
 // `room` is what there is from the start until the task's latest term.
 type LoadPart { task: Size, size: Int, room: Int }
-
-// The prerequisites that a task which must support another could meet, each as a task and its need.
-type Uses { task: Size, needs: List<(Size, Size)> }
 
 // Returns none if some task can't be in time, however much room there is.
 pub fn Bounds.new(take tasks: List<Task>, room: Room, deadline: Int) -> Bounds? {
@@ -71,24 +67,11 @@ pub fn Bounds.new(take tasks: List<Task>, room: Room, deadline: Int) -> Bounds? 
 
   due = order.filter(at => latest[at] <= deadline).sorted_by(at => latest[at])
   loads = loads_of(tasks, due, latest, room)
-  uses = uses_of(tasks)
   steps = tasks.sum(task => 6 + 2 * task.needs.sum(options => options.size))
     + loads.sum(load => 8 + load.parts.size)
-    + uses.sum(each => 4 * each.needs.size)
+    + tasks.sum(task => 4 * (task.uses?.size else 0))
 
-  Bounds {
-    tasks,
-    forced_moves,
-    latest,
-    wanted_by,
-    steps,
-    earliest,
-    order,
-    deadline,
-    room,
-    loads,
-    uses,
-  }
+  Bounds { tasks, forced_moves, latest, wanted_by, steps, earliest, order, deadline, room, loads }
 }
 
 fn loads_of(tasks: [Task], due: [Size], latest: [Int], room: Room) -> List<Load> {
@@ -115,22 +98,6 @@ fn loads_of(tasks: [Task], due: [Size], latest: [Int], room: Room) -> List<Load>
   loads.filter(load => not load.parts.is_empty())
 }
 
-fn uses_of(tasks: [Task]) -> List<Uses> {
-  var needs = List.filled(tasks.size, List<(Size, Size)>())
-  for at, task in tasks {
-    for need, options in task.needs {
-      for option in options { needs[option].push((at, need)) }
-    }
-  }
-
-  var uses = List<Uses>()
-  for at, task in tasks {
-    if task.must_support { uses.push(Uses { task: at, needs: needs[at] }) }
-  }
-
-  uses
-}
-
 // `moves` counts the waiting tasks that can no longer be at home. `pressure` is a guide to how hard
 // the deadline will be to meet.
 pub data Estimate { moves: Int = 0, pressure: Int = 0 }
@@ -138,7 +105,7 @@ pub data Estimate { moves: Int = 0, pressure: Int = 0 }
 // Judges a timetable whose waiting tasks have to go in `next` or later. Returns none if it's sure
 // that they can't.
 pub fn Bounds.estimate(self, marks: [Mark], next: Int) -> Estimate? {
-  if not @has_room(marks, next) or not @uses.all(each => @can_support(each, marks)) { return none }
+  if not @has_room(marks, next) { return none }
 
   var estimate = Estimate {}
   var terms = List.filled_by(marks.size, at => {
@@ -154,6 +121,10 @@ pub fn Bounds.estimate(self, marks: [Mark], next: Int) -> Estimate? {
     if @wanted_by[at] <= @deadline {
       estimate.pressure += (task.credits + 1) * (@deadline + 8 - @wanted_by[at])
     }
+  }
+
+  for at in @order {
+    if not @can_support(at, marks, terms) { return none }
   }
 
   estimate
@@ -172,11 +143,9 @@ fn Bounds.has_room(self, marks: [Mark], next: Int) -> Bool {
   true
 }
 
-fn Bounds.can_support(self, uses: Uses, marks: [Mark]) -> Bool {
-  marks[uses.task] is :placed or uses.needs.any(((dependent, need)) => {
-    marks[dependent] is :waiting
-      and @tasks[dependent].needs[need].all(
-        option => option == uses.task or marks[option] is :waiting
-      )
-  })
+// `terms` has the soonest that each waiting task could be.
+fn Bounds.can_support(self, at: Size, marks: [Mark], terms: [Int]) -> Bool {
+  uses = @tasks[at].uses else return true
+  marks[at] is :placed
+    or uses.any(each => marks[each.task] is :waiting and terms[each.task] <= each.last)
 }

@@ -1,3 +1,4 @@
+import ./task { Use }
 import ./time_off { TimeOff }
 
 const start = 8000
@@ -46,8 +47,11 @@ test "a course whose home is too early or too late is sure to move" {
   expect estimate_for(tasks, 2)?.moves == moves
 }
 
-test "a course that must support another needs one that it could support" {
-  support = Task { ..task_with(), must_support: true }
-  expect estimate_for([support, task_with()], 9) is none
-  expect estimate_for([support, task_with(needs: [[0]])], 9) is not none
+test "a course that's added only for a use needs its dependent to be early enough" {
+  for (last, is_possible) in [(start, false), (start + 1, true)] {
+    support = Task { ..task_with(), uses: [Use { task: 1, last }] }
+    expect (estimate_for([support, task_with(needs: [[0]])], 9) is not none) == is_possible
+  }
+
+  expect estimate_for([Task { ..task_with(), uses: List<Use>() }, task_with()], 9) is none
 }

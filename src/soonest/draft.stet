@@ -1,11 +1,23 @@
 // Makes a plan that follows the rules, quickly and without searching, so that there's always one to
 // offer. It takes the courses that can be reached soonest, and puts each in the first term it can.
 import ./problem { Placement, Problem }
-import ./task { unreachable }
+import ./support { Supports }
+import ./task { earliest_terms, unreachable }
 
 // The problem has to be one that's possible.
 pub fn place(problem: Problem) -> List<Placement> {
-  without_needless(problem, first_fit(problem, choose(problem)))
+  var placements = first_fit(problem, choose(problem))
+  loop {
+    kept = without_needless(problem, placements)
+    if kept.size == placements.size { return kept }
+
+    // A course may now rely on a prerequisite that could be in time, but was placed too late.
+    placements = if is_in_order(problem, kept) {
+      kept
+    } else {
+      first_fit(problem, kept.map(placed => placed.task))
+    }
+  }
 }
 
 fn choose(problem: Problem) -> List<Size> {
@@ -54,7 +66,9 @@ fn add_prerequisites(problem: Problem, edit chosen: Set<Size>, from: Size) -> In
 fn first_fit(problem: Problem, chosen: [Size]) -> List<Placement> {
   var terms = List.filled(problem.tasks.size, unreachable)
   var loads = Map<Int, Int>(), attempts = Set<(Size, Int)>()
-  for at in chosen.sorted_by(task => problem.earliest[task]) {
+  earliest = earliest_terms(problem.only(chosen), problem.off)
+  for position in List.filled_by(chosen.size, at => at).sorted_by(at => earliest[at]) {
+    at = chosen[position]
     task = problem.tasks[at]
     var term = task.first_from(task.ready_from(terms), problem.off)
     while (loads.get(term) else 0) + task.credits > problem.limits[term % 4]
@@ -70,33 +84,26 @@ fn first_fit(problem: Problem, chosen: [Size]) -> List<Placement> {
   chosen.map(task => Placement { task, term: terms[task] })
 }
 
-// Deletes added courses, the latest first, until deleting any other would leave a gap or a flag.
-pub fn without_needless(problem: Problem, placements: [Placement]) -> List<Placement> {
+// Deletes the added courses that neither the degree nor a prerequisite needs, the latest first.
+fn without_needless(problem: Problem, placements: [Placement]) -> List<Placement> {
   var kept = placements.sorted_by(placed => placed.term)
+  var unchecked = kept.size, steps = 0
   loop {
-    is_essential = problem.cover(kept.map(placed => placed.task)).is_essential
-    is_support = sole_supports(problem, kept)
-    needless = kept.find_last_where(placed => {
-      not problem.is_own(placed.task)
-        and not is_essential[problem.tasks[placed.task].course]
-        and not is_support[placed.task]
+    tasks = kept.map(placed => placed.task)
+    is_essential = problem.cover(tasks).is_essential
+    supports = Supports(problem.only(tasks), problem.off)
+    unchecked = List<Size>.filled_by(unchecked, at => at).find_last_where(at => {
+      not problem.is_own(tasks[at])
+        and not is_essential[problem.tasks[tasks[at]].course]
+        and not supports.uses_of(at, edit steps).any(each => kept[each.task].term <= each.last)
     }) else return kept
 
-    _ = kept.remove(needless)
+    _ = kept.remove(unchecked)
   }
 }
 
-// Says of each task whether it's the only one that meets some prerequisite in time.
-fn sole_supports(problem: Problem, placements: [Placement]) -> List<Bool> {
+fn is_in_order(problem: Problem, placements: [Placement]) -> Bool {
   var terms = List.filled(problem.tasks.size, unreachable)
   for placed in placements { terms[placed.task] = placed.term }
-
-  var is_support = List.filled(problem.tasks.size, false)
-  for placed in placements {
-    for options in problem.tasks[placed.task].needs {
-      if options.filter(option => terms[option] < placed.term) is [only] { is_support[only] = true }
-    }
-  }
-
-  is_support
+  placements.all(placed => problem.tasks[placed.task].ready_from(terms) <= placed.term)
 }

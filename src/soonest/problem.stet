@@ -135,6 +135,17 @@ pub fn Problem.tasks_where(self, is_wanted: fn(Size) -> Bool) -> List<Size> {
   wanted
 }
 
+// Returns these tasks, as they'd be if there were no others.
+pub fn Problem.only(self, chosen: [Size]) -> List<Task> {
+  positions = Set.of(chosen)
+  chosen.map(at => Task {
+    ..@tasks[at],
+    needs: @tasks[at].needs.map(
+      options => options.filter_map(option => positions.position(option))
+    ),
+  })
+}
+
 pub fn Problem.cover(self, tasks: [Size]) -> coverage.Cover {
   @goal.cover(tasks.map(task => @tasks[task].course))
 }

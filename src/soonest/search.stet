@@ -10,6 +10,7 @@ import ./branch
 import ./coverage { Cover }
 import ./problem { Placement, Problem }
 import ./selection { Choice, Frame, Selection }
+import ./support { Supports }
 import ./task { Task, leads_to, unreachable }
 import ./timetable { Request }
 
@@ -231,7 +232,11 @@ fn Search.may_have_timetable(
 // Finds the best timetable for a selection that's complete.
 fn Search.finish(edit self, frame: Frame, selection: Selection, held: Cover) {
   var tasks = selection.to_timetable(frame, selection.tasks)
-  for at, task in selection.tasks { tasks[at].must_support = @must_support(task, held) }
+  supports = Supports(@problem.only(selection.tasks), @problem.off)
+  for at, task in selection.tasks {
+    if @must_stop(frame) { return }
+    if @must_support(task, held) { tasks[at].uses = supports.uses_of(at, edit @steps_left) }
+  }
 
   while not @must_stop(frame) {
     terms = @find(frame, tasks, @max_moves(selection.added_credits)) else return

@@ -29,10 +29,12 @@ pub data Task {
   home: Int? = none,
   // It has to be taken by the deadline. Other tasks may come after graduation.
   is_due: Bool = false,
-  // The degree can do without it, so it may be added only if it's the one task that meets some
-  // other's prerequisite in time.
-  must_support: Bool = false,
+  // If the degree can do without it, it may be added only for one of these.
+  uses: List<Use>? = none,
 }
+
+// If this task is no later than `last`, nothing else could meet one of its prerequisites in time.
+pub data Use { task: Size, last: Int }
 
 // Returns the first term from this one on that it runs in and that isn't off.
 pub fn Task.first_from(self, start: Int, off: TimeOff) -> Int {
@@ -70,23 +72,33 @@ pub fn Task.ready_from(self, terms: [Int]) -> Int {
   ready
 }
 
-// Returns the first term that each task could be in, if terms had room for any number.
-pub fn earliest_terms(tasks: [Task], off: TimeOff) -> List<Int> {
+// Lists the prerequisites that each task could meet, each as a task and its need.
+pub fn dependents_of(tasks: [Task]) -> List<List<(Size, Size)>> {
   var dependents = List.filled(tasks.size, List<(Size, Size)>())
+  for at, task in tasks {
+    for need, options in task.needs {
+      for option in options { dependents[option].push((at, need)) }
+    }
+  }
+
+  dependents
+}
+
+// Returns the first term that each task could be in, if terms had room for any number, and the task
+// `without` were never taken.
+pub fn earliest_terms(tasks: [Task], off: TimeOff, without: Size? = none) -> List<Int> {
+  dependents = dependents_of(tasks)
   var queue = Heap<(Int, Size)>()
   for at, task in tasks {
     if task.needs.is_empty() {
       queue.push((task.first_from(task.release, off), at), (a, b) => a < b)
-    }
-
-    for need, options in task.needs {
-      for option in options { dependents[option].push((at, need)) }
     }
   }
 
   var earliest = List.filled(tasks.size, unreachable)
   var is_met = tasks.map(task => List.filled(task.needs.size, false))
   while queue.pop((a, b) => a < b) is some((term, at)) and term < unreachable {
+    if at == without { continue }
     earliest[at] = term
     for (dependent, need) in dependents[at] {
       if replace(edit is_met[dependent][need], true) or is_met[dependent].has(false) { continue }

@@ -48,8 +48,6 @@ pub fn find(request: Request, max_width: Size, edit steps_left: Int) -> Answer {
 }
 
 data Traits {
-  // Taking it early could leave a task that must support another with nothing to support.
-  is_rival: Bool = false,
   // There's another attempt at its course, which it can't share a term with.
   is_repeated: Bool = false,
   // Tasks of one kind can trade places, once they have their prerequisites.
@@ -65,9 +63,7 @@ fn traits_of(bounds: Bounds) -> List<Traits> {
     for options in task.needs {
       for option in options {
         is_special[option] = true
-        if not bounds.tasks[option].must_support { continue }
-        is_special[at] = true
-        for other in options { traits[other].is_rival |= other != option }
+        if bounds.tasks[option].uses is not none { is_special[at] = true }
       }
     }
   }
@@ -266,7 +262,7 @@ fn Sweep.choose(
       return
     }
 
-    if not is_early and not @traits[at].is_rival and not @traits[at].is_repeated {
+    if not is_early and not @traits[at].is_repeated {
       smallest_left = min(smallest_left, task.credits)
     }
   }
@@ -280,12 +276,15 @@ fn Sweep.take_term(edit self, parent: Partial, chosen: [Size], term: Int) {
   var marks = copy parent.marks, moves = parent.moves
   for at in chosen {
     task = @bounds.tasks[at]
-    marks[at] = if task.must_support { :unused } else { :placed }
+    marks[at] = if task.uses is none { :placed } else { :unused }
     if task.home is some(home) and home != term { moves += 1 }
     for options in task.needs {
-      if options.count(option => parent.marks[option] is not :waiting) > 1 { continue }
       for option in options {
-        if parent.marks[option] is :unused { marks[option] = :placed }
+        if parent.marks[option] is :unused
+            and @bounds.tasks[option].uses is some(uses)
+            and uses.any(each => each.task == at and term <= each.last) {
+          marks[option] = :placed
+        }
       }
     }
   }

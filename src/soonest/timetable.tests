@@ -1,4 +1,5 @@
 import random
+import ./support { Supports }
 
 const start = 8000
 const plenty = 1_000_000_000
@@ -8,7 +9,7 @@ fn time_off_of(terms: [Int] = []) -> Frozen<TimeOff> { Frozen.of(TimeOff(terms))
 fn random_request(edit rng: random.Rng) -> Request {
   count = 1 + rng.below(4)
   limits = [4 + rng.below(4), 4 + rng.below(4), 4 + rng.below(4), 4 + rng.below(4)]
-  tasks = List.filled_by(count, at => Task {
+  var tasks = List.filled_by(count, at => Task {
     course: if rng.below(6) == 0 { 0 } else { at },
     credits: rng.below(5),
     seasons: 1 + rng.below(15),
@@ -19,11 +20,16 @@ fn random_request(edit rng: random.Rng) -> Request {
     release: start + rng.below(4) / 3,
     home: if rng.below(2) == 0 { start + rng.below(6) } else { none },
     is_due: rng.below(2) == 0,
-    must_support: rng.below(8) == 0,
   })
 
   skipped = List.filled_by(rng.below(2) * rng.below(8), _ => start + rng.below(8))
   off = time_off_of(skipped.filter(term => not tasks.any(task => task.home == term)))
+  supports = Supports(tasks, off)
+  var steps = plenty
+  for at, edit task in tasks {
+    if rng.below(8) == 0 { task.uses = supports.uses_of(at, edit steps) }
+  }
+
   Request { tasks, limits, off, deadline: start + rng.below(7), max_moves: rng.below(4) }
 }
 
@@ -57,7 +63,8 @@ fn is_in_order(request: Request, terms: [Int]) -> Bool {
   }
 
   for at, task in request.tasks {
-    if task.must_support and not supports.has(at) { return false }
+    uses = task.uses else continue
+    if not supports.has(at) or not uses.any(each => terms[each.task] <= each.last) { return false }
   }
 
   true
