@@ -2,7 +2,7 @@
 // with the likeliest first.
 import ./coverage { Cover }
 import ./selection { Frame, Selection }
-import ./task { has_term, unreachable }
+import ./task { earliest_terms, has_term, unreachable }
 
 // Returns the fewest open tasks of which one has to be added, or none if nothing is missing.
 // `prefers_large` is a guess about which courses will pack best when only credits are missing.
@@ -38,10 +38,24 @@ pub fn to_add(selection: Selection, frame: Frame, held: Cover, prefers_large: Bo
   keys.sorted().map(key => key.5)
 }
 
-// Returns the open tasks that could be a second way to meet a prerequisite, and so a quicker one.
+// Returns the open tasks that could meet a prerequisite in a term when the selection's own can't.
+// It has no gaps, so a plan that adds anything to it has to add one of these.
 pub fn alternatives(selection: Selection, frame: Frame) -> List<Size> {
-  options = selection.tasks.flat_map(task => frame.problem.tasks[task].needs.flat_map(each => each))
-  open_among(Set.of(options).keys(), selection)
+  problem = frame.problem
+  chosen = problem.only(selection.tasks)
+  earliest = earliest_terms(chosen, problem.off)
+  var quicker = Set<Size>()
+  for at, task in selection.tasks {
+    for need, options in problem.tasks[task].needs {
+      met = chosen[at].needs[need].map(option => earliest[option]).min() else unreachable
+      for option in open_among(options, selection) {
+        start = max(problem.earliest[option] + 1, problem.earliest[task])
+        if chosen[at].first_from(start, problem.off) <= met { quicker.add(option) }
+      }
+    }
+  }
+
+  quicker.keys()
 }
 
 // Returns the fewest tasks of which one has to be due, or none if the due ones complete the degree.
