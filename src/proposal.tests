@@ -193,6 +193,53 @@ test "a quicker way to meet a prerequisite is added, since the plan then relies 
   expect best_for(world) == ("Fall 2027", 3, 1)
 }
 
+test "the student's side is in time unless its seasons, limits, terms off or prerequisites stop it" {
+  courses = [
+    course("OWN", credits: 5, offered: [:spring, :summer], after: ["BASE"]),
+    course("OTHER", offered: [:spring, :summer]),
+    course("GOAL", offered: [:fall], after: ["OWN or OTHER"]),
+    course("BASE", offered: [:spring]),
+  ]
+
+  rows: List<(Int, Str)> = [(0, "Summer 2028"), (2, "Fall 2028"), (3, "Spring 2028")]
+  var world = world_of(courses, 3, [requirement(["GOAL"])], rows)
+  expect best_for(world) == ("Fall 2027", 0, 3)
+
+  match each(0..3) {
+    0 => world.start.limits.summer = 4
+    1 => { _ = world.start.terms_off.add(term("Summer 2027")) }
+    else => world.first = term("Summer 2027")
+  }
+
+  expect best_for(world).0 == "Fall 2027" and best_for(world).1 == 3
+  world.start.entries[0].is_waived = true
+  expect best_for(world).0 == "Fall 2027" and best_for(world).1 == 0
+}
+
+test "the student's side is in time even if other courses have taken its room" {
+  courses = [
+    course("OWN", credits: 5, offered: [:spring]),
+    course("OTHER"),
+    course("GOAL", offered: [:fall], after: ["OWN or OTHER"]),
+    course("CORE", credits: 5, offered: [:spring]),
+  ]
+
+  rows: List<(Int, Str)> = [(0, "Spring 2028"), (2, "Fall 2028"), (3, "Spring 2027")]
+  world = world_of(courses, 3, [requirement(["GOAL"]), requirement(["CORE"])], rows)
+  expect best_for(world) == ("Spring 2028", 0, 3)
+}
+
+test "the student's side isn't in time if it only gets there by the course that's added" {
+  courses = [
+    course("OWN", offered: [:summer], after: ["OTHER or GOAL"]),
+    course("OTHER"),
+    course("GOAL", after: ["OWN or OTHER"]),
+  ]
+
+  world = world_of(courses, 3, [requirement(["GOAL"])], [(0, "Summer 2027"), (2, "Fall 2027")])
+  expect best_for(world) == ("Fall 2027", 3, 0)
+}
+
 test "an extra course makes way for one that's needed, and is kept after graduation" {
   courses = [course("EXTRA", credits: 8), course("GOAL")]
   world = world_of(courses, 3, [requirement(["GOAL"])], [(0, "Spring 2027"), (1, "Fall 2027")])

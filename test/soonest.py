@@ -57,6 +57,12 @@ printed = propose("Five thousand prerequisites", deep, 120, [], limit=8,
                   entries=[{"course": "C 9999", "term": f"Spring {YEAR + 1}"}])
 assert printed.count("\nAdd ") == 4999
 
+# Each other side is in the plan too, so every one of these has to be weighed against it.
+circles = [course(f"C {n}", prerequisites=[f"C {n - 1} or C {n + 1}"] if n else []) for n in range(3000)]
+printed = propose("Three thousand other sides", [*circles, course("C 3000", prerequisites=["C 2999"])],
+                  120, [], limit=8, entries=[{"course": "C 3000", "term": f"Spring {YEAR + 1}"}])
+assert printed.count("\nAdd ") == 3000
+
 # These two can't be searched to the end, so they use every step that's allowed.
 random.seed(1)
 codes = [f"C {n}" for n in range(10_000)]

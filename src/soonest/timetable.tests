@@ -83,7 +83,7 @@ fn can_be_finished(request: Request, terms: [Int]) -> Bool {
 
 test "a timetable is valid, and is only called impossible if it is" (seed: u64) {
   var rng = random.new(seed)
-  for _ in 0..10 {
+  for _ in 0..40 {
     request = random_request(edit rng)
     var steps = plenty
     width = [1, 1024][rng.below(2)]
