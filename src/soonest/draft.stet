@@ -87,7 +87,8 @@ fn first_fit(problem: Problem, chosen: [Size]) -> List<Placement> {
 // Deletes the added courses that neither the degree nor a prerequisite needs, the latest first.
 fn without_needless(problem: Problem, placements: [Placement]) -> List<Placement> {
   var kept = placements.sorted_by(placed => placed.term)
-  var unchecked = kept.size, steps = 0
+  var unchecked = kept.size
+  var steps = 0  // A draft has no limit on its work.
   loop {
     tasks = kept.map(placed => placed.task)
     is_essential = problem.cover(tasks).is_essential

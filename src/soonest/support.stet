@@ -30,7 +30,8 @@ pub fn Supports.uses_of(self, added: Size, edit steps_left: Int) -> List<Use> {
   steps_left -= 100 * @tasks.size
   earliest = earliest_terms(@tasks, @off, without: added)
   needs.map(((dependent, need)) => {
-    others = @tasks[dependent].needs[need].map(option => earliest[option])
-    Use { task: dependent, last: others.min() else panic("the task is an option") }
+    // The added task is among the options, but is never taken.
+    options = @tasks[dependent].needs[need].map(option => earliest[option])
+    Use { task: dependent, last: options.min() else panic("the task is an option") }
   })
 }
