@@ -1,33 +1,32 @@
 import random
 import ./calendar { Season }
 import ./catalog { Course }
-import ./fixtures { full_plan, plan_of, random_plan, sample_degree, term }
+import ./fixtures { plan_with_spare, plan_of, position_of, random_plan, sample_degree, term }
 import ./plan { Status }
 
 fn audit_of(rows: [Str]) -> Audit { Audit.new(plan_of(rows).entries, sample_degree()) }
 
 test "a complete plan graduates in the term of its last needed course" {
-  audit = Audit.new(full_plan().entries, sample_degree())
+  audit = Audit.new(plan_with_spare().entries, sample_degree())
   expect audit.outlook == :graduates(term("Spring 2030")) and audit.gap_count() == 0
 }
 
 test "an extra course doesn't hold graduation up" {
-  entries = full_plan().entries + plan_of(["Fall 2030: HIST 120", "Fall 2031: CS 101"]).entries
+  entries =
+    plan_with_spare().entries + plan_of(["Fall 2030: HIST 120", "Fall 2031: CS 101"]).entries
   expect Audit.new(entries, sample_degree()).outlook == :graduates(term("Spring 2030"))
 }
 
 test "filling every requirement isn't enough without the credits" {
   goal = Degree { ..sample_degree(), credits: 66 }
-  audit = Audit.new(full_plan().entries, goal)
+  audit = Audit.new(plan_with_spare().entries, goal)
   expect audit.outlook == :has_gaps(term("Spring 2030"))
   expect audit.credits_short() == 1 and audit.gap_count() == 1
 }
 
 test "a course in a term when it isn't offered leaves a gap" {
-  var plan = full_plan()
-  capstone =
-    plan.entries.find_where(entry => entry.course.code == "CS 490") else panic("it's there")
-  plan.move(capstone, term("Fall 2030"))
+  var plan = plan_with_spare()
+  plan.move(position_of("CS 490", plan), term("Fall 2030"))
   audit = Audit.new(plan.entries, sample_degree())
   expect audit.outlook is :has_gaps(_) and audit.uses_of("CS 490").is_empty()
 }

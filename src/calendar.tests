@@ -1,4 +1,4 @@
-import ./fixtures { date, term }
+import ./fixtures { date, term, usual_date }
 
 test "a term reads back from its name" (any_term: Term) {
   expect Term.read("{any_term}") == any_term
@@ -35,7 +35,7 @@ test "seasons are named once, in order" {
 }
 
 test "a date falls in a term" {
-  expect term_of(time.Date { year: 2027, month: 1, day: 8 }) == term("Spring 2027")
+  expect term_of(usual_date) == term("Spring 2027")
   expect term_of(time.Date { year: 2027, month: 9, day: 1 }) == term("Fall 2027")
 }
 

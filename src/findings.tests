@@ -1,4 +1,4 @@
-import ./fixtures { full_plan, plan_of, sample_degree, term }
+import ./fixtures { plan_with_spare, plan_of, sample_degree, term, usual_date }
 
 fn audit_of(current: Plan) -> Audit { Audit.new(current.entries, sample_degree()) }
 
@@ -35,13 +35,12 @@ test "a reassignment is named" {
 }
 
 test "only a plan with no gaps has a graduation" {
-  expect outlook(audit_of(full_plan())).text == "Graduates in Spring 2030"
+  expect outlook(audit_of(plan_with_spare())).text == "Graduates in Spring 2030"
   expect outlook(audit_of(Plan {})).text == "No graduation yet: 15 gaps"
 }
 
 test "a term off isn't blamed for having no room" {
   var revised = plan_of(["Summer 2027: off", "Fall 2027: CS 101"])
   revised.limits.summer = 0
-  expect move_remark(revised, revised.entries[0], term("Spring 2027"), fixtures.date("2027-01-08"))
-    == ""
+  expect move_remark(revised, revised.entries[0], term("Spring 2027"), usual_date) == ""
 }

@@ -6,16 +6,37 @@ import ./catalog { Catalog, Course, Prerequisite }
 import ./degree { Degree, Requirement }
 import ./plan { Entry, Plan, Status }
 import ./plan_file
+import ./slide
 
 pub const catalog_file: [u8] = embed "../sample/catalog.json"
 pub const degree_file: [u8] = embed "../sample/degree.json"
 pub const maya_file: [u8] = embed "../sample/maya.json"
+
+// Today's date in most tests. None of the sample plan's terms has ended by then.
+pub const usual_date = time.Date { year: 2027, month: 1, day: 8 }
 
 pub fn sample_catalog() -> Catalog { catalog.read(catalog_file) }
 
 pub fn sample_degree() -> Degree { degree.read(degree_file, sample_catalog()) }
 
 pub fn sample_plan() -> Plan { plan_file.read(maya_file, sample_catalog()) }
+
+// The sample plan with CS 340 as well, which the degree can do without. It has 65 credits.
+pub fn plan_with_spare() -> Plan {
+  var made = sample_plan()
+  made.add(plan_of(["Fall 2029: CS 340"]).entries[0])
+  made
+}
+
+// MATH 210 runs only in fall, so failing it costs the sample plan a year.
+pub fn sample_plan_with_math_failed() -> Plan {
+  slide.after_failing(sample_plan(), position_of("MATH 210", sample_plan()), usual_date)
+}
+
+// The position of the plan's first entry for this course.
+pub fn position_of(code: Str, within: Plan) -> Size {
+  within.entries.find_where(entry => entry.course.code == code) else panic("there's no {code}")
+}
 
 pub fn term(text: Str) -> Term { Term.read(text) else panic("{text} isn't a term") }
 
@@ -42,22 +63,6 @@ pub fn plan_of(rows: [Str]) -> Plan {
   }
 
   made
-}
-
-// A plan that completes the sample degree, with 65 credits.
-pub fn full_plan() -> Plan {
-  plan_of([
-    "Spring 2027: CS 101, MATH 110",
-    "Summer 2027: ENG 101, STAT 200",
-    "Fall 2027: CS 102, MATH 210",
-    "Spring 2028: CS 201, ENG 210",
-    "Summer 2028: CS 320, PHIL 210",
-    "Fall 2028: CS 230, CS 350",
-    "Spring 2029: CS 301, CS 330",
-    "Summer 2029: ART 105",
-    "Fall 2029: CS 370, CS 340",
-    "Spring 2030: CS 490",
-  ])
 }
 
 // Makes a small, crowded plan, whose courses depend on each other in every way, circles included.

@@ -6,9 +6,10 @@ import extra/tui
 import server/scenarios {
   CommandResult, HostProcess, becomes_true, run_command, start_command, write_file,
 }
-import ./fixtures { catalog_file, degree_file, plan_of, sample_catalog, sample_plan }
+import ./fixtures {
+  catalog_file, date, degree_file, plan_of, sample_catalog, sample_plan, usual_date,
+}
 import ./plan { Limits }
-import ./slide
 
 const files = "catalog.json degree.json plan.json"
 
@@ -390,9 +391,11 @@ fn set_clock(to: Str) {
   scenarios.move_clock(moment - Moment.from_ms(scenarios.checkpoint().at))
 }
 
+fn set_date(day: time.Date) { set_clock("{day}T12:00") }
+
 // Opens a plan at noon on a date. The cursor is on its first planned course.
-fn start_on(date: Str, rows: [Str]) -> HostProcess {
-  set_clock("{date}T12:00")
+fn start_on(day: time.Date, rows: [Str]) -> HostProcess {
+  set_date(day)
   write_file("plan.json", plan_file.write(plan_of(rows)))
   start()
 }
@@ -405,7 +408,7 @@ fn saved_terms() -> List<Text> {
 test "an old failure is retaken in a term that hasn't ended" with scenarios {
   with_machine(() => {
     delay = "The plan's end moves from Spring 2027 to Fall 2027, 2 terms later."
-    process = start_on("2027-01-08", ["Spring 2026: CS 101", "Spring 2027: CS 102"])
+    process = start_on(usual_date, ["Spring 2026: CS 101", "Spring 2027: CS 102"])
     expect screen(process).contains("If failed: {delay}")
     press(process, "f", "CS 101 failed in Spring 2026")
     expect screen(process).contains(delay)
@@ -417,8 +420,8 @@ test "an old failure is retaken in a term that hasn't ended" with scenarios {
 
 test "a term takes a retake until its last month is over" with scenarios {
   with_machine(() => {
-    (date, retake) = each(("2026-08-31", "Summer 2026"), ("2026-09-01", "Fall 2026"))
-    process = start_on(date, ["Spring 2026: CS 101", "Spring 2027: CS 102"])
+    (day, retake) = each(("2026-08-31", "Summer 2026"), ("2026-09-01", "Fall 2026"))
+    process = start_on(date(day), ["Spring 2026: CS 101", "Spring 2027: CS 102"])
     press(process, "f\r", "When failed")
     expect quit(process) == 0 and saved_terms() == ["Spring 2026", "Spring 2027", retake]
   })
@@ -426,7 +429,7 @@ test "a term takes a retake until its last month is over" with scenarios {
 
 test "a dependent leaves a term that has ended, and an unrelated course stays" with scenarios {
   with_machine(() => {
-    process = start_on("2027-01-08", ["Spring 2026: CS 101", "Fall 2026: CS 102, ENG 101"])
+    process = start_on(usual_date, ["Spring 2026: CS 101", "Fall 2026: CS 102, ENG 101"])
     press(process, "f\r", "When failed")
     expect screen(process).contains("11 of 60 credits") and quit(process) == 0
     expect saved_terms() == ["Spring 2026", "Fall 2027", "Fall 2026", "Spring 2027"]
@@ -435,7 +438,7 @@ test "a dependent leaves a term that has ended, and an unrelated course stays" w
 
 test "a course that runs only in fall waits for the next fall that hasn't ended" with scenarios {
   with_machine(() => {
-    process = start_on("2027-01-08", ["Spring 2025: MATH 110 passed", "Fall 2025: MATH 210"])
+    process = start_on(usual_date, ["Spring 2025: MATH 110 passed", "Fall 2025: MATH 210"])
     press(process, "f", "MATH 210   retake      → Fall 2027")
     expect not screen(process).contains("no room")
   })
@@ -443,7 +446,7 @@ test "a course that runs only in fall waits for the next fall that hasn't ended"
 
 test "a completed course closes a term that hasn't ended" with scenarios {
   with_machine(() => {
-    process = start_on("2027-01-08", ["Spring 2026: CS 101", "Spring 2027: ENG 101 passed"])
+    process = start_on(usual_date, ["Spring 2026: CS 101", "Spring 2027: ENG 101 passed"])
     press(process, "f", "CS 101     retake      → Summer 2027")
   })
 }
@@ -458,20 +461,20 @@ test "winter takes a retake until January is over" with scenarios {
     )
     write_file("plan.json", `{"limits": {}, "entries": [{"course": "W 1", "term": "Spring 2026"}]}`)
 
-    (date, retake) = each(("2027-01-31", "Winter 2027"), ("2027-02-01", "Spring 2027"))
-    set_clock("{date}T12:00")
+    (day, retake) = each(("2027-01-31", "Winter 2027"), ("2027-02-01", "Spring 2027"))
+    set_date(date(day))
     press(start(), "f", "retake      → {retake}")
   })
 }
 
 test "years later, opening or printing a plan moves nothing and keeps its delay" with scenarios {
   with_machine(() => {
-    first = start_on("2026-06-01", ["Spring 2026: CS 101", "Spring 2027: CS 102"])
+    first = start_on(date("2026-06-01"), ["Spring 2026: CS 101", "Spring 2027: CS 102"])
     press(first, "f\r", "When failed: The plan's end stays in Spring 2027.")
     expect quit(first) == 0
     (saved, printed) = (scenarios.read_file("plan.json"), run_command("{files} --print"))
 
-    set_clock("2031-10-01T12:00")
+    set_date(date("2031-10-01"))
     later = start()
     press(later, "\x1b[A", "When failed: The plan's end stays in Spring 2027.")
     expect quit(later) == 0
@@ -486,7 +489,7 @@ test "years later, opening or printing a plan moves nothing and keeps its delay"
 
 test "a course can be added or moved into a past term by hand, and it counts" with scenarios {
   with_machine(() => {
-    process = start_on("2027-01-08", ["Spring 2027: CS 101"])
+    process = start_on(usual_date, ["Spring 2027: CS 101"])
     press(process, "<aeng101\r", "7 of 60 credits")
     expect quit(process) == 0 and saved_terms() == ["Fall 2026", "Fall 2026"]
   })
@@ -494,7 +497,7 @@ test "a course can be added or moved into a past term by hand, and it counts" wi
 
 test "a term that ends while the table is open takes no retake" with scenarios {
   with_machine(() => {
-    process = start_on("2026-08-31", ["Spring 2026: CS 101"])
+    process = start_on(date("2026-08-31"), ["Spring 2026: CS 101"])
     set_clock("2026-09-01T00:00")
     press(process, "f", "retake      → Fall 2026")
   })
@@ -502,7 +505,7 @@ test "a term that ends while the table is open takes no retake" with scenarios {
 
 test "the cost of failing follows the date, without a key being pressed" with scenarios {
   with_machine(() => {
-    process = start_on("2026-08-31", ["Spring 2026: CS 101"])
+    process = start_on(date("2026-08-31"), ["Spring 2026: CS 101"])
     expect screen(process).contains("from Spring 2026 to Summer 2026")
     set_clock("2026-09-01T00:00")
     scenarios.wait(1m)
@@ -525,7 +528,7 @@ test "today's date is the adviser's, and not the one in UTC" with scenarios {
 
 test "with an unknown time zone, it says that it goes by UTC" with scenarios {
   with_machine(["TZ=Nowhere/Else"], () => {
-    process = start_on("2026-09-01", ["Spring 2026: CS 101"])
+    process = start_on(date("2026-09-01"), ["Spring 2026: CS 101"])
     expect screen(process).contains("today's date is the one in UTC")
     press(process, "f", "retake      → Fall 2026")
   })
@@ -533,8 +536,8 @@ test "with an unknown time zone, it says that it goes by UTC" with scenarios {
 
 test "--print --soonest prints the proposal, and leaves the file as it was" with scenarios {
   with_machine(() => {
-    set_clock("2027-01-08T12:00")
-    failed = plan_file.write(slide.after_failing(sample_plan(), 5, fixtures.date("2027-01-08")))
+    set_date(usual_date)
+    failed = plan_file.write(fixtures.sample_plan_with_math_failed())
     write_file("plan.json", failed)
     result = run_command("{files} --print --soonest --student Sam")
     expect result.exit_code == 0 and scenarios.read_file("plan.json") == failed
@@ -557,7 +560,7 @@ test "--print --soonest gives the reason if no plan is possible" with scenarios 
 
 test "an accepted proposal is saved, and so is taking it back" with scenarios {
   with_machine(() => {
-    set_clock("2027-01-08T12:00")
+    set_date(usual_date)
     write_file("plan.json", fixtures.maya_file)
     process = start()
     press(process, "\x1b[B\x1b[B\x1b[Cfs", "soonest possible")
@@ -570,7 +573,7 @@ test "an accepted proposal is saved, and so is taking it back" with scenarios {
 
 test "a proposal whose first term ends while it's open is worked out again" with scenarios {
   with_machine(() => {
-    process = start_on("2027-05-31", ["Fall 2027: CS 101"])
+    process = start_on(date("2027-05-31"), ["Fall 2027: CS 101"])
     press(process, "s", "The first term is Spring 2027.")
     set_clock("2027-06-01T00:00")
     if each(true, false) { process.type_text("\r") } else { scenarios.wait(1m) }
@@ -590,7 +593,7 @@ test "--soonest is refused without --print" with scenarios {
 
 test "a term off is saved, shown the next time and printed in its place" with scenarios {
   with_machine(() => {
-    set_clock("2027-01-08T12:00")
+    set_date(usual_date)
     write_file("plan.json", fixtures.maya_file)
     process = start()
     press(process, "\x1b[B".repeat(7) + "o", "Graduation stays in Spring 2030.")
@@ -606,7 +609,7 @@ test "a term off is saved, shown the next time and printed in its place" with sc
 
 test "the saved plan follows when a term off is taken back" with scenarios {
   with_machine(() => {
-    set_clock("2027-01-08T12:00")
+    set_date(usual_date)
     write_file("plan.json", fixtures.maya_file)
     process = start()
     press(process, "\x1b[B".repeat(7) + "o", "Summer 2029 taken off")
@@ -644,7 +647,7 @@ test "a recorded delay stays as it was when the catalog gains or loses a season"
       (catalog_with_winter(), copy catalog_file, 4),
     )
 
-    set_clock("2027-01-08T12:00")
+    set_date(usual_date)
     write_file("plan.json", fixtures.maya_file)
     write_file("catalog.json", first)
     process = start()

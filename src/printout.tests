@@ -1,8 +1,8 @@
-import ./fixtures { full_plan, plan_of, sample_catalog, sample_degree }
+import ./fixtures { plan_with_spare, plan_of, sample_catalog, sample_degree, usual_date }
 import ./outlook { Setback }
 
 fn printout_of(current: Plan, goal: Degree = sample_degree()) -> Text {
-  text(current, sample_catalog(), goal, fixtures.date("2027-01-08"))
+  text(current, sample_catalog(), goal, usual_date)
 }
 
 fn small_degree() -> Degree {
@@ -67,7 +67,7 @@ test "a revised plan prints with its setback, its problems and its gaps" {
 }
 
 test "a complete plan says that it has no gaps" {
-  printed = printout_of(full_plan())
+  printed = printout_of(plan_with_spare())
   expect printed.contains("Graduates in Spring 2030, with 65 of 60 credits")
   expect printed.ends_with("REMAINING GAPS\nNone.\n") and not printed.contains("PROBLEMS")
 }

@@ -3,10 +3,10 @@ import ./calendar { Season }
 import ./catalog { Prerequisite }
 import ./degree { Requirement }
 import ./fixtures {
-  World, date, plan_of, random_forked_world, random_world, sample_plan, sample_world, term,
+  World, date, plan_of, random_forked_world, random_world, sample_plan,
+  sample_plan_with_math_failed, sample_world, term,
 }
 import ./plan { Entry, Limits }
-import ./slide
 import ./proposal_model { adds_too_much, best_score, is_possible, score }
 
 fn propose_in(world: World) -> Proposal {
@@ -100,7 +100,7 @@ test "the sample plan can't be bettered, and a course that's deleted from it is 
 }
 
 test "after MATH 210 is failed, five moves win back a year, unless it's too late for them" {
-  failed = slide.after_failing(sample_plan(), 5, date("2027-01-08"))
+  failed = sample_plan_with_math_failed()
   expect best_for(sample_world(failed, first: "Spring 2028")) == ("Spring 2030", 0, 5)
   expect best_for(sample_world(failed, first: "Spring 2029")) == ("Spring 2031", 0, 0)
 }

@@ -1,7 +1,9 @@
 import ./degree
-import ./fixtures { date, plan_of, sample_catalog, sample_degree, sample_plan, term }
+import ./fixtures {
+  date, plan_of, sample_catalog, sample_degree, sample_plan, sample_plan_with_math_failed, term,
+  usual_date,
+}
 import ./plan { Plan }
-import ./slide
 
 fn said_of(
   start: Plan,
@@ -10,11 +12,11 @@ fn said_of(
 ) -> List<Text> {
   courses = sample_catalog()
   proposed = proposal.propose(start, courses.courses, sample_degree(), term(first), steps)
-  lines(proposed, courses.seasons, date("2027-01-08")).map(line => line.text)
+  lines(proposed, courses.seasons, usual_date).map(line => line.text)
 }
 
 test "it gives the first term, the graduation before and after, and each move" {
-  failed = slide.after_failing(sample_plan(), 5, date("2027-01-08"))
+  failed = sample_plan_with_math_failed()
   expect said_of(failed, first: "Spring 2028") == [
     "The first term is Spring 2028.",
     "Graduation moves from Spring 2031 to Spring 2030, 3 terms sooner.",
@@ -78,7 +80,7 @@ fn said_for(
     "\{\"name\": \"Certificate\", \"credits\": {credits}, \"requirements\": [{requirements}]}"
   proposed =
     proposal.propose(plan_of(rows), courses.courses, degree.read(source, courses), term(first))
-  lines(proposed, courses.seasons, date("2027-01-08"))[1..].map(line => line.text)
+  lines(proposed, courses.seasons, usual_date)[1..].map(line => line.text)
 }
 
 test "a prerequisite isn't moved away so that its other side can replace an elective" {

@@ -1,13 +1,13 @@
 import random
 import ./calendar { Season }
 import ./findings
-import ./fixtures { date, full_plan, plan_of, random_date, random_plan, term }
-
-const before_any_term = time.Date { year: 2027, month: 1, day: 8 }
+import ./fixtures {
+  date, plan_with_spare, plan_of, position_of, random_date, random_plan, term, usual_date,
+}
 
 // Fails the plan's first entry for that course, and lists what moved, and then any retake.
-fn changes(original: Plan, code: Str, today: time.Date = before_any_term) -> List<Text> {
-  position = original.entries.find_where(entry => entry.course.code == code) else panic("no {code}")
+fn changes(original: Plan, code: Str, today: time.Date = usual_date) -> List<Text> {
+  position = position_of(code, original)
   var lines = List<Text>()
   for at, entry in after_failing(original, position, today).entries {
     if original.entries.get(at)?.term != entry.term {
@@ -19,7 +19,7 @@ fn changes(original: Plan, code: Str, today: time.Date = before_any_term) -> Lis
 }
 
 test "missing a course that runs only in spring costs a year" {
-  expect changes(full_plan(), "CS 301")
+  expect changes(plan_with_spare(), "CS 301")
     == ["CS 370 Fall 2030", "CS 490 Spring 2031", "CS 301 Spring 2030"]
 }
 
@@ -87,7 +87,7 @@ test "a dependent slides even if it lacks another prerequisite" {
 }
 
 test "a slide past the end of the calendar is refused" {
-  expect after_failing(plan_of(["Fall 9999: CS 101"]), 0, before_any_term) fails OutOfCalendar {}
+  expect after_failing(plan_of(["Fall 9999: CS 101"]), 0, usual_date) fails OutOfCalendar {}
   spring_only = plan_of(["Spring 2027: PHIL 150"])
   expect after_failing(spring_only, 0, date("9999-06-01")) fails OutOfCalendar {}
 }
@@ -122,7 +122,7 @@ test "a failure loses no credit, and moves only its dependents, no further than 
 ) {
   var rng = random.new(seed)
   var revised = random_plan(edit rng)
-  today = each(before_any_term, random_date(edit rng))
+  today = each(usual_date, random_date(edit rng))
   for _ in 0..3 {
     original = copy revised
     if original.entries.is_empty() { return }
@@ -203,7 +203,7 @@ test "a term that's blamed for having no room could take the course if it had ro
 }
 
 // Takes a term off, and lists what moved.
-fn moves_from(original: Plan, off: Str, today: time.Date = before_any_term) -> List<Text> {
+fn moves_from(original: Plan, off: Str, today: time.Date = usual_date) -> List<Text> {
   var lines = List<Text>()
   for at, entry in after_taking_off(original, term(off), today).entries {
     if original.entries[at].term != entry.term { lines.push("{entry.course.code} {entry.term}") }
@@ -220,13 +220,13 @@ test "a term's courses take the room in the order they were planned, ahead of th
 
 test "the courses of a term off pass other terms off, ended terms and completed courses" {
   (row, today) = each(
-    ("Summer 2027: off", "2027-01-08"),
-    ("Summer 2027: HIST 120", "2027-09-01"),
-    ("Summer 2027: STAT 200 passed", "2027-01-08"),
+    ("Summer 2027: off", usual_date),
+    ("Summer 2027: HIST 120", date("2027-09-01")),
+    ("Summer 2027: STAT 200 passed", usual_date),
   )
 
   original = plan_of(["Spring 2027: MATH 110", row])
-  expect moves_from(original, "Spring 2027", date(today)) == ["MATH 110 Fall 2027"]
+  expect moves_from(original, "Spring 2027", today) == ["MATH 110 Fall 2027"]
 }
 
 test "a flagged, waived or repeated course leaves a term off too" {
@@ -242,10 +242,10 @@ test "a dependent stays if its prerequisite is still in time, or is waived" {
 
 test "a term isn't taken off if it has a grade, or the calendar has no room for its courses" {
   graded = plan_of(["Spring 2027: MATH 110, CS 101 {each("passed", "failed")}"])
-  expect after_taking_off(graded, term("Spring 2027"), before_any_term) fails HasGrade { .. }
+  expect after_taking_off(graded, term("Spring 2027"), usual_date) fails HasGrade { .. }
 
   last = plan_of(["Summer 9999: CS 101", "Fall 9999: off"])
-  expect after_taking_off(last, term("Summer 9999"), before_any_term) fails OutOfCalendar {}
+  expect after_taking_off(last, term("Summer 9999"), usual_date) fails OutOfCalendar {}
 }
 
 // A plain model of a term off, from the ticket's words. It deals with one course at a time, in the
@@ -296,7 +296,7 @@ fn without(whole: Plan, positions: [Size]) -> Plan {
 test "a term off does what the model does, and no course goes further than it must" (seed: u64) {
   var rng = random.new(seed)
   original = random_plan(edit rng)
-  today = each(before_any_term, random_date(edit rng))
+  today = each(usual_date, random_date(edit rng))
   for off in original.terms_in_use() {
     if original.entries.any(entry => entry.term == off and entry.status is not :planned) {
       continue

@@ -5,7 +5,8 @@ import ./audit { Audit }
 import ./calendar { Term }
 import ./degree { Degree }
 import ./fixtures {
-  date, degree_file, full_plan, plan_of, sample_catalog, sample_degree, sample_plan, term,
+  date, degree_file, plan_with_spare, plan_of, position_of, sample_catalog, sample_degree,
+  sample_plan, term, usual_date,
 }
 import ./plan { Entry, Limits, Plan, Status }
 
@@ -19,10 +20,7 @@ const page_down = "\x1b[6~"
 type Screen { app: App, session: ui.Session }
 
 fn open(start: Plan, size: (Int, Int) = (80, 24), goal: Degree = sample_degree()) -> Screen {
-  Screen {
-    app: App.new(sample_catalog(), goal, start, date("2027-01-08")),
-    session: ui.Session.new(size),
-  }
+  Screen { app: App.new(sample_catalog(), goal, start, usual_date), session: ui.Session.new(size) }
 }
 
 fn Screen.draw(edit self) -> Frame {
@@ -61,7 +59,7 @@ fn Screen.box_has(edit self, title: Str, text: Str) -> Bool {
 }
 
 test "the screen shows the terms, the requirements and the graduation" {
-  var screen = open(full_plan())
+  var screen = open(plan_with_spare())
   text = screen.press("")
   expect text.contains("Graduates in Spring 2030") and text.contains("Requirements 14/14")
   expect text.contains("Spring 2027   7/8   CS 101    MATH 110")
@@ -96,13 +94,13 @@ test "a requirement's long name doesn't hide the course that it lacks" {
 
 test "a requirement says which course fills it, even if its name ends with that code" {
   source = degree_file.replace("Systems", "CS 340 or CS 330")
-  var screen = open(full_plan(), goal: degree.read(source, sample_catalog()))
+  var screen = open(plan_with_spare(), goal: degree.read(source, sample_catalog()))
   expect screen.box_has("Requirements", "1/1 CS 340 or CS 330  CS 330")
 }
 
 // Opens part of the sample plan on a tall screen of any width, with wordy names in its degree.
 fn random_screen(edit rng: random.Rng) -> Screen {
-  var start = full_plan(), goal = sample_degree()
+  var start = plan_with_spare(), goal = sample_degree()
   start.entries.retain(_ => rng.below(4) > 0)
   for edit entry in start.entries { entry.is_waived = rng.below(3) == 0 }
   for edit requirement in goal.requirements {
@@ -154,7 +152,7 @@ test "if the screen is tall enough, nothing that the checks find is cut off" (se
 }
 
 test "the arrows move among the courses, and skip a season that has no classes" {
-  var screen = open(full_plan())
+  var screen = open(plan_with_spare())
   expect screen.selection_after(left) == "CS 101"
   expect screen.selection_after(right + down + down + down) == "ENG 210"
   expect screen.selection_after(right + right) == "+"
@@ -166,7 +164,7 @@ test "an empty plan begins at the next term that has classes" {
 }
 
 test "the table scrolls both ways to keep the cursor in view" {
-  var screen = open(full_plan(), size: (62, 14))
+  var screen = open(plan_with_spare(), size: (62, 14))
   expect screen.selection_after(down.repeat(9)) == "CS 490"
 
   screen = open(plan_of(["Fall 2027: CS 101, ENG 101, ART 105, HIST 120, MATH 110"]))
@@ -174,7 +172,7 @@ test "the table scrolls both ways to keep the cursor in view" {
 }
 
 test "a screen of any size can be drawn" (columns: u8, rows: u8) {
-  var screen = open(full_plan(), size: (Int(columns), Int(rows)))
+  var screen = open(plan_with_spare(), size: (Int(columns), Int(rows)))
   _ = screen.press(right + down)
 }
 
@@ -233,14 +231,14 @@ test "+ and - change the limit for one season" {
 }
 
 test "the cost of failing a course shows before it's failed" {
-  var screen = open(full_plan())
+  var screen = open(plan_with_spare())
   expect screen.press(down.repeat(6))
     .contains("If failed: Graduation moves from Spring 2030 to Spring 2031, 3 terms later.")
   expect screen.press(right).contains("If failed: Graduation stays in Spring 2030.")
 }
 
 test "f slides the dependents, and says how far graduation moves" {
-  var screen = open(full_plan())
+  var screen = open(plan_with_spare())
   text = screen.press(down.repeat(6) + "f")
   expect text.contains("Graduation moves from Spring 2030 to Spring 2031, 3 terms later.")
   expect text.contains("CS 301     retake      → Spring 2030")
@@ -254,7 +252,7 @@ test "f slides the dependents, and says how far graduation moves" {
 }
 
 test "a failure's dialog says where a lack of room held a course back" {
-  var screen = open(full_plan())
+  var screen = open(plan_with_spare())
   text = screen.press(down + down + right + "f")
   expect text.contains("MATH 210   retake      → Fall 2029    no room in Fall 2028")
   expect text.count("no room") == 1
@@ -273,14 +271,14 @@ test "a failure's dialog doesn't blame a full term that couldn't have taken the 
 }
 
 test "the marks on the courses that slid last only until the next change" {
-  var screen = open(full_plan())
+  var screen = open(plan_with_spare())
   expect screen.press("f\r").contains("→CS 102") and not screen.press("u").contains("→")
 }
 
 test "a failure can be undone from its dialog" {
-  var screen = open(full_plan())
+  var screen = open(plan_with_spare())
   expect screen.press("fu").contains("Graduates in Spring 2030")
-  expect screen.app.plan.value == full_plan() and screen.app.dialog is none
+  expect screen.app.plan.value == plan_with_spare() and screen.app.dialog is none
 }
 
 test "a failure at the end of the calendar changes nothing" {
@@ -352,7 +350,8 @@ test "Enter accepts a proposal, and one u takes it all back" {
 
   accepted = screen.press("\r")
   expect accepted.contains("Graduates in Spring 2030") and accepted.contains("3 terms later")
-  expect screen.app.plan.entries[5] == failed.entries[5] and screen.app.dialog is none
+  math = position_of("MATH 210", failed)
+  expect screen.app.plan.entries[math] == failed.entries[math] and screen.app.dialog is none
   expect screen.press("u").contains("Graduates in Spring 2031") and screen.app.plan.value == failed
 }
 
@@ -438,7 +437,7 @@ test "a course that's moved passes over every term off in its way" {
 // The sample plan, with ART 105 moved on from Summer 2029.
 fn with_art_in(later: Str, off: [Str] = []) -> Plan {
   var moved = sample_plan()
-  moved.move(14, term(later))
+  moved.move(position_of("ART 105", moved), term(later))
   moved.terms_off = Set.of(off.map(name => term(name)))
   moved
 }
@@ -593,7 +592,7 @@ fn is_taken_on_trust(entry: Entry, app: App) -> Bool {
 
 test "on any date, just the credit that's taken on trust is shown as assumed passed" (seed: u64) {
   var rng = random.new(seed)
-  var start = full_plan()
+  var start = plan_with_spare()
   start.entries.retain(_ => rng.below(6) > 0)
   for entry in copy start.entries {
     again = Entry { ..entry, term: Term { number: entry.term.number + 4 } }

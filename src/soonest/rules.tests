@@ -1,37 +1,34 @@
-import ../fixtures { date, full_plan, plan_of, sample_catalog, term }
+import ../fixtures { date, plan_with_spare, plan_of, position_of, sample_catalog, term, usual_date }
 
-fn first_term(rows: [Str], today: Str) -> Term? {
-  first_open_term(plan_of(rows).entries, sample_catalog().seasons, date(today))
+fn first_term(rows: [Str], today: time.Date = usual_date) -> Term? {
+  first_open_term(plan_of(rows).entries, sample_catalog().seasons, today)
 }
 
 test "the first term hasn't ended, and is after every completed or failed course" {
-  expect first_term(["Fall 2026: CS 101", "Fall 2030: CS 102"], "2027-01-08") == term("Spring 2027")
-  expect first_term([], "2027-05-31") == term("Spring 2027")
-  expect first_term([], "2027-06-01") == term("Summer 2027")
-  expect first_term(["Spring 2027: CS 101 passed"], "2027-01-08") == term("Summer 2027")
-  expect first_term(["Fall 2027: CS 101 failed"], "2027-01-08") == term("Spring 2028")
-  expect first_term(["Fall 9999: CS 101 failed"], "2027-01-08") is none
+  expect first_term(["Fall 2026: CS 101", "Fall 2030: CS 102"]) == term("Spring 2027")
+  expect first_term([], date("2027-05-31")) == term("Spring 2027")
+  expect first_term([], date("2027-06-01")) == term("Summer 2027")
+  expect first_term(["Spring 2027: CS 101 passed"]) == term("Summer 2027")
+  expect first_term(["Fall 2027: CS 101 failed"]) == term("Spring 2028")
+  expect first_term(["Fall 9999: CS 101 failed"]) is none
 }
 
 fn allows(after: Plan, first: Str = "Fall 2027") -> Bool {
-  is_allowed(full_plan(), after, term(first))
+  is_allowed(plan_with_spare(), after, term(first))
 }
 
 fn with_move(code: Str, to: Str) -> Plan {
-  var moved = full_plan()
-  for edit entry in moved.entries {
-    if entry.course.code == code { entry.term = term(to) }
-  }
-
+  var moved = plan_with_spare()
+  moved.entries[position_of(code, moved)].term = term(to)
   moved
 }
 
 fn with_added(row: Str) -> Plan {
-  Plan { entries: full_plan().entries + plan_of([row]).entries }
+  Plan { ..plan_with_spare(), entries: plan_with_spare().entries + plan_of([row]).entries }
 }
 
 test "a course may be moved or added where it can be taken" {
-  expect allows(full_plan()) and allows(with_move("ENG 210", "Summer 2029"))
+  expect allows(plan_with_spare()) and allows(with_move("ENG 210", "Summer 2029"))
   expect allows(with_added("Summer 2029: HIST 120"))
 }
 
@@ -50,11 +47,11 @@ test "a course needs a term that offers it, has room, and follows its prerequisi
 }
 
 test "no course may be dropped, and no waiver, grade or limit changed" {
-  var after = full_plan()
+  var after = plan_with_spare()
   match each(0..5) {
     0 => { _ = after.entries.pop() }
-    1 => after.entries[6].is_waived = true
-    2 => after.entries[6].status = :passed
+    1 => after.entries[position_of("CS 201", after)].is_waived = true
+    2 => after.entries[position_of("CS 201", after)].status = :passed
     3 => after.limits.fall = 9
     else => after = with_added("Summer 2029: HIST 120 waived")
   }
@@ -63,7 +60,7 @@ test "no course may be dropped, and no waiver, grade or limit changed" {
 }
 
 test "no term off may be used or opened, and no other taken off" {
-  var before = full_plan()
+  var before = plan_with_spare()
   before.terms_off.add(term("Summer 2030"))
   moved = with_move("ART 105", "Summer 2030")
   first = term("Fall 2027")

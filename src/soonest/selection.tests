@@ -1,4 +1,4 @@
-import ../fixtures { World, full_plan, plan_of, sample_world, term }
+import ../fixtures { World, plan_with_spare, plan_of, sample_world, term }
 import ../plan { Plan }
 
 type Narrowed { least_added: Int, due: List<Text> }
@@ -34,6 +34,6 @@ test "a selection is given up if it has to add too many credits" {
 }
 
 test "a course that the degree can do without isn't due" {
-  found = narrowed(sample_world(full_plan()), "Spring 2030") else panic("there's time")
+  found = narrowed(sample_world(plan_with_spare()), "Spring 2030") else panic("there's time")
   expect found.least_added == 0 and found.due.has("CS 490") and not found.due.has("CS 370")
 }
