@@ -1,18 +1,10 @@
 import random
-import ./degree { Requirement }
-import ./fixtures { random_date, random_plan, sample_catalog }
+import ./fixtures { Mix, random_date, random_degree, random_plan, sample_catalog }
 
 // Makes a degree from the plan's own courses, so that the plan often completes it.
 fn degree_for(start: Plan, edit rng: random.Rng) -> Degree {
-  codes = Transcript.new(start.entries).earned.keys()
-  requirements = List.filled_by(1 + rng.below(2), _ => Requirement {
-    name: "A requirement",
-    needed: 1 + rng.below(2),
-    options: Set.of(codes.filter(_ => rng.below(4) > 0)),
-    shares: rng.below(3) == 0,
-  })
-
-  Degree { name: "A degree", credits: 1 + rng.below(8), requirements }
+  mix = Mix { fewest: 1, most: 2, accepts: 3.0 / 4.0, shares: 1.0 / 3.0 }
+  random_degree(edit rng, Transcript.new(start.entries).earned.keys(), mix)
 }
 
 test "a failure is never refused, records the delay that the screen shows, and lists what moved" (

@@ -1,4 +1,5 @@
 import random
+import ./fixtures { Mix, random_requirements }
 
 fn requirement(needed: CourseCount, options: Str, shares: Bool = false) -> Requirement {
   Requirement {
@@ -71,10 +72,8 @@ fn best_score(codes: [Text], requirements: [Requirement], edit counts: List<Int>
 test "no other assignment fills more requirements, or uses more courses" (seed: u64) {
   var rng = random.new(seed)
   codes = List.filled_by(rng.below(9), number => "c{number}")
-  requirements = List.filled_by(rng.below(7), _ => {
-    options = codes.filter(_ => rng.below(5) < 2)
-    requirement([1, 2, 2, 2, 3, 4][rng.below(6)], options.join(" "))
-  })
+  mix = Mix { most: 6, needed: [1, 2, 2, 2, 3, 4], accepts: 2.0 / 5.0, shares: 0.0 }
+  requirements = random_requirements(edit rng, codes, mix)
 
   var counts = List.filled(requirements.size, 0)
   expected = best_score(codes, requirements, edit counts)

@@ -1,7 +1,10 @@
 import random
 import ./calendar { Season }
 import ./catalog { Course }
-import ./fixtures { plan_with_spare, plan_of, position_of, random_plan, sample_degree, term }
+import ./fixtures {
+  Mix, plan_of, plan_with_spare, position_of, random_degree, random_plan, random_requirements,
+  sample_degree, term,
+}
 import ./plan { Status }
 
 fn audit_of(rows: [Str]) -> Audit { Audit.new(plan_of(rows).entries, sample_degree()) }
@@ -59,15 +62,7 @@ test "a new course moves an old one to where it fills a requirement" {
 test "graduation is the first term by which the plan is complete" (seed: u64) {
   var rng = random.new(seed)
   entries = random_plan(edit rng).entries
-  requirements = List.filled_by(rng.below(4), _ => Requirement {
-    name: "A requirement",
-    needed: 1 + rng.below(2),
-    options: Set.of(entries.filter(_ => rng.below(3) > 0).map(entry => entry.course.code)),
-    shares: rng.below(4) == 0,
-  })
-
-  goal = Degree { name: "A degree", credits: 1 + rng.below(8), requirements }
-
+  goal = random_degree(edit rng, entries.map(entry => entry.course.code))
   complete_by = entries.map(entry => entry.term).filter(last => {
     Audit.new(entries.filter(entry => entry.term <= last), goal).gap_count() == 0
   })
@@ -149,11 +144,12 @@ test "the audit fills as many requirements as can be filled, and graduates as so
 
   // Narrow requirements fall into separate groups, and wide ones all compete.
   width = each(4, 7, 16)
-  requirements = List.filled_by(4 + rng.below(11), _ => Requirement {
-    name: "A requirement",
-    needed: [1, 1, 2, 2, 2, 3, 3, 4, 5, 7][rng.below(10)],
-    options: Set.of(codes.filter(_ => rng.below(codes.size) < width)),
-    shares: rng.below(5) == 0,
+  requirements = random_requirements(edit rng, codes, Mix {
+    fewest: 4,
+    most: 14,
+    needed: [1, 1, 2, 2, 2, 3, 3, 4, 5, 7],
+    accepts: F64(width) / F64(codes.size),
+    shares: 1.0 / 5.0,
   })
 
   audit = Audit.new(entries, Degree { name: "A degree", credits: 1, requirements })

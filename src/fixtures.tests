@@ -3,7 +3,7 @@ import random
 import time
 import ./calendar { Season, Term }
 import ./catalog { Catalog, Course, Prerequisite }
-import ./degree { Degree, Requirement }
+import ./degree { CourseCount, Degree, Requirement }
 import ./plan { Entry, Plan, Status }
 import ./plan_file
 import ./slide
@@ -124,6 +124,33 @@ fn random_course(edit rng: random.Rng, number: Int, count: Int) -> Course {
   Course { code: "C {number}", title: "A course", credits: rng.below(6), offered, prerequisites }
 }
 
+// What to draw requirements from.
+pub data Mix {
+  // How many there may be.
+  fewest: Size = 0,
+  most: Size = 3,
+  // Each one needs one of these numbers of courses.
+  needed: List<CourseCount> = [1, 2],
+  // The chance that it accepts each course, and the chance that it shares.
+  accepts: F64 = 2.0 / 3.0,
+  shares: F64 = 1.0 / 4.0,
+}
+
+pub fn random_requirements(edit rng: random.Rng, codes: [Text], mix: Mix) -> List<Requirement> {
+  List.filled_by(mix.fewest + rng.below(mix.most - mix.fewest + 1), number => Requirement {
+    name: "Area {number}",
+    needed: mix.needed[rng.below(mix.needed.size)],
+    options: Set.of(codes.filter(_ => rng.float() < mix.accepts)),
+    shares: rng.float() < mix.shares,
+  })
+}
+
+// Makes a degree of so few credits that some of these courses often complete it.
+pub fn random_degree(edit rng: random.Rng, codes: [Text], mix: Mix = Mix {}) -> Degree {
+  requirements = random_requirements(edit rng, codes, mix)
+  Degree { name: "A degree", credits: 1 + rng.below(8), requirements }
+}
+
 // A small university, and a student's plan in it, for proposals to be tried on.
 pub data World { courses: List<Frozen<Course>>, goal: Degree, start: Plan, first: Term }
 
@@ -151,13 +178,8 @@ pub fn random_world(edit rng: random.Rng, size: Int) -> World {
     }
   }
 
-  requirements = List.filled_by(rng.below(3), number => Requirement {
-    name: "Area {number}",
-    needed: 1 + rng.below(3) / 2,
-    options: Set.of(courses.filter(_ => rng.below(3) > 0).map(course => course.code)),
-    shares: rng.below(4) == 0,
-  })
-
+  codes = courses.map(course => course.code)
+  requirements = random_requirements(edit rng, codes, Mix { most: 2, needed: [1, 1, 2] })
   credits = 1 + rng.below(1 + courses.sum(course => Int(course.credits)) * 3 / 4)
   take_some_off(edit start, Term { number: first.number - 1 }, 8, edit rng)
   World { courses, goal: Degree { name: "A degree", credits, requirements }, start, first }
