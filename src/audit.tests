@@ -2,15 +2,13 @@ import random
 import ./calendar { Season }
 import ./catalog { Course }
 import ./fixtures {
-  Mix, plan_of, plan_with_spare, position_of, random_degree, random_plan, random_requirements,
-  sample_degree, term,
+  Mix, audit_of, plan_of, plan_with_spare, position_of, random_degree, random_plan,
+  random_requirements, sample_degree, term,
 }
 import ./plan { Status }
 
-fn audit_of(rows: [Str]) -> Audit { Audit.new(plan_of(rows).entries, sample_degree()) }
-
 test "a complete plan graduates in the term of its last needed course" {
-  audit = Audit.new(plan_with_spare().entries, sample_degree())
+  audit = audit_of(plan_with_spare())
   expect audit.outlook == :graduates(term("Spring 2030")) and audit.gap_count() == 0
 }
 
@@ -30,7 +28,7 @@ test "filling every requirement isn't enough without the credits" {
 test "a course in a term when it isn't offered leaves a gap" {
   var plan = plan_with_spare()
   plan.move(position_of("CS 490", plan), term("Fall 2030"))
-  audit = Audit.new(plan.entries, sample_degree())
+  audit = audit_of(plan)
   expect audit.outlook is :has_gaps(_) and audit.uses_of("CS 490").is_empty()
 }
 
@@ -40,21 +38,21 @@ test "an empty plan is all gaps" {
 }
 
 test "a course fills a second requirement only if that one shares" {
-  audit = audit_of(["Fall 2027: PHIL 210 passed, CS 330 passed, CS 301 passed"])
+  audit = audit_of(plan_of(["Fall 2027: PHIL 210 passed, CS 330 passed, CS 301 passed"]))
   expect audit.uses_of("PHIL 210") == ["Humanities", "Writing intensive"]
   expect audit.uses_of("CS 330") == ["Systems"] and audit.uses_of("CS 301") == ["Core CS 301"]
 }
 
 test "taking a course twice doesn't make it two courses" {
-  audit = audit_of(["Fall 2027: HIST 120 passed", "Spring 2028: HIST 120 passed"])
+  audit = audit_of(plan_of(["Fall 2027: HIST 120 passed", "Spring 2028: HIST 120 passed"]))
   expect audit.progress.sum(each => each.courses.size) == 1
 }
 
 test "a new course moves an old one to where it fills a requirement" {
   first = "Spring 2027: PHIL 150, MATH 110"
-  expect audit_of([first]).uses_of("PHIL 150") == ["Mathematics"]
+  expect audit_of(plan_of([first])).uses_of("PHIL 150") == ["Mathematics"]
 
-  audit = audit_of([first, "Fall 2027: MATH 120, ART 105"])
+  audit = audit_of(plan_of([first, "Fall 2027: MATH 120, ART 105"]))
   expect audit.uses_of("PHIL 150") == ["Humanities"]
   expect audit.progress.count(each => each.is_filled()) == 2
 }

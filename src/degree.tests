@@ -1,9 +1,6 @@
-import ./fixtures { sample_catalog, sample_degree }
+import ./fixtures { certificate, sample_catalog, sample_degree }
 
-fn requirements(listings: Str) -> List<Requirement> {
-  source = `{"name": "BA", "credits": 12, "requirements": [` + listings + "]}"
-  read(source, sample_catalog()).requirements
-}
+fn requirements(listings: Str) -> List<Requirement> { certificate(12, listings).requirements }
 
 test "the sample is read" {
   sample = sample_degree()

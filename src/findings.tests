@@ -1,6 +1,4 @@
-import ./fixtures { plan_with_spare, plan_of, sample_degree, term, usual_date }
-
-fn audit_of(current: Plan) -> Audit { Audit.new(current.entries, sample_degree()) }
+import ./fixtures { audit_of, plan_of, plan_with_spare, sample_degree, term, usual_date }
 
 fn last_standing(rows: [Str]) -> Text {
   current = plan_of(rows)

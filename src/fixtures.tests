@@ -1,6 +1,7 @@
 // Helpers that the tests of several modules share.
 import random
 import time
+import ./audit { Audit }
 import ./calendar { Season, Term }
 import ./catalog { Catalog, Course, Prerequisite }
 import ./degree { CourseCount, Degree, Requirement }
@@ -18,6 +19,13 @@ pub const usual_date = time.Date { year: 2027, month: 1, day: 8 }
 pub fn sample_catalog() -> Catalog { catalog.read(catalog_file) }
 
 pub fn sample_degree() -> Degree { degree.read(degree_file, sample_catalog()) }
+
+// Makes a degree for the sample catalog, from requirements as its file would list them.
+pub fn certificate(credits: Int, requirements: Str) -> Degree {
+  source =
+    "\{\"name\": \"Certificate\", \"credits\": {credits}, \"requirements\": [{requirements}]}"
+  degree.read(source, sample_catalog())
+}
 
 pub fn sample_plan() -> Plan { plan_file.read(maya_file, sample_catalog()) }
 
@@ -37,6 +45,8 @@ pub fn sample_plan_with_math_failed() -> Plan {
 pub fn position_of(code: Str, within: Plan) -> Size {
   within.entries.find_where(entry => entry.course.code == code) else panic("there's no {code}")
 }
+
+pub fn audit_of(current: Plan) -> Audit { Audit.new(current.entries, sample_degree()) }
 
 pub fn term(text: Str) -> Term { Term.read(text) else panic("{text} isn't a term") }
 

@@ -1,4 +1,6 @@
-import ./fixtures { plan_with_spare, plan_of, sample_catalog, sample_degree, usual_date }
+import ./fixtures {
+  certificate, plan_of, plan_with_spare, sample_catalog, sample_degree, usual_date,
+}
 import ./outlook { Setback }
 
 fn printout_of(current: Plan, goal: Degree = sample_degree()) -> Text {
@@ -6,14 +8,11 @@ fn printout_of(current: Plan, goal: Degree = sample_degree()) -> Text {
 }
 
 fn small_degree() -> Degree {
-  source = """
-    \{"name": "Certificate", "credits": 20, "requirements": [
-      \{"name": "Core", "courses": ["CS 101", "CS 102"]},
-      \{"name": "Math", "choose": 2, "courses": ["MATH 1*", "PHIL 150"]},
-      \{"name": "Humanities", "choose": 2, "courses": ["PHIL *", "ART *"]}
-    ]}
-    """
-  degree.read(source, sample_catalog())
+  certificate(20, """
+    \{"name": "Core", "courses": ["CS 101", "CS 102"]},
+    \{"name": "Math", "choose": 2, "courses": ["MATH 1*", "PHIL 150"]},
+    \{"name": "Humanities", "choose": 2, "courses": ["PHIL *", "ART *"]}
+    """)
 }
 
 test "a revised plan prints with its setback, its problems and its gaps" {
@@ -78,8 +77,7 @@ test "a waiver that the plan relies on is printed" {
 }
 
 test "a gap that any course fills doesn't list the whole catalog" {
-  source = `{"name": "BA", "credits": 3, "requirements": [{"name": "Free", "choose": 1, "courses": ["*"]}]}`
-  printed = printout_of(Plan {}, degree.read(source, sample_catalog()))
+  printed = printout_of(Plan {}, certificate(3, `{"name": "Free", "choose": 1, "courses": ["*"]}`))
   expect printed.count(" runs in ") == 8 and printed.contains("The catalog has 14 more.")
 }
 

@@ -9,8 +9,8 @@ import ./fixtures {
 import ./plan { Entry, Limits }
 import ./proposal_model { adds_too_much, best_score, is_possible, score }
 
-fn propose_in(world: World) -> Proposal {
-  propose(world.start, world.courses, world.goal, world.first)
+fn propose_in(world: World, steps: Int = usual_steps) -> Proposal {
+  propose(world.start, world.courses, world.goal, world.first, steps)
 }
 
 test "there's a proposal whenever a plan is possible, and it adds nothing needless" (seed: u64) {
@@ -59,7 +59,7 @@ test "the other side of a prerequisite is added only if it's quicker, however sh
     world = random_forked_world(edit rng, 4 + rng.below(7))
     if not is_possible(world) { continue }
     for steps in [0, usual_steps] {
-      found = propose(world.start, world.courses, world.goal, world.first, steps)
+      found = propose_in(world, steps)
       expect not adds_too_much(world, found.plan)
     }
   }
@@ -75,7 +75,7 @@ test "a search that's cut short is valid, and doesn't say more than it knows" (s
   world = random_world(edit rng, 2 + rng.below(9))
   if not is_possible(world) { return }
 
-  found = propose(world.start, world.courses, world.goal, world.first, rng.below(400) * 1000)
+  found = propose_in(world, rng.below(400) * 1000)
   own = score(world, found.plan) else panic("a proposal has no gaps")
   best = score(world, propose_in(world).plan) else panic("a proposal has no gaps")
   expect best <= own and not adds_too_much(world, found.plan)
@@ -270,7 +270,7 @@ test "forty courses are chosen from five hundred, in a small part of the time al
   any_ten = requirement(courses.map(each => each.code[..]), needed: 10)
   var world = world_of(courses, 120, needs + [any_ten], [])
   world.start.limits = Limits { winter: 9, spring: 9, summer: 9, fall: 9 }
-  found = propose(world.start, world.courses, world.goal, world.first, usual_steps / 10)
+  found = propose_in(world, usual_steps / 10)
   expect found.plan.entries.size == 40 and found.after.outlook == :graduates(term("Fall 2033"))
   expect found.is_best
 }

@@ -1,17 +1,18 @@
-import ./degree
+import ./degree { Degree }
 import ./fixtures {
-  date, plan_of, sample_catalog, sample_degree, sample_plan, sample_plan_with_math_failed, term,
-  usual_date,
+  certificate, date, plan_of, sample_catalog, sample_degree, sample_plan,
+  sample_plan_with_math_failed, term, usual_date,
 }
 import ./plan { Plan }
 
 fn said_of(
   start: Plan,
+  goal: Degree = sample_degree(),
   first: Str = "Spring 2027",
   steps: Int = proposal.usual_steps,
 ) -> List<Text> {
   courses = sample_catalog()
-  proposed = proposal.propose(start, courses.courses, sample_degree(), term(first), steps)
+  proposed = proposal.propose(start, courses.courses, goal, term(first), steps)
   lines(proposed, courses.seasons, usual_date).map(line => line.text)
 }
 
@@ -68,26 +69,11 @@ test "a search that's cut short says that a better plan may exist" {
   expect said.contains("a better one may exist") and not said.contains("soonest possible")
 }
 
-// What's proposed on 8 January 2027 for a certificate with these credits and requirements.
-fn said_for(
-  credits: Int,
-  requirements: Str,
-  rows: [Str],
-  first: Str = "Spring 2027",
-) -> List<Text> {
-  courses = sample_catalog()
-  source =
-    "\{\"name\": \"Certificate\", \"credits\": {credits}, \"requirements\": [{requirements}]}"
-  proposed =
-    proposal.propose(plan_of(rows), courses.courses, degree.read(source, courses), term(first))
-  lines(proposed, courses.seasons, usual_date)[1..].map(line => line.text)
-}
-
 test "a prerequisite isn't moved away so that its other side can replace an elective" {
   needs = `{"name": "Core", "courses": ["STAT 200"]}, `
     + `{"name": "Elective", "choose": 1, "courses": ["MATH 120", "MATH 210"]}`
   rows: List<Str> = ["Spring 2027: MATH 110", "Summer 2027: STAT 200", "Fall 2027: MATH 210"]
-  expect said_for(9, needs, rows) == [
+  expect said_of(plan_of(rows), certificate(9, needs))[1..] == [
     "Graduation stays in Fall 2027.",
     "That's the soonest possible.",
     "There's nothing to change.",
@@ -96,7 +82,8 @@ test "a prerequisite isn't moved away so that its other side can replace an elec
 
 test "a prerequisite isn't moved away so that its other side can bring quick credits" {
   rows: List<Str> = ["Spring 2027: MATH 120", "Summer 2027: STAT 200", "Spring 2028: MATH 220"]
-  expect said_for(10, `{"name": "Core", "courses": ["STAT 200"]}`, rows) == [
+  goal = certificate(10, `{"name": "Core", "courses": ["STAT 200"]}`)
+  expect said_of(plan_of(rows), goal)[1..] == [
     "Graduation stays in Spring 2028.",
     "That's the soonest possible.",
     "There's nothing to change.",
@@ -105,7 +92,8 @@ test "a prerequisite isn't moved away so that its other side can bring quick cre
 
 test "the other side of a prerequisite is added if it really is quicker" {
   rows: List<Str> = ["Spring 2027: MATH 120 failed", "Fall 2027: MATH 120", "Fall 2028: MATH 210"]
-  expect said_for(3, `{"name": "Core", "courses": ["MATH 210"]}`, rows, first: "Summer 2027") == [
+  goal = certificate(3, `{"name": "Core", "courses": ["MATH 210"]}`)
+  expect said_of(plan_of(rows), goal, first: "Summer 2027")[1..] == [
     "Graduation moves from Fall 2028 to Fall 2027, 3 terms sooner.",
     "That's the soonest possible.",
     "Move MATH 210 from Fall 2028 to Fall 2027.",

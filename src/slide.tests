@@ -5,11 +5,10 @@ import ./fixtures {
   date, plan_with_spare, plan_of, position_of, random_date, random_plan, term, usual_date,
 }
 
-// Fails the plan's first entry for that course, and lists what moved, and then any retake.
-fn changes(original: Plan, code: Str, today: time.Date = usual_date) -> List<Text> {
-  position = position_of(code, original)
+// Lists the entries that have moved, each with its new term, and then any retake.
+fn moves(original: Plan, revised: Plan) -> List<Text> {
   var lines = List<Text>()
-  for at, entry in after_failing(original, position, today).entries {
+  for at, entry in revised.entries {
     if original.entries.get(at)?.term != entry.term {
       lines.push("{entry.course.code} {entry.term}")
     }
@@ -18,72 +17,80 @@ fn changes(original: Plan, code: Str, today: time.Date = usual_date) -> List<Tex
   lines
 }
 
+fn moves_if_failed(original: Plan, code: Str, today: time.Date = usual_date) -> List<Text> {
+  moves(original, after_failing(original, position_of(code, original), today))
+}
+
+fn moves_if_off(original: Plan, off: Str, today: time.Date = usual_date) -> List<Text> {
+  moves(original, after_taking_off(original, term(off), today))
+}
+
 test "missing a course that runs only in spring costs a year" {
-  expect changes(plan_with_spare(), "CS 301")
+  expect moves_if_failed(plan_with_spare(), "CS 301")
     == ["CS 370 Fall 2030", "CS 490 Spring 2031", "CS 301 Spring 2030"]
 }
 
 test "a dependent with time to spare stays, and so does an unrelated course" {
   original = plan_of(["Spring 2027: CS 101", "Summer 2027: ENG 101", "Fall 2027: CS 102"])
-  expect changes(original, "CS 101") == ["CS 101 Summer 2027"]
+  expect moves_if_failed(original, "CS 101") == ["CS 101 Summer 2027"]
 }
 
 test "a course stays if it has another way to meet its prerequisite" {
   original = plan_of(["Spring 2027: MATH 120, MATH 110", "Summer 2027: STAT 200"])
-  expect changes(original, "MATH 120") == ["MATH 120 Fall 2027"]
+  expect moves_if_failed(original, "MATH 120") == ["MATH 120 Fall 2027"]
 }
 
-test "a retake skips a term that's full, or that the student takes off" {
+test "a retake skips a term that's full, or whose limit is 0" {
   var original = plan_of(["Spring 2027: CS 101", "Fall 2027: ENG 101, MATH 110"])
   original.limits.summer = 0
-  expect changes(original, "CS 101") == ["CS 101 Spring 2028"]
+  expect moves_if_failed(original, "CS 101") == ["CS 101 Spring 2028"]
 }
 
 test "neither a retake nor a dependent goes in a term off, even one that's too heavy for any" {
   var original =
     plan_of(["Spring 2027: CS 101", "Summer 2027: off", "Fall 2027: CS 102", "Spring 2028: off"])
-  expect changes(original, "CS 101") == ["CS 102 Fall 2028", "CS 101 Fall 2027"]
+  expect moves_if_failed(original, "CS 101") == ["CS 102 Fall 2028", "CS 101 Fall 2027"]
 
   original.limits = Limits { spring: 0, summer: 0, fall: 0 }
-  expect changes(original, "CS 101") == ["CS 102 Fall 2028", "CS 101 Fall 2027"]
+  expect moves_if_failed(original, "CS 101") == ["CS 102 Fall 2028", "CS 101 Fall 2027"]
 }
 
 test "a retake takes the room that its dependent leaves" {
   original = plan_of(["Fall 2027: CS 101", "Spring 2028: CS 102, MATH 120"])
-  expect changes(original, "CS 101") == ["CS 102 Fall 2028", "CS 101 Spring 2028"]
+  expect moves_if_failed(original, "CS 101") == ["CS 102 Fall 2028", "CS 101 Spring 2028"]
 }
 
 test "a course that's too heavy for any term gets one to itself" {
   var original = plan_of(["Spring 2027: CS 101", "Fall 2027: ENG 101"])
   original.limits = Limits { spring: 3, summer: 0, fall: 3 }
-  expect changes(original, "CS 101") == ["CS 101 Spring 2028"]
-  expect changes(original, "CS 101", date("2028-06-01")) == ["CS 101 Fall 2028"]
+  expect moves_if_failed(original, "CS 101") == ["CS 101 Spring 2028"]
+  expect moves_if_failed(original, "CS 101", date("2028-06-01")) == ["CS 101 Fall 2028"]
 }
 
 test "a retake that's already planned is used, and isn't added again" {
   original = plan_of(["Spring 2027: CS 101", "Fall 2027: CS 102", "Spring 2028: CS 101"])
-  expect changes(original, "CS 101") == ["CS 102 Fall 2028"]
-  expect changes(original, "CS 101", date("2029-01-01")) == ["CS 102 Spring 2029"]
+  expect moves_if_failed(original, "CS 101") == ["CS 102 Fall 2028"]
+  expect moves_if_failed(original, "CS 101", date("2029-01-01")) == ["CS 102 Spring 2029"]
 }
 
 test "failing a course that was passed before changes nothing else" {
   original = plan_of(["Fall 2027: CS 101", "Spring 2027: CS 101 passed", "Spring 2028: CS 102"])
-  expect changes(original, "CS 101").is_empty()
+  expect moves_if_failed(original, "CS 101").is_empty()
 }
 
 test "a pass doesn't move, and nothing slides into a term that's over" {
   original = plan_of(["Spring 2027: CS 101 passed", "Fall 2027: CS 102 passed"])
-  expect changes(original, "CS 101") == ["CS 101 Spring 2028"]
+  expect moves_if_failed(original, "CS 101") == ["CS 101 Spring 2028"]
 }
 
 test "a student who was let in without the prerequisites may retake without them" {
   original = plan_of(["Fall 2027: CS 102 passed", "Spring 2028: CS 201"])
-  expect changes(original, "CS 102") == ["CS 201 Fall 2028", "CS 102 Spring 2028"]
+  expect moves_if_failed(original, "CS 102") == ["CS 201 Fall 2028", "CS 102 Spring 2028"]
 }
 
 test "a dependent slides even if it lacks another prerequisite" {
   original = plan_of(["Fall 2027: CS 201 waived", "Spring 2028: CS 301"])
-  expect changes(original, "CS 201") == ["CS 301 Spring 2029", "CS 201 Spring 2028"]
+  expect moves_if_failed(original, "CS 201") == ["CS 301 Spring 2029", "CS 201 Spring 2028"]
 }
 
 test "a slide past the end of the calendar is refused" {
@@ -160,7 +167,7 @@ test "sliding courses take the room in the order that they were planned" {
   rows = each(dependents, [dependents[1], dependents[0]])
   var original = plan_of(["Fall 2027: CS 102 waived", rows[0], rows[1]])
   original.limits = Limits { spring: 0, summer: 0, fall: 4 }
-  expect changes(original, "CS 102").sorted()
+  expect moves_if_failed(original, "CS 102").sorted()
     == ["CS 102 Fall 2028", "CS 201 Fall 2029", "CS 230 Fall 2030"]
 }
 
@@ -202,19 +209,9 @@ test "a term that's blamed for having no room could take the course if it had ro
   }
 }
 
-// Takes a term off, and lists what moved.
-fn moves_from(original: Plan, off: Str, today: time.Date = usual_date) -> List<Text> {
-  var lines = List<Text>()
-  for at, entry in after_taking_off(original, term(off), today).entries {
-    if original.entries[at].term != entry.term { lines.push("{entry.course.code} {entry.term}") }
-  }
-
-  lines
-}
-
 test "a term's courses take the room in the order they were planned, ahead of their dependents" {
   original = plan_of(["Spring 2027: MATH 110, ENG 101", "Summer 2027: STAT 200, HIST 120"])
-  expect moves_from(original, "Spring 2027")
+  expect moves_if_off(original, "Spring 2027")
     == ["MATH 110 Summer 2027", "ENG 101 Fall 2027", "STAT 200 Fall 2027"]
 }
 
@@ -226,18 +223,18 @@ test "the courses of a term off pass other terms off, ended terms and completed 
   )
 
   original = plan_of(["Spring 2027: MATH 110", row])
-  expect moves_from(original, "Spring 2027", today) == ["MATH 110 Fall 2027"]
+  expect moves_if_off(original, "Spring 2027", today) == ["MATH 110 Fall 2027"]
 }
 
 test "a flagged, waived or repeated course leaves a term off too" {
   original = plan_of(["Fall 2026: ENG 101 passed", "Spring 2027: CS 230, CS 301 waived, ENG 101"])
-  expect moves_from(original, "Spring 2027")
+  expect moves_if_off(original, "Spring 2027")
     == ["CS 230 Fall 2027", "CS 301 Spring 2028", "ENG 101 Summer 2027"]
 }
 
 test "a dependent stays if its prerequisite is still in time, or is waived" {
   original = plan_of(["Spring 2027: CS 101", "Summer 2027: CS 102 waived", "Fall 2027: CS 102"])
-  expect moves_from(original, "Spring 2027") == ["CS 101 Summer 2027"]
+  expect moves_if_off(original, "Spring 2027") == ["CS 101 Summer 2027"]
 }
 
 test "a term isn't taken off if it has a grade, or the calendar has no room for its courses" {
@@ -248,8 +245,8 @@ test "a term isn't taken off if it has a grade, or the calendar has no room for 
   expect after_taking_off(last, term("Summer 9999"), usual_date) fails OutOfCalendar {}
 }
 
-// A plain model of a term off, from the ticket's words. It deals with one course at a time, in the
-// order that they were planned, and works out every transcript afresh.
+// A plain model of a term off. It deals with one course at a time, in the order that they were
+// planned, and works out every transcript afresh.
 fn model_of_term_off(original: Plan, off: Term, today: time.Date) -> Plan {
   before = Transcript.new(original.entries)
   var revised = copy original

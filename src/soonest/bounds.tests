@@ -1,5 +1,5 @@
 import ./task { Use }
-import ./time_off { TimeOff }
+import ./time_off { time_off_of }
 
 const start = 8000
 
@@ -12,7 +12,7 @@ fn task_with(
 }
 
 fn estimate_for(tasks: [Task], terms: Int, off: [Int] = []) -> Estimate? {
-  bounds = try Bounds(copy tasks, Room(tasks, [8; 4], Frozen.of(TimeOff(off))), start + terms - 1)
+  bounds = try Bounds(copy tasks, Room(tasks, [8; 4], time_off_of(off)), start + terms - 1)
   estimate = try bounds.estimate(List.filled(tasks.size, Mark.waiting), start)
   Estimate { moves: bounds.forced_moves + estimate.moves }
 }

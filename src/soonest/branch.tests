@@ -1,9 +1,9 @@
 import ../fixtures { plan_of, sample_world, term }
-import ./problem { Problem }
+import ./problem { Problem, problem_of }
 
 fn alternatives_for(rows: [Str]) -> List<Text> {
   world = sample_world(plan_of(rows), first: "Summer 2027")
-  problem = Problem(world.start, world.courses, world.goal, world.first)
+  problem = problem_of(world)
   var steps = 0
   frame = Frame(problem, term("Spring 2035").number, edit steps)
   alternatives(Selection(frame), frame).map(task => problem.course_of(task).code)

@@ -1,7 +1,7 @@
 import ../degree { Requirement }
 import ../fixtures { World, plan_of, sample_world, term }
 
-fn problem_of(world: World) -> Problem {
+pub fn problem_of(world: World) -> Problem {
   Problem(world.start, world.courses, world.goal, world.first)
 }
 

@@ -1,6 +1,5 @@
 import random
-
-fn off(terms: [Int] = []) -> Frozen<TimeOff> { Frozen.of(TimeOff(terms)) }
+import ./time_off { time_off_of }
 
 test "a term's room is the most that any set of its tasks can put in it" (seed: u64) {
   var rng = random.new(seed)
@@ -9,7 +8,7 @@ test "a term's room is the most that any set of its tasks can put in it" (seed: 
   })
 
   limits = [rng.below(13), rng.below(13), rng.below(13), rng.below(13)]
-  (room, term) = (Room(tasks, limits, off()), rng.below(8))
+  (room, term) = (Room(tasks, limits, time_off_of()), rng.below(8))
   sets =
     List.filled_by(1 << tasks.size, bits => tasks.filter(task => (bits >> task.course) % 2 == 1))
   fitting = sets.filter(set => {
@@ -27,7 +26,7 @@ test "the room in a run of terms is the sum for those in the given seasons" {
   room = Room(
     List.filled(4, Task { course: 0, credits: 3, seasons: 15, release: 0 }),
     [0, 8, 3, 12],
-    off(),
+    time_off_of(),
   )
   expect room.between(1, 9, 15, :credits) == 3 * 6 + 2 * 3 + 2 * 12
   expect room.between(1, 9, 0b0010, :courses) == 3 * 2
@@ -36,7 +35,7 @@ test "the room in a run of terms is the sum for those in the given seasons" {
 
 test "a term off has no room" {
   tasks = List.filled(4, Task { course: 0, credits: 3, seasons: 15, release: 0 })
-  room = Room(tasks, [0, 8, 3, 12], off([3, 5, 13]))
+  room = Room(tasks, [0, 8, 3, 12], time_off_of([3, 5, 13]))
   expect room.between(1, 9, 15, :credits) == 2 * 6 + 2 * 3 + 12
 }
 

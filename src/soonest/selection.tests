@@ -1,10 +1,11 @@
 import ../fixtures { World, plan_with_spare, plan_of, sample_world, term }
 import ../plan { Plan }
+import ./problem { problem_of }
 
 type Narrowed { least_added: Int, due: List<Text> }
 
 fn narrowed(world: World, deadline: Str, max_added: Int = unreachable) -> Narrowed? {
-  problem = Problem(world.start, world.courses, world.goal, world.first)
+  problem = problem_of(world)
   var steps = 0
   frame = Frame(problem, term(deadline).number, edit steps)
   var selection = Selection(frame)

@@ -1,5 +1,7 @@
 import random
 
+pub fn time_off_of(terms: [Int] = []) -> Frozen<TimeOff> { Frozen.of(TimeOff(terms)) }
+
 test "each answer is the one that stepping from year to year gives" (seed: u64) {
   var rng = random.new(seed)
   terms = List.filled_by(rng.below(20), _ => 8008 + rng.below(20))

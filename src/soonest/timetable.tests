@@ -1,10 +1,9 @@
 import random
 import ./support { Supports }
+import ./time_off { time_off_of }
 
 const start = 8000
 const plenty = 1_000_000_000
-
-fn time_off_of(terms: [Int] = []) -> Frozen<TimeOff> { Frozen.of(TimeOff(terms)) }
 
 fn random_request(edit rng: random.Rng) -> Request {
   count = 1 + rng.below(4)
