@@ -2,7 +2,6 @@
 import file_details
 import random
 import system { FakeDisk }
-import extra/tui
 import server/scenarios {
   CommandResult, HostProcess, becomes_true, run_command, start_command, write_file,
 }
@@ -10,39 +9,19 @@ import ./fixtures {
   catalog_file, date, degree_file, plan_of, sample_catalog, sample_plan, usual_date,
 }
 import ./plan { Limits }
-
-const files = "catalog.json degree.json plan.json"
-
-fn with_machine(settings: [Str] = [], scene: fn()) {
-  inputs: List<(Str, [u8])> = [("catalog.json", catalog_file), ("degree.json", degree_file)]
-  scenarios.run(main, autostart: false, settings, files: inputs, scene)
-}
-
-fn screen(process: HostProcess) -> Text {
-  var pane = tui.Pane.new(80, 24, 0)
-  _ = pane.push(process.terminal_output().bytes)
-  pane.frame(0).text()
-}
-
-// Types the keys, and waits for the screen to show the text.
-fn press(process: HostProcess, keys: Str, expected: Str) {
-  process.type_text(keys)
-  expect becomes_true(1s, () => screen(process).contains(expected))
-}
-
-fn start(arguments: Str = files) -> HostProcess {
-  process = start_command(arguments, has_terminal: true)
-  press(process, "", "Requirements")
-  process
+import ./tests/helpers/keys { ctrl_c, to_math_210, to_summer_2029, up }
+import ./tests/helpers/machine {
+  files, press, quit, saved_codes, saved_plan, saved_terms, set_clock, set_date, shown, start,
+  start_on, start_sample, with_machine,
 }
 
 test "q quits, and Ctrl-C isn't a success" with scenarios {
   with_machine(() => {
-    (key, code) = each(("q", 0), ("\x03", 130))
+    (key, code) = each(("q", 0), (ctrl_c, 130))
     process = start()
     process.type_text(key)
     expect process.wait_for_exit(1s) == code
-    expect not screen(process).contains("Requirements")
+    expect not shown(process).contains("Requirements")
   })
 }
 
@@ -51,7 +30,7 @@ test "the terminal is put back after SIGTERM" with scenarios {
     process = start()
     process.signal(:term)
     expect process.wait_for_exit(1s) == 143
-    expect not screen(process).contains("Requirements")
+    expect not shown(process).contains("Requirements")
   })
 }
 
@@ -76,19 +55,6 @@ test "it names the file that's missing or wrong" with scenarios {
   })
 }
 
-fn saved_plan() -> Plan? {
-  plan_file.read(try scenarios.read_file("plan.json"), sample_catalog())
-}
-
-fn saved_codes() -> List<Text> {
-  (saved_plan() else Plan {}).entries.map(entry => entry.course.code)
-}
-
-fn quit(process: HostProcess) -> Int? {
-  process.type_text("q")
-  process.wait_for_exit(1m)
-}
-
 test "a change is saved by itself, and is there the next time" with scenarios {
   with_machine(() => {
     first = start("{files} --student Maya")
@@ -96,7 +62,7 @@ test "a change is saved by itself, and is there the next time" with scenarios {
     expect becomes_true(1s, () => saved_codes() == ["CS 101"])
     first.signal(:kill)
 
-    text = screen(start())
+    text = shown(start())
     expect text.contains("Maya, BS Computer Science") and text.contains("4 of 60 credits")
   })
 }
@@ -108,10 +74,10 @@ test "the last change is saved, however the program is stopped" with scenarios {
 
     // The shorter wait leaves the save to the end of the run.
     scenarios.wait(each(save_delay / 5, save_delay * 2))
-    expect screen(process).contains("4 of 60 credits")
+    expect shown(process).contains("4 of 60 credits")
     match each(0..4) {
       0 => process.type_text("q")
-      1 => process.type_text("\x03")
+      1 => process.type_text(ctrl_c)
       2 => process.signal(:term)
       else => process.signal(:hup)
     }
@@ -277,7 +243,7 @@ test "--student may repeat the saved name, or put another on the printout alone"
   with_machine(() => {
     write_file("plan.json", fixtures.maya_file)
     process = start("{files} --student \"Maya Okafor\"")
-    expect screen(process).contains("Maya Okafor, BS") and quit(process) == 0
+    expect shown(process).contains("Maya Okafor, BS") and quit(process) == 0
     expect run_command("{files} --student Sam --print").stdout.starts_with("Sam, BS")
     expect scenarios.read_file("plan.json") == fixtures.maya_file.utf8()
   })
@@ -309,12 +275,9 @@ test "of two advisers with one plan, the second is told, and loses nothing" with
     first.type_text("acs101\r")
     second.type_text("aeng101\r")
     warning = "Not saved: someone else has changed the file"
-    expect becomes_true(
-      2s,
-      () => screen(first).contains(warning) or screen(second).contains(warning),
-    )
+    expect becomes_true(2s, () => shown(first).contains(warning) or shown(second).contains(warning))
 
-    (winner, kept, loser, printed) = if screen(second).contains(warning) {
+    (winner, kept, loser, printed) = if shown(second).contains(warning) {
       (first, "CS 101", second, "ENG 101")
     } else {
       (second, "ENG 101", first, "CS 101")
@@ -332,7 +295,7 @@ test "a save that fails at any step is tried again" (steps: u8) with scenarios {
     press(process, "acs101\r", "4 of 60 credits")
     expect becomes_true(
       1s,
-      () => screen(process).contains("Not saved") or saved_codes() == ["CS 101"],
+      () => shown(process).contains("Not saved") or saved_codes() == ["CS 101"],
     )
 
     scenarios.set_disk_fault(:ok)
@@ -385,33 +348,13 @@ test "whatever fails during a save, the file has the old plan or the new one" wi
   })
 }
 
-// Sets the machine's clock to a time in UTC, such as "2027-01-08T12:00".
-fn set_clock(to: Str) {
-  moment = time.parse("{to}:00Z") else panic("{to} isn't a time")
-  scenarios.move_clock(moment - Moment.from_ms(scenarios.checkpoint().at))
-}
-
-fn set_date(day: time.Date) { set_clock("{day}T12:00") }
-
-// Opens a plan at noon on a date. The cursor is on its first planned course.
-fn start_on(day: time.Date, rows: [Str]) -> HostProcess {
-  set_date(day)
-  write_file("plan.json", plan_file.write(plan_of(rows)))
-  start()
-}
-
-// The saved entries' terms, in the order that they were typed, with any retake last.
-fn saved_terms() -> List<Text> {
-  (saved_plan() else Plan {}).entries.map(entry => "{entry.term}")
-}
-
 test "an old failure is retaken in a term that hasn't ended" with scenarios {
   with_machine(() => {
     delay = "The plan's end moves from Spring 2027 to Fall 2027, 2 terms later."
     process = start_on(usual_date, ["Spring 2026: CS 101", "Spring 2027: CS 102"])
-    expect screen(process).contains("If failed: {delay}")
+    expect shown(process).contains("If failed: {delay}")
     press(process, "f", "CS 101 failed in Spring 2026")
-    expect screen(process).contains(delay)
+    expect shown(process).contains(delay)
     press(process, "\r", "When failed")
     expect quit(process) == 0 and saved_terms() == ["Spring 2026", "Fall 2027", "Spring 2027"]
     expect run_command("{files} --print").stdout.contains(delay)
@@ -431,7 +374,7 @@ test "a dependent leaves a term that has ended, and an unrelated course stays" w
   with_machine(() => {
     process = start_on(usual_date, ["Spring 2026: CS 101", "Fall 2026: CS 102, ENG 101"])
     press(process, "f\r", "When failed")
-    expect screen(process).contains("11 of 60 credits") and quit(process) == 0
+    expect shown(process).contains("11 of 60 credits") and quit(process) == 0
     expect saved_terms() == ["Spring 2026", "Fall 2027", "Fall 2026", "Spring 2027"]
   })
 }
@@ -440,7 +383,7 @@ test "a course that runs only in fall waits for the next fall that hasn't ended"
   with_machine(() => {
     process = start_on(usual_date, ["Spring 2025: MATH 110 passed", "Fall 2025: MATH 210"])
     press(process, "f", "MATH 210   retake      → Fall 2027")
-    expect not screen(process).contains("no room")
+    expect not shown(process).contains("no room")
   })
 }
 
@@ -476,7 +419,7 @@ test "years later, opening or printing a plan moves nothing and keeps its delay"
 
     set_date(date("2031-10-01"))
     later = start()
-    press(later, "\x1b[A", "When failed: The plan's end stays in Spring 2027.")
+    press(later, up, "When failed: The plan's end stays in Spring 2027.")
     expect quit(later) == 0
     now = run_command("{files} --print")
     warning = "2 courses are assumed passed, though still planned in an ended term.\n"
@@ -506,7 +449,7 @@ test "a term that ends while the table is open takes no retake" with scenarios {
 test "the cost of failing follows the date, without a key being pressed" with scenarios {
   with_machine(() => {
     process = start_on(date("2026-08-31"), ["Spring 2026: CS 101"])
-    expect screen(process).contains("from Spring 2026 to Summer 2026")
+    expect shown(process).contains("from Spring 2026 to Summer 2026")
     set_clock("2026-09-01T00:00")
     scenarios.wait(1m)
     press(process, "", "from Spring 2026 to Fall 2026")
@@ -529,7 +472,7 @@ test "today's date is the adviser's, and not the one in UTC" with scenarios {
 test "with an unknown time zone, it says that it goes by UTC" with scenarios {
   with_machine(["TZ=Nowhere/Else"], () => {
     process = start_on(date("2026-09-01"), ["Spring 2026: CS 101"])
-    expect screen(process).contains("today's date is the one in UTC")
+    expect shown(process).contains("today's date is the one in UTC")
     press(process, "f", "retake      → Fall 2026")
   })
 }
@@ -560,10 +503,8 @@ test "--print --soonest gives the reason if no plan is possible" with scenarios 
 
 test "an accepted proposal is saved, and so is taking it back" with scenarios {
   with_machine(() => {
-    set_date(usual_date)
-    write_file("plan.json", fixtures.maya_file)
-    process = start()
-    press(process, "\x1b[B\x1b[B\x1b[Cfs", "soonest possible")
+    process = start_sample()
+    press(process, to_math_210 + "fs", "soonest possible")
     press(process, "\r", "Graduates in Spring 2030")
     expect becomes_true(1s, () => saved_terms().last() == "Fall 2028")
     press(process, "u", "Graduates in Spring 2031")
@@ -593,12 +534,10 @@ test "--soonest is refused without --print" with scenarios {
 
 test "a term off is saved, shown the next time and printed in its place" with scenarios {
   with_machine(() => {
-    set_date(usual_date)
-    write_file("plan.json", fixtures.maya_file)
-    process = start()
-    press(process, "\x1b[B".repeat(7) + "o", "Graduation stays in Spring 2030.")
+    process = start_sample()
+    press(process, to_summer_2029 + "o", "Graduation stays in Spring 2030.")
     press(process, "\r", "Summer 2029   off")
-    expect quit(process) == 0 and screen(start()).contains("Summer 2029   off")
+    expect quit(process) == 0 and shown(start()).contains("Summer 2029   off")
 
     lines = run_command("{files} --print").stdout.lines().map(line => Text(line))
     at = lines.find("Summer 2029  Term off") else panic("the term is listed")
@@ -609,10 +548,8 @@ test "a term off is saved, shown the next time and printed in its place" with sc
 
 test "the saved plan follows when a term off is taken back" with scenarios {
   with_machine(() => {
-    set_date(usual_date)
-    write_file("plan.json", fixtures.maya_file)
-    process = start()
-    press(process, "\x1b[B".repeat(7) + "o", "Summer 2029 taken off")
+    process = start_sample()
+    press(process, to_summer_2029 + "o", "Summer 2029 taken off")
     expect becomes_true(1s, () => saved_plan()?.terms_off.size == 1)
     press(process, "u", "Summer 2029   3/8   ART 105")
     expect becomes_true(1s, () => saved_plan() == sample_plan())
@@ -651,11 +588,11 @@ test "a recorded delay stays as it was when the catalog gains or loses a season"
     write_file("plan.json", fixtures.maya_file)
     write_file("catalog.json", first)
     process = start()
-    press(process, "\x1b[B\x1b[B\x1b[Cf\r", "When failed: {math_delay(terms)}")
+    press(process, to_math_210 + "f\r", "When failed: {math_delay(terms)}")
     expect quit(process) == 0
 
     write_file("catalog.json", second)
-    press(start(), "\x1b[B\x1b[B\x1b[C", "When failed: {math_delay(terms)}")
+    press(start(), to_math_210, "When failed: {math_delay(terms)}")
     expect run_command("{files} --print").stdout.contains(math_delay(terms))
   })
 }

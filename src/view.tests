@@ -1,6 +1,4 @@
-// A Session runs the view with no terminal.
 import random
-import extra/tui { Frame }
 import ./audit { Audit }
 import ./calendar { Term }
 import ./degree { Degree }
@@ -9,54 +7,10 @@ import ./fixtures {
   sample_plan, term, usual_date,
 }
 import ./plan { Entry, Limits, Plan, Status }
-
-const up = "\x1b[A"
-const down = "\x1b[B"
-const right = "\x1b[C"
-const left = "\x1b[D"
-const escape = "\x1b"
-const page_down = "\x1b[6~"
-
-type Screen { app: App, session: ui.Session }
-
-fn open(start: Plan, size: (Int, Int) = (80, 24), goal: Degree = sample_degree()) -> Screen {
-  Screen { app: App.new(sample_catalog(), goal, start, usual_date), session: ui.Session.new(size) }
+import ./tests/helpers/keys {
+  down, escape, left, page_down, right, to_cs_301, to_math_210, to_summer_2029, up,
 }
-
-fn Screen.draw(edit self) -> Frame {
-  @session.render((edit provider) => with ui.View = edit provider { show(edit @app) })
-}
-
-// Returns the text on the screen after these keys.
-fn Screen.press(edit self, keys: Str) -> Text {
-  @session.send_keys(keys)
-  @draw().text()
-}
-
-fn Screen.selection_after(edit self, keys: Str) -> Text {
-  @session.send_keys(keys)
-  ui.highlighted_text(@draw()).trim()
-}
-
-fn without_spaces(text: Str) -> Text { text.replace(" ", "") }
-
-// Whether the box whose title begins this way has the text, however it's broken into lines.
-fn Screen.box_has(edit self, title: Str, text: Str) -> Bool {
-  lines = @press("").lines()
-  top = lines.find_where(line => line.contains("╭ {title}")) else panic("there's no {title} box")
-  first = lines[top].cut_text("╭ {title}").0.char_count() + 1
-  width = lines[top].char_list()[first..].find('╮') else panic("the box has a corner")
-  var contents = ""
-  for line in lines[top + 1..] {
-    cells = line.char_list()
-    if cells[first - 1] == '╰' { break }
-    for cell in cells[first..first + width] {
-      if cell != '┃' { contents.push_char(cell) }
-    }
-  }
-
-  without_spaces(contents).contains(without_spaces(text))
-}
+import ./tests/helpers/session { Screen, open, without_spaces }
 
 test "the screen shows the terms, the requirements and the graduation" {
   var screen = open(plan_with_spare())
@@ -232,14 +186,14 @@ test "+ and - change the limit for one season" {
 
 test "the cost of failing a course shows before it's failed" {
   var screen = open(plan_with_spare())
-  expect screen.press(down.repeat(6))
+  expect screen.press(to_cs_301)
     .contains("If failed: Graduation moves from Spring 2030 to Spring 2031, 3 terms later.")
   expect screen.press(right).contains("If failed: Graduation stays in Spring 2030.")
 }
 
 test "f slides the dependents, and says how far graduation moves" {
   var screen = open(plan_with_spare())
-  text = screen.press(down.repeat(6) + "f")
+  text = screen.press(to_cs_301 + "f")
   expect text.contains("Graduation moves from Spring 2030 to Spring 2031, 3 terms later.")
   expect text.contains("CS 301     retake      → Spring 2030")
   expect text.contains("CS 490     Spring 2030 → Spring 2031")
@@ -253,7 +207,7 @@ test "f slides the dependents, and says how far graduation moves" {
 
 test "a failure's dialog says where a lack of room held a course back" {
   var screen = open(plan_with_spare())
-  text = screen.press(down + down + right + "f")
+  text = screen.press(to_math_210 + "f")
   expect text.contains("MATH 210   retake      → Fall 2029    no room in Fall 2028")
   expect text.count("no room") == 1
 }
@@ -338,7 +292,7 @@ test "s is in the help and on the status line, and a failure's dialog offers it"
 
 fn after_failing_math() -> Screen {
   var screen = open(sample_plan())
-  _ = screen.press(down + down + right + "f\r")
+  _ = screen.press(to_math_210 + "f\r")
   screen
 }
 
@@ -444,7 +398,7 @@ fn with_art_in(later: Str, off: [Str] = []) -> Plan {
 
 test "o takes a term off, and its dialog lists the moves and offers s" {
   var screen = open(sample_plan())
-  text = screen.press(down.repeat(7) + right + "o")
+  text = screen.press(to_summer_2029 + right + "o")
   expect screen.box_has("Summer 2029 taken off", "Graduation stays in Spring 2030.")
   expect text.contains("ART 105    Summer 2029 → Fall 2029") and text.count(" → ") == 1
   expect text.contains("s propose the soonest plan")
@@ -462,7 +416,7 @@ test "u takes a term off back, and o only opens the term, from the dialog or the
   )
 
   var screen = open(sample_plan())
-  _ = screen.press(down.repeat(7) + "o" + each("", "\r"))
+  _ = screen.press(to_summer_2029 + "o" + each("", "\r"))
   expect screen.press(key).contains(row) and screen.app.plan.value == after
   expect screen.app.dialog is none
 }
@@ -487,7 +441,7 @@ test "the dialog of a term off says how far graduation moves, and terms off coun
   )
 
   var screen = open(Plan { ..sample_plan(), terms_off: Set.of(off.map(name => term(name))) })
-  text = screen.press(down.repeat(7) + ">>o")
+  text = screen.press(to_summer_2029 + ">>o")
   expect text.contains("ART 105    Summer 2030 → {arrival}")
   expect text.contains("Graduation moves from Summer 2030 to {arrival}, {delay} later.")
 }
