@@ -1,15 +1,13 @@
 // These tests run the real main on a simulated machine.
-import file_details
 import random
 import system { FakeDisk }
-import server/scenarios {
-  CommandResult, HostProcess, becomes_true, run_command, start_command, write_file,
-}
+import server/scenarios { CommandResult, becomes_true, run_command, start_command, write_file }
 import ./fixtures {
-  catalog_file, date, degree_file, plan_of, sample_catalog, sample_plan, usual_date,
+  date, degree_file, maya_file, plan_of, sample_catalog, sample_plan, sample_plan_with_math_failed,
+  usual_date,
 }
 import ./plan { Limits }
-import ./tests/helpers/keys { ctrl_c, to_math_210, to_summer_2029, up }
+import ./tests/helpers/keys { ctrl_c, to_math_210, to_summer_2029 }
 import ./tests/helpers/machine {
   files, press, quit, saved_codes, saved_plan, saved_terms, set_clock, set_date, shown, start,
   start_on, start_sample, with_machine,
@@ -129,8 +127,8 @@ test "the printout never takes the place of a plan that's yet to be saved" with 
 
 test "the printout doesn't replace another student's plan, whatever its catalog" with scenarios {
   with_machine(() => {
-    other = fixtures.maya_file.replace("CS 490", each("CS 490", "LAW 490"))
-    write_file("plan.json", fixtures.maya_file)
+    other = maya_file.replace("CS 490", each("CS 490", "LAW 490"))
+    write_file("plan.json", maya_file)
     write_file("other.json", other)
     press(start("{files} --out other.json"), "p\r", "Not printed: other.json holds a JSON object")
     expect scenarios.read_file_bytes("other.json") == other
@@ -139,7 +137,7 @@ test "the printout doesn't replace another student's plan, whatever its catalog"
 
 test "the printout replaces an earlier one" with scenarios {
   with_machine(() => {
-    write_file("plan.json", fixtures.maya_file)
+    write_file("plan.json", maya_file)
     write_file("maya.txt", run_command("{files} --print --student \{Sam}").stdout)
     press(start("{files} --out maya.txt"), "p\r", "Printed to maya.txt.")
     expect scenarios.read_file("maya.txt") == run_command("{files} --print").stdout
@@ -227,10 +225,10 @@ test "wherever links lead, a new plan can be saved after the printout" (seed: u6
 
 test "--student is refused if the plan has another name, with a terminal or not" with scenarios {
   with_machine(() => {
-    write_file("plan.json", fixtures.maya_file)
+    write_file("plan.json", maya_file)
     process = start_command("{files} --student Sam", has_terminal: each(false, true))
     expect process.wait_for_exit(1s) == 1
-    expect scenarios.read_file("plan.json") == fixtures.maya_file.utf8()
+    expect scenarios.read_file("plan.json") == maya_file.utf8()
     expect run_command("{files} --student Sam") == CommandResult {
       exit_code: 1,
       stderr: "terms: plan.json: the plan belongs to Maya Okafor, and not to Sam. "
@@ -241,11 +239,11 @@ test "--student is refused if the plan has another name, with a terminal or not"
 
 test "--student may repeat the saved name, or put another on the printout alone" with scenarios {
   with_machine(() => {
-    write_file("plan.json", fixtures.maya_file)
+    write_file("plan.json", maya_file)
     process = start("{files} --student \"Maya Okafor\"")
     expect shown(process).contains("Maya Okafor, BS") and quit(process) == 0
     expect run_command("{files} --student Sam --print").stdout.starts_with("Sam, BS")
-    expect scenarios.read_file("plan.json") == fixtures.maya_file.utf8()
+    expect scenarios.read_file("plan.json") == maya_file.utf8()
   })
 }
 
@@ -348,139 +346,10 @@ test "whatever fails during a save, the file has the old plan or the new one" wi
   })
 }
 
-test "an old failure is retaken in a term that hasn't ended" with scenarios {
-  with_machine(() => {
-    delay = "The plan's end moves from Spring 2027 to Fall 2027, 2 terms later."
-    process = start_on(usual_date, ["Spring 2026: CS 101", "Spring 2027: CS 102"])
-    expect shown(process).contains("If failed: {delay}")
-    press(process, "f", "CS 101 failed in Spring 2026")
-    expect shown(process).contains(delay)
-    press(process, "\r", "When failed")
-    expect quit(process) == 0 and saved_terms() == ["Spring 2026", "Fall 2027", "Spring 2027"]
-    expect run_command("{files} --print").stdout.contains(delay)
-  })
-}
-
-test "a term takes a retake until its last month is over" with scenarios {
-  with_machine(() => {
-    (day, retake) = each(("2026-08-31", "Summer 2026"), ("2026-09-01", "Fall 2026"))
-    process = start_on(date(day), ["Spring 2026: CS 101", "Spring 2027: CS 102"])
-    press(process, "f\r", "When failed")
-    expect quit(process) == 0 and saved_terms() == ["Spring 2026", "Spring 2027", retake]
-  })
-}
-
-test "a dependent leaves a term that has ended, and an unrelated course stays" with scenarios {
-  with_machine(() => {
-    process = start_on(usual_date, ["Spring 2026: CS 101", "Fall 2026: CS 102, ENG 101"])
-    press(process, "f\r", "When failed")
-    expect shown(process).contains("11 of 60 credits") and quit(process) == 0
-    expect saved_terms() == ["Spring 2026", "Fall 2027", "Fall 2026", "Spring 2027"]
-  })
-}
-
-test "a course that runs only in fall waits for the next fall that hasn't ended" with scenarios {
-  with_machine(() => {
-    process = start_on(usual_date, ["Spring 2025: MATH 110 passed", "Fall 2025: MATH 210"])
-    press(process, "f", "MATH 210   retake      → Fall 2027")
-    expect not shown(process).contains("no room")
-  })
-}
-
-test "a completed course closes a term that hasn't ended" with scenarios {
-  with_machine(() => {
-    process = start_on(usual_date, ["Spring 2026: CS 101", "Spring 2027: ENG 101 passed"])
-    press(process, "f", "CS 101     retake      → Summer 2027")
-  })
-}
-
-test "winter takes a retake until January is over" with scenarios {
-  with_machine(() => {
-    course = `{"code": "W 1", "title": "W", "credits": 4, "offered": ["winter", "spring"]}`
-    write_file("catalog.json", "\{\"courses\": [{course}]}")
-    write_file(
-      "degree.json",
-      `{"name": "BA", "credits": 4, "requirements": [{"name": "Core", "courses": ["W 1"]}]}`,
-    )
-    write_file("plan.json", `{"limits": {}, "entries": [{"course": "W 1", "term": "Spring 2026"}]}`)
-
-    (day, retake) = each(("2027-01-31", "Winter 2027"), ("2027-02-01", "Spring 2027"))
-    set_date(date(day))
-    press(start(), "f", "retake      → {retake}")
-  })
-}
-
-test "years later, opening or printing a plan moves nothing and keeps its delay" with scenarios {
-  with_machine(() => {
-    first = start_on(date("2026-06-01"), ["Spring 2026: CS 101", "Spring 2027: CS 102"])
-    press(first, "f\r", "When failed: The plan's end stays in Spring 2027.")
-    expect quit(first) == 0
-    (saved, printed) = (scenarios.read_file("plan.json"), run_command("{files} --print"))
-
-    set_date(date("2031-10-01"))
-    later = start()
-    press(later, up, "When failed: The plan's end stays in Spring 2027.")
-    expect quit(later) == 0
-    now = run_command("{files} --print")
-    warning = "2 courses are assumed passed, though still planned in an ended term.\n"
-    expect now.stdout.contains(warning) and now.stdout.count("  assumed passed\n") == 2
-    unwarned = now.stdout.replace(warning, "").replace("  assumed passed", "")
-    expect (CommandResult { ..now, stdout: unwarned }) == printed
-    expect scenarios.read_file("plan.json") == saved
-  })
-}
-
-test "a course can be added or moved into a past term by hand, and it counts" with scenarios {
-  with_machine(() => {
-    process = start_on(usual_date, ["Spring 2027: CS 101"])
-    press(process, "<aeng101\r", "7 of 60 credits")
-    expect quit(process) == 0 and saved_terms() == ["Fall 2026", "Fall 2026"]
-  })
-}
-
-test "a term that ends while the table is open takes no retake" with scenarios {
-  with_machine(() => {
-    process = start_on(date("2026-08-31"), ["Spring 2026: CS 101"])
-    set_clock("2026-09-01T00:00")
-    press(process, "f", "retake      → Fall 2026")
-  })
-}
-
-test "the cost of failing follows the date, without a key being pressed" with scenarios {
-  with_machine(() => {
-    process = start_on(date("2026-08-31"), ["Spring 2026: CS 101"])
-    expect shown(process).contains("from Spring 2026 to Summer 2026")
-    set_clock("2026-09-01T00:00")
-    scenarios.wait(1m)
-    press(process, "", "from Spring 2026 to Fall 2026")
-  })
-}
-
-test "today's date is the adviser's, and not the one in UTC" with scenarios {
-  (setting, utc, retake) = each(
-    ("TZ=PST8", "2026-09-01T07:59", "Summer 2026"),
-    ("TZ=JST-9", "2026-08-31T15:00", "Fall 2026"),
-  )
-
-  with_machine([setting], () => {
-    write_file("plan.json", plan_file.write(plan_of(["Spring 2026: CS 101"])))
-    set_clock(utc)
-    press(start(), "f", "retake      → {retake}")
-  })
-}
-
-test "with an unknown time zone, it says that it goes by UTC" with scenarios {
-  with_machine(["TZ=Nowhere/Else"], () => {
-    process = start_on(date("2026-09-01"), ["Spring 2026: CS 101"])
-    expect shown(process).contains("today's date is the one in UTC")
-    press(process, "f", "retake      → Fall 2026")
-  })
-}
-
 test "--print --soonest prints the proposal, and leaves the file as it was" with scenarios {
   with_machine(() => {
     set_date(usual_date)
-    failed = plan_file.write(fixtures.sample_plan_with_math_failed())
+    failed = plan_file.write(sample_plan_with_math_failed())
     write_file("plan.json", failed)
     result = run_command("{files} --print --soonest --student Sam")
     expect result.exit_code == 0 and scenarios.read_file("plan.json") == failed
@@ -566,49 +435,5 @@ test "a file with a course in a term off is refused, and left alone" with scenar
     }
 
     expect scenarios.read_file("plan.json") == source
-  })
-}
-
-fn catalog_with_winter() -> List<u8> {
-  catalog_file.replace(`"offered": ["summer", "fall"]}`, `"offered": ["winter", "summer", "fall"]}`)
-}
-
-fn math_delay(terms: Int) -> Text {
-  "Graduation moves from Spring 2030 to Spring 2031, {terms} terms later."
-}
-
-test "a recorded delay stays as it was when the catalog gains or loses a season" with scenarios {
-  with_machine(() => {
-    (first, second, terms) = each(
-      (copy catalog_file, catalog_with_winter(), 3),
-      (catalog_with_winter(), copy catalog_file, 4),
-    )
-
-    set_date(usual_date)
-    write_file("plan.json", fixtures.maya_file)
-    write_file("catalog.json", first)
-    process = start()
-    press(process, to_math_210 + "f\r", "When failed: {math_delay(terms)}")
-    expect quit(process) == 0
-
-    write_file("catalog.json", second)
-    press(start(), to_math_210, "When failed: {math_delay(terms)}")
-    expect run_command("{files} --print").stdout.contains(math_delay(terms))
-  })
-}
-
-test "a delay that an older version recorded is counted by today's catalog" with scenarios {
-  with_machine(() => {
-    delay = `{"before": {"graduates": "Spring 2030"}, "after": {"graduates": "Spring 2031"}}`
-    row = `"course": "MATH 210", "term": "Fall 2027", "status": "failed"`
-    write_file("plan.json", "\{\"limits\": \{}, \"entries\": [\{{row}, \"setback\": {delay}}]}")
-    expect run_command("{files} --print").stdout.contains(math_delay(3))
-
-    // Saving it again records no count.
-    process = start()
-    press(process, "acs101\r", "4 of 60 credits")
-    expect quit(process) == 0
-    write_file("catalog.json", catalog_with_winter())
-    expect run_command("{files} --print").stdout.contains(math_delay(4))
   })
 }

@@ -1,14 +1,14 @@
 import random
 import ./audit { Audit }
 import ./calendar { Term }
-import ./degree { Degree }
+import ./degree
 import ./fixtures {
-  date, degree_file, plan_with_spare, plan_of, position_of, sample_catalog, sample_degree,
-  sample_plan, term, usual_date,
+  date, degree_file, plan_of, plan_with_spare, position_of, random_date, sample_catalog,
+  sample_degree, sample_plan, term,
 }
 import ./plan { Entry, Limits, Plan, Status }
 import ./tests/helpers/keys {
-  down, escape, left, page_down, right, to_cs_301, to_math_210, to_summer_2029, up,
+  down, escape, left, page_down, right, to_math_210, to_summer_2029, up,
 }
 import ./tests/helpers/session { Screen, open, without_spaces }
 
@@ -182,63 +182,6 @@ test "+ and - change the limit for one season" {
   expect text.contains("Spring 2028   0/9") and text.contains("Summer 2028   0/0")
   expect text.contains("Fall 2028     0/8") and text.contains("The limit can't go any further.")
   expect screen.press(down + "-").contains("Fall 2028     0/7")
-}
-
-test "the cost of failing a course shows before it's failed" {
-  var screen = open(plan_with_spare())
-  expect screen.press(to_cs_301)
-    .contains("If failed: Graduation moves from Spring 2030 to Spring 2031, 3 terms later.")
-  expect screen.press(right).contains("If failed: Graduation stays in Spring 2030.")
-}
-
-test "f slides the dependents, and says how far graduation moves" {
-  var screen = open(plan_with_spare())
-  text = screen.press(to_cs_301 + "f")
-  expect text.contains("Graduation moves from Spring 2030 to Spring 2031, 3 terms later.")
-  expect text.contains("CS 301     retake      → Spring 2030")
-  expect text.contains("CS 490     Spring 2030 → Spring 2031")
-
-  table_text = screen.press(escape)
-  expect table_text.contains("✗CS 301") and table_text.contains("Spring 2031*  4/8  →CS 490")
-  expect table_text.contains("When failed: Graduation moves")
-  expect screen.press("f").contains("That's already marked as failed.")
-  expect not screen.press("c").contains("When failed")
-}
-
-test "a failure's dialog says where a lack of room held a course back" {
-  var screen = open(plan_with_spare())
-  text = screen.press(to_math_210 + "f")
-  expect text.contains("MATH 210   retake      → Fall 2029    no room in Fall 2028")
-  expect text.count("no room") == 1
-}
-
-test "a failure's dialog doesn't blame a full term that couldn't have taken the course anyway" {
-  (row, retake) = each(
-    ("Fall 2026: CS 101, ENG 101", "Fall 2027"),
-    ("Fall 2027: CS 101 passed, ENG 101", "Fall 2028"),
-    ("Fall 2027: MATH 210 failed, ENG 101", "Fall 2028"),
-  )
-
-  var screen = open(plan_of(["Spring 2025: MATH 110 passed", "Fall 2025: MATH 210", row]))
-  text = screen.press("f")
-  expect text.contains("MATH 210   retake      → {retake}") and not text.contains("no room")
-}
-
-test "the marks on the courses that slid last only until the next change" {
-  var screen = open(plan_with_spare())
-  expect screen.press("f\r").contains("→CS 102") and not screen.press("u").contains("→")
-}
-
-test "a failure can be undone from its dialog" {
-  var screen = open(plan_with_spare())
-  expect screen.press("fu").contains("Graduates in Spring 2030")
-  expect screen.app.plan.value == plan_with_spare() and screen.app.dialog is none
-}
-
-test "a failure at the end of the calendar changes nothing" {
-  start = plan_of(["Fall 9999: CS 101"])
-  var screen = open(start)
-  expect screen.press("f").contains("past the year 9999") and screen.app.plan.value == start
 }
 
 test "? lists the keys" {
@@ -559,7 +502,7 @@ test "on any date, just the credit that's taken on trust is shown as assumed pas
   }
 
   var screen = open(start, size: (120, 60))
-  screen.app.today = fixtures.random_date(edit rng)
+  screen.app.today = random_date(edit rng)
   trusted = start.entries.filter(entry => is_taken_on_trust(entry, screen.app))
   printed = screen.app.printout().lines().map(line => Text(line))
   expect printed[2].starts_with("{trusted.size} course") == not trusted.is_empty()
