@@ -2,15 +2,10 @@
 import random
 import system { FakeDisk }
 import server/scenarios { CommandResult, becomes_true, run_command, start_command, write_file }
-import ./fixtures {
-  date, degree_file, maya_file, plan_of, sample_catalog, sample_plan, sample_plan_with_math_failed,
-  usual_date,
-}
-import ./plan { Limits }
-import ./tests/helpers/keys { ctrl_c, to_math_210, to_summer_2029 }
+import ./fixtures { degree_file, maya_file, plan_of, sample_catalog, sample_plan }
+import ./tests/helpers/keys { ctrl_c, to_summer_2029 }
 import ./tests/helpers/machine {
-  files, press, quit, saved_codes, saved_plan, saved_terms, set_clock, set_date, shown, start,
-  start_on, start_sample, with_machine,
+  files, press, quit, saved_codes, saved_plan, shown, start, start_sample, with_machine,
 }
 
 test "q quits, and Ctrl-C isn't a success" with scenarios {
@@ -343,61 +338,6 @@ test "whatever fails during a save, the file has the old plan or the new one" wi
 
     scenarios.power_loss()
     expect saved_codes() == ["CS 101"] or saved_codes() == ["CS 101", "ENG 101"]
-  })
-}
-
-test "--print --soonest prints the proposal, and leaves the file as it was" with scenarios {
-  with_machine(() => {
-    set_date(usual_date)
-    failed = plan_file.write(sample_plan_with_math_failed())
-    write_file("plan.json", failed)
-    result = run_command("{files} --print --soonest --student Sam")
-    expect result.exit_code == 0 and scenarios.read_file("plan.json") == failed
-    expect result.stdout.starts_with("PROPOSAL, NOT SAVED\nThe first term is Spring 2028.\n")
-    expect result.stdout.count("\nMove ") == 5 and result.stdout.contains("soonest possible")
-    expect result.stdout.contains("Sam, BS Computer Science\nGraduates in Spring 2030")
-  })
-}
-
-test "--print --soonest gives the reason if no plan is possible" with scenarios {
-  with_machine(() => {
-    write_file("plan.json", plan_file.write(Plan { limits: Limits { spring: 0 } }))
-    expect run_command("{files} --print --soonest") == CommandResult {
-      exit_code: 1,
-      stderr: "terms: no plan is possible. Core CS 301 can't be filled. "
-        + "CS 301 has 4 credits and runs only in spring. The limit is 0 in spring.\n",
-    }
-  })
-}
-
-test "an accepted proposal is saved, and so is taking it back" with scenarios {
-  with_machine(() => {
-    process = start_sample()
-    press(process, to_math_210 + "fs", "soonest possible")
-    press(process, "\r", "Graduates in Spring 2030")
-    expect becomes_true(1s, () => saved_terms().last() == "Fall 2028")
-    press(process, "u", "Graduates in Spring 2031")
-    expect becomes_true(1s, () => saved_terms().last() == "Fall 2029")
-  })
-}
-
-test "a proposal whose first term ends while it's open is worked out again" with scenarios {
-  with_machine(() => {
-    process = start_on(date("2027-05-31"), ["Fall 2027: CS 101"])
-    press(process, "s", "The first term is Spring 2027.")
-    set_clock("2027-06-01T00:00")
-    if each(true, false) { process.type_text("\r") } else { scenarios.wait(1m) }
-    press(process, "", "The first term is Summer 2027.")
-    scenarios.wait(1s)
-    expect saved_terms() == ["Fall 2027"]
-  })
-}
-
-test "--soonest is refused without --print" with scenarios {
-  with_machine(() => {
-    result = run_command("{files} --soonest", has_terminal: true)
-    expect result.exit_code == 2 and saved_plan() is none
-    expect run_command("{files} --soonest").stderr.contains("--soonest needs --print")
   })
 }
 

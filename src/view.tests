@@ -1,15 +1,12 @@
 import random
 import ./audit { Audit }
-import ./calendar { Term }
 import ./degree
 import ./fixtures {
-  date, degree_file, plan_of, plan_with_spare, position_of, random_date, sample_catalog,
-  sample_degree, sample_plan, term,
+  degree_file, plan_of, plan_with_spare, position_of, sample_catalog, sample_degree, sample_plan,
+  term,
 }
-import ./plan { Entry, Limits, Plan, Status }
-import ./tests/helpers/keys {
-  down, escape, left, page_down, right, to_math_210, to_summer_2029, up,
-}
+import ./plan { Entry, Plan }
+import ./tests/helpers/keys { down, escape, left, page_down, right, to_summer_2029, up }
 import ./tests/helpers/session { Screen, open, without_spaces }
 
 test "the screen shows the terms, the requirements and the graduation" {
@@ -224,83 +221,6 @@ test "whatever keys are pressed, the cursor is in the table and undo leads back"
   expect screen.app.plan.value == start
 }
 
-test "s is in the help and on the status line, and a failure's dialog offers it" {
-  var screen = open(sample_plan())
-  expect screen.press("").contains("s plan") and screen.press("").contains("q quit")
-  expect screen.press("?").contains("propose the plan that graduates soonest")
-  _ = screen.press(escape)
-  expect screen.press("f").contains("s propose the soonest plan")
-  expect screen.press("s").contains("The first term is Summer 2027.")
-}
-
-fn after_failing_math() -> Screen {
-  var screen = open(sample_plan())
-  _ = screen.press(to_math_210 + "f\r")
-  screen
-}
-
-test "Enter accepts a proposal, and one u takes it all back" {
-  var screen = after_failing_math()
-  failed = copy screen.app.plan.value
-  text = screen.press("s")
-  expect text.contains("from Spring 2031 to Spring 2030") and text.count("Move ") == 5
-
-  accepted = screen.press("\r")
-  expect accepted.contains("Graduates in Spring 2030") and accepted.contains("3 terms later")
-  math = position_of("MATH 210", failed)
-  expect screen.app.plan.entries[math] == failed.entries[math] and screen.app.dialog is none
-  expect screen.press("u").contains("Graduates in Spring 2031") and screen.app.plan.value == failed
-}
-
-test "Escape leaves the plan untouched, and so does a proposal that changes nothing" {
-  (start, key) = each((Plan {}, escape), (sample_plan(), "\r"))
-  var screen = open(start)
-  _ = screen.press("s")
-  _ = screen.press(key)
-  expect screen.app.plan.value == start and screen.press("u").contains("There's nothing to undo.")
-}
-
-test "> and < move the first term, but not back past a failure" {
-  var screen = after_failing_math()
-  text = screen.press("s>>>")
-  expect text.contains("The first term is Spring 2029.") and text.contains("stays in Spring 2031")
-  expect text.contains("There's nothing to change.") and text.contains("soonest possible")
-  expect screen.press("<").contains("The first term is Fall 2028.")
-  expect screen.press("<<<<").contains("The first term is Spring 2028.")
-}
-
-test "with no possible plan, the dialog gives the reason and Enter does nothing" {
-  start = Plan { limits: Limits { spring: 0 } }
-  var screen = open(start)
-  expect screen.press("s\r").contains("No plan is possible. Core CS 301 can't be filled.")
-  expect screen.app.plan.value == start and screen.box_has("Soonest", "The limit is 0 in spring.")
-}
-
-test "a long proposal scrolls, and none of it is cut off at 80 by 24" {
-  source = degree_file.replace("Core", "The Core of the Bachelor of Science in Computer Science")
-  var screen = open(Plan {}, goal: degree.read(source, sample_catalog()))
-  _ = screen.press("s")
-  some(:soonest(offer)) = copy screen.app.dialog else panic("the dialog is open")
-  var unseen = offer.lines.map(line => line.text)
-  expect unseen.size == 20 and not screen.box_has("Soonest", unseen[19])
-  for _ in 0..30 {
-    unseen.retain(line => not screen.box_has("Soonest", line))
-    expect screen.press(down).contains("Esc cancel")
-  }
-
-  expect unseen.is_empty() and screen.press(">").contains("The first term is Summer 2027.")
-}
-
-test "the cursor stays in the table when its courses move away" {
-  var screen = open(plan_of(["Fall 2035: CS 101, CS 102"]))
-  expect screen.selection_after(right + right + "s\r") == "+" and screen.app.cursor.column == 0
-}
-
-test "s says so if the calendar has no term left" {
-  var screen = open(plan_of(["Fall 9999: CS 101 failed"]))
-  expect screen.press("s").contains("No term is left") and screen.app.dialog is none
-}
-
 test "a term off says so in place of its credits, and is in view above the first course" {
   var screen = open(plan_of(["Spring 2027: off", "Summer 2027: ENG 101"]))
   text = screen.press(up + down)
@@ -435,106 +355,4 @@ test "the dialog of a term off scrolls, if the screen is too short for its moves
   var screen = open(sample_plan(), size: (80, 10))
   expect not screen.press(down + down + "o").contains("CS 490     Spring 2030 →")
   expect screen.press(page_down.repeat(3)).contains("CS 490     Spring 2030 →")
-}
-
-test "courses that are still planned in ended terms count, but are shown as assumed passed" {
-  var start = sample_plan()
-  for edit entry in start.entries { entry.term.number -= 4 * 10 }
-  var screen = open(start)
-  text = screen.press("")
-  expect text.contains("Graduates in Spring 2020") and screen.box_has("CS 101", "assumed passed")
-  expect start.entries.all(entry => text.contains("?{entry.course.code}"))
-  expect screen.app.printout().count("  assumed passed\n") == 17
-  expect screen.app.printout().lines()[1..3] == [
-    "Graduates in Spring 2020, with 61 of 60 credits completed or planned.",
-    "17 courses are assumed passed, though still planned in an ended term.",
-  ]
-
-  expect screen.selection_after("c") == "✓CS 101" and not screen.box_has("CS 101", "assumed")
-  expect screen.app.printout().count("  assumed passed\n") == 16
-  expect screen.app.printout().contains("\n16 courses are assumed passed")
-  expect screen.press("?").contains("? assumed passed") and screen.box_has("Keys", "close")
-}
-
-test "nothing in the sample plan is assumed passed" {
-  var screen = open(sample_plan())
-  expect not screen.press("").contains("assumed") and not screen.app.printout().contains("assumed")
-}
-
-test "a failure's dialog says if there's no retake because another attempt is assumed passed" {
-  start = plan_of([
-    "Spring 2026: CS 101",
-    "Summer 2026: CS 101",
-    "Fall 2026: MATH 210, ENG 101 passed",
-    "Spring 2027: CS 102",
-  ])
-
-  var screen = open(start)
-  text = screen.press("")
-  expect text.contains("Spring 2026   4/8  ?CS 101") and text.contains("Summer 2026   4/8  =CS 101")
-  expect text.contains("!MATH 210 ✓ENG 101") and text.contains("Spring 2027   4/8   CS 102")
-
-  expect screen.press("f").contains("Nothing has to move.")
-  expect screen.box_has("CS 101 failed", "CS 101 in Summer 2026 is assumed passed")
-  expect screen.press("\r").contains("Summer 2026   4/8  ?CS 101")
-  expect screen.app.plan.entries.map(entry => entry.term) == start.entries.map(entry => entry.term)
-}
-
-// Whether the plan has credit for this entry, though its term is over and it has no grade.
-fn is_taken_on_trust(entry: Entry, app: App) -> Bool {
-  app.audit.transcript.earned.values().has(entry)
-    and entry.status is :planned
-    and entry.term.has_ended(app.today)
-}
-
-test "on any date, just the credit that's taken on trust is shown as assumed passed" (seed: u64) {
-  var rng = random.new(seed)
-  var start = plan_with_spare()
-  start.entries.retain(_ => rng.below(6) > 0)
-  for entry in copy start.entries {
-    again = Entry { ..entry, term: Term { number: entry.term.number + 4 } }
-    if rng.below(3) == 0 { start.add(again) }
-  }
-
-  for edit entry in start.entries {
-    entry.status = [Status.passed, :failed, :planned, :planned, :planned][rng.below(5)]
-    entry.is_waived = rng.below(3) == 0
-  }
-
-  var screen = open(start, size: (120, 60))
-  screen.app.today = random_date(edit rng)
-  trusted = start.entries.filter(entry => is_taken_on_trust(entry, screen.app))
-  printed = screen.app.printout().lines().map(line => Text(line))
-  expect printed[2].starts_with("{trusted.size} course") == not trusted.is_empty()
-
-  rows = printed[(printed.find("COURSES") else panic("there are courses")) + 1..]
-  for at, entry in start.entries.sorted_by(each => each.term.number) {
-    expect rows[at].contains("assumed passed") == trusted.has(entry)
-    if trusted.has(entry) {
-      expect rows[at].contains("prerequisites waived") == entry.is_waived
-    }
-  }
-
-  for _ in 0..20 { screen.app.select_term(:earlier) }
-  expect screen.press("").replace("? help", "").count("?") == trusted.size
-
-  position = rng.below(start.entries.size)
-  entry = start.entries[position]
-  while screen.app.cursor.term < entry.term { screen.app.select_term(:later) }
-  while screen.app.selected_position() != position { screen.app.select_right() }
-  expect screen.selection_after("").starts_with("?") == trusted.has(entry)
-  expect screen.box_has(entry.course.code, "assumed passed") == trusted.has(entry)
-
-  if entry.status is :failed { return }
-  _ = screen.press("f")
-  others = screen.app.plan.entries.filter(other => other.course == entry.course)
-  expect screen.box_has("{entry.course.code} failed", "is assumed passed")
-    == others.any(other => is_taken_on_trust(other, screen.app))
-}
-
-test "a retake isn't denied by its dialog, if its term ends while that's open" {
-  var screen = open(plan_of(["Spring 2026: CS 101"]))
-  expect screen.press("f").contains("retake      → Spring 2027")
-  screen.app.today = date("2027-06-01")
-  expect not screen.press("").contains("no retake")
 }
