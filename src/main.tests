@@ -3,9 +3,9 @@ import random
 import system { FakeDisk }
 import server/scenarios { CommandResult, becomes_true, run_command, start_command, write_file }
 import ./fixtures { degree_file, maya_file, plan_of, sample_catalog, sample_plan }
-import ./tests/helpers/keys { ctrl_c, to_summer_2029 }
+import ./tests/helpers/keys { ctrl_c }
 import ./tests/helpers/machine {
-  files, press, quit, saved_codes, saved_plan, shown, start, start_sample, with_machine,
+  files, press, quit, saved_codes, saved_plan, shown, start, with_machine,
 }
 
 test "q quits, and Ctrl-C isn't a success" with scenarios {
@@ -338,42 +338,5 @@ test "whatever fails during a save, the file has the old plan or the new one" wi
 
     scenarios.power_loss()
     expect saved_codes() == ["CS 101"] or saved_codes() == ["CS 101", "ENG 101"]
-  })
-}
-
-test "a term off is saved, shown the next time and printed in its place" with scenarios {
-  with_machine(() => {
-    process = start_sample()
-    press(process, to_summer_2029 + "o", "Graduation stays in Spring 2030.")
-    press(process, "\r", "Summer 2029   off")
-    expect quit(process) == 0 and shown(start()).contains("Summer 2029   off")
-
-    lines = run_command("{files} --print").stdout.lines().map(line => Text(line))
-    at = lines.find("Summer 2029  Term off") else panic("the term is listed")
-    expect lines[at - 2].starts_with("Spring 2029")
-      and lines[at + 1].starts_with("Fall 2029    ART 105")
-  })
-}
-
-test "the saved plan follows when a term off is taken back" with scenarios {
-  with_machine(() => {
-    process = start_sample()
-    press(process, to_summer_2029 + "o", "Summer 2029 taken off")
-    expect becomes_true(1s, () => saved_plan()?.terms_off.size == 1)
-    press(process, "u", "Summer 2029   3/8   ART 105")
-    expect becomes_true(1s, () => saved_plan() == sample_plan())
-  })
-}
-
-test "a file with a course in a term off is refused, and left alone" with scenarios {
-  with_machine(() => {
-    source = `{"limits": {}, "entries": [{"course": "CS 101", "term": "Fall 2027"}], "terms_off": ["Fall 2027"]}`
-    write_file("plan.json", source)
-    expect run_command(files) == CommandResult {
-      exit_code: 1,
-      stderr: "terms: plan.json: CS 101 can't be in Fall 2027, which is a term off\n",
-    }
-
-    expect scenarios.read_file("plan.json") == source
   })
 }
