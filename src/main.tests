@@ -1,11 +1,29 @@
-// These tests run the real main on a simulated machine.
+// How the program starts and stops. The other tests of the whole program are in tests/.
 import random
 import system { FakeDisk }
-import server/scenarios { CommandResult, becomes_true, run_command, start_command, write_file }
+import server/scenarios { CommandResult, run_command, write_file }
 import ./fixtures { degree_file, maya_file, plan_of, sample_catalog, sample_plan }
 import ./tests/helpers/keys { ctrl_c }
-import ./tests/helpers/machine {
-  files, press, quit, saved_codes, saved_plan, shown, start, with_machine,
+import ./tests/helpers/machine { files, press, quit, saved_codes, shown, start, with_machine }
+
+// Makes a JSON value of any kind, with repeated names, huge numbers and deep nesting.
+fn random_json(edit rng: random.Rng, depth: Int, is_object: Bool) -> Text {
+  parts = List.filled_by(rng.below(depth), _ => random_json(edit rng, depth - 1, rng.below(2) == 0))
+  if is_object {
+    return "\{{parts.map(each => "\"é{rng.below(3)}\": {each}").join(",")}}"
+  }
+
+  match rng.below(6) {
+    0 => "null"
+    1 => "1e999"
+    2 => `"{}"`
+    3 => "[".repeat(20_000) + "]".repeat(20_000)
+    else => "[{parts.join(",")}]"
+  }
+}
+
+fn paths_with(printout: Path) -> Paths {
+  Paths { catalog: "catalog.json", degree: "degree.json", plan: "plan.json", printout }
 }
 
 test "q quits, and Ctrl-C isn't a success" with scenarios {
@@ -45,18 +63,6 @@ test "it names the file that's missing or wrong" with scenarios {
     scenarios.remove_file("catalog.json")
     expect run_command(files)
       == CommandResult { exit_code: 1, stderr: "terms: \"catalog.json\": no such file or folder\n" }
-  })
-}
-
-test "a change is saved by itself, and is there the next time" with scenarios {
-  with_machine(() => {
-    first = start("{files} --student Maya")
-    press(first, "acs101\r", "4 of 60 credits")
-    expect becomes_true(1s, () => saved_codes() == ["CS 101"])
-    first.signal(:kill)
-
-    text = shown(start())
-    expect text.contains("Maya, BS Computer Science") and text.contains("4 of 60 credits")
   })
 }
 
@@ -149,26 +155,6 @@ test "the printout isn't written through a link to a plan that's yet to be saved
   })
 }
 
-// Makes a JSON value of any kind, with repeated names, huge numbers and deep nesting.
-fn random_json(edit rng: random.Rng, depth: Int, is_object: Bool) -> Text {
-  parts = List.filled_by(rng.below(depth), _ => random_json(edit rng, depth - 1, rng.below(2) == 0))
-  if is_object {
-    return "\{{parts.map(each => "\"é{rng.below(3)}\": {each}").join(",")}}"
-  }
-
-  match rng.below(6) {
-    0 => "null"
-    1 => "1e999"
-    2 => `"{}"`
-    3 => "[".repeat(20_000) + "]".repeat(20_000)
-    else => "[{parts.join(",")}]"
-  }
-}
-
-fn paths_with(printout: Path) -> Paths {
-  Paths { catalog: "catalog.json", degree: "degree.json", plan: "plan.json", printout }
-}
-
 test "a file is kept from the printout just if it holds a JSON object" (seed: u64)
     with Fs, Disk, FileInfo, FileControl = FakeDisk.new() {
   var rng = random.new(seed)
@@ -216,127 +202,4 @@ test "wherever links lead, a new plan can be saved after the printout" (seed: u6
 
   stored.save("plan.json", Frozen.of(sample_plan()))
   expect storage.load("plan.json", sample_catalog()).plan.value == sample_plan()
-}
-
-test "--student is refused if the plan has another name, with a terminal or not" with scenarios {
-  with_machine(() => {
-    write_file("plan.json", maya_file)
-    process = start_command("{files} --student Sam", has_terminal: each(false, true))
-    expect process.wait_for_exit(1s) == 1
-    expect scenarios.read_file("plan.json") == maya_file.utf8()
-    expect run_command("{files} --student Sam") == CommandResult {
-      exit_code: 1,
-      stderr: "terms: plan.json: the plan belongs to Maya Okafor, and not to Sam. "
-        + "To correct the name, edit the file.\n",
-    }
-  })
-}
-
-test "--student may repeat the saved name, or put another on the printout alone" with scenarios {
-  with_machine(() => {
-    write_file("plan.json", maya_file)
-    process = start("{files} --student \"Maya Okafor\"")
-    expect shown(process).contains("Maya Okafor, BS") and quit(process) == 0
-    expect run_command("{files} --student Sam --print").stdout.starts_with("Sam, BS")
-    expect scenarios.read_file("plan.json") == maya_file.utf8()
-  })
-}
-
-test "--student names a saved plan that has no name" with scenarios {
-  with_machine(() => {
-    write_file("plan.json", plan_file.write(Plan { ..sample_plan(), student: none }))
-    expect quit(start("{files} --student Sam")) == 0
-    expect saved_plan() == Plan { ..sample_plan(), student: "Sam" }
-  })
-}
-
-test "just looking writes nothing" with scenarios {
-  with_machine(() => { expect quit(start()) == 0 and saved_plan() is none })
-}
-
-test "a file that isn't a plan is left alone" with scenarios {
-  with_machine(() => {
-    write_file("plan.json", "shopping list")
-    expect run_command(files, has_terminal: true).exit_code == 1
-    expect scenarios.read_file("plan.json") == "shopping list"
-  })
-}
-
-test "of two advisers with one plan, the second is told, and loses nothing" with scenarios {
-  with_machine(() => {
-    (first, second) = (start(), start())
-    first.type_text("acs101\r")
-    second.type_text("aeng101\r")
-    warning = "Not saved: someone else has changed the file"
-    expect becomes_true(2s, () => shown(first).contains(warning) or shown(second).contains(warning))
-
-    (winner, kept, loser, printed) = if shown(second).contains(warning) {
-      (first, "CS 101", second, "ENG 101")
-    } else {
-      (second, "ENG 101", first, "CS 101")
-    }
-
-    expect quit(winner) == 0 and quit(loser) == 1 and saved_codes() == [kept]
-    expect loser.stdout().contains("\"course\": \"{printed}\"")
-  })
-}
-
-test "a save that fails at any step is tried again" (steps: u8) with scenarios {
-  with_machine(() => {
-    process = start()
-    scenarios.set_disk_fault(:error_after(steps % 24), optional: true)
-    press(process, "acs101\r", "4 of 60 credits")
-    expect becomes_true(
-      1s,
-      () => shown(process).contains("Not saved") or saved_codes() == ["CS 101"],
-    )
-
-    scenarios.set_disk_fault(:ok)
-    press(process, "aeng101\r", "7 of 60 credits")
-    expect quit(process) == 0 and saved_codes() == ["CS 101", "ENG 101"]
-  })
-}
-
-test "a change that's undone doesn't stay in the file after a save that failed" with scenarios {
-  with_machine(() => {
-    write_file("plan.json", plan_file.write(plan_of(["Fall 2027: CS 101"])))
-    process = start()
-
-    // The file is replaced, and then its folder can't be synced.
-    scenarios.set_disk_fault(:error_after(1))
-    press(process, "d", "Not saved")
-    expect saved_codes().is_empty()
-    press(process, "u", "4 of 60 credits")
-
-    scenarios.set_disk_fault(:ok)
-    expect quit(process) == 0 and saved_codes() == ["CS 101"]
-  })
-}
-
-test "saving goes on after the disk drops out partway through a save" with scenarios {
-  with_machine(() => {
-    process = start()
-    outage = [each(0..40)] + List.filled(400, 0)
-    scenarios.main_host().edit_disk(disk => { disk.failing_calls = outage })
-    press(process, "acs101\r", "4 of 60 credits")
-    scenarios.wait(1s)
-
-    scenarios.main_host().edit_disk(disk => { disk.failing_calls = [] })
-    press(process, "aeng101\r", "7 of 60 credits")
-    expect quit(process) == 0 and saved_codes() == ["CS 101", "ENG 101"]
-  })
-}
-
-test "whatever fails during a save, the file has the old plan or the new one" with scenarios {
-  with_machine(() => {
-    write_file("plan.json", plan_file.write(plan_of(["Fall 2027: CS 101"])))
-    simulate(() => {
-      process = start_command(files, has_terminal: true)
-      process.type_text("aeng101\rq")
-      _ = process.wait_for_exit(1m)
-    })
-
-    scenarios.power_loss()
-    expect saved_codes() == ["CS 101"] or saved_codes() == ["CS 101", "ENG 101"]
-  })
 }
