@@ -145,6 +145,23 @@ test "the printout replaces an earlier one" with scenarios {
   })
 }
 
+test "the printout replaces a plan that's too damaged to be JSON" with scenarios {
+  with_machine(() => {
+    write_file("plan.json", maya_file)
+    write_file("cut.json", maya_file[..100])
+    press(start("{files} --out cut.json"), "p\r", "Printed to cut.json.")
+    expect scenarios.read_file("cut.json") == run_command("{files} --print").stdout
+  })
+}
+
+test "the screen says so if the printout's name is a folder's" with scenarios {
+  with_machine(() => {
+    write_file("plan.json", maya_file)
+    write_file("reports/maya.txt", "An earlier printout")
+    press(start("{files} --out reports"), "p\r", `Not printed: "reports": it's a folder`)
+  })
+}
+
 test "the printout isn't written through a link to a plan that's yet to be saved" with scenarios {
   with_machine(() => {
     file_details.make_symlink("plan.json", "link")

@@ -1,7 +1,7 @@
 // Adding, changing and deleting courses by hand, and undoing that.
-import ../fixtures { plan_of, term }
-import ../plan { Plan }
-import ./helpers/keys { down, escape, right }
+import ../fixtures { plan_of, sample_plan, term }
+import ../plan { Limits, Plan }
+import ./helpers/keys { delete, down, escape, right }
 import ./helpers/session { open }
 
 test "a course is checked while it's typed, and added by Enter" {
@@ -56,6 +56,26 @@ test "+ and - change the limit for one season" {
   expect text.contains("Spring 2028   0/9") and text.contains("Summer 2028   0/0")
   expect text.contains("Fall 2028     0/8") and text.contains("The limit can't go any further.")
   expect screen.press(down + "-").contains("Fall 2028     0/7")
+}
+
+test "=, Delete and Enter do what +, d and a do" {
+  var screen = open(sample_plan())
+  raised = screen.press("=")
+  expect raised.contains("Spring 2027   7/9") and raised.contains("Spring 2028   7/9")
+  expect screen.app.plan.limits == Limits { spring: 9 }
+
+  deleted = screen.press(delete)
+  expect not screen.app.plan.has("CS 101", term("Spring 2027"))
+  expect deleted.contains("21 of 60 credits") and deleted.contains("No graduation yet: 10 gaps")
+
+  listed = screen.press("\r")
+  expect listed.contains("Add a course to Spring 2027")
+  expect screen.box_has("Add a course", "!CS 102") and screen.box_has("Add a course", "CS 101")
+  expect not screen.box_has("Add a course", "!CS 101")
+
+  _ = screen.press(escape)
+  _ = screen.press("uu")
+  expect screen.app.plan.value == sample_plan()
 }
 
 test "undo takes back each change in turn" {

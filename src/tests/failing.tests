@@ -1,8 +1,9 @@
 // What the f key does, and the delay that it records.
 import server/scenarios { run_command, write_file }
 import ../fixtures { catalog_file, maya_file, plan_of, plan_with_spare, usual_date }
+import ../plan { Limits }
 import ./helpers/keys { escape, right, to_cs_301, to_math_210 }
-import ./helpers/machine { files, press, quit, set_date, start, with_machine }
+import ./helpers/machine { files, press, quit, saved_plan, set_date, shown, start, with_machine }
 import ./helpers/session { open }
 
 fn catalog_with_winter() -> List<u8> {
@@ -18,6 +19,11 @@ test "the cost of failing a course shows before it's failed" {
   expect screen.press(to_cs_301)
     .contains("If failed: Graduation moves from Spring 2030 to Spring 2031, 3 terms later.")
   expect screen.press(right).contains("If failed: Graduation stays in Spring 2030.")
+}
+
+test "the details say so if a failure would run past the calendar" {
+  var screen = open(plan_of(["Fall 9999: CS 101"]))
+  expect screen.box_has("CS 101", "If failed, the plan would run past the year 9999.")
 }
 
 test "f slides the dependents, and says how far graduation moves" {
@@ -51,6 +57,15 @@ test "a failure's dialog doesn't blame a full term that couldn't have taken the 
   var screen = open(plan_of(["Spring 2025: MATH 110 passed", "Fall 2025: MATH 210", row]))
   text = screen.press("f")
   expect text.contains("MATH 210   retake      → {retake}") and not text.contains("no room")
+}
+
+test "a failure's dialog says if a retake is over the limit" {
+  var start = plan_of(["Spring 2027: CS 101", "Fall 2027: ENG 101"])
+  start.limits = Limits { spring: 3, summer: 0, fall: 3 }
+  var screen = open(start)
+  text = screen.press("f")
+  expect text.contains("CS 101     retake      → Spring 2028  over the limit")
+  expect text.contains("The plan's end moves from Fall 2027 to Spring 2028, 1 term later.")
 }
 
 test "the marks on the courses that slid last only until the next change" {
@@ -103,5 +118,33 @@ test "a delay that an older version recorded is counted by today's catalog" with
     expect quit(process) == 0
     write_file("catalog.json", catalog_with_winter())
     expect run_command("{files} --print").stdout.contains(math_delay(4))
+  })
+}
+
+test "a failure may have no recorded delay, and a planned course's is dropped" with scenarios {
+  with_machine(() => {
+    set_date(usual_date)
+    write_file(
+      "plan.json",
+      """
+        \{"limits": \{}, "entries": [
+          \{"course": "CS 101", "term": "Spring 2027", "status": "failed"},
+          \{"course": "ENG 101", "term": "Spring 2027",
+           "setback": \{"before": \{"graduates": "Spring 2030"}, "after": \{"graduates": "Fall 2030"}}}
+        ]}
+        """,
+    )
+
+    printed = run_command("{files} --print").stdout
+    expect printed.contains("Introduction to Programming  4  failed\n")
+    expect not printed.contains("FAILED COURSES")
+
+    process = start()
+    press(process, "", "Failed, so it earns no credit.")
+    expect not shown(process).contains("When failed") and not shown(process).contains("If failed")
+
+    press(process, "+", "7/9")
+    expect quit(process) == 0 and saved_plan()?.limits.spring == 9
+    expect scenarios.read_file("plan.json") is some(saved) and not saved.contains("setback")
   })
 }

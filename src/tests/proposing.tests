@@ -137,6 +137,21 @@ test "--print --soonest gives the reason if no plan is possible" with scenarios 
   })
 }
 
+test "--print --soonest says how many credits can be earned, if that's too few" with scenarios {
+  with_machine(() => {
+    set_date(usual_date)
+    write_file("degree.json", `{"name": "BA", "credits": 40, "requirements": []}`)
+    limits = Limits { winter: 3, spring: 3, summer: 3, fall: 3 }
+    write_file("plan.json", plan_file.write(Plan { limits }))
+    expect run_command("{files} --print --soonest") == CommandResult {
+      exit_code: 1,
+      stderr: "terms: no plan is possible. The degree needs 40 credits, and only 27 can be earned. "
+        + "CS 101 has 4 credits and runs only in spring, summer and fall. "
+        + "The limit is 3 in spring, and 3 in summer, and 3 in fall.\n",
+    }
+  })
+}
+
 test "--soonest is refused without --print" with scenarios {
   with_machine(() => {
     result = run_command("{files} --soonest", has_terminal: true)

@@ -19,6 +19,15 @@ test "--student is refused if the plan has another name, with a terminal or not"
   })
 }
 
+test "--student is refused even if only its capitals differ" with scenarios {
+  with_machine(() => {
+    write_file("plan.json", maya_file)
+    result = run_command("{files} --student \"maya okafor\"")
+    expect result.exit_code == 1 and scenarios.read_file("plan.json") == maya_file.utf8()
+    expect result.stderr.contains("belongs to Maya Okafor, and not to maya okafor.")
+  })
+}
+
 test "--student may repeat the saved name, or put another on the printout alone" with scenarios {
   with_machine(() => {
     write_file("plan.json", maya_file)
@@ -33,6 +42,15 @@ test "--student names a saved plan that has no name" with scenarios {
   with_machine(() => {
     write_file("plan.json", plan_file.write(Plan { ..sample_plan(), student: none }))
     expect quit(start("{files} --student Sam")) == 0
+    expect saved_plan() == Plan { ..sample_plan(), student: "Sam" }
+  })
+}
+
+test "--student names a plan even if there's no terminal to open it on" with scenarios {
+  with_machine(() => {
+    write_file("plan.json", plan_file.write(Plan { ..sample_plan(), student: none }))
+    result = run_command("{files} --student Sam")
+    expect result.exit_code == 1 and result.stderr.contains("can't use the terminal")
     expect saved_plan() == Plan { ..sample_plan(), student: "Sam" }
   })
 }

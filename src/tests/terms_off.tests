@@ -54,6 +54,18 @@ test "a dependent follows its prerequisite out of a term off, and nothing is fla
   expect not table_text.contains("!")
 }
 
+test "a term that has ended can be taken off, and its delay isn't recorded" {
+  var screen = open(plan_of(["Fall 2026: CS 101", "Spring 2027: CS 102"]))
+  text = screen.press("o")
+  expect text.contains("CS 101     Fall 2026   → Spring 2027")
+  expect text.contains("CS 102     Spring 2027 → Fall 2027")
+  expect text.contains("The plan's end moves from Spring 2027 to Fall 2027, 2 terms later.")
+
+  printed = screen.app.printout()
+  expect printed.contains("Fall 2026    Term off\n")
+  expect not printed.contains("assumed") and not printed.contains("FAILED COURSES")
+}
+
 test "the dialog of a term off says how far graduation moves, and terms off count in that" {
   (off, arrival, delay) = each(
     (List<Str>(), "Fall 2030", "1 term"),

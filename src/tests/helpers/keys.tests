@@ -5,6 +5,7 @@ pub const right = "\x1b[C"
 pub const left = "\x1b[D"
 pub const escape = "\x1b"
 pub const page_down = "\x1b[6~"
+pub const delete = "\x1b[3~"
 pub const ctrl_c = "\x03"
 
 // These lead from the sample plan's first course to other places in it.
