@@ -207,11 +207,11 @@ pub fn App.change_limit(edit self, credits: Int) {
 // Returns the plan as it would be if this entry were failed, with the setback noted on the entry.
 pub fn App.if_failed(self, position: Size) -> Plan {
   claim if succeeds {
-    slide.follows_the_rules(@plan.entries, result.entries, position, @today)
+    slide.is_valid_slide(@plan.entries, result.entries, :failure(position), @today)
   }
 
   claim if succeeds {
-    slide.stays_on_track(@plan.entries, result.entries, @audit.transcript)
+    slide.stays_on_track(@plan.entries, result.entries, :failure(position), @audit.transcript)
   }
 
   claim if succeeds {
@@ -258,9 +258,13 @@ pub fn App.mark_failed(edit self) {
   spec was = old self
   claim @plan == was.plan
     or (was.selected_position() is some(selected)
-      and slide.follows_the_rules(was.plan.entries, @plan.entries, selected, was.today)
+      and slide.is_valid_slide(was.plan.entries, @plan.entries, :failure(selected), was.today)
       and slide.follows_prerequisites(
-        was.plan.entries, @plan.entries, was.audit.transcript.earned, @audit.transcript.earned,
+        was.plan.entries,
+        @plan.entries,
+        :failure(selected),
+        was.audit.transcript.earned,
+        @audit.transcript.earned,
       ))
 
   claim slide.loses_no_credit(was.audit.transcript.earned, @audit.transcript.earned)

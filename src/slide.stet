@@ -22,12 +22,16 @@ pub OutOfCalendar is Shown {
 pub fn after_failing(original: Plan, position: Size, today: time.Date) -> Plan {
   require position < original.entries.size
   spec attempt = original.entries[position]
-  spec earned = Transcript.new(original.entries)
+  spec transcript = Transcript.new(original.entries)
+  spec cause = Cause.failure(position)
   claim if succeeds {
-    follows_the_rules(original.entries, result.entries, position, today)
+    is_valid_slide(original.entries, result.entries, cause, today)
   }
 
-  claim if succeeds { stays_on_track(original.entries, result.entries, earned) }
+  claim if succeeds {
+    stays_on_track(original.entries, result.entries, cause, transcript)
+  }
+
   claim if succeeds {
     avoids_terms_off(original.entries, result.entries, original.terms_off)
   }
@@ -51,7 +55,7 @@ pub fn after_failing(original: Plan, position: Size, today: time.Date) -> Plan {
   claim if succeeds and result.entries.get(original.entries.size) is some(retake) {
     retake.setback is none
       and retake.is_waived
-        == (attempt.is_waived or (attempt.status is :passed and not earned.admits(attempt)))
+        == (attempt.is_waived or (attempt.status is :passed and not transcript.admits(attempt)))
   }
 
   failed = original.entries[position]
@@ -88,19 +92,10 @@ pub fn after_failing(original: Plan, position: Size, today: time.Date) -> Plan {
   }
 
   prove are_earned_by(entries, so_far.earned)
-  prove follows_prerequisites(original.entries, entries, before.earned, so_far.earned)
-  prove keeps_every_course(original.entries, entries, position)
-  prove slides_forward(original.entries, entries, position, today)
-  proof does_no_harm(original.entries, entries, position, today, before, so_far)
-  prove every after: Transcript {
-    if are_earned_by(entries, after.earned) {
-      follows_prerequisites(original.entries, entries, before.earned, after.earned)
-        and loses_no_credit(before.earned, after.earned)
-    }
-  } by {
-    ends_with_its_transcript(original.entries, entries, before.earned, so_far, after)
-  }
-
+  prove follows_prerequisites(original.entries, entries, cause, before.earned, so_far.earned)
+  prove keeps_every_course(original.entries, entries, cause)
+  prove slides_forward(original.entries, entries, cause, today)
+  proof does_no_harm(original.entries, entries, cause, today, before, so_far)
   Plan { ..original, entries }
 }
 
@@ -115,7 +110,8 @@ pub HasGrade is Shown {
 
 // Returns the plan after this term is taken off. Every entry keeps its position.
 pub fn after_taking_off(original: Plan, term: Term, today: time.Date) -> Plan {
-  spec earned = Transcript.new(original.entries)
+  spec transcript = Transcript.new(original.entries)
+  spec cause = Cause.term_off(term)
   claim if original.entries.any(entry => entry.term == term and entry.status is not :planned) {
     fails HasGrade
   } else {
@@ -129,22 +125,19 @@ pub fn after_taking_off(original: Plan, term: Term, today: time.Date) -> Plan {
   }
 
   claim if succeeds {
-    empties_the_term(original.entries, result.entries, term, today)
-      and moves_only_its_dependents(original.entries, result.entries, term)
-      and avoids_ended_terms(original.entries, result.entries, today)
-      and avoids_closed_terms(original.entries, result.entries)
-      and avoids_doubles(original.entries, result.entries)
-      and avoids_terms_off(original.entries, result.entries, original.terms_off)
+    every entry in result.entries { entry.term != term }
   }
 
-  // By the revised plan's own transcript, no dependent is left behind and no credit is lost.
   claim if succeeds {
-    every after: Transcript {
-      if are_earned_by(result.entries, after.earned) {
-        follows_the_term(original.entries, result.entries, term, earned.earned, after.earned)
-          and loses_no_credit(earned.earned, after.earned)
-      }
-    }
+    is_valid_slide(original.entries, result.entries, cause, today)
+  }
+
+  claim if succeeds {
+    stays_on_track(original.entries, result.entries, cause, transcript)
+  }
+
+  claim if succeeds {
+    avoids_terms_off(original.entries, result.entries, original.terms_off)
   }
 
   leaving = original.positions_in(term)
@@ -158,18 +151,10 @@ pub fn after_taking_off(original: Plan, term: Term, today: time.Date) -> Plan {
   var so_far = Transcript.new(entries.filter(entry => entry.term < term))
   proof credits_carry_over(before, entries.filter(entry => entry.term < term), so_far, term.number)
   slide_from(term, leaving, edit entries, edit so_far, before, original, today)
-  prove empties_the_term(original.entries, entries, term, today)
-  prove follows_the_term(original.entries, entries, term, before.earned, so_far.earned)
-  proof term_off_does_no_harm(original.entries, entries, term, today, before, so_far)
-  prove every after: Transcript {
-    if are_earned_by(entries, after.earned) {
-      follows_the_term(original.entries, entries, term, before.earned, after.earned)
-        and loses_no_credit(before.earned, after.earned)
-    }
-  } by {
-    credits_carry_over(so_far, entries, after, calendar.last_term.number + 1)
-    credits_carry_over(after, entries, so_far, calendar.last_term.number)
-  }
+  prove follows_prerequisites(original.entries, entries, cause, before.earned, so_far.earned)
+  prove keeps_every_course(original.entries, entries, cause)
+  prove slides_forward(original.entries, entries, cause, today)
+  proof does_no_harm(original.entries, entries, cause, today, before, so_far)
 
   terms_off.add(term)
   Plan { ..original, entries, terms_off }

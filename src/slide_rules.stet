@@ -1,83 +1,148 @@
 // What a slide may do to a plan. The claims in slide.stet and app.stet are made in these terms.
+//
+// `original` and `revised` are the plan's entries before and after the slide, and `before` and
+// `after` are the credits that they earn.
 part of slide
 
-// What failing the entry at `position` may do to a plan's entries.
-pub spec fn follows_the_rules(
-  before: [Entry],
-  after: [Entry],
-  position: Size,
+// A slide begins when the entry at this position is failed, or when this term is taken off.
+pub spec type Cause = failure(Size) | term_off(Term)
+
+spec fn is_failed_by(cause: Cause, at: Int) -> Bool { cause is :failure(failed) and at == failed }
+
+spec fn is_displaced_by(cause: Cause, was: Entry) -> Bool {
+  cause is :term_off(off) and was.term == off
+}
+
+// Which entries may change, and where they may go.
+pub spec fn is_valid_slide(
+  original: [Entry],
+  revised: [Entry],
+  cause: Cause,
   today: time.Date,
 ) -> Bool {
-  keeps_every_course(before, after, position)
-    and slides_forward(before, after, position, today)
-    and moves_only_dependents(before, after, position)
-    and avoids_ended_terms(before, after, today)
-    and avoids_closed_terms(before, after)
-    and avoids_doubles(before, after)
+  keeps_every_course(original, revised, cause)
+    and slides_forward(original, revised, cause, today)
+    and moves_only_dependents(original, revised, cause)
+    and avoids_ended_terms(original, revised, today)
+    and avoids_completed_terms(original, revised)
+    and avoids_doubles(original, revised)
 }
 
 // By the revised plan's own transcript, no dependent is left behind and no credit is lost.
-pub spec fn stays_on_track(original: [Entry], revised: [Entry], before: Transcript) -> Bool {
+pub spec fn stays_on_track(
+  original: [Entry],
+  revised: [Entry],
+  cause: Cause,
+  before: Transcript,
+) -> Bool {
   every after: Transcript {
     if are_earned_by(revised, after.earned) {
-      follows_prerequisites(original, revised, before.earned, after.earned)
+      follows_prerequisites(original, revised, cause, before.earned, after.earned)
         and loses_no_credit(before.earned, after.earned)
     }
   }
 }
 
-// No course is dropped, and no other grade changes. Nor does a waiver, or another failure's delay.
-spec fn keeps_every_course(before: [Entry], after: [Entry], position: Size) -> Bool {
-  before.size <= after.size <= before.size + 1 and every at, was in before {
-    after[at].course == was.course
-      and after[at].is_waived == was.is_waived
-      and after[at].status == if at == position { :failed } else { was.status }
-      and (at == position or after[at].setback == was.setback)
-  }
+// No course is dropped, and only a failure may add one. An entry changes only in its term, except
+// that the failed one gets its grade and may get a delay.
+spec fn keeps_every_course(original: [Entry], revised: [Entry], cause: Cause) -> Bool {
+  (revised.size == original.size or (cause is :failure(_) and revised.size == original.size + 1))
+    and every at, was in original {
+      if is_failed_by(cause, at) {
+        revised[at]
+          == Entry { ..was, term: revised[at].term, status: :failed, setback: revised[at].setback }
+      } else {
+        revised[at] == Entry { ..was, term: revised[at].term }
+      }
+    }
 }
 
 // Only a planned course moves, and only forward, into a term that offers it and hasn't ended. The
-// same goes for the retake.
-spec fn slides_forward(before: [Entry], after: [Entry], position: Size, today: time.Date) -> Bool {
-  position < before.size and every at, entry in after {
-    if at < before.size {
-      entry.term == before[at].term or has_slid(entry, before[at].term, today)
+// same goes for a retake.
+spec fn slides_forward(
+  original: [Entry],
+  revised: [Entry],
+  cause: Cause,
+  today: time.Date,
+) -> Bool {
+  every at, entry in revised {
+    if at < original.size {
+      entry.term == original[at].term or has_slid(entry, original[at].term, today)
     } else {
-      entry.course == before[position].course and has_slid(entry, before[position].term, today)
+      cause is :failure(failed)
+        and failed < original.size
+        and entry.course == original[failed].course
+        and has_slid(entry, original[failed].term, today)
     }
   }
 }
 
-// A course moves only if one of its prerequisites, in an earlier term, was failed or has moved too.
-spec fn moves_only_dependents(before: [Entry], after: [Entry], position: Size) -> Bool {
-  every at, was in before {
-    if is_moved(at, before, after) {
-      any cause, earlier in before {
-        is_needed_by(earlier, was) and (cause == position or is_moved(cause, before, after))
+// A course moves only if its term is taken off, or if one of its prerequisites, in an earlier term,
+// was failed or has moved too.
+spec fn moves_only_dependents(original: [Entry], revised: [Entry], cause: Cause) -> Bool {
+  every at, was in original {
+    if is_moved(at, original, revised) and not is_displaced_by(cause, was) {
+      any other, earlier in original {
+        is_needed_by(earlier, was)
+          and (is_failed_by(cause, other) or is_moved(other, original, revised))
       }
     }
   }
 }
 
-// The term is left empty. No course is dropped or added, and all that may change about one is that
-// it slides forward, into a term that offers it and hasn't ended.
-spec fn empties_the_term(before: [Entry], after: [Entry], off: Term, today: time.Date) -> Bool {
-  after.size == before.size and every at, entry in after {
-    entry == Entry { ..before[at], term: entry.term }
-      and entry.term != off
-      and (entry.term == before[at].term or has_slid(entry, before[at].term, today))
+// A course slides if its term is taken off or it has lost a prerequisite, and only then. It goes
+// where it has its prerequisites again.
+pub spec fn follows_prerequisites(
+  original: [Entry],
+  revised: [Entry],
+  cause: Cause,
+  before: Map<Text, Entry>,
+  after: Map<Text, Entry>,
+) -> Bool {
+  original.size <= revised.size and every at, was in original {
+    is_moved(at, original, revised)
+        == (is_displaced_by(cause, was) or is_stranded(was, was.term, before, after))
+      and not is_stranded(was, revised[at].term, before, after)
   }
 }
 
-// A course moves only if it was in the term, or one of its prerequisites has moved too.
-spec fn moves_only_its_dependents(before: [Entry], after: [Entry], off: Term) -> Bool {
-  every at, was in before {
-    if is_moved(at, before, after) and was.term != off {
-      any cause, earlier in before {
-        is_needed_by(earlier, was) and is_moved(cause, before, after)
-      }
+pub spec fn loses_no_credit(before: Map<Text, Entry>, after: Map<Text, Entry>) -> Bool {
+  every code, _ in before { after.has(code) }
+}
+
+// Whatever is in a term that has ended was there already, since nobody can enroll for one.
+pub spec fn avoids_ended_terms(original: [Entry], revised: [Entry], today: time.Date) -> Bool {
+  every at, entry in revised {
+    if entry.term.has_ended(today) { at < original.size and entry.term == original[at].term }
+  }
+}
+
+// Nothing slides into or before a term that has a completed course.
+spec fn avoids_completed_terms(original: [Entry], revised: [Entry]) -> Bool {
+  every at, entry in revised {
+    if is_moved(at, original, revised) { follows_every_pass(entry.term, revised) }
+  }
+}
+
+// Nothing slides into a term off.
+spec fn avoids_terms_off(original: [Entry], revised: [Entry], terms_off: Set<Term>) -> Bool {
+  every at, entry in revised {
+    if is_moved(at, original, revised) { not terms_off.has(entry.term) }
+  }
+}
+
+// Nothing slides into a term that has another attempt at the same course.
+spec fn avoids_doubles(original: [Entry], revised: [Entry]) -> Bool {
+  every at, entry in revised {
+    every other, neighbor in revised {
+      if is_moved(at, original, revised) and other != at { not is_double(entry, neighbor) }
     }
   }
+}
+
+// The entry at this position is a retake, or isn't in the term where it was.
+spec fn is_moved(at: Int, original: [Entry], revised: [Entry]) -> Bool {
+  0 <= at < revised.size and (at >= original.size or revised[at].term != original[at].term)
 }
 
 spec fn is_needed_by(earlier: Entry, later: Entry) -> Bool {
@@ -86,79 +151,6 @@ spec fn is_needed_by(earlier: Entry, later: Entry) -> Bool {
     and any prerequisite in later.course.prerequisites {
       prerequisite.options.has(earlier.course.code)
     }
-}
-
-pub spec fn loses_no_credit(before: Map<Text, Entry>, after: Map<Text, Entry>) -> Bool {
-  every code, _ in before { after.has(code) }
-}
-
-// Whatever is in a term that has ended was there already, since nobody can enroll for one.
-pub spec fn avoids_ended_terms(before: [Entry], after: [Entry], today: time.Date) -> Bool {
-  every at, entry in after {
-    if entry.term.has_ended(today) { at < before.size and entry.term == before[at].term }
-  }
-}
-
-// The entry at this position is a retake, or isn't in the term where it was.
-spec fn is_moved(at: Int, before: [Entry], after: [Entry]) -> Bool {
-  0 <= at < after.size and (at >= before.size or after[at].term != before[at].term)
-}
-
-// Nothing slides into or before a term that has a completed course.
-spec fn avoids_closed_terms(before: [Entry], after: [Entry]) -> Bool {
-  every at, entry in after {
-    if is_moved(at, before, after) { follows_every_pass(entry.term, after) }
-  }
-}
-
-spec fn follows_every_pass(term: Term, entries: [Entry]) -> Bool {
-  every entry in entries {
-    if entry.status is :passed { entry.term.number < term.number }
-  }
-}
-
-// Nothing slides into a term off.
-spec fn avoids_terms_off(before: [Entry], after: [Entry], terms_off: Set<Term>) -> Bool {
-  every at, entry in after {
-    if is_moved(at, before, after) { not terms_off.has(entry.term) }
-  }
-}
-
-// Nothing slides into a term that has another attempt at the same course.
-spec fn avoids_doubles(before: [Entry], after: [Entry]) -> Bool {
-  every at, entry in after {
-    every other, neighbor in after {
-      if is_moved(at, before, after) and other != at { not is_double(entry, neighbor) }
-    }
-  }
-}
-
-// A course slides if it has lost a prerequisite, and only then. It goes where it has them again.
-pub spec fn follows_prerequisites(
-  original: [Entry],
-  revised: [Entry],
-  before: Map<Text, Entry>,
-  after: Map<Text, Entry>,
-) -> Bool {
-  original.size <= revised.size and every at, was in original {
-    is_moved(at, original, revised) == is_stranded(was, was.term, before, after)
-      and not is_stranded(was, revised[at].term, before, after)
-  }
-}
-
-// The same goes for a term off, except that its own courses slide whatever they've lost.
-spec fn follows_the_term(
-  original: [Entry],
-  revised: [Entry],
-  off: Term,
-  before: Map<Text, Entry>,
-  after: Map<Text, Entry>,
-) -> Bool {
-  original.size <= revised.size and every at, was in original {
-    is_moved(at, original, revised)
-        == (was.term == off or is_stranded(was, was.term, before, after))
-      and not is_stranded(was, revised[at].term, before, after)
-  }
 }
 
 // In this term, a planned course would lack a prerequisite that it had before the slide.
@@ -178,6 +170,12 @@ spec fn has_slid(entry: Entry, from: Term, today: time.Date) -> Bool {
     and entry.term.number > from.number
     and entry.course.offered.has(entry.term.season())
     and not entry.term.has_ended(today)
+}
+
+spec fn follows_every_pass(term: Term, entries: [Entry]) -> Bool {
+  every entry in entries {
+    if entry.status is :passed { entry.term.number < term.number }
+  }
 }
 
 spec fn has_place(entry: Entry, term: Term, here: [Entry], limits: Limits) -> Bool {

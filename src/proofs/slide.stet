@@ -172,13 +172,14 @@ proof fn strands_the_same(
 proof fn ends_with_its_transcript(
   original: [Entry],
   entries: [Entry],
+  cause: Cause,
   before: Map<Text, Entry>,
   so_far: Transcript,
   after: Transcript,
 ) {
   require are_earned_by(entries, so_far.earned), are_earned_by(entries, after.earned)
-  require follows_prerequisites(original, entries, before, so_far.earned)
-  claim follows_prerequisites(original, entries, before, after.earned)
+  require follows_prerequisites(original, entries, cause, before, so_far.earned)
+  claim follows_prerequisites(original, entries, cause, before, after.earned)
   claim loses_no_credit(so_far.earned, after.earned)
 
   credits_carry_over(so_far, entries, after, calendar.last_term.number + 1)
@@ -191,6 +192,23 @@ spec fn has_other_attempt(original: [Entry], position: Size, before: Map<Text, E
       and other.course.code == original[position].course.code
       and is_completable(other, before)
   }
+}
+
+// If the failed attempt could have been completed, then so can another attempt or the retake.
+spec fn makes_up_for(
+  position: Size,
+  original: [Entry],
+  revised: [Entry],
+  before: Map<Text, Entry>,
+  after: Map<Text, Entry>,
+) -> Bool {
+  position < original.size
+    and if revised.size <= original.size {
+      has_other_attempt(original, position, before)
+    } else {
+      not is_completable(original[position], before)
+        or is_completable(revised[original.size], after)
+    }
 }
 
 proof fn names_the_other_attempt(
@@ -210,54 +228,42 @@ proof fn names_the_other_attempt(
   credits_carry_over(unmoved, original, before, other.term.number)
 }
 
+// If each course has slid just when it had to, then only dependents have moved, and no credit is
+// lost. `so_far` is the transcript that was kept along the way.
 proof fn does_no_harm(
   original: [Entry],
   revised: [Entry],
-  position: Size,
+  cause: Cause,
   today: time.Date,
   before: Transcript,
-  after: Transcript,
+  so_far: Transcript,
 ) {
-  require keeps_every_course(original, revised, position),
-    slides_forward(original, revised, position, today)
-  require are_earned_by(original, before.earned), are_earned_by(revised, after.earned)
-  require follows_prerequisites(original, revised, before.earned, after.earned)
-  require if revised.size == original.size {
-    has_other_attempt(original, position, before.earned)
-  } else {
-    not is_completable(original[position], before.earned)
-      or is_completable(revised[original.size], after.earned)
+  require keeps_every_course(original, revised, cause),
+    slides_forward(original, revised, cause, today)
+  require are_earned_by(original, before.earned), are_earned_by(revised, so_far.earned)
+  require follows_prerequisites(original, revised, cause, before.earned, so_far.earned)
+  require if cause is :failure(position) {
+    makes_up_for(position, original, revised, before.earned, so_far.earned)
   }
 
-  claim loses_no_credit(before.earned, after.earned)
-  claim moves_only_dependents(original, revised, position)
-
-  prove every at, was in original {
-    if at != position and is_completable(was, before.earned) {
-      is_completable(revised[at], after.earned) and is_credited(revised[at], after.earned)
-    }
-  }
-}
-
-proof fn term_off_does_no_harm(
-  original: [Entry],
-  revised: [Entry],
-  off: Term,
-  today: time.Date,
-  before: Transcript,
-  after: Transcript,
-) {
-  require empties_the_term(original, revised, off, today)
-  require are_earned_by(original, before.earned), are_earned_by(revised, after.earned)
-  require follows_the_term(original, revised, off, before.earned, after.earned)
-  claim loses_no_credit(before.earned, after.earned)
-  claim moves_only_its_dependents(original, revised, off)
+  claim moves_only_dependents(original, revised, cause)
+  claim stays_on_track(original, revised, cause, before)
 
   // An attempt that could be completed still can, wherever it has gone, so its credit is kept.
   prove every at, was in original {
-    if is_completable(was, before.earned) {
-      is_completable(revised[at], after.earned) and is_credited(revised[at], after.earned)
+    if not is_failed_by(cause, at) and is_completable(was, before.earned) {
+      is_completable(revised[at], so_far.earned) and is_credited(revised[at], so_far.earned)
     }
+  }
+
+  prove loses_no_credit(before.earned, so_far.earned)
+  prove every after: Transcript {
+    if are_earned_by(revised, after.earned) {
+      follows_prerequisites(original, revised, cause, before.earned, after.earned)
+        and loses_no_credit(before.earned, after.earned)
+    }
+  } by {
+    ends_with_its_transcript(original, revised, cause, before.earned, so_far, after)
   }
 }
 
@@ -269,11 +275,11 @@ pub proof fn setback_is_harmless(
   noted: Entry,
   before: Transcript,
 ) {
-  require position < slid.size, stays_on_track(original, slid, before)
+  require position < slid.size, stays_on_track(original, slid, :failure(position), before)
   require noted.status is :failed,
     slid[position].status is :failed,
     noted.term == slid[position].term
 
   revised = slid.with_item_at(position, noted)
-  claim stays_on_track(original, revised, before)
+  claim stays_on_track(original, revised, :failure(position), before)
 }
