@@ -66,7 +66,7 @@ fn preview(app: App, entry: Entry) -> List<Finding> {
   summary = Finding { tone: :neutral, text: findings.course_summary(entry.course) }
   checks: List<Finding> = [
     summary,
-    findings.standing(entry, result),
+    findings.effect(entry, result, app.today),
     findings.workload(entry.term, trial),
   ]
   checks + findings.reassignments(app.audit.value, result)

@@ -289,9 +289,10 @@ pub fn App.mark_failed(edit self) {
 
 // Returns the attempt that's assumed passed, if that's why the failure just now added no retake.
 pub fn App.stand_in_for(self, failed: Entry) -> Entry? {
-  other = try @audit.transcript.earned.get(failed.course.code)
   has_retake = @moves.any(move => move.from is none)
-  if has_retake or not @audit.transcript.assumes_passed(other, @today) { none } else { other }
+  if has_retake { return none }
+
+  @audit.transcript.assumed_passed(@today).first_where(other => other.course == failed.course)
 }
 
 // Takes the cursor's term off, or opens it again.

@@ -29,9 +29,9 @@ pub fn obstacle_text(course: Course, obstacle: Obstacle) -> Text {
 }
 
 // Says what an entry does for the student, or why it does nothing.
-pub fn standing(entry: Entry, result: Audit) -> Finding {
-  match result.transcript.standing(entry) {
-    :earns_credit => {
+pub fn effect(entry: Entry, result: Audit, today: time.Date) -> Finding {
+  match result.transcript.standing(entry, today) {
+    :earns_credit(_) => {
       uses = result.uses_of(entry.course.code)
       if uses.is_empty() {
         return Finding { tone: :neutral, text: "Counts toward total credits only." }
@@ -45,6 +45,48 @@ pub fn standing(entry: Entry, result: Audit) -> Finding {
       tone: :warning,
       text: obstacles.map(obstacle => obstacle_text(entry.course, obstacle)).join(" "),
     }
+  }
+}
+
+// The same, with a warning if the entry is assumed passed.
+pub fn detail(entry: Entry, result: Audit, today: time.Date) -> Finding {
+  found = effect(entry, result, today)
+  if result.transcript.standing(entry, today) is not :earns_credit(:assumed_passed) { return found }
+  Finding { tone: :warning, text: "It's assumed passed. {found.text}" }
+}
+
+// A few words for the entry's row in the printout.
+pub fn remark(entry: Entry, result: Audit, today: time.Date) -> Str {
+  match result.transcript.standing(entry, today) {
+    :earns_credit(:completed) => "completed"
+    :earns_credit(:assumed_passed) if entry.is_waived => "assumed passed, prerequisites waived"
+    :earns_credit(:assumed_passed) => "assumed passed"
+    :earns_credit(:expected) => if entry.is_waived { "prerequisites waived" } else { "" }
+    :failed => "failed"
+    :repeats(_) => "repeat, no credit"
+    :blocked(_) => "can't be taken"
+  }
+}
+
+pub const assumed_passed = "assumed passed, though still planned in an ended term"
+
+pub fn assumed_count(count: Int) -> Text {
+  "{count.with_noun("course is", "courses are")} {assumed_passed}."
+}
+
+// Warns that a proposal counts on this entry.
+pub fn assumption(entry: Entry) -> Finding {
+  Finding {
+    tone: :warning,
+    text: "{entry.course.code} is assumed passed, though it's still planned in {entry.term}.",
+  }
+}
+
+// Says that a failure added no retake because of this other attempt.
+pub fn stand_in(other: Entry) -> Finding {
+  Finding {
+    tone: :warning,
+    text: "{other.course.code} in {other.term} is assumed passed, so no retake is added.",
   }
 }
 

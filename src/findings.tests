@@ -1,21 +1,21 @@
 import ./fixtures { audit_of, plan_of, plan_with_spare, sample_degree, term, usual_date }
 
-fn last_standing(rows: [Str]) -> Text {
+fn last_effect(rows: [Str]) -> Text {
   current = plan_of(rows)
-  standing(current.entries[current.entries.size - 1], audit_of(current)).text
+  effect(current.entries[current.entries.size - 1], audit_of(current), usual_date).text
 }
 
 test "an entry says what it counts toward, or why it doesn't" {
-  expect last_standing(["Fall 2027: PHIL 210 waived"])
+  expect last_effect(["Fall 2027: PHIL 210 waived"])
     == "Counts toward Humanities and Writing intensive."
-  expect last_standing([
+  expect last_effect([
     "Summer 2027: ART 105, HIST 120",
     "Fall 2027: MATH 120, MATH 110",
     "Spring 2028: PHIL 150",
   ]) == "Counts toward total credits only."
-  expect last_standing(["Spring 2027: CS 370"])
+  expect last_effect(["Spring 2027: CS 370"])
     == "Runs only in fall. Needs CS 301 first. Needs STAT 200 or MATH 220 first."
-  expect last_standing(["Spring 2027: CS 101", "Fall 2027: CS 101"])
+  expect last_effect(["Spring 2027: CS 101", "Fall 2027: CS 101"])
     == "Repeats Spring 2027, so it earns no credit."
 }
 

@@ -16,18 +16,16 @@ pub fn text(current: Plan, courses: Catalog, goal: Degree, today: time.Date) -> 
   entries = current.entries.sorted_by(entry => entry.term.number)
   credits = "{result.transcript.credits()} of {goal.credits} credits completed or planned"
   "{findings.title(current, goal)}\n{findings.outlook(result).text}, with {credits}.\n"
-    + assumed_line(entries.count(entry => result.transcript.assumes_passed(entry, today)))
+    + assumed_line(result.transcript.assumed_passed(today).size)
     + section("COURSES", course_lines(entries, current, result, today))
     + section("FAILED COURSES", setback_lines(entries, courses))
-    + section("PROBLEMS", problem_lines(entries, current, result))
+    + section("PROBLEMS", problem_lines(entries, current, result, today))
     + section("REQUIREMENTS", requirement_lines(result))
     + section("REMAINING GAPS", gap_lines(result, courses))
 }
 
 fn assumed_line(count: Int) -> Text {
-  if count == 0 { return "" }
-  subject = count.with_noun("course is", "courses are")
-  "{subject} assumed passed, though still planned in an ended term.\n"
+  if count == 0 { "" } else { "{findings.assumed_count(count)}\n" }
 }
 
 fn section(heading: Str, lines: [Text]) -> Text {
@@ -45,24 +43,11 @@ fn course_lines(entries: [Entry], current: Plan, result: Audit, today: time.Date
     is_first = at == 0 or entries[at - 1].term != entry.term
     course = entry.course
     term = if is_first { "{entry.term}" } else { "" }
-    said = remark(entry, result, today)
+    said = findings.remark(entry, result, today)
     rows.push((entry.term, [term, course.code, course.title, "{course.credits}", said]))
   }
 
   aligned(rows.sorted_by(row => row.0.number).map(row => row.1), [:left, :left, :left, :right])
-}
-
-fn remark(entry: Entry, result: Audit, today: time.Date) -> Text {
-  match result.transcript.standing(entry) {
-    :earns_credit if entry.status is :passed => "completed"
-    :earns_credit if result.transcript.assumes_passed(entry, today) => {
-      if entry.is_waived { "assumed passed, prerequisites waived" } else { "assumed passed" }
-    }
-    :earns_credit => if entry.is_waived { "prerequisites waived" } else { "" }
-    :failed => "failed"
-    :repeats(_) => "repeat, no credit"
-    :blocked(_) => "can't be taken"
-  }
 }
 
 fn setback_lines(entries: [Entry], courses: Catalog) -> List<Text> {
@@ -76,12 +61,12 @@ fn setback_lines(entries: [Entry], courses: Catalog) -> List<Text> {
   lines
 }
 
-fn problem_lines(entries: [Entry], current: Plan, result: Audit) -> List<Text> {
-  blocked = entries.filter(entry => result.transcript.standing(entry) is :blocked(_))
+fn problem_lines(entries: [Entry], current: Plan, result: Audit, today: time.Date) -> List<Text> {
+  blocked = entries.filter(entry => result.transcript.standing(entry, today) is :blocked(_))
   terms = Set.of(entries.map(entry => entry.term)).keys()
   too_heavy = terms.filter(term => current.workload(term).is_too_heavy())
   blocked.map(
-    entry => "{entry.course.code} in {entry.term}: {findings.standing(entry, result).text}"
+    entry => "{entry.course.code} in {entry.term}: {findings.effect(entry, result, today).text}"
   ) + too_heavy.map(term => findings.workload(term, current).text)
 }
 

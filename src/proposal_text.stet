@@ -30,7 +30,7 @@ pub fn lines(proposed: Proposal, seasons: Seasons, today: time.Date) -> List<Fin
   }
 
   found
-    + assumptions(proposed, today).map(text => Finding { tone: :warning, text })
+    + proposed.after.transcript.assumed_passed(today).map(entry => findings.assumption(entry))
     + changes.map(text => Finding { tone: :neutral, text })
 }
 
@@ -48,15 +48,6 @@ fn graduation(proposed: Proposal, seasons: Seasons) -> Text {
   gaps = proposed.before.gap_count()
   if gaps == 0 { return change }
   "There's no graduation now, with {gaps.with_noun("gap", "gaps")}. {change}"
-}
-
-fn assumptions(proposed: Proposal, today: time.Date) -> List<Text> {
-  transcript = proposed.after.transcript
-  transcript.earned.values()
-    .filter(entry => transcript.assumes_passed(entry, today))
-    .map(
-      entry => "{entry.course.code} is assumed passed, though it's still planned in {entry.term}."
-    )
 }
 
 fn moves(proposed: Proposal) -> List<Text> {

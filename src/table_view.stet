@@ -72,12 +72,11 @@ fn heading(app: App, term: Term) -> List<Run> {
 fn cell(app: App, position: Size) -> Run {
   entry = app.plan.entries[position]
   has_slid = app.moves.any(move => move.position == position)
-  transcript = app.audit.transcript
-  (mark, style) = match transcript.standing(entry) {
-    :earns_credit if entry.status is :passed => ("✓", style_of(:good))
-    :earns_credit if transcript.assumes_passed(entry, app.today) => ("?", style_of(:warning))
-    :earns_credit if has_slid => ("→", Style { color: :cyan })
-    :earns_credit => (" ", Style {})
+  (mark, style) = match app.audit.transcript.standing(entry, app.today) {
+    :earns_credit(:completed) => ("✓", style_of(:good))
+    :earns_credit(:assumed_passed) => ("?", style_of(:warning))
+    :earns_credit(:expected) if has_slid => ("→", Style { color: :cyan })
+    :earns_credit(:expected) => (" ", Style {})
     :failed => ("✗", style_of(:bad))
     :repeats(_) => ("=", muted)
     :blocked(_) => ("!", style_of(:warning))

@@ -83,7 +83,11 @@ pub spec fn is_in_order(attempts: [Entry]) -> Bool {
 // Why a planned course can't be taken in its term.
 pub type Obstacle = not_offered | lacks(Prerequisite)
 
-pub type Standing = earns_credit | failed | repeats(Term) | blocked(List<Obstacle>)
+// Why an attempt earns credit. It's `assumed_passed` if it's still planned in a term that has
+// ended.
+pub type Basis = completed | assumed_passed | expected
+
+pub type Standing = earns_credit(Basis) | failed | repeats(Term) | blocked(List<Obstacle>)
 
 pub fn Transcript.new(entries: [Entry]) -> Transcript {
   // Nothing is made up, and no pass is lost.
@@ -231,19 +235,26 @@ pub fn Transcript.obstacles(self, entry: Entry) -> List<Obstacle> {
 }
 
 // The entry has to be one of those that the transcript was made from.
-pub fn Transcript.standing(self, entry: Entry) -> Standing {
+pub fn Transcript.standing(self, entry: Entry, today: time.Date) -> Standing {
   if entry.status is :failed { return :failed }
   if not @can_complete(entry) { return :blocked(@obstacles(entry)) }
 
   first = @earned.get(entry.course.code) else panic("the entry is in the transcript's plan")
-  if first.term == entry.term { :earns_credit } else { :repeats(first.term) }
+  if first.term == entry.term {
+    :earns_credit(basis_of(entry, today))
+  } else {
+    :repeats(first.term)
+  }
 }
 
-// It earns credit, though its term has ended and nobody has marked it completed.
-pub fn Transcript.assumes_passed(self, entry: Entry, today: time.Date) -> Bool {
-  entry.status is :planned
-    and entry.term.has_ended(today)
-    and @earned.get(entry.course.code)?.term == entry.term
+fn basis_of(attempt: Entry, today: time.Date) -> Basis {
+  if attempt.status is :passed { return :completed }
+  if attempt.term.has_ended(today) { :assumed_passed } else { :expected }
+}
+
+// Lists the attempts that are assumed passed, in the order of their terms.
+pub fn Transcript.assumed_passed(self, today: time.Date) -> List<Entry> {
+  @earned.values().filter(attempt => basis_of(attempt, today) is :assumed_passed)
 }
 
 pub fn Transcript.credits(self) -> Int { @earned.values().sum(entry => Int(entry.course.credits)) }

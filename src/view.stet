@@ -10,7 +10,7 @@ import ./proposal_view
 import ./styles { at_least, muted, show_finding, style_of }
 import ./table_view
 
-const help_text = """
+const help_text: Text = """
   arrows     move around the table
   a, Enter   add a course to this term
   d, Delete  delete this course
@@ -28,7 +28,7 @@ const help_text = """
 
   ✓ completed   ✗ failed   → just slid   = repeated
   ! can't be taken then, or too many credits   * graduation
-  ? assumed passed, though still planned in an ended term
+  ? {findings.assumed_passed}
   """
 
 pub fn show(edit app: App) {
@@ -140,12 +140,7 @@ fn details(app: App) {
     if entry is some(selected) {
       waiver = if selected.is_waived { " Prerequisites waived." } else { "" }
       ui.text(findings.course_summary(selected.course) + waiver)
-      standing = findings.standing(selected, app.audit)
-      if app.audit.transcript.assumes_passed(selected, app.today) {
-        ui.text("It's assumed passed. {standing.text}", style: style_of(:warning))
-      } else {
-        show_finding(standing)
-      }
+      show_finding(findings.detail(selected, app.audit, app.today))
     }
 
     show_finding(findings.workload(app.cursor.term, app.plan))
@@ -169,13 +164,7 @@ fn failure_dialog(edit app: App) {
   entry = app.selected() else panic("the failed course is selected")
   setback = entry.setback else panic("a failure has a setback")
   ui.dialog("failure", "{entry.course.code} failed in {entry.term}", width: :fixed(72), () => {
-    if app.stand_in_for(entry) is some(other) {
-      ui.text(
-        "{other.course.code} in {other.term} is assumed passed, so no retake is added.",
-        style: style_of(:warning),
-      )
-    }
-
+    if app.stand_in_for(entry) is some(other) { show_finding(findings.stand_in(other)) }
     slide_report(edit app, setback)
   })
 }

@@ -78,7 +78,7 @@ test "if the screen is tall enough, nothing that the checks find is cut off" (se
     delay = entry.setback else panic("a failure has a setback")
     for text in [
       findings.course_summary(entry.course),
-      findings.standing(app.plan.entries[position], app.audit).text,
+      findings.detail(app.plan.entries[position], app.audit, app.today).text,
       findings.workload(entry.term, app.plan).text,
       delay.describe(app.courses.seasons),
     ] {
@@ -91,7 +91,8 @@ test "if the screen is tall enough, nothing that the checks find is cut off" (se
     _ = screen.press("a{course.code}")
     added = Entry { course, term: app.cursor.term }
     after = Audit.new(app.plan.entries + [added], app.goal.value)
-    for finding in [findings.standing(added, after)] + findings.reassignments(app.audit, after) {
+    effect = findings.effect(added, after, app.today)
+    for finding in [effect] + findings.reassignments(app.audit, after) {
       expect screen.box_has("Add a course", finding.text)
     }
   }

@@ -3,7 +3,8 @@ import random
 import ../app { App }
 import ../calendar { Term }
 import ../fixtures { date, plan_of, plan_with_spare, random_date, sample_plan }
-import ../plan { Entry, Status }
+import ../plan { Entry, Plan, Status }
+import ./helpers/keys { up }
 import ./helpers/session { open }
 
 // Whether the plan has credit for this entry, though its term is over and it has no grade.
@@ -30,6 +31,13 @@ test "courses that are still planned in ended terms count, but are shown as assu
   expect screen.app.printout().count("  assumed passed\n") == 16
   expect screen.app.printout().contains("\n16 courses are assumed passed")
   expect screen.press("?").contains("? assumed passed") and screen.box_has("Keys", "close")
+}
+
+test "a course that's being typed into an ended term has no warning until it's added" {
+  var screen = open(Plan {})
+  _ = screen.press(up + "acs101")
+  expect screen.box_has("Add a course to Fall 2026", "Counts toward Core CS 101.")
+  expect not screen.press("").contains("assumed") and screen.selection_after("\r") == "?CS 101"
 }
 
 test "nothing in the sample plan is assumed passed" {
