@@ -2,9 +2,7 @@
 //
 // Plans a student's courses term by term, on the terminal.
 import cli
-import file_details
 import io
-import json
 import screen_io { ScreenIo }
 import system
 import terminal
@@ -17,11 +15,12 @@ import ./degree
 import ./input { Invalid, Name }
 import ./plan { Plan }
 import ./plan_file
+import ./printout_file { Paths }
 import ./soonest/problem { DeadEnd }
 import ./storage { Stored }
 import ./view
 
-claim never uses files except [files.read, Stored.save, write_printout]
+claim never uses files except [files.read, Stored.save, printout_file.write]
 
 // Plans a student's courses term by term.
 data Options {
@@ -111,74 +110,6 @@ fn State.save(edit self, path: Path) {
   }
 }
 
-type Paths { catalog: Path, degree: Path, plan: Path, printout: Path }
-
-// A new plan has no file to compare with, so the full path of where it will be saved is compared
-// instead.
-fn would_replace(output: Path, source: Path) -> Bool {
-  claim if succeeds and not result {
-    io.is_same_file(output, source) returned false
-      and (io.stat(source) returned some(_)
-        or any file_details.resolve_link(link) returned destination {
-          link == source and io.is_within(output, destination) returned false
-        })
-  }
-
-  io.is_same_file(output, source)
-    or (io.stat(source) is none and io.is_within(output, file_details.resolve_link(source)))
-}
-
-// A pipe or a device isn't read, since that may never end.
-fn holds_json_object(path: Path) -> Bool {
-  if io.stat(path)?.kind != :file { return false }
-
-  // Most files can be told from their start, however large they are.
-  var reader = io.reader(path)
-  start = reader.next() else return false
-  first = (start.strip_prefix("\u{feff}") else start).trim_start().first()
-  if first is some(byte) and byte != '{' { return false }
-
-  // A plan is worth keeping even if it repeats a field, or was saved in Latin-1.
-  text = io.read(path, max_bytes: json.max_size).utf8_lossy()
-  options = json.Options { allow_duplicates: true, keep_deeper_raw: true }
-  document = json.parse_with(text, options) catch _ { return false }
-  document.root().value() is :object(_)
-}
-
-// Returns a notice that says how it went.
-fn write_printout(paths: Paths, text: Str) -> Text {
-  claim never uses files except [files.read, io.save]
-  claim before io.save(target, _) {
-    would_replace(target, paths.plan) returned false
-      and would_replace(target, paths.catalog) returned false
-      and would_replace(target, paths.degree) returned false
-      and holds_json_object(target) returned false
-  }
-
-  name = paths.printout.display()
-  {
-    if would_replace(paths.printout, paths.plan)
-        or would_replace(paths.printout, paths.catalog)
-        or would_replace(paths.printout, paths.degree) {
-      return "Not printed: {name} is one of the inputs."
-    }
-
-    if holds_json_object(paths.printout) {
-      return "Not printed: {name} holds a JSON object, so it may be a plan."
-    }
-
-    if io.stat(paths.printout) is none and io.exists(paths.printout) {
-      return "Not printed: {name} is a link that leads to no file."
-    }
-
-    io.save(paths.printout, text)
-  } catch e {
-    return "Not printed: {e}"
-  }
-
-  "Printed to {name}."
-}
-
 fn show(paths: Paths, edit state: State) {
   // A term may end while the table is open.
   state.app.today = today(state.local_zone)
@@ -187,7 +118,7 @@ fn show(paths: Paths, edit state: State) {
   view.show(edit state.app)
   if not state.is_saved() and ui.every("save", save_delay) { state.save(paths.plan) }
   if replace(edit state.app.wants_printout, false) {
-    state.app.notice = write_printout(paths, state.app.printout())
+    state.app.notice = printout_file.write(paths, state.app.printout())
   }
 }
 
