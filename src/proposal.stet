@@ -23,8 +23,8 @@ pub type Proposal {
 }
   claim @plan == @original or follows_the_rules(@original, @plan, @first)
 
-// The search counts its work, and not the time, so that it gives the same answer on any machine.
-// These take up to about two seconds.
+// How much work the search may do, as soonest/cost.stet counts it. It takes up to about two
+// seconds.
 pub const usual_steps = 800_000_000
 
 // The plan's completed and failed courses have to be before `first`.

@@ -1,6 +1,7 @@
 // What can be said about a timetable before it's finished: whether it can still meet the deadline,
 // and how many moves it's sure to make.
 import ../calendar { last_term }
+import ./cost
 import ./room { Measure, Room }
 import ./task { SeasonLimits, SeasonSet, Task, all_seasons, earliest_terms, has_term }
 
@@ -67,9 +68,8 @@ pub fn Bounds.new(take tasks: List<Task>, room: Room, deadline: Int) -> Bounds? 
 
   due = order.filter(at => latest[at] <= deadline).sorted_by(at => latest[at])
   loads = loads_of(tasks, due, latest, room)
-  steps = tasks.sum(task => 6 + 2 * task.needs.sum(options => options.size))
-    + loads.sum(load => 8 + load.parts.size)
-    + tasks.sum(task => 4 * (task.uses?.size else 0))
+  steps = tasks.sum(task => cost.estimating_task(task.option_count(), task.uses?.size else 0))
+    + loads.sum(load => cost.estimating_load(load.parts.size))
 
   Bounds { tasks, forced_moves, latest, wanted_by, steps, earliest, order, deadline, room, loads }
 }
@@ -102,6 +102,11 @@ fn loads_of(tasks: [Task], due: [Size], latest: [Int], room: Room) -> List<Load>
 // the deadline will be to meet.
 pub data Estimate { moves: Int = 0, pressure: Int = 0 }
 
+// A waiting task adds its size times its urgency to the pressure. The urgency is this much if it's
+// wanted by the deadline, and one more for each term sooner. It only ranks partial timetables, but
+// that decides which are kept, so changing it can change a proposal.
+const base_urgency = 8
+
 // Judges a timetable whose waiting tasks have to go in `next` or later. Returns none if it's sure
 // that they can't.
 pub fn Bounds.estimate(self, marks: [Mark], next: Int) -> Estimate? {
@@ -119,7 +124,7 @@ pub fn Bounds.estimate(self, marks: [Mark], next: Int) -> Estimate? {
     if terms[at] > @latest[at] { return none }
     if task.home is some(home) and home < terms[at] { estimate.moves += 1 }
     if @wanted_by[at] <= @deadline {
-      estimate.pressure += (task.credits + 1) * (@deadline + 8 - @wanted_by[at])
+      estimate.pressure += (task.credits + 1) * (base_urgency + @deadline - @wanted_by[at])
     }
   }
 

@@ -4,6 +4,7 @@
 // thousands of sets, and only needs to know if anything is missing, which a plain matching says.
 import ../catalog { Course }
 import ../degree { Degree }
+import ./cost
 
 type Demand { needed: Size, shares: Bool }
 
@@ -119,7 +120,8 @@ fn Matching.new(goal: Goal, ranked: [Size]) -> Matching {
   Matching {
     owners: List<Size?>.filled(ranked.size, none),
     paths: List<Exchange?>.filled(candidates.size, none),
-    steps: goal.credits.size / 16 + 4 * ranked.size + candidates.sum(each => 30 + 2 * each.size),
+    steps: cost.new_matching(goal.credits.size, ranked.size)
+      + candidates.sum(each => cost.matching_requirement(each.size)),
     candidates,
   }
 }
@@ -151,7 +153,7 @@ fn Matching.find_free(edit self, start: Size) -> Exchange? {
     requirement = @reached[done]
     done += 1
     for rank in @candidates[requirement] {
-      @steps += 2
+      @steps += cost.trying_candidate
       owner = @owners[rank] else {
         if rank < (best?.rank else @owners.size) { best = Exchange { requirement, rank } }
 

@@ -4,6 +4,7 @@ import ../catalog { Course }
 import ../degree { Degree }
 import ../plan { Entry, Limits, Plan }
 import ../transcript { Transcript }
+import ./cost
 import ./coverage { Goal }
 import ./task { SeasonLimits, SeasonSet, Task, earliest_terms, unreachable }
 import ./time_off { TimeOff }
@@ -30,7 +31,7 @@ pub data Problem {
   // Whether each task's course has another attempt, as a task or with credit already.
   is_repeated: List<Bool>,
   // About how many steps it takes to look at every task, with its needs and its requirements.
-  size: Int,
+  pass_steps: Int,
 }
 
 pub fn Problem.new(
@@ -82,8 +83,8 @@ pub fn Problem.new(
     courses: copy listed,
     by_earliest: List<Size>.filled_by(tasks.size, at => at).sorted_by(at => earliest[at]),
     kinds: kinds_of(tasks, goal),
-    size: tasks.sum(task => {
-      10 + 2 * task.needs.sum(options => options.size) + goal.accepted_by[task.course].size
+    pass_steps: tasks.sum(task => {
+      cost.pass_over_task(task.option_count(), goal.accepted_by[task.course].size)
     }),
     goal,
     earliest,

@@ -2,6 +2,7 @@
 //
 // Credits alone say too little: at a limit of 8, three courses of 3 credits need two terms. So a
 // load is measured in several ways, and has to fit by every one.
+import ./cost
 import ./task { SeasonLimits, SeasonSet, Task, has_term, unreachable }
 import ./time_off { TimeOff }
 
@@ -35,7 +36,7 @@ pub fn Room.new(tasks: [Task], limits: SeasonLimits, off: Frozen<TimeOff>) -> Ro
     parcels = parcels_of(counts, limits[season])
     for measure in Measure.all {
       per_term[Int(measure)][season] = fullest(parcels, limits[season], measure)
-      steps += 30 + tasks.size + (1 + parcels.size) * limits[season]
+      steps += cost.fullest_term(tasks.size, parcels.size, limits[season])
     }
   }
 
@@ -93,7 +94,7 @@ pub fn least_loads(courses: [Size], credits: Int, edit steps_left: Int) -> List<
   var counts = Map<Size, Int>()
   for each in courses { counts.increment(each) }
   parcels = parcels_of(counts, credits + (courses.max() else 0))
-  steps_left -= 10 * courses.size + Measure.all.size * (1 + parcels.size) * credits
+  steps_left -= cost.least_loads(courses.size, Measure.all.size, parcels.size, credits)
 
   Measure.all.map(measure => {
     var least = List.filled(credits + 1, unreachable)

@@ -1,5 +1,5 @@
 // Looks for a better plan than the best one so far, until it knows that there's none or runs out
-// of steps.
+// of steps. cost.stet says what each piece of its work is charged.
 //
 // It chooses courses one at a time, and only ever for something that's missing, so it comes to
 // every set that has nothing needless. A choice is dropped as soon as the courses so far have no
@@ -7,6 +7,7 @@
 // come first.
 import ../calendar { last_term }
 import ./branch
+import ./cost
 import ./coverage { Cover }
 import ./problem { Placement, Problem }
 import ./selection { Choice, Frame, Selection }
@@ -22,7 +23,8 @@ Score is Ordered
 // `is_soonest` says that no plan graduates sooner, and `is_best` that none is better in any way.
 pub data Outcome { placements: List<Placement>, is_soonest: Bool, is_best: Bool }
 
-// Each round has four times the steps and the width of the last.
+// Each round has four times the steps and the width of the last. Like the charges, the way that the
+// steps are shared out can change a proposal.
 const first_round_steps = 4_000_000
 
 // Improves on the best of `starts`, which have to follow the rules, but may run past the calendar.
@@ -152,7 +154,7 @@ fn Search.visit(edit self, frame: Frame, take selection: Selection) {
   if @max_moves(least_added) == -1 { return }
 
   held = @problem.cover(selection.tasks)
-  @steps_left -= held.steps + (8 + held.shortages.size) * @problem.size
+  @steps_left -= held.steps + cost.branching(@problem.pass_steps, held.shortages.size)
   if branch.to_add(selection, frame, held, @prefers_large) is some(tasks) {
     if @may_have_timetable(frame, selection, least_added) {
       @try_each(frame, selection, least_added, tasks, :taken, :banned)
@@ -243,7 +245,7 @@ fn Search.finish(edit self, frame: Frame, selection: Selection, held: Cover) {
     placements =
       List.filled_by(terms.size, at => Placement { task: selection.tasks[at], term: terms[at] })
     score = score_of(@problem, placements)
-    @steps_left -= 8 * held.steps
+    @steps_left -= cost.scoring(held.steps)
 
     // It can only be worse if this attempt has already found a plan that beats its deadline.
     if score >= @score {

@@ -1,5 +1,6 @@
 // A partial choice of the courses to add, and of those that the student graduates by.
 import ../calendar
+import ./cost
 import ./coverage { Cover }
 import ./problem { Problem }
 import ./room { Measure, Room, least_loads }
@@ -33,7 +34,7 @@ pub fn Frame.new(problem: Problem, deadline: Int, edit steps_left: Int) -> Frame
     .tasks_where(task => problem.earliest[task] <= deadline)
     .sorted_by(task => problem.tasks[task].credits)
   room = Room(in_time.map(task => problem.tasks[task]), problem.limits, problem.off)
-  steps_left -= room.steps + 15 * problem.size
+  steps_left -= room.steps + cost.new_frame(problem.pass_steps)
   own = problem.tasks_where(task => problem.is_own(task))
   Frame { problem, deadline, room, may_be_extra: leads_to(problem.tasks, own), in_time }
 }
@@ -83,7 +84,7 @@ pub fn Selection.in_time(self, frame: Frame, choice: Choice) -> List<Size> {
 pub fn Selection.narrow(edit self, frame: Frame, max_added: Int, edit steps_left: Int) -> Int? {
   problem = frame.problem
   loop {
-    steps_left -= 2000 + 3 * problem.size + 100 * @tasks.size
+    steps_left -= cost.narrowing(problem.pass_steps, @tasks.size)
     spare = max_added - @added_credits
     if spare < 0 { return none }
     @ban_where(task => problem.tasks[task].credits > spare)

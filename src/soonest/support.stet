@@ -1,6 +1,7 @@
 // When a course that the degree can do without may be added as a prerequisite: only if no other
 // course of the plan could meet that in time, however much room there was. So it goes by where the
 // others could be, and moving one of them later never makes a reason to add a course.
+import ./cost
 import ./task { Task, Use, earliest_terms, unreachable }
 import ./time_off { TimeOff }
 
@@ -27,7 +28,7 @@ pub fn Supports.uses_of(self, added: Size, edit steps_left: Int) -> List<Use> {
     }
   }
 
-  steps_left -= 100 * @tasks.size
+  steps_left -= cost.finding_uses(@tasks.size)
   earliest = earliest_terms(@tasks, @off, without: added)
   needs.map(((dependent, need)) => {
     // The added task is among the options, but is never taken.

@@ -36,6 +36,8 @@ pub data Task {
 // If this task is no later than `last`, nothing else could meet one of its prerequisites in time.
 pub data Use { task: Size, last: Int }
 
+pub fn Task.option_count(self) -> Int { @needs.sum(options => options.size) }
+
 // Returns the first term from this one on that it runs in and that isn't off.
 pub fn Task.first_from(self, start: Int, off: TimeOff) -> Int {
   var first = unreachable

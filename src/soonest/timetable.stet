@@ -5,6 +5,7 @@
 // are more than `width`, the least promising are dropped, and then finding nothing proves nothing.
 import ../calendar { last_term }
 import ./bounds { Bounds, Mark }
+import ./cost
 import ./room { Room }
 import ./task { SeasonLimits, SeasonSet, Task, has_term }
 import ./time_off { TimeOff }
@@ -26,7 +27,7 @@ const tries_per_place = 16
 // Tries narrow searches first, since those usually do. It gives up when there are no steps left.
 pub fn find(request: Request, max_width: Size, edit steps_left: Int) -> Answer {
   room = Room(request.tasks, request.limits, request.off)
-  steps_left -= room.steps + 1000 + 500 * request.tasks.size
+  steps_left -= room.steps + cost.new_timetable(request.tasks.size)
   bounds = Bounds(request.tasks, room, request.deadline) else return :impossible
   traits = traits_of(bounds)
   var width = 1
@@ -98,7 +99,7 @@ type Sweep {
 fn Sweep.run(edit self, width: Size) -> Answer {
   terms = useful_terms(@bounds.tasks, @off)
   count = @bounds.tasks.size
-  @steps_left -= terms.size
+  @steps_left -= cost.listing_terms(terms.size)
   @keep(List.filled(count, Mark.waiting), @bounds.forced_moves, terms.first() else 0, () => {
     List.filled(count, 0)
   })
@@ -149,7 +150,7 @@ fn useful_terms(tasks: [Task], off: TimeOff) -> List<Int> {
 
 // Keeps a partial timetable, unless it's hopeless or there's a better one with the same marks.
 fn Sweep.keep(edit self, take marks: List<Mark>, moves: Int, next: Int, terms: fn() -> List<Int>) {
-  @steps_left -= 60 + 4 * marks.size
+  @steps_left -= cost.looking_up_partial(marks.size)
   if @positions.get(marks) is some(position) {
     edit rival = @partials[position]
     if moves < rival.moves {
@@ -172,7 +173,7 @@ fn Sweep.keep(edit self, take marks: List<Mark>, moves: Int, next: Int, terms: f
     return
   }
 
-  @steps_left -= 200 + 4 * marks.size
+  @steps_left -= cost.keeping_partial(marks.size)
   @positions[marks] = @partials.size
   @partials.push(Partial { marks, terms: terms(), moves, least_moves, pressure: estimate.pressure })
 }
@@ -200,7 +201,7 @@ fn Sweep.extend(edit self, parent: Partial, term: Int, max_tries: Int) -> Int {
     }
   }
 
-  @steps_left -= 100 + 4 * parent.marks.size + 60 * ready.size
+  @steps_left -= cost.extending_partial(parent.marks.size, ready.size)
   ready.sort_by(at => {
     task = @bounds.tasks[at]
     is_optional = @bounds.latest[at] > term
@@ -237,7 +238,7 @@ fn Sweep.choose(
       return
     }
 
-    @steps_left -= 10
+    @steps_left -= cost.trying_task
     at = filling.ready[position]
     task = @bounds.tasks[at]
     is_early = task.home is some(home) and home > filling.term
