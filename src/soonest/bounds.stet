@@ -152,5 +152,5 @@ fn Bounds.has_room(self, marks: [Mark], next: Int) -> Bool {
 fn Bounds.can_support(self, at: Size, marks: [Mark], terms: [Int]) -> Bool {
   uses = @tasks[at].uses else return true
   marks[at] is :placed
-    or uses.any(each => marks[each.task] is :waiting and terms[each.task] <= each.last)
+    or uses.any(each => marks[each.task] is :waiting and each.holds_in(terms[each.task]))
 }

@@ -48,8 +48,8 @@ test "a course whose home is too early or too late is sure to move" {
 }
 
 test "a course that's added only for a use needs its dependent to be early enough" {
-  for (last, is_possible) in [(start, false), (start + 1, true)] {
-    support = Task { ..task_with(), uses: [Use { task: 1, last }] }
+  for (rival_term, is_possible) in [(start, false), (start + 1, true)] {
+    support = Task { ..task_with(), uses: [Use { task: 1, rival_term }] }
     expect (estimate_for([support, task_with(needs: [[0]])], 9) is not none) == is_possible
   }
 

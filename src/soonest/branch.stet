@@ -2,7 +2,7 @@
 // with the likeliest first.
 import ./coverage { Cover }
 import ./selection { Frame, Selection }
-import ./task { earliest_terms, has_term, unreachable }
+import ./task { earliest_terms, endless_credits, has_term, unreachable }
 
 // Returns the fewest open tasks of which one has to be added, or none if nothing is missing.
 // `prefers_large` is a guess about which courses will pack best when only credits are missing.
@@ -99,12 +99,12 @@ fn open_among(tasks: [Size], selection: Selection) -> List<Size> {
 // About how many credits of new prerequisites each task would bring, by its longest chain.
 fn detours_of(selection: Selection, frame: Frame) -> List<Int> {
   problem = frame.problem
-  var detours = List.filled(problem.tasks.size, unreachable)
+  var detours = List.filled(problem.tasks.size, endless_credits)
   for at in problem.by_earliest {
     if selection.choices[at] is not :open { continue }
     var longest = 0
     for options in problem.tasks[at].needs {
-      var shortest = unreachable
+      var shortest = endless_credits
       for option in options {
         cost = if selection.has(option) {
           0

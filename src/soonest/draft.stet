@@ -2,7 +2,7 @@
 // offer. It takes the courses that can be reached soonest, and puts each in the first term it can.
 import ./problem { Placement, Problem }
 import ./support { Supports }
-import ./task { earliest_terms, unreachable }
+import ./task { earliest_terms, season_of, unreachable }
 
 // The problem has to be one that's possible.
 pub fn place(problem: Problem) -> List<Placement> {
@@ -71,7 +71,7 @@ fn first_fit(problem: Problem, chosen: [Size]) -> List<Placement> {
     at = chosen[position]
     task = problem.tasks[at]
     var term = task.first_from(task.ready_from(terms), problem.off)
-    while (loads.get(term) else 0) + task.credits > problem.limits[term % 4]
+    while (loads.get(term) else 0) + task.credits > problem.limits[season_of(term)]
         or attempts.has((task.course, term)) {
       term = task.first_from(term + 1, problem.off)
     }
@@ -96,7 +96,7 @@ fn without_needless(problem: Problem, placements: [Placement]) -> List<Placement
     unchecked = List<Size>.filled_by(unchecked, at => at).find_last_where(at => {
       not problem.is_own(tasks[at])
         and not is_essential[problem.tasks[tasks[at]].course]
-        and not supports.uses_of(at, edit steps).any(each => kept[each.task].term <= each.last)
+        and not supports.uses_of(at, edit steps).any(each => each.holds_in(kept[each.task].term))
     }) else return kept
 
     _ = kept.remove(unchecked)

@@ -3,7 +3,7 @@
 // Credits alone say too little: at a limit of 8, three courses of 3 credits need two terms. So a
 // load is measured in several ways, and has to fit by every one.
 import ./cost
-import ./task { SeasonLimits, SeasonSet, Task, has_term, unreachable }
+import ./task { SeasonLimits, SeasonSet, Task, endless_credits, has_term, season_of }
 import ./time_off { TimeOff }
 
 pub type Measure = courses | credits | over_one | over_two | over_three
@@ -79,7 +79,7 @@ pub fn Room.between(self, first: Int, last: Int, seasons: SeasonSet, measure: Me
   var total = 0
   for term in first..min(first + 4, last + 1) {
     if has_term(seasons, term) {
-      total += @per_term[Int(measure)][term & 3] * @off.count_open(term, last)
+      total += @per_term[Int(measure)][season_of(term)] * @off.count_open(term, last)
     }
   }
 
@@ -97,7 +97,7 @@ pub fn least_loads(courses: [Size], credits: Int, edit steps_left: Int) -> List<
   steps_left -= cost.least_loads(courses.size, Measure.all.size, parcels.size, credits)
 
   Measure.all.map(measure => {
-    var least = List.filled(credits + 1, unreachable)
+    var least = List.filled(credits + 1, endless_credits)
     least[0] = 0
     for parcel in parcels {
       (earned, load) = (parcel.count * parcel.credits, parcel.count * measure.of(parcel.credits))

@@ -12,7 +12,7 @@ import ./coverage { Cover }
 import ./problem { Placement, Problem }
 import ./selection { Choice, Frame, Selection }
 import ./support { Supports }
-import ./task { Task, leads_to, unreachable }
+import ./task { Task, leads_to }
 import ./timetable { Request }
 
 // Lower is better, and the fields are in order of importance.
@@ -137,21 +137,29 @@ fn Search.must_stop(edit self, frame: Frame) -> Bool {
   is_done
 }
 
-fn Search.max_added(self) -> Int {
-  if @aim is :sooner { unreachable } else { @score.added_credits }
+// The most credits that a better plan may add. One that graduates sooner has no limit.
+fn Search.max_added(self) -> Int? {
+  if @aim is :sooner { none } else { @score.added_credits }
 }
 
-// Returns the most moves that would be an improvement. It's none if any number would be, and -1 if
-// no number would.
-fn Search.max_moves(self, added_credits: Int) -> Int? {
-  if added_credits < @max_added() { return none }
-  if added_credits == @max_added() { @score.moves - 1 } else { -1 }
+// How many moves a plan may make, and still be better than the best one. It's `hopeless` if it
+// wouldn't be better even with no moves.
+type MoveLimit = unlimited | at_most(Size) | hopeless
+
+fn Search.move_limit(self, added_credits: Int) -> MoveLimit {
+  max_added = @max_added() else return :unlimited
+  if added_credits < max_added { return :unlimited }
+  if added_credits == max_added and @score.moves > 0 {
+    :at_most(@score.moves - 1)
+  } else {
+    :hopeless
+  }
 }
 
 fn Search.visit(edit self, frame: Frame, take selection: Selection) {
   if @must_stop(frame) { return }
   least_added = selection.narrow(frame, @max_added(), edit @steps_left) else return
-  if @max_moves(least_added) == -1 { return }
+  if @move_limit(least_added) is :hopeless { return }
 
   held = @problem.cover(selection.tasks)
   @steps_left -= held.steps + cost.branching(@problem.pass_steps, held.shortages.size)
@@ -222,13 +230,13 @@ fn Search.may_have_timetable(
   selection: Selection,
   least_added: Int,
 ) -> Bool {
-  max_moves = @max_moves(least_added)
+  limit = @move_limit(least_added)
   is_wanted = leads_to(
     @problem.tasks,
-    if max_moves is none { selection.due_tasks() } else { selection.tasks },
+    if limit is :unlimited { selection.due_tasks() } else { selection.tasks },
   )
   tasks = selection.to_timetable(frame, selection.tasks.filter(task => is_wanted[task]))
-  @find(frame, tasks, max_moves) is not none
+  @find(frame, tasks, limit) is not none
 }
 
 // Finds the best timetable for a selection that's complete.
@@ -241,7 +249,7 @@ fn Search.finish(edit self, frame: Frame, selection: Selection, held: Cover) {
   }
 
   while not @must_stop(frame) {
-    terms = @find(frame, tasks, @max_moves(selection.added_credits)) else return
+    terms = @find(frame, tasks, @move_limit(selection.added_credits)) else return
     placements =
       List.filled_by(terms.size, at => Placement { task: selection.tasks[at], term: terms[at] })
     score = score_of(@problem, placements)
@@ -257,10 +265,15 @@ fn Search.finish(edit self, frame: Frame, selection: Selection, held: Cover) {
   }
 }
 
-fn Search.find(edit self, frame: Frame, take tasks: List<Task>, max_moves: Int?) -> List<Int>? {
-  if max_moves == -1 { return none }
-  if max_moves is none {
-    for edit task in tasks { task.home = none }
+fn Search.find(edit self, frame: Frame, take tasks: List<Task>, limit: MoveLimit) -> List<Int>? {
+  max_moves = match limit {
+    :hopeless => return none
+    :at_most(moves) => moves
+    :unlimited => {
+      // With no homes, nothing counts as a move.
+      for edit task in tasks { task.home = none }
+      0
+    }
   }
 
   request = Request {
@@ -268,7 +281,7 @@ fn Search.find(edit self, frame: Frame, take tasks: List<Task>, max_moves: Int?)
     limits: @problem.limits,
     off: @problem.off,
     deadline: frame.deadline,
-    max_moves: max_moves else 0,
+    max_moves,
   }
 
   match timetable.find(request, @width, edit @steps_left) {

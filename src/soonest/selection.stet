@@ -79,15 +79,17 @@ pub fn Selection.in_time(self, frame: Frame, choice: Choice) -> List<Size> {
   frame.in_time.filter(task => @choices[task] == choice)
 }
 
-// Makes the choices that are forced, if no more than `max_added` credits may be added. Returns the
-// fewest credits that it could end up adding, or none if it can't meet the deadline.
-pub fn Selection.narrow(edit self, frame: Frame, max_added: Int, edit steps_left: Int) -> Int? {
+// Makes the choices that are forced, keeping to any limit on the credits that may be added. Returns
+// the fewest credits that it could end up adding, or none if it can't meet the deadline.
+pub fn Selection.narrow(edit self, frame: Frame, max_added: Int?, edit steps_left: Int) -> Int? {
   problem = frame.problem
   loop {
     steps_left -= cost.narrowing(problem.pass_steps, @tasks.size)
-    spare = max_added - @added_credits
-    if spare < 0 { return none }
-    @ban_where(task => problem.tasks[task].credits > spare)
+    addable = max_added.map(most => most - @added_credits)
+    if addable is some(credits) {
+      if credits < 0 { return none }
+      @ban_where(task => problem.tasks[task].credits > credits)
+    }
 
     // Once there's no gap, a course can be added only as a prerequisite.
     held = problem.cover(@tasks)
@@ -103,31 +105,32 @@ pub fn Selection.narrow(edit self, frame: Frame, max_added: Int, edit steps_left
     if not possible.is_complete() { return none }
 
     before = copy @choices
-    @require_essentials(frame, undecided, possible, held.spare_credits + spare)
+    max_spare = addable.map(credits => held.spare_credits + credits)
+    @require_essentials(frame, undecided, possible, max_spare)
     if not @require_prerequisites(frame) { return none }
     if @choices != before { continue }
 
     if not has_room(frame, due, undecided, possible, edit steps_left) { return none }
     least = @added_credits + @least_to_add(frame, held, edit steps_left)
-    return if least <= max_added { least } else { none }
+    return if max_added is some(most) and least > most { none } else { least }
   }
 }
 
-// `spare_credits` is the most that the plan could have beyond the degree's total.
+// `max_spare` is the most credits that the plan could have beyond the degree's total, if that's
+// limited.
 fn Selection.require_essentials(
   edit self,
   frame: Frame,
   undecided: [Size],
   possible: Cover,
-  spare_credits: Int,
+  max_spare: Int?,
 ) {
   problem = frame.problem
   for at in undecided {
     task = problem.tasks[at]
     if problem.is_repeated[at] { continue }
-    if possible.is_essential[task.course] or (@has(at) and task.credits > spare_credits) {
-      @set(frame, at, :due)
-    }
+    is_needed_for_credits = @has(at) and max_spare is some(most) and task.credits > most
+    if possible.is_essential[task.course] or is_needed_for_credits { @set(frame, at, :due) }
   }
 }
 

@@ -4,7 +4,7 @@ import ./problem { problem_of }
 
 type Narrowed { least_added: Int, due: List<Text> }
 
-fn narrowed(world: World, deadline: Str, max_added: Int = unreachable) -> Narrowed? {
+fn narrowed(world: World, deadline: Str, max_added: Int? = none) -> Narrowed? {
   problem = problem_of(world)
   var steps = 0
   frame = Frame(problem, term(deadline).number, edit steps)

@@ -24,7 +24,8 @@ pub fn Supports.uses_of(self, added: Size, edit steps_left: Int) -> List<Use> {
   if needs.is_empty() { return [] }
   for (dependent, need) in needs {
     if @tasks[dependent].needs[need].size == 1 {
-      return [Use { task: dependent, last: unreachable }]
+      // It has no rival.
+      return [Use { task: dependent, rival_term: unreachable }]
     }
   }
 
@@ -33,6 +34,6 @@ pub fn Supports.uses_of(self, added: Size, edit steps_left: Int) -> List<Use> {
   needs.map(((dependent, need)) => {
     // The added task is among the options, but is never taken.
     options = @tasks[dependent].needs[need].map(option => earliest[option])
-    Use { task: dependent, last: options.min() else panic("the task is an option") }
+    Use { task: dependent, rival_term: options.min() else panic("the task is an option") }
   })
 }

@@ -2,15 +2,21 @@
 // positions in a list.
 import ./time_off { TimeOff }
 
-// The earliest term of a task that can never be taken.
+// The term of something that never happens. It's later than any real one, and safe to add to.
 pub const unreachable = 1 << 40
+
+// More than any real sum of credits, and safe to add to. A search for the least begins with it.
+pub const endless_credits = 1 << 40
 
 // Has a bit for each season, with winter's lowest.
 pub type SeasonSet = Int where 0 <= it < 16
 
 pub const all_seasons: SeasonSet = 15
 
-pub fn has_term(seasons: SeasonSet, term: Int) -> Bool { ((seasons >> (term & 3)) & 1) == 1 }
+// The position of a term's season in the year, from 0 for winter, as calendar.stet numbers them.
+pub fn season_of(term: Int) -> Size { term & 3 }
+
+pub fn has_term(seasons: SeasonSet, term: Int) -> Bool { ((seasons >> season_of(term)) & 1) == 1 }
 
 // The most credits in a term of each season, with winter's first.
 pub type SeasonLimits = [Int; 4]
@@ -33,8 +39,12 @@ pub data Task {
   uses: List<Use>? = none,
 }
 
-// If this task is no later than `last`, nothing else could meet one of its prerequisites in time.
-pub data Use { task: Size, last: Int }
+// A prerequisite of `task` that an added course could meet. `rival_term` is the soonest that any
+// other course of the plan that meets it could be taken, which may be never.
+pub data Use { task: Size, rival_term: Int }
+
+// Whether the rival would be too late, if the task were in this term.
+pub fn Use.holds_in(self, term: Int) -> Bool { term <= @rival_term }
 
 pub fn Task.option_count(self) -> Int { @needs.sum(options => options.size) }
 
@@ -53,7 +63,7 @@ pub fn Task.first_from(self, start: Int, off: TimeOff) -> Int {
 // Returns the last term up to this one that it runs in and that isn't off. It has to run in some
 // season.
 pub fn Task.last_by(self, end: Int, off: TimeOff) -> Int {
-  var last = -unreachable
+  var last = Int.min_value()
   for term in end - 3..=end {
     if has_term(@seasons, term) { last = max(last, off.last_open(term)) }
   }

@@ -7,7 +7,7 @@ import ../calendar { last_term }
 import ./bounds { Bounds, Mark }
 import ./cost
 import ./room { Room }
-import ./task { SeasonLimits, SeasonSet, Task, has_term }
+import ./task { SeasonLimits, SeasonSet, Task, has_term, season_of }
 import ./time_off { TimeOff }
 
 pub data Request {
@@ -210,7 +210,7 @@ fn Sweep.extend(edit self, parent: Partial, term: Int, max_tries: Int) -> Int {
 
   var filling = Filling { term, ready, tries_left: max_tries }, moves = 0
   while replace(edit filling.wants_moves, false) and parent.least_moves + moves <= @max_moves {
-    @choose(parent, edit filling, 0, @limits[term & 3], moves, Int.max_value())
+    @choose(parent, edit filling, 0, @limits[season_of(term)], moves, Int.max_value())
     moves += 1
   }
 
@@ -283,7 +283,7 @@ fn Sweep.take_term(edit self, parent: Partial, chosen: [Size], term: Int) {
       for option in options {
         if parent.marks[option] is :unused
             and @bounds.tasks[option].uses is some(uses)
-            and uses.any(each => each.task == at and term <= each.last) {
+            and uses.any(each => each.task == at and each.holds_in(term)) {
           marks[option] = :placed
         }
       }

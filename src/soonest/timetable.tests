@@ -63,7 +63,9 @@ fn is_in_order(request: Request, terms: [Int]) -> Bool {
 
   for at, task in request.tasks {
     uses = task.uses else continue
-    if not supports.has(at) or not uses.any(each => terms[each.task] <= each.last) { return false }
+    if not supports.has(at) or not uses.any(each => terms[each.task] <= each.rival_term) {
+      return false
+    }
   }
 
   true
