@@ -156,6 +156,8 @@ fn Search.move_limit(self, added_credits: Int) -> MoveLimit {
   }
 }
 
+// Searches every plan that a selection leads to. It makes the choices that are forced, and then
+// goes on with the first of three stages that has a choice left to make.
 fn Search.visit(edit self, frame: Frame, take selection: Selection) {
   if @must_stop(frame) { return }
   least_added = selection.narrow(frame, @max_added(), edit @steps_left) else return
@@ -164,24 +166,50 @@ fn Search.visit(edit self, frame: Frame, take selection: Selection) {
   held = @problem.cover(selection.tasks)
   @steps_left -= held.steps + cost.branching(@problem.pass_steps, held.shortages.size)
   if branch.to_add(selection, frame, held, @prefers_large) is some(tasks) {
-    if @may_have_timetable(frame, selection, least_added) {
-      @try_each(frame, selection, least_added, tasks, :taken, :banned)
-    }
+    @add_missing(frame, selection, least_added, tasks)
   } else if selection.choices.has(:open) {
-    if not @may_have_timetable(frame, selection, least_added) { return }
-    var closed = copy selection
-    closed.ban_where(_ => true)
-    @visit(frame, closed)
-    @try_each(frame, selection, least_added, branch.alternatives(selection, frame), :taken, :banned)
-  } else if not @has_needless(selection, held) {
-    if branch.to_make_due(selection, frame, @problem.cover(selection.due_tasks())) is some(tasks) {
-      if @may_have_timetable(frame, selection, least_added) {
-        @try_each(frame, selection, least_added, tasks, :due, :extra)
-      }
-    } else {
-      @finish(frame, selection, held)
-    }
+    @add_quicker(frame, selection, least_added)
+  } else {
+    @choose_due(frame, selection, least_added, held)
   }
+}
+
+// The first stage. The degree or a prerequisite lacks a course, so one of these has to be added.
+fn Search.add_missing(
+  edit self,
+  frame: Frame,
+  take selection: Selection,
+  least_added: Int,
+  tasks: [Size],
+) {
+  if not @may_have_timetable(frame, selection, least_added) { return }
+  @try_each(frame, selection, least_added, tasks, :taken, :banned)
+}
+
+// The second stage. Nothing is missing, so it tries adding no more, and then each quicker way to
+// meet a prerequisite.
+fn Search.add_quicker(edit self, frame: Frame, take selection: Selection, least_added: Int) {
+  if not @may_have_timetable(frame, selection, least_added) { return }
+  var closed = copy selection
+  closed.ban_where(_ => true)
+  @visit(frame, closed)
+  @try_each(frame, selection, least_added, branch.alternatives(selection, frame), :taken, :banned)
+}
+
+// The third stage. The courses are settled, so it chooses those that the student graduates by. Once
+// they complete the degree, all that's left is to find their terms.
+fn Search.choose_due(
+  edit self,
+  frame: Frame,
+  take selection: Selection,
+  least_added: Int,
+  held: Cover,
+) {
+  if @has_needless(selection, held) { return }
+  tasks = branch.to_make_due(selection, frame, @problem.cover(selection.due_tasks()))
+    else return @finish(frame, selection, held)
+  if not @may_have_timetable(frame, selection, least_added) { return }
+  @try_each(frame, selection, least_added, tasks, :due, :extra)
 }
 
 // Tries each task as `chosen`, with those before it as `rejected`.
