@@ -349,8 +349,8 @@ pub fn App.printout(self) -> Text {
 }
 
 // The earliest term from which a proposal may change the plan.
-fn App.first_open_term(self) -> Term {
-  rules.first_open_term(@plan.entries, @usual_seasons(), @today)
+fn App.earliest_first_term(self) -> Term {
+  rules.earliest_first_term(@plan.entries, @usual_seasons(), @today)
     else fail DeadEnd { reason: "No term is left before the calendar ends." }
 }
 
@@ -359,15 +359,15 @@ fn App.proposal_from(self, first: Term) -> Proposal {
 }
 
 pub fn App.proposal_printout(self) -> Text {
-  proposed = @proposal_from(@first_open_term())
+  proposed = @proposal_from(@earliest_first_term())
   said = proposal_text.lines(proposed, @courses.seasons, @today).map(line => line.text)
   "PROPOSAL, NOT SAVED\n{said.join("\n")}\n\n"
     + printout.text(proposed.plan, @courses.value, @goal.value, @today)
 }
 
-// Opens the dialog of a proposal, from the earliest open term unless a later one is wanted.
+// Opens the dialog of a proposal, from the earliest first term unless a later one is wanted.
 pub fn App.propose(edit self, wanted: Term? = none) {
-  earliest = @first_open_term() catch e {
+  earliest = @earliest_first_term() catch e {
     @dialog = none
     return @refuse(e.reason)
   }
@@ -387,15 +387,15 @@ pub fn App.propose(edit self, wanted: Term? = none) {
 
 pub fn App.move_first_term(edit self, from: Term, direction: Direction) {
   first = from.step(direction, @usual_seasons()) else return
-  if rules.is_open(first, @plan.entries, @today) { @propose(first) }
+  if rules.can_be_first(first, @plan.entries, @today) { @propose(first) }
 }
 
 pub fn App.accept(edit self, offer: Offer) {
-  // If the plan changes at all, it's to the proposed one, from a first term that's still open.
+  // If the plan changes at all, it's to the proposed one, from a first term that hasn't ended.
   claim @plan.value == (old @plan).value
     or (offer.proposal is some(accepted)
       and @plan.value == accepted.plan
-      and rules.follows_the_rules((old @plan).value, @plan.value, accepted.first)
+      and rules.is_valid_proposal((old @plan).value, @plan.value, accepted.first)
       and not accepted.first.has_ended(old @today))
 
   claim slide.avoids_ended_terms((old @plan).entries, @plan.entries, old @today)

@@ -115,8 +115,8 @@ pub fn Audit.new(entries: [Entry], goal: Degree) -> Audit {
     } and (end is none or any _, attempt in result.transcript.earned { end == attempt.term })
   }
 
-  earned = Transcript.new(entries)
-  attempts = earned.earned.values()
+  transcript = Transcript.new(entries)
+  attempts = transcript.earned.values()
   progress = progress_of(attempts, goal.requirements)
   outlook: Outlook = if graduation(attempts, progress, goal.credits) is some(term) {
     :graduates(term)
@@ -124,7 +124,7 @@ pub fn Audit.new(entries: [Entry], goal: Degree) -> Audit {
     :has_gaps(attempts.last()?.term)
   }
 
-  Audit { transcript: earned, progress, credits_needed: goal.credits, outlook }
+  Audit { transcript, progress, credits_needed: goal.credits, outlook }
 }
 
 fn progress_of(attempts: [Entry], requirements: [Requirement]) -> List<Progress> {

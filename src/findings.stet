@@ -134,7 +134,7 @@ pub fn move_remark(revised: Plan, moved: Entry, from: Term, today: time.Date) ->
 
   transcript = Transcript.new(revised.entries)
   full = calendar.terms_between(from, moved.term, moved.course.offered).first_where(term => {
-    if slide.is_over(term, revised.entries, today) or revised.terms_off.has(term) { return false }
+    if not slide.takes_slides(term, revised.entries, revised.terms_off, today) { return false }
 
     load = revised.workload(term)
     from < term < moved.term

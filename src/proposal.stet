@@ -6,7 +6,7 @@ import ./degree { Degree }
 import ./plan { Plan }
 import ./soonest/draft
 import ./soonest/problem { Placement, Problem }
-import ./soonest/rules { follows_the_rules, has_no_problems }
+import ./soonest/rules { is_valid_proposal, has_no_problems }
 import ./soonest/search
 import ./transcript { Transcript }
 
@@ -21,7 +21,7 @@ pub type Proposal {
   pub readonly is_soonest: Bool,
   pub readonly is_best: Bool,
 }
-  claim @plan == @original or follows_the_rules(@original, @plan, @first)
+  claim @plan == @original or is_valid_proposal(@original, @plan, @first)
 
 // How much work the search may do, as soonest/cost.stet counts it. It takes up to about two
 // seconds.

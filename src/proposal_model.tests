@@ -39,11 +39,13 @@ fn soonest_credits(world: World, entries: [Entry]) -> Transcript {
   last = entries.map(entry => entry.term).max() else world.first
   var taken = entries.filter(entry => entry.term < world.first)
   for number in world.first.number..=last.number {
-    earned = Transcript.new(taken)
+    transcript = Transcript.new(taken)
     for entry in entries {
-      if entry.term < world.first or earned.earned.has(entry.course.code) { continue }
+      if entry.term < world.first or transcript.earned.has(entry.course.code) { continue }
       attempt = Entry { ..entry, term: Term { number } }
-      if has_room(attempt, empty) and earned.obstacles(attempt).is_empty() { taken.push(attempt) }
+      if has_room(attempt, empty) and transcript.obstacles(attempt).is_empty() {
+        taken.push(attempt)
+      }
     }
   }
 
@@ -120,8 +122,11 @@ fn try_all(world: World, so_far: Plan, others: [Frozen<Course>], terms: [Term], 
       try_all(world, next, others[1..], terms, edit best)
     }
   } else {
-    earned = Transcript.new(so_far.entries)
-    if not so_far.entries.all(entry => entry.term < world.first or earned.admits(entry)) { return }
+    transcript = Transcript.new(so_far.entries)
+    if not so_far.entries.all(entry => entry.term < world.first or transcript.admits(entry)) {
+      return
+    }
+
     found = score(world, so_far) else return
     if best is some(rival) and rival <= found { return }
     if not adds_too_much(world, so_far) { best = found }

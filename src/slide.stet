@@ -217,7 +217,7 @@ fn slide_from(
     prove is_recorded(entries, waiting, previous, so_far.earned)
     prove were_stranded(start, leaving, entries, waiting, before.earned, so_far.earned)
     prove none_is_stranded(start, entries, waiting, term, before.earned, so_far.earned)
-    if not is_over(term, entries, today) and not original.terms_off.has(term) {
+    if takes_slides(term, entries, original.terms_off, today) {
       prove follows_every_pass(term, start)
       place_waiting(edit entries, edit waiting, edit here, term, before, so_far, original.limits)
     }
@@ -329,9 +329,13 @@ fn must_wait(entry: Entry, term: Term, before: Transcript, so_far: Transcript) -
     })
 }
 
-// A failure doesn't show that a term is over, since it may only be a "what if".
-pub fn is_over(term: Term, entries: [Entry], today: time.Date) -> Bool {
-  term.has_ended(today) or entries.any(entry => entry.status is :passed and entry.term >= term)
+// Whether anything may slide into this term. It can't if the term has ended or is off, or if a
+// completed course shows that the student has got that far. A failed course doesn't show that,
+// since it may only be a "what if".
+pub fn takes_slides(term: Term, entries: [Entry], terms_off: Set<Term>, today: time.Date) -> Bool {
+  not term.has_ended(today)
+    and not entries.any(entry => entry.status is :passed and entry.term >= term)
+    and not terms_off.has(term)
 }
 
 // Whether a course can join those that are `here` in a term.

@@ -254,10 +254,10 @@ fn model_of_term_off(original: Plan, off: Term, today: time.Date) -> Plan {
   var waiting = original.positions_in(off), now = off
   while not waiting.is_empty() or revised.entries.any(entry => entry.term > now) {
     now = now.next() else panic("the calendar is long enough")
-    earned = Transcript.new(without(revised, waiting).entries)
+    transcript = Transcript.new(without(revised, waiting).entries)
     lost = original.entries.map(was => {
       was.status is :planned and not was.is_waived and was.course.prerequisites.any(needed => {
-        before.meets(needed, was.term) and not earned.meets(needed, now)
+        before.meets(needed, was.term) and not transcript.meets(needed, now)
       })
     })
 

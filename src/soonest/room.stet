@@ -79,7 +79,7 @@ pub fn Room.between(self, first: Int, last: Int, seasons: SeasonSet, measure: Me
   var total = 0
   for term in first..min(first + 4, last + 1) {
     if has_term(seasons, term) {
-      total += @per_term[Int(measure)][season_of(term)] * @off.count_open(term, last)
+      total += @per_term[Int(measure)][season_of(term)] * @off.count_not_off(term, last)
     }
   }
 

@@ -4,18 +4,19 @@ import ../calendar { Season, Seasons, Term }
 import ../plan { Entry, Plan, has_no_doubles }
 import ../transcript { Transcript, is_completable, is_ready }
 
-// A term is open if it hasn't ended, and is after every completed or failed course.
-pub fn is_open(term: Term, entries: [Entry], today: time.Date) -> Bool {
+// A proposal may begin in a term that hasn't ended, and is after every completed or failed course.
+// Failed ones count because a proposal may move anything from its first term on.
+pub fn can_be_first(term: Term, entries: [Entry], today: time.Date) -> Bool {
   not term.has_ended(today)
     and entries.all(entry => entry.status is :planned or entry.term.number < term.number)
 }
 
-// Returns the earliest open term in one of these seasons, or none at the calendar's end.
-pub fn first_open_term(entries: [Entry], seasons: Seasons, today: time.Date) -> Term? {
-  claim if result is some(term) { is_open(term, entries, today) }
+// Returns the earliest such term in one of these seasons, or none at the calendar's end.
+pub fn earliest_first_term(entries: [Entry], seasons: Seasons, today: time.Date) -> Term? {
+  claim if result is some(term) { can_be_first(term, entries, today) }
 
   var term = try Term.of(Season.winter, today.year)
-  while not (seasons.has(term.season()) and is_open(term, entries, today)) {
+  while not (seasons.has(term.season()) and can_be_first(term, entries, today)) {
     term = try term.next()
   }
 
@@ -57,7 +58,7 @@ spec fn credits_in(term: Term, within: Plan) -> Int {
   within.entries.sum(entry => if entry.term == term { entry.course.credits } else { 0 })
 }
 
-pub spec fn follows_the_rules(before: Plan, after: Plan, first: Term) -> Bool {
+pub spec fn is_valid_proposal(before: Plan, after: Plan, first: Term) -> Bool {
   keeps_the_rest(before, after, first)
     and has_no_doubles(after.entries)
     and every entry in after.entries {
@@ -69,12 +70,12 @@ pub spec fn follows_the_rules(before: Plan, after: Plan, first: Term) -> Bool {
 
 // Whether `after` may be proposed in place of `before`, if it has no gaps.
 pub fn is_allowed(before: Plan, after: Plan, first: Term) -> Bool {
-  claim if result { follows_the_rules(before, after, first) }
+  claim if result { is_valid_proposal(before, after, first) }
 
-  earned = Transcript.new(after.entries)
+  transcript = Transcript.new(after.entries)
   changes_only_terms(before, after, first)
     and not has_doubles(after.entries)
-    and after.entries.all(entry => entry.term < first or has_its_place(entry, after, earned))
+    and after.entries.all(entry => entry.term < first or has_its_place(entry, after, transcript))
 }
 
 fn changes_only_terms(before: Plan, after: Plan, first: Term) -> Bool {
@@ -111,13 +112,13 @@ fn has_doubles(entries: [Entry]) -> Bool {
   false
 }
 
-fn has_its_place(entry: Entry, within: Plan, earned: Transcript) -> Bool {
-  claim if result { is_well_placed(entry, within, earned.earned) }
+fn has_its_place(entry: Entry, within: Plan, transcript: Transcript) -> Bool {
+  claim if result { is_well_placed(entry, within, transcript.earned) }
 
   if within.terms_off.has(entry.term) { return false }
 
   load = within.workload(entry.term)
-  entry.is_offered() and earned.admits(entry) and load.limit > 0 and not load.is_too_heavy()
+  entry.is_offered() and transcript.admits(entry) and load.limit > 0 and not load.is_too_heavy()
 }
 
 // No entry is flagged, and no term is overloaded.
@@ -128,11 +129,11 @@ pub spec fn has_no_problems(current: Plan, earned: Map<Text, Entry>) -> Bool {
   }
 }
 
-pub fn is_clean(current: Plan, earned: Transcript) -> Bool {
-  claim result == has_no_problems(current, earned.earned)
+pub fn is_clean(current: Plan, transcript: Transcript) -> Bool {
+  claim result == has_no_problems(current, transcript.earned)
 
   current.entries.all(entry => {
-    (entry.status is not :planned or (entry.is_offered() and earned.admits(entry)))
+    (entry.status is not :planned or (entry.is_offered() and transcript.admits(entry)))
       and not current.workload(entry.term).is_too_heavy()
   })
 }

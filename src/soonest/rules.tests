@@ -1,7 +1,7 @@
 import ../fixtures { date, plan_with_spare, plan_of, position_of, sample_catalog, term, usual_date }
 
 fn first_term(rows: [Str], today: time.Date = usual_date) -> Term? {
-  first_open_term(plan_of(rows).entries, sample_catalog().seasons, today)
+  earliest_first_term(plan_of(rows).entries, sample_catalog().seasons, today)
 }
 
 test "the first term hasn't ended, and is after every completed or failed course" {

@@ -54,7 +54,7 @@ pub fn Task.first_from(self, start: Int, off: TimeOff) -> Int {
   for term in start..start + 4 {
     if not has_term(@seasons, term) { continue }
     if not off.has(term) { return term }
-    first = min(first, off.next_open(term))
+    first = min(first, off.next_not_off(term))
   }
 
   first
@@ -65,7 +65,7 @@ pub fn Task.first_from(self, start: Int, off: TimeOff) -> Int {
 pub fn Task.last_by(self, end: Int, off: TimeOff) -> Int {
   var last = Int.min_value()
   for term in end - 3..=end {
-    if has_term(@seasons, term) { last = max(last, off.last_open(term)) }
+    if has_term(@seasons, term) { last = max(last, off.last_not_off(term)) }
   }
 
   last

@@ -21,26 +21,26 @@ pub fn TimeOff.new(terms: [Int]) -> TimeOff {
 
   for at in 0..size {
     off.rows[at].count = off.count_up_to(first + at - 4) + Int(is_off[at])
-    if is_off[at] { off.rows[at].earlier = off.last_open(first + at - 4) }
+    if is_off[at] { off.rows[at].earlier = off.last_not_off(first + at - 4) }
   }
 
   for at in reverse 0..size {
-    if is_off[at] { off.rows[at].later = off.next_open(first + at + 4) }
+    if is_off[at] { off.rows[at].later = off.next_not_off(first + at + 4) }
   }
 
   off
 }
 
-pub fn TimeOff.has(self, term: Int) -> Bool { @next_open(term) != term }
+pub fn TimeOff.has(self, term: Int) -> Bool { @next_not_off(term) != term }
 
 // Returns this term, or if it's off, the next one of its season that isn't.
-pub fn TimeOff.next_open(self, term: Int) -> Int { @rows.get(term - @first)?.later else term }
+pub fn TimeOff.next_not_off(self, term: Int) -> Int { @rows.get(term - @first)?.later else term }
 
 // Returns this term, or if it's off, the last one of its season before it that isn't.
-pub fn TimeOff.last_open(self, term: Int) -> Int { @rows.get(term - @first)?.earlier else term }
+pub fn TimeOff.last_not_off(self, term: Int) -> Int { @rows.get(term - @first)?.earlier else term }
 
 // Counts the terms of this one's season that aren't off, from it up to and including `last`.
-pub fn TimeOff.count_open(self, term: Int, last: Int) -> Int {
+pub fn TimeOff.count_not_off(self, term: Int, last: Int) -> Int {
   years = (last - term) / 4
   years + 1 - (@count_up_to(term + 4 * years) - @count_up_to(term - 4))
 }
