@@ -5,7 +5,7 @@ import ./calendar { Direction, Season, Seasons, Term }
 import ./catalog { Catalog, Credits }
 import ./degree { Degree }
 import ./findings { Finding }
-import ./outlook { Setback }
+import ./outlook { Shift }
 import ./plan { Entry, Plan, is_sound }
 import ./printout
 import ./proposal { Proposal }
@@ -30,7 +30,7 @@ pub type Dialog =
   | add(Draft)
   | help
   | failure
-  | term_off(Setback)
+  | term_off(Shift)
   | printout(List<Text>)
   | soonest(Frozen<Offer>)
 
@@ -233,14 +233,14 @@ pub fn App.if_failed(self, position: Size) -> Plan {
   claim if succeeds and result.entries[position].setback is some(setback) {
     every later: Seasons {
       setback.describe(later)
-        == Setback { before: setback.before, after: setback.after }.describe(@courses.seasons)
+        == Shift { before: setback.before, after: setback.after }.describe(@courses.seasons)
     }
   }
 
   var revised = slide.after_failing(@plan.value, position, @today)
   after = Audit.new(revised.entries, @goal.value).outlook
   spec unnoted = revised.entries
-  revised.entries[position].setback = Setback.record(@audit.outlook, after, @courses.seasons)
+  revised.entries[position].setback = Shift.record(@audit.outlook, after, @courses.seasons)
   proof slide.setback_is_harmless(
     @plan.entries,
     unnoted,
@@ -325,9 +325,7 @@ pub fn App.toggle_term_off(edit self) {
   before = @audit.outlook
   @slide_to(revised)
   @cursor.column = 0
-  if not @moves.is_empty() {
-    @dialog = :term_off(Setback { before, after: @audit.outlook })
-  }
+  if not @moves.is_empty() { @dialog = :term_off(Shift { before, after: @audit.outlook }) }
 }
 
 // Changes the plan to one whose entries have kept their positions, and notes which of them slid.

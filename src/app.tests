@@ -21,7 +21,7 @@ test "a failure is never refused, records the delay that the screen shows, and l
 
     expect app.dialog is some(:failure) and app.selected_position() == position
     expect app.plan.entries[position].setback
-      == Setback.record(was.audit.outlook, app.audit.outlook, app.courses.seasons)
+      == Shift.record(was.audit.outlook, app.audit.outlook, app.courses.seasons)
 
     // A failure can put graduation off, but never takes it away.
     if was.audit.outlook is :graduates(_) { expect app.audit.outlook is :graduates(_) }

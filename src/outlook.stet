@@ -1,4 +1,4 @@
-// When a plan ends, and how a failure or a term off changed that.
+// When a plan ends, and how a failure, a term off or a proposal changes that.
 import ./calendar { Seasons, Term }
 
 // A plan with gaps has no date of graduation, so it's measured by the last term that earns credit.
@@ -11,17 +11,19 @@ fn Outlook.end(self) -> Term? {
   }
 }
 
-// `terms` is how far apart the two ends were when it was recorded. Older plans don't have it.
-pub data Setback { before: Outlook, after: Outlook, terms: Size? = none }
+// A change in when a plan ends, which may be later, sooner or the same. Only a failure's is
+// recorded. `terms` is how far apart the two ends were then. It's none if the shift isn't recorded,
+// if an older version recorded it, or if either plan had no end.
+pub data Shift { before: Outlook, after: Outlook, terms: Size? = none }
 
 // Counts the delay now, so that it stays the same when the catalog's seasons change.
-pub fn Setback.record(before: Outlook, after: Outlook, seasons: Seasons) -> Setback {
-  (some(from), some(to)) = (before.end(), after.end()) else return Setback { before, after }
-  Setback { before, after, terms: distance(from, to, seasons) }
+pub fn Shift.record(before: Outlook, after: Outlook, seasons: Seasons) -> Shift {
+  (some(from), some(to)) = (before.end(), after.end()) else return Shift { before, after }
+  Shift { before, after, terms: distance(from, to, seasons) }
 }
 
-// A delay with no recorded count is counted in these seasons, which are the ones that have classes.
-pub fn Setback.describe(self, seasons: Seasons) -> Text {
+// A shift with no recorded count is counted in these seasons, which are the ones that have classes.
+pub fn Shift.describe(self, seasons: Seasons) -> Text {
   match (@before, @after) {
     (:graduates(from), :graduates(to)) => "Graduation {@change(from, to, seasons)}."
     (:has_gaps(_), :graduates(to)) => "Graduation is then in {to}."
@@ -30,7 +32,7 @@ pub fn Setback.describe(self, seasons: Seasons) -> Text {
   }
 }
 
-fn Setback.change(self, from: Term, to: Term, seasons: Seasons) -> Text {
+fn Shift.change(self, from: Term, to: Term, seasons: Seasons) -> Text {
   if from == to { return "stays in {to}" }
 
   count = @terms else distance(from, to, seasons)

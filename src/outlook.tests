@@ -1,7 +1,7 @@
 import ./fixtures { term }
 
 fn described(before: Outlook, after: Outlook) -> Text {
-  Setback { before, after }.describe([:spring, :fall])
+  Shift { before, after }.describe([:spring, :fall])
 }
 
 test "a delay is counted in the terms that have classes" {

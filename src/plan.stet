@@ -2,7 +2,7 @@
 import ./calendar { Season, Term }
 import ./catalog { Course, Credits }
 import ./input { Name }
-import ./outlook { Setback }
+import ./outlook { Shift }
 
 pub type Status = planned | passed | failed
 
@@ -14,7 +14,7 @@ pub data Entry {
   // The student may take it without its prerequisites, as after a placement test.
   is_waived: Bool = false,
   // What failing it did to the plan at the time.
-  setback: Setback? = none,
+  setback: Shift? = none,
 }
 
 pub fn Entry.is_offered(self) -> Bool { @course.offered.has(@term.season()) }

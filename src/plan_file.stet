@@ -3,7 +3,7 @@ import json { Json }
 import ./calendar { Term }
 import ./catalog { Catalog }
 import ./input { Invalid, Name }
-import ./outlook { Setback }
+import ./outlook { Shift }
 import ./plan { Entry, Limits, Plan, Status }
 
 data PlanFile { student: Name?, limits: Limits, entries: List<Row>, terms_off: List<Term> = [] }
@@ -19,7 +19,7 @@ data Row {
   term: Term,
   status: Status = :planned,
   waived: Bool = false,
-  setback: Setback? = none,
+  setback: Shift? = none,
 }
 
 pub fn read(source: [u8], courses: Catalog) -> Plan {

@@ -6,7 +6,7 @@ test "a plan reads back as it was" (
   term: Term,
   status: Status,
   is_waived: Bool,
-  setback: Setback?,
+  setback: Shift?,
 ) {
   var saved = Plan { ..plan_of(["Fall 2027: CS 101, ENG 101 passed"]), student, limits }
   saved.entries[0] = Entry { ..saved.entries[0], term, status, is_waived }

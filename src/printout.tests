@@ -1,7 +1,7 @@
 import ./fixtures {
   certificate, plan_of, plan_with_spare, sample_catalog, sample_degree, usual_date,
 }
-import ./outlook { Setback }
+import ./outlook { Shift }
 
 fn printout_of(current: Plan, goal: Degree = sample_degree()) -> Text {
   text(current, sample_catalog(), goal, usual_date)
@@ -22,7 +22,7 @@ test "a revised plan prints with its setback, its problems and its gaps" {
     "Spring 2028: PHIL 150",
   ])
   current.student = "Maya"
-  current.entries[3].setback = Setback {
+  current.entries[3].setback = Shift {
     before: :has_gaps(fixtures.term("Spring 2027")),
     after: :has_gaps(fixtures.term("Fall 2027")),
   }

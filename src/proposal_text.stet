@@ -2,7 +2,7 @@
 import time
 import ./calendar { Seasons, Term }
 import ./findings { Finding }
-import ./outlook { Setback }
+import ./outlook { Shift }
 import ./plan { Entry }
 import ./proposal { Proposal }
 
@@ -44,7 +44,7 @@ fn first_term(first: Term) -> Finding {
 
 fn graduation(proposed: Proposal, seasons: Seasons) -> Text {
   change =
-    Setback { before: proposed.before.outlook, after: proposed.after.outlook }.describe(seasons)
+    Shift { before: proposed.before.outlook, after: proposed.after.outlook }.describe(seasons)
   gaps = proposed.before.gap_count()
   if gaps == 0 { return change }
   "There's no graduation now, with {gaps.with_noun("gap", "gaps")}. {change}"

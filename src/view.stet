@@ -5,7 +5,7 @@ import ./add_view
 import ./app { App, Draft }
 import ./audit { Progress }
 import ./findings
-import ./outlook { Setback }
+import ./outlook { Shift }
 import ./proposal_view
 import ./styles { at_least, muted, show_finding, style_of }
 import ./table_view
@@ -46,7 +46,7 @@ pub fn show(edit app: App) {
     none => {}
     some(:add(draft)) => add_view.show(edit app, draft)
     some(:failure) => failure_dialog(edit app)
-    some(:term_off(setback)) => term_off_dialog(edit app, setback)
+    some(:term_off(shift)) => term_off_dialog(edit app, shift)
     some(:printout(lines)) => printout_dialog(edit app, lines)
     some(:soonest(offer)) => proposal_view.show(edit app, copy offer)
     some(:help) => help_dialog(edit app)
@@ -169,9 +169,9 @@ fn failure_dialog(edit app: App) {
   })
 }
 
-fn term_off_dialog(edit app: App, setback: Setback) {
+fn term_off_dialog(edit app: App, shift: Shift) {
   ui.dialog("term off", "{app.cursor.term} taken off", width: :fixed(72), () => {
-    slide_report(edit app, setback)
+    slide_report(edit app, shift)
     if ui.is_pressed(:char('o')) {
       app.toggle_term_off()
       app.dialog = none
@@ -180,8 +180,8 @@ fn term_off_dialog(edit app: App, setback: Setback) {
 }
 
 // Lists what has just slid, because of a change to the cursor's term.
-fn slide_report(edit app: App, setback: Setback) {
-  ui.text(setback.describe(app.courses.seasons), style: Style { bold: true })
+fn slide_report(edit app: App, shift: Shift) {
+  ui.text(shift.describe(app.courses.seasons), style: Style { bold: true })
   ui.separator()
   if app.moves.is_empty() { ui.label("Nothing has to move.") }
   for move in app.moves {
