@@ -2,14 +2,15 @@
 import server/scenarios { CommandResult, becomes_true, run_command, write_file }
 import ../degree
 import ../fixtures {
-  date, degree_file, plan_of, position_of, sample_catalog, sample_plan,
+  date, degree_file, maya_file, plan_of, position_of, sample_catalog, sample_plan,
   sample_plan_with_math_failed, usual_date,
 }
 import ../plan { Limits, Plan }
 import ../plan_file
 import ./helpers/keys { down, escape, right, to_math_210 }
 import ./helpers/machine {
-  files, press, saved_plan, saved_terms, set_clock, set_date, start_on, start_sample, with_machine,
+  files, press, quit, saved_plan, saved_terms, set_clock, set_date, start, start_on, start_sample,
+  with_machine,
 }
 import ./helpers/session { Screen, open }
 
@@ -123,6 +124,24 @@ test "--print --soonest prints the proposal, and leaves the file as it was" with
     expect result.stdout.starts_with("PROPOSAL, NOT SAVED\nThe first term is Spring 2028.\n")
     expect result.stdout.count("\nMove ") == 5 and result.stdout.contains("soonest possible")
     expect result.stdout.contains("Sam, BS Computer Science\nGraduates in Spring 2030")
+  })
+}
+
+test "the example in README.md still holds on the last day of Spring 2027" with scenarios {
+  with_machine(() => {
+    set_date(each(usual_date, date("2027-05-31")))
+    write_file("plan.json", maya_file)
+    process = start()
+    press(process, to_math_210 + "f", "MATH 210   retake      → Fall 2029    no room in Fall 2028")
+    press(process, "\r", "When failed")
+    expect quit(process) == 0
+    expect run_command("{files} --print --soonest").stdout.starts_with("""
+      PROPOSAL, NOT SAVED
+      The first term is Spring 2028.
+      Graduation moves from Spring 2031 to Spring 2030, 3 terms sooner.
+      That's the soonest possible.
+      Move MATH 210 from Fall 2029 to Fall 2028.
+      """)
   })
 }
 
