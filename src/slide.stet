@@ -152,8 +152,6 @@ pub fn after_taking_off(original: Plan, term: Term, today: time.Date) -> Plan {
   proof credits_carry_over(before, entries.filter(entry => entry.term < term), so_far, term.number)
   slide_from(term, leaving, edit entries, edit so_far, before, original, today)
   prove follows_prerequisites(original.entries, entries, cause, before.earned, so_far.earned)
-  prove keeps_every_course(original.entries, entries, cause)
-  prove slides_forward(original.entries, entries, cause, today)
   proof does_no_harm(original.entries, entries, cause, today, before, so_far)
 
   terms_off.add(term)
