@@ -54,6 +54,8 @@ None.
   flagged term to itself.
 - A flagged course that slides or is retaken stays flagged, and the dialog doesn't mention that.
 - A retake keeps a waiver, and gets one if the course was marked completed without its prerequisites.
+- A slide's dialog lists the moves and what they do to graduation. A term off that moves nothing has
+  no dialog.
 - A slide's dialog blames a lack of room only in a term that could otherwise take the course.
 - A plan with gaps has no graduation, so a slide reports how far its last term moves.
 - A term can be taken off even if it has ended, or a later one has a completed course. Its flagged,
@@ -69,6 +71,10 @@ None.
   repeat or an extra, which may be after graduation. If one has no such term, there's no proposal.
 - It never adds a second attempt at a course that earns credit before its first term, or that the
   plan has from that term on.
+- The other side of an "A or B" is in time if, without the added course, it could be in an earlier
+  term than the one proposed for the course that needs it. That's judged from the first term on, by
+  its seasons, its own prerequisites or waiver, terms off and limits, as if no other course took up
+  room.
 - A side of an "A or B" that it adds for being quicker counts like any other course. So it may fill an
   elective ahead of the student's slow one.
 - An added course is said to be for total credits if it only takes over a requirement that was filled
